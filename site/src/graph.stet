@@ -1,0 +1,82 @@
+// Pages, and the links that file them in categories. A page or a link is known by its position in
+// the graph's list. Categories may be filed in each other in a loop, as they are on real wikis.
+
+// An article and a category may have the same name, and are then two pages.
+pub data Title { name: Text, is_category: Bool }
+
+// The title as a wiki writes it.
+pub fn Title.full(self) -> Text {
+  if @is_category { "Category:{@name}" } else { @name }
+}
+
+// A link that has been cut stays in the graph, so that it can be drawn and restored.
+pub type State = open | locked | cut
+pub type Direction = up | down
+pub data Link { child: Int, parent: Int, state: State = :open }
+
+// The page that a step along this link leaves from.
+pub fn Link.start(self, direction: Direction) -> Int {
+  if direction == :up { @child } else { @parent }
+}
+
+// The page that a step along this link arrives at.
+pub fn Link.end(self, direction: Direction) -> Int {
+  if direction == :up { @parent } else { @child }
+}
+
+pub fn Link.other_end(self, page: Int) -> Int {
+  if page == @child { @parent } else { @child }
+}
+
+pub type Graph {
+  pub readonly pages: List<Title>,
+  pub readonly links: List<Link>,
+  pub readonly touching: List<List<Int>>,  // For each page, the links that it's an end of.
+}
+  claim @touching.size == @pages.size
+  claim every link in @links {
+    0 <= link.child < @pages.size and 0 <= link.parent < @pages.size
+  }
+  claim every id, link in @links {
+    @touching[link.child].has(id) and @touching[link.parent].has(id)
+  }
+  claim every page, ids in @touching {
+    every id in ids {
+      @links.get(id) is some(link) and (link.child == page or link.parent == page)
+    }
+  }
+
+pub fn Graph.new(take pages: List<Title>, take links: List<Link>) -> Graph {
+  require links.all(link => 0 <= link.child < pages.size and 0 <= link.parent < pages.size)
+  claim result.pages == old pages and result.links == old links
+
+  var touching = List.filled(pages.size, List<Int>())
+  for id, link in links {
+    touching[link.child].push(id)
+    touching[link.parent].push(id)
+  }
+
+  Graph { pages, links, touching }
+}
+
+// The links to a page's own categories, or down to its own members, whatever their state.
+pub fn Graph.links_from(self, page: Int, direction: Direction) -> List<Int> {
+  @touching[page].filter(id => @links[id].start(direction) == page)
+}
+
+// Which links a route may use.
+pub type Using =
+  | pasted  // All of them, even those that have been cut.
+  | standing
+  | locked
+  | standing_but(List<Int>)  // Those that would stand if these were cut too.
+
+pub fn Graph.allows(self, using: Using, id: Int) -> Bool {
+  state = @links[id].state
+  match using {
+    :pasted => true
+    :standing => state != :cut
+    :locked => state == :locked
+    :standing_but(cut) => state != :cut and not cut.has(id)
+  }
+}

@@ -1,0 +1,32 @@
+import ./graph { Graph, Link, State, Title }
+
+pub const small_size = 7
+
+// Generated graphs have few pages, so that loops, shared routes and repeated links are common.
+pub type SmallPage = Int where 0 <= it < small_size
+pub data SmallLink { child: SmallPage, parent: SmallPage, state: State = :open }
+
+// Pages 0 to 2 are articles, and the rest are categories.
+pub fn small_graph(links: [SmallLink]) -> Graph {
+  pages = List.filled_by(small_size, page => Title { name: "{page}", is_category: page > 2 })
+  Graph(pages, links.map(link => Link {
+    child: link.child,
+    parent: link.parent,
+    state: link.state,
+  }))
+}
+
+pub fn link(child: SmallPage, parent: SmallPage, state: State = :open) -> SmallLink {
+  SmallLink { child, parent, state }
+}
+
+// A slow model of the fewest links that climb from one page to another.
+pub fn fewest_steps(links: [SmallLink], page: Int, category: Int) -> Int? {
+  var reached: List<Int> = [page]
+  for steps in 0..small_size {
+    if reached.has(category) { return steps }
+    reached = links.filter(it => reached.has(it.child)).map(it => Int(it.parent))
+  }
+
+  none
+}

@@ -1,0 +1,114 @@
+part of routes
+
+// A route that starts inside a set of pages and ends outside it has a link that leaves the set.
+pub proof fn route_leaves(
+  graph: Graph,
+  using: Using,
+  route: [Int],
+  page: Int,
+  category: Int,
+  is_inside: fn(Int) -> Bool,
+) {
+  require is_route(graph, using, route, page, category), is_inside(page), not is_inside(category)
+  claim any id in route {
+    0 <= id < graph.links.size
+      and graph.allows(using, id)
+      and is_inside(graph.links[id].child)
+      and not is_inside(graph.links[id].parent)
+  }
+
+  parent = graph.links[route[0]].parent
+  if is_inside(parent) {
+    route_leaves(graph, using, route[1..], parent, category, is_inside)
+  }
+}
+
+pub proof fn route_shows_under(
+  graph: Graph,
+  using: Using,
+  route: AnyRoute,
+  page: Int,
+  category: Int,
+) {
+  require is_route(graph, using, route.links, page, category)
+  claim is_under(graph, using, page, category)
+}
+
+pub proof fn route_extends(graph: Graph, using: Using, route: [Int], page: Int, id: Int) {
+  require 0 <= id < graph.links.size, graph.allows(using, id)
+  require is_route(graph, using, route, page, graph.links[id].child)
+  claim is_route(graph, using, route + [id], page, graph.links[id].parent)
+
+  if route.size > 0 {
+    route_extends(graph, using, route[1..], graph.links[route[0]].parent, id)
+    prove (route + [id])[1..] == route[1..] + [id]
+  }
+}
+
+spec fn is_walk(graph: Graph, using: Using, start: Int, way: Direction, found: Found) -> Bool {
+  found.has(start)
+    and (every id, link in graph.links {
+      if found.has(link.start(way)) and graph.allows(using, id) { found.has(link.end(way)) }
+    })
+    and (every page, _ in found {
+      is_accounted_for(
+        graph,
+        start,
+        (id, direction) => direction == way and graph.allows(using, id),
+        found,
+        page,
+      )
+    })
+}
+
+proof fn climb_is_exact(graph: Graph, using: Using, page: Int, found: Found, category: Int) {
+  require is_walk(graph, using, page, :up, found)
+  claim found.has(category) == is_under(graph, using, page, category)
+  decreases found.get(category)?.steps else 0
+
+  if not found.has(category) {
+    prove every route: AnyRoute {
+      if is_route(graph, using, route.links, page, category) { false }
+    } by {
+      route_leaves(graph, using, route.links, page, category, other => found.has(other))
+    }
+  } else if found[category].link is some(id) {
+    child = graph.links[id].child
+    climb_is_exact(graph, using, page, found, child)
+    prove every route: AnyRoute {
+      if is_route(graph, using, route.links, page, child) { is_under(graph, using, page, category) }
+    } by {
+      route_extends(graph, using, route.links, page, id)
+      route_shows_under(graph, using, AnyRoute { links: route.links + [id] }, page, category)
+    }
+  } else {
+    route_shows_under(graph, using, AnyRoute { links: [] }, page, category)
+  }
+}
+
+proof fn descent_is_exact(graph: Graph, using: Using, category: Int, found: Found, page: Int) {
+  require is_walk(graph, using, category, :down, found)
+  claim found.has(page) == is_under(graph, using, page, category)
+  decreases found.get(page)?.steps else 0
+
+  if not found.has(page) {
+    prove every route: AnyRoute {
+      if is_route(graph, using, route.links, page, category) { false }
+    } by {
+      route_leaves(graph, using, route.links, page, category, other => not found.has(other))
+    }
+  } else if found[page].link is some(id) {
+    parent = graph.links[id].parent
+    descent_is_exact(graph, using, category, found, parent)
+    prove every route: AnyRoute {
+      if is_route(graph, using, route.links, parent, category) {
+        is_under(graph, using, page, category)
+      }
+    } by {
+      prove ([id] + route.links)[1..] == route.links
+      route_shows_under(graph, using, AnyRoute { links: [id] + route.links }, page, category)
+    }
+  } else {
+    route_shows_under(graph, using, AnyRoute { links: [] }, page, category)
+  }
+}
