@@ -1,0 +1,161 @@
+// Finds the fewest links to cut so that a page is no longer under a category.
+import ./flow
+import ./graph { Graph }
+import ./routes { AnyRoute, is_route, is_under, route_leaves, route_shows_under, shortest_route }
+import ./search { Found }
+
+part proofs/cuts
+
+// There can be exponentially many smallest cuts, and nobody would look through more than this.
+pub const most_choices = 40
+
+pub type Remedy =
+  | ended                   // The page isn't under the category.
+  | held(route: List<Int>)  // This route has only locked links.
+  | cuttable(Proposal)
+
+// Each of `cuts` is a smallest cut, and they go from the page's end toward the category's. No two
+// of `routes` share an open link, and there are as many of them as a cut has links, which is why
+// no smaller cut would do.
+pub data Proposal { cuts: List<List<Int>>, routes: List<List<Int>> }
+
+// A cut has no locked link, and leaves no route from the page to the category.
+pub spec fn is_cut(graph: Graph, links: List<Int>, page: Int, category: Int) -> Bool {
+  (every id in links { graph.links.get(id)?.state == some(:open) })
+    and not is_under(graph, :standing_but(links), page, category)
+}
+
+// `suspects` are the links that would be best to cut. They only decide which smallest cuts are
+// listed.
+pub fn remedy(graph: Graph, page: Int, category: Int, suspects: Set<Int>) -> Remedy {
+  claim (result is :held(_)) == is_under(graph, :locked, page, category)
+  claim (result is :ended) == not is_under(graph, :standing, page, category)
+  claim if result is :cuttable(proposal) {
+    proposal.cuts.size > 0 and every cut in proposal.cuts { is_cut(graph, cut, page, category) }
+  }
+
+  claim if result is :cuttable(proposal) {
+    every other: List<Int> {
+      if is_cut(graph, other, page, category) {
+        every cut in proposal.cuts { cut.size <= other.size }
+      }
+    }
+  }
+
+  proof locked_routes_stand(graph, page, category)
+  if shortest_route(graph, :standing, page, category) is none { return :ended }
+  if shortest_route(graph, :locked, page, category) is some(route) { return :held(route) }
+
+  loads = flow.fill(graph, page, category)
+  cuts = list_cuts(graph, loads, page, category, suspects)
+  routes = flow.unpack(graph, loads, page, category)
+
+  // The flow's arithmetic isn't proved, so this checks that it found the smallest cuts.
+  if not (are_independent(graph, routes, page, category)
+      and cuts.all(cut => cut.size == routes.size)) {
+    panic("a full flow has one route for each link of a cut")
+  }
+
+  prove every other: List<Int> {
+    if is_cut(graph, other, page, category) { routes.size <= other.size }
+  } by {
+    each_route_needs_a_link(graph, routes, other, page, category)
+  }
+
+  :cuttable(Proposal { cuts, routes })
+}
+
+// Grows a region of pages from `page` toward the category. Each cut is the links that leave it.
+fn list_cuts(
+  graph: Graph,
+  loads: [Int],
+  page: Int,
+  category: Int,
+  suspects: Set<Int>,
+) -> List<List<Int>> {
+  proved require not flow.spread(graph, loads, page).has(category)
+  claim result.size > 0 and every cut in result { is_cut(graph, cut, page, category) }
+
+  var region = Set<Int>(), cuts = List<List<Int>>()
+  add_all(edit region, flow.spread(graph, loads, page))
+  loop {
+    invariant is_region(graph, region, page, category)
+    invariant every cut in cuts { is_cut(graph, cut, page, category) }
+
+    cut = links_leaving(graph, region)
+    proof border_is_cut(graph, region, cut, page, category)
+    cuts.push(cut)
+    if cuts.size == most_choices { return cuts }
+
+    // Suspects are passed last, so that some cut gathers them from all the routes.
+    exits = cut.sorted_by(id => suspects.has(id))
+    beyond = first_way_on(graph, loads, exits, category) else return cuts
+    add_all(edit region, beyond)
+  }
+}
+
+// What a region gains by passing the first of these links that doesn't lead it to the category.
+fn first_way_on(graph: Graph, loads: [Int], links: [Int], category: Int) -> Found? {
+  claim if result is some(pages) {
+    not pages.has(category) and every link in graph.links {
+      if link.state == :locked and pages.has(link.child) { pages.has(link.parent) }
+    }
+  }
+
+  for id in links {
+    beyond = flow.spread(graph, loads, graph.links[id].parent)
+    if not beyond.has(category) { return beyond }
+  }
+
+  none
+}
+
+fn add_all(edit region: Set<Int>, pages: Found) {
+  claim every page: Int {
+    region.has(page) == ((old region).has(page) or pages.has(page))
+  }
+
+  for page, _ in pages { region.add(page) }
+}
+
+fn links_leaving(graph: Graph, region: Set<Int>) -> List<Int> {
+  claim is_border(graph, region, result)
+
+  var leaving = List<Int>()
+  for id, link in graph.links {
+    if link.state != :cut and region.has(link.child) and not region.has(link.parent) {
+      leaving.push(id)
+    }
+  }
+
+  leaving
+}
+
+fn are_independent(graph: Graph, routes: [List<Int>], page: Int, category: Int) -> Bool {
+  claim if result { is_packing(graph, routes, page, category) }
+
+  for number, route in routes {
+    if not climbs(graph, route, page, category) { return false }
+    for earlier in routes[..number] {
+      if route.any(id => graph.links[id].state == :open and earlier.has(id)) { return false }
+    }
+  }
+
+  true
+}
+
+fn climbs(graph: Graph, route: [Int], page: Int, category: Int) -> Bool {
+  claim result == is_route(graph, :standing, route, page, category)
+
+  var at = page
+  for done, id in route {
+    invariant is_route(graph, :standing, route, page, category)
+      == is_route(graph, :standing, route[done..], at, category)
+
+    link = graph.links[id]
+    if link.child != at or link.state == :cut { return false }
+    at = link.parent
+  }
+
+  at == category
+}

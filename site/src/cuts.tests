@@ -1,0 +1,85 @@
+import random
+import ./graph { Link, State, Title }
+import ./helpers { SmallLink, fewest_steps, link, small_graph }
+
+fn cuts_of(links: [SmallLink], suspects: [Int] = []) -> List<List<Int>> {
+  :cuttable(proposal) = remedy(small_graph(links), 0, 6, Set.of(suspects)) else return []
+  proposal.cuts
+}
+
+test "any link of a single chain will do, unless it's locked" {
+  expect cuts_of([link(0, 3), link(3, 4), link(4, 6)]) == [[0], [1], [2]]
+  expect cuts_of([link(0, 3), link(3, 4, state: :locked), link(4, 6)]) == [[0], [2]]
+}
+
+test "a link that every route shares is cut alone" {
+  links = [link(0, 3), link(0, 4), link(3, 5), link(4, 5), link(5, 6)]
+  expect cuts_of(links) == [[4]]
+}
+
+test "locking the shared link makes the cut larger" {
+  links = [link(0, 3), link(0, 4), link(3, 5), link(4, 5), link(5, 6, state: :locked)]
+  expect cuts_of(links) == [[0, 1], [1, 2], [2, 3]]
+}
+
+test "some cut gathers the suspects of both routes" {
+  links = [link(0, 3), link(0, 4), link(3, 6), link(4, 6)]
+  expect cuts_of(links, suspects: [0, 3]).has([0, 3])
+  expect cuts_of(links, suspects: [1, 2]).has([1, 2])
+}
+
+test "the shortest route is given up when it blocks two others" {
+  ends = [(0, 1), (1, 2), (2, 7), (1, 3), (3, 4), (4, 7), (0, 5), (5, 6), (6, 2)]
+  pages = List.filled_by(8, page => Title { name: "{page}", is_category: page > 0 })
+  graph = Graph(pages, ends.map(((child, parent)) => Link { child, parent }))
+  :cuttable(proposal) = remedy(graph, 0, 7, Set()) else panic("nothing is locked")
+  expect proposal.routes == [[0, 3, 4, 5], [6, 7, 8, 2]]
+}
+
+test "a route of locked links holds the page, even beside a shorter open one" {
+  graph = small_graph([link(0, 6), link(0, 3, state: :locked), link(3, 6, state: :locked)])
+  expect remedy(graph, 0, 6, Set()) == :held([1, 2])
+}
+
+test "there's nothing to cut when no route stands" {
+  expect remedy(small_graph([link(0, 6, state: :cut), link(6, 0)]), 0, 6, Set()) == :ended
+  expect remedy(small_graph([]), 0, 6, Set()) == :ended
+}
+
+fn is_joined(links: [SmallLink]) -> Bool {
+  fewest_steps(links.filter(it => it.state != :cut), 0, 6) is not none
+}
+
+// A slow model, which tries every way to cut up to `budget` open links from `from` on.
+fn can_part(edit links: List<SmallLink>, from: Int, budget: Int) -> Bool {
+  if not is_joined(links) { return true }
+  for id in from..links.size {
+    if budget == 0 or links[id].state != :open { continue }
+    links[id].state = :cut
+    is_parted = can_part(edit links, id + 1, budget - 1)
+    links[id].state = :open
+    if is_parted { return true }
+  }
+
+  false
+}
+
+test "each cut works, and trying every smaller set finds none" (seed: Int) {
+  var dice = random.new(seed), links = List<SmallLink>()
+  states = [State.open, :open, :open, :open, :locked, :cut]
+  for _ in 0..18 {
+    links.push(link(dice.below(6), 1 + dice.below(6), state: states[dice.below(6)]))
+  }
+
+  cuts = cuts_of(links)
+  expect cuts.is_empty()
+    == (not is_joined(links) or is_joined(links.filter(it => it.state == :locked)))
+  for cut in cuts {
+    var after = copy links
+    for id in cut { after[id].state = :cut }
+    expect not is_joined(after) and cut.all(id => links[id].state == :open)
+    expect cut.size == cuts[0].size and cuts.count(other => other == cut) == 1
+  }
+
+  if cuts.first() is some(cut) { expect not can_part(edit links, 0, cut.size - 1) }
+}
