@@ -1,0 +1,120 @@
+// Reads pasted category links. A line is a chain such as `Teaspoon > Spoons > Cutlery`, whose names
+// may also be parted by arrows or tabs, or is wikitext such as `Teaspoon [[Category:Spoons]]`.
+import unicode
+import ./graph { Graph, Link, Title }
+
+pub table Fault | advice: Str {
+  no_link       | "Put > or a tab between a page and its category."
+  no_name       | "A name is missing."
+  bad_character | "A name can’t have any of < > [ ] or | in it."
+  not_category  | "Only a category can hold pages. In brackets, write [[Category:Name]]."
+  in_itself     | "A category can’t be filed in itself. To mean the article, begin the line with a colon."
+}
+
+pub data Problem { key line_number: Int, line: Text, fault: Fault }
+
+// A line that has a problem adds nothing to the graph.
+pub data Reading { graph: Graph, problems: List<Problem> }
+
+// As on a wiki, "Category:Tea" is a category and ":Tea" is an article.
+type Prefix = bare | category | article
+data Name { text: Text, prefix: Prefix }
+data Filing { child: Name, parent: Name }
+
+pub fn read_links(text: Str) -> Reading {
+  var filings = List<Filing>(), problems = List<Problem>()
+  for index, whole_line in text.replace("\u{feff}", "").lines() {
+    line = unicode.trim(whole_line)
+    if line.is_empty() or line.starts_with("#") { continue }
+    filings.append(read_line(line) catch fault {
+      problems.push(Problem { line_number: index + 1, line, fault })
+      continue
+    })
+  }
+
+  Reading { graph: graph_of(filings), problems }
+}
+
+fn read_line(line: Str) -> List<Filing> {
+  filings = if line.contains("[[") { read_wikitext(line) } else { read_chain(line) }
+  for filing in filings {
+    if filing.parent.prefix == :article { fail Fault.not_category }
+    is_same_page = filing.child == filing.parent
+      or filing.child == Name { ..filing.parent, prefix: :category }
+    if is_same_page { fail Fault.in_itself }
+  }
+
+  filings
+}
+
+fn read_chain(line: Str) -> List<Filing> {
+  chain = line.replace("-->", ">").replace("->", ">").replace("=>", ">").replace("→", ">")
+
+  // Tabs only part names on a line that has no arrows, since they may be there to line those up.
+  names = chain.split(if chain.has('>') { '>' } else { '\t' }).list().map(read_name)
+  if names.size < 2 { fail Fault.no_link }
+
+  List.filled_by(names.size - 1, at => {
+    child = if at == 0 { names[at] } else { Name { ..names[at], prefix: :category } }
+    Filing { child, parent: names[at + 1] }
+  })
+}
+
+fn read_wikitext(line: Str) -> List<Filing> {
+  pieces = line.split_text("[[").list()
+  child = read_name(pieces[0])
+  pieces[1..].map(piece => {
+    (tag, after) = piece.cut_text("]]")
+    if not (after?.is_blank() else false) { fail Fault.bad_character }
+    (target, _sort_key) = tag.cut('|')
+    parent = read_name(target)
+    if parent.prefix != :category { fail Fault.not_category }
+    Filing { child, parent }
+  })
+}
+
+fn read_name(written: Str) -> Name {
+  if written.chars.any(char => char is '<' | '>' | '[' | ']' | '|') { fail Fault.bad_character }
+  (before, after) = written.cut(':')
+  name = match (tidy(before).lower_ascii()[..], after) {
+    ("category", some(rest)) => Name { text: tidy(rest), prefix: :category }
+    ("", some(rest)) => Name { text: tidy(rest), prefix: :article }
+    else => Name { text: tidy(written), prefix: :bare }
+  }
+
+  if name.text.is_empty() { fail Fault.no_name }
+  name
+}
+
+// Spells a name as a wiki does: an underscore is a space, and the first letter is a capital. Text
+// that's copied from a wiki's category page has invisible direction marks, which are dropped.
+fn tidy(name: Str) -> Text {
+  visible = unicode.nfc(name).replace("\u{200e}", "").replace("\u{200f}", "")
+  spaced = visible.replace("_", " ").replace("\u{a0}", " ").words().list().join(" ")
+  var tidied = ""
+  for char in spaced.chars {
+    tidied.push_char(if tidied.is_empty() { unicode.title_char(char) } else { char })
+  }
+
+  tidied
+}
+
+// A bare name at the start of a line is a category if something is filed under that bare name. So
+// `Tea > Category:Tea` files an article in its namesake, and a list with no prefixes works too.
+fn graph_of(filings: [Filing]) -> Graph {
+  parents = Set.of(filings.map(filing => filing.parent))
+  var ids = Map<Title, Int>(), links = Set<Link>()
+  for filing in filings {
+    is_category = filing.child.prefix == :category or parents.has(filing.child)
+    child = number(edit ids, Title { name: filing.child.text, is_category })
+    parent = number(edit ids, Title { name: filing.parent.text, is_category: true })
+    links.add(Link { child, parent })
+  }
+
+  Graph(ids.keys(), List.filled_by(links.size, id => links.key_at(id)))
+}
+
+fn number(edit ids: Map<Title, Int>, title: Title) -> Int {
+  next = ids.size
+  ids.get_or_insert(title, next)
+}
