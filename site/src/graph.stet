@@ -64,6 +64,10 @@ pub fn Graph.links_from(self, page: Int, direction: Direction) -> List<Int> {
   @touching[page].filter(id => @links[id].start(direction) == page)
 }
 
+pub fn Graph.neighbors(self, page: Int, direction: Direction) -> List<Int> {
+  @links_from(page, direction).map(id => @links[id].end(direction))
+}
+
 // Which links a route may use.
 pub type Using =
   | pasted  // All of them, even those that have been cut.
