@@ -1,8 +1,10 @@
 // Pages, and the links that file them in categories. A page or a link is known by its position in
 // the graph's list. Categories may be filed in each other in a loop, as they are on real wikis.
+import json { Json }
 
 // An article and a category may have the same name, and are then two pages.
 pub data Title { name: Text, is_category: Bool }
+pub Title is Json
 
 // The title as a wiki writes it.
 pub fn Title.full(self) -> Text {

@@ -1,0 +1,45 @@
+import ./paste { read_links }
+
+fn states(book: Workbook) -> List<State> {
+  book.apply_to(read_links(book.text).graph).links.map(link => link.state)
+}
+
+const chain = "A > B > C"
+
+fn chain_link(id: Int) -> Pair { pair_of(read_links(chain).graph, id) }
+
+test "a cut that has a locked link in it cuts nothing" {
+  var book = Workbook(chain)
+  book.lock(chain_link(1))
+  book.cut_links([chain_link(0), chain_link(1)])
+  expect states(book) == [:open, :locked]
+  book.unlock(chain_link(1))
+  book.cut_links([chain_link(0), chain_link(1)])
+  expect states(book) == [:cut, :cut]
+}
+
+test "a cut link can be locked only once it's restored" {
+  var book = Workbook(chain)
+  book.cut_links([chain_link(0)])
+  book.lock(chain_link(0))
+  expect states(book) == [:cut, :open]
+  book.restore(chain_link(0))
+  book.lock(chain_link(0))
+  expect states(book) == [:locked, :open]
+}
+
+test "decisions follow their links into a newer list" {
+  var book = Workbook(chain)
+  book.lock(chain_link(0))
+  book.cut_links([chain_link(1)])
+  book.replace_text("B > C\nD > B\nA > B")
+  expect states(book) == [:cut, :open, :locked]
+}
+
+test "marking a membership twice marks it once" {
+  var book = Workbook(chain)
+  for _ in 0..2 { book.mark_wrong(chain_link(0)) }
+  expect book.wrong.size == 1
+  book.unmark(chain_link(0))
+  expect book.wrong.is_empty()
+}
