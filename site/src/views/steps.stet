@@ -1,0 +1,33 @@
+// One route, told a link at a time.
+import icons { Icon }
+import ../desk
+import ../drift { Tie }
+import ./names { PageLink }
+
+pub view Steps(route: [Int]) {
+  <ol class="steps">
+    for id in route {
+      link = desk.graph.links[id]
+      tie = desk.ties[id]
+      <li class="step is-{link.state.name}" class.drifts={tie == :drift}>
+        <div>
+          <p><PageLink page={link.child}/>" is in "<PageLink page={link.parent}/></p>
+          <small>
+            if tie == :drift { <Icon name={icons.zap}/> }
+            {describe(tie)}
+          </small>
+        </div>
+      </li>
+    }
+  </ol>
+}
+
+fn describe(tie: Tie) -> Text {
+  match tie {
+    :direct => "This is one of the article’s own categories."
+    :word(word) => "Their names have “{word}” in common."
+    :member(page) => "{desk.name_of(page)} is filed on both sides."
+    :category(page) => "Both are linked to {desk.name_of(page)}."
+    :drift => "The subject drifts here. No word or nearby page ties these two."
+  }
+}
