@@ -27,3 +27,24 @@ test "an address names the route to explain" {
   tab.visit("/?path=Spork|Category:Forks")
   expect tab.texts(css(".answer")) == ["Someone filed it there directly."]
 }
+
+test "the map draws every route, and marks the drifts" {
+  tab = open_tab(
+    "/?path=Butter knife|Category:Cutlery|Category:Silverware|Category:Silver|Category:Volcanic ores|Category:Volcanic rocks"
+  )
+  expect tab.texts(css(".page-card text")).sorted() == [
+    "Blades", "Butter knife", "Cutlery", "Obsidian", "Silver", "Silverware", "Volcanic glass",
+    "Volcanic ores", "Volcanic rocks",
+  ]
+  expect tab.count(css(".wire")) == 9 and tab.count(css(".wire.is-followed")) == 5
+  expect tab.count(css(".wire.drifts")) == 2
+  expect tab.count(css(".drifts[data-link='Blades → Obsidian']")) == 1
+  expect tab.count(css(".drifts[data-link='Silver → Volcanic ores']")) == 1
+}
+
+test "the map has the category above the page" {
+  tab = open_tab("/")
+  top = tab.bounding_box(css(".page-card", text: "Volcanoes"))
+  bottom = tab.bounding_box(css(".page-card", text: "Teaspoon"))
+  expect top.height > 0.0 and top.y + top.height < bottom.y
+}

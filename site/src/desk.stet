@@ -2,7 +2,7 @@
 import storage
 import ./drift
 import ./paste { read_links }
-import ./workbook { Workbook }
+import ./workbook { Workbook, pair_of }
 
 pub const sample: Str = embed "sample.txt"
 
@@ -17,3 +17,5 @@ pub live ties = drift.ties(@pasted)
 pub live graph = @book.apply_to(@pasted)
 
 pub fn name_of(page: Int) -> Text { @pasted.pages[page].name }
+
+pub fn link_name(id: Int) -> Text { pair_of(@pasted, id).label() }

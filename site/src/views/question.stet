@@ -5,6 +5,7 @@ import ../routes { shortest_route }
 import ../survey { count_drifts }
 import ../trail { Membership }
 import ./names { PageLink }
+import ./route_map { RouteMap }
 import ./steps { Steps }
 
 pub view Question(asked: Membership) {
@@ -14,6 +15,7 @@ pub view Question(asked: Membership) {
     </h1>
     <p class="answer">{answer(asked)}</p>
   </hgroup>
+  <RouteMap key={"{asked.page} {asked.category}"} ends={asked}/>
   <section>
     <h2 class="eyebrow">"One route, step by step"</h2>
     <Steps route={place.route}/>
