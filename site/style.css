@@ -33,6 +33,7 @@
   padding: 0.6rem 1rem;
   border-bottom: 1px solid var(--border);
 }
+.masthead .end { --gap: 0.25rem; margin-inline-start: auto; }
 .wordmark {
   display: flex;
   gap: 0.5rem;

@@ -1,5 +1,6 @@
 import icons { Icon }
 import site
+import ./desk
 import ./place
 import ./views/question { Question }
 
@@ -9,6 +10,26 @@ view Page() {
   <div class="desk">
     <header class="masthead">
       <a class="wordmark" href="?"><Icon name={icons.folder_tree}/>"Why Is This Filed Here"</a>
+      <div class="row end">
+        <button
+          class="ghost icon"
+          aria-label="Undo"
+          title="Undo"
+          disabled={not desk.history.can_undo()}
+          on.click={desk.undo_change()}
+        >
+          <Icon name={icons.undo_2}/>
+        </button>
+        <button
+          class="ghost icon"
+          aria-label="Redo"
+          title="Redo"
+          disabled={not desk.history.can_redo()}
+          on.click={desk.redo_change()}
+        >
+          <Icon name={icons.redo_2}/>
+        </button>
+      </div>
     </header>
     <main class="stage">
       if place.membership is some(asked) { <Question asked={asked}/> }

@@ -32,7 +32,7 @@ test "the map draws every route, and marks the drifts" {
   tab = open_tab(
     "/?path=Butter knife|Category:Cutlery|Category:Silverware|Category:Silver|Category:Volcanic ores|Category:Volcanic rocks"
   )
-  expect tab.texts(css(".page-card text")).sorted() == [
+  expect tab.texts(css(".page-card")).sorted() == [
     "Blades", "Butter knife", "Cutlery", "Obsidian", "Silver", "Silverware", "Volcanic glass",
     "Volcanic ores", "Volcanic rocks",
   ]
@@ -47,4 +47,35 @@ test "the map has the category above the page" {
   top = tab.bounding_box(css(".page-card", text: "Volcanoes"))
   bottom = tab.bounding_box(css(".page-card", text: "Teaspoon"))
   expect top.height > 0.0 and top.y + top.height < bottom.y
+}
+
+test "a link is locked on the map or in the steps, and stays locked after a reload" {
+  tab = open_tab("/")
+  tab.click(css(".knob [aria-label='Lock Teaware → Tea']"))
+  tab.click(css(".step [aria-label='Lock Spoons → Cutlery']"))
+  tab.reload()
+  expect tab.count(css(".wire.is-locked")) == 2
+  expect tab.texts(css(".step.is-locked p")) == ["Spoons is in Cutlery"]
+  tab.press_in(css(".knob [aria-label='Unlock Spoons → Cutlery']"), "enter")
+  expect tab.attribute(css(".wire.is-locked"), "data-link") == "Teaware → Tea"
+}
+
+test "Undo and Redo go back and forth over a lock" {
+  tab = open_tab("/")
+  expect tab.is_disabled("Undo") and tab.is_disabled("Redo")
+  tab.click(css(".step [aria-label='Lock Spoons → Cutlery']"))
+  tab.click("Undo")
+  expect tab.count(css(".wire.is-locked")) == 0 and tab.is_disabled("Undo")
+  tab.click("Redo")
+  expect tab.count(css(".wire.is-locked")) == 1
+}
+
+test "two tabs keep each other's locks, and neither can undo the other's" {
+  (first, second) = (open_tab("/"), open_tab("/"))
+  first.click(css(".step [aria-label='Lock Spoons → Cutlery']"))
+  second.click(css(".step [aria-label='Lock Cutlery → Blades']"))
+  expect first.count(css(".wire.is-locked")) == 2 and second.count(css(".wire.is-locked")) == 2
+  expect first.is_disabled("Undo")
+  second.click("Undo")
+  expect first.texts(css(".step.is-locked p")) == ["Spoons is in Cutlery"]
 }

@@ -4,14 +4,13 @@ import ./graph { Graph }
 import ./trail { Membership }
 import ./wires { Point, Wire, lay_wire }
 
-pub const card_height = 28.0
 const row_height = 72.0
 const gap = 34.0
 const margin = 28.0
-const longest_label = 28
+const widest_card = 220.0
 
 // A card's position is that of its middle.
-pub data Card { key page: Int, label: Text, at: Point, width: F64 }
+pub data Card { key page: Int, at: Point, width: F64 }
 pub data Chart { cards: List<Card>, wires: List<Wire>, width: F64, height: F64 }
 
 // A place in a row, for a card or for a link that passes by. Row 0 is at the bottom.
@@ -19,40 +18,41 @@ data Slot { row: Int, width: F64, x: F64 = 0.0, neighbors: List<Int> = [] }
 
 pub fn lay_out(graph: Graph, ends: Membership, shown: Between) -> Chart {
   rows = choose_rows(graph, ends, shown)
-  labels = shown.pages.map(page => shorten(graph.pages[page].name))
-  var slots = List.filled_by(labels.size, at => Slot {
-    row: rows[shown.pages[at]],
-    width: width_of(labels[at]),
-  })
+  var slots = List<Slot>(), slot_of = Map<Int, Int>(), threads = Map<Int, List<Int>>()
+  for page in shown.pages {
+    slot_of[page] = slots.size
+    slots.push(Slot { row: rows[page], width: width_of(graph.pages[page].name) })
+  }
 
-  slot_of = Map.of(List.filled_by(labels.size, at => at), at => (shown.pages[at], at))
-  var threads = List<List<Int>>()
   for id in shown.links {
-    threads.push(
-      thread(edit slots, slot_of[graph.links[id].child], slot_of[graph.links[id].parent])
-    )
+    link = graph.links[id]
+    threads[id] = thread(edit slots, slot_of[link.child], slot_of[link.parent])
   }
 
   top = rows[ends.category]
   untangle(edit slots, top)
-  left = (slots.map(slot => slot.x - slot.width / 2.0).min() else 0.0) - margin
-  right = (slots.map(slot => slot.x + slot.width / 2.0).max() else 0.0) + margin
-  points =
-    slots.map(slot => Point { x: slot.x - left, y: margin + F64(top - slot.row) * row_height })
+  width = move_into_view(edit slots)
+  points = slots.map(slot => Point { x: slot.x, y: margin + F64(top - slot.row) * row_height })
 
   var wires = List<Wire>()
-  for at, id in shown.links {
-    wires.push(lay_wire(id, threads[at].map(slot => points[slot]), wires))
+  for id, passed in threads {
+    wires.push(lay_wire(id, passed.map(slot => points[slot]), wires))
   }
 
-  cards = List.filled_by(labels.size, at => Card {
-    page: shown.pages[at],
-    label: labels[at],
-    at: points[at],
-    width: slots[at].width,
-  })
+  var cards = List<Card>()
+  for page, slot in slot_of {
+    cards.push(Card { page, at: points[slot], width: slots[slot].width })
+  }
 
-  Chart { cards, wires, width: right - left, height: 2.0 * margin + F64(top) * row_height }
+  Chart { cards, wires, width, height: 2.0 * margin + F64(top) * row_height }
+}
+
+// Moves everything to begin at the left margin, and returns the width that it needs.
+fn move_into_view(edit slots: List<Slot>) -> F64 {
+  left = (slots.map(slot => slot.x - slot.width / 2.0).min() else 0.0) - margin
+  right = (slots.map(slot => slot.x + slot.width / 2.0).max() else 0.0) + margin
+  for edit slot in slots { slot.x -= left }
+  right - left
 }
 
 // Puts each page above all of its members, except along the one link that closes a loop.
@@ -145,22 +145,12 @@ fn spread_out(row: [Slot]) -> List<F64> {
 
 fn spacing(row: [Slot], at: Int) -> F64 { (row[at - 1].width + row[at].width) / 2.0 + gap }
 
-fn shorten(name: Str) -> Text {
-  if name.char_count() <= longest_label { return name }
-  var start = ""
-  for char in name.chars {
-    if start.char_count() < longest_label - 1 { start.push_char(char) }
-  }
-
-  "{start.trim()}…"
-}
-
 // This is an estimate, in which Chinese, Japanese and Korean characters are twice as wide.
-fn width_of(label: Str) -> F64 {
+fn width_of(name: Str) -> F64 {
   var width = 28.0
-  for char in label.chars {
+  for char in name.chars {
     width += if char >= '\u{2e80}' { 14.0 } else { 7.0 }
   }
 
-  width
+  min(width, widest_card)
 }

@@ -44,5 +44,3 @@ test "cards stay apart and in view, and each wire joins its own two" (extra: Lis
     expect wire.points.last() == chart.place_of(links[wire.link].parent)
   }
 }
-
-expect shorten("Volcanoes of the Kamchatka Peninsula") == "Volcanoes of the Kamchatka…"

@@ -1,12 +1,15 @@
 // The workbook that's open, and the graph that follows from it.
 import storage
+import extra/undo
 import ./drift
 import ./paste { read_links }
 import ./workbook { Workbook, pair_of }
 
 pub const sample: Str = embed "sample.txt"
 
-live saved = storage.slot("workbook", Workbook(sample))
+// Undo would erase what another tab has done, so the history is dropped when one saves.
+live saved = storage.slot("workbook", Workbook(sample), on.outside_change: @history.clear())
+pub var history = undo.History<Workbook>.new(max_steps: 100)
 
 pub live book = @saved.value
 
@@ -19,3 +22,34 @@ pub live graph = @book.apply_to(@pasted)
 pub fn name_of(page: Int) -> Text { @pasted.pages[page].name }
 
 pub fn link_name(id: Int) -> Text { pair_of(@pasted, id).label() }
+
+// Every change goes through here, to be saved and to be a step for Undo.
+fn change(make_change: pure fn(edit Workbook)) {
+  before = @saved.change(book => {
+    kept = copy book
+    make_change(edit book)
+    kept
+  })
+
+  if before != @book { @history.record(before) }
+}
+
+pub fn undo_change() {
+  var other = copy @book
+  if @history.undo(edit other) { @saved.set(other) }
+}
+
+pub fn redo_change() {
+  var other = copy @book
+  if @history.redo(edit other) { @saved.set(other) }
+}
+
+// Locks an open link, and makes any other open again.
+pub fn toggle_link(id: Int) {
+  link = pair_of(@graph, id)
+  match @graph.links[id].state {
+    :open => change(it => it.lock(link))
+    :locked => change(it => it.unlock(link))
+    :cut => change(it => it.restore(link))
+  }
+}

@@ -1,6 +1,6 @@
 // The curves that stand for links in a chart.
 
-pub const knob_radius = 10.0
+const knob_radius = 10.0
 
 pub data Point { x: F64, y: F64 }
 

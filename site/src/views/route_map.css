@@ -1,21 +1,66 @@
 .route-map { margin: 0; --wire: color-mix(in srgb, var(--muted-foreground) 60%, var(--paper)); }
 .route-map :global(.zoomable-frame) { background: none; }
-.drawing { display: block; width: 100%; height: auto; }
+.drawing {
+  position: relative;
+  container-type: inline-size;
+  width: calc(var(--width) * 1px);
+  max-width: 100%;
+  margin-inline: auto;
+}
+.drawing > * { --unit: calc(100cqw / var(--width)); }
+.drawing > svg { display: block; width: 100%; height: auto; overflow: visible; }
 
 .wire { fill: none; stroke: var(--wire); stroke-width: 1.5; transition: stroke 0.2s; }
 .is-followed { --wire: var(--foreground); stroke-width: 2.5; }
 .drifts { --wire: light-dark(#e8930c, #f5b04c); stroke-width: 5; }
 .wire.is-downward { stroke-dasharray: 1 7; stroke-linecap: round; }
 .wire.is-cut { --wire: var(--cut); stroke-width: 1.5; stroke-dasharray: 3 4; }
+.wire.is-locked { --wire: var(--lock); }
 
-.page-card { text-decoration: none; }
-.page-card rect { fill: var(--card); stroke: var(--wire); }
-.page-card text { fill: var(--foreground); font-size: 13.5px; text-anchor: middle; dominant-baseline: central; }
-.page-card:hover rect { stroke: var(--foreground); stroke-width: 2; }
-.is-end rect { fill: var(--foreground); stroke: var(--foreground); }
-.is-end text { fill: var(--card); font-weight: 700; }
-.is-lost rect { fill: var(--paper); stroke-dasharray: 3 3; }
-.is-lost text { fill: var(--muted-foreground); }
+.knob, .page-card {
+  position: absolute;
+  left: calc(var(--x) * var(--unit));
+  top: calc(var(--y) * var(--unit));
+  translate: -50% -50%;
+}
+
+.knob :global(button) {
+  display: grid;
+  place-items: center;
+  width: calc(20 * var(--unit));
+  height: calc(20 * var(--unit));
+  min-width: 0;
+  min-height: 0;
+  padding: 0;
+  border: 1px solid var(--wire);
+  border-radius: 50%;
+  background: var(--paper);
+}
+.knob :global(svg) { width: calc(11 * var(--unit)); height: calc(11 * var(--unit)); }
+.knob :global(button:hover) { scale: 1.25; }
+.knob :global(button.is-locked) { border-color: var(--lock); background: var(--lock); color: var(--card); }
+.knob :global(button.is-cut) { border-color: var(--cut); }
+
+.page-card {
+  width: calc(var(--card-width) * var(--unit));
+  padding-inline: calc(4 * var(--unit));
+  overflow: hidden;
+  border: 1px solid var(--wire);
+  border-radius: calc(5 * var(--unit));
+  background: var(--card);
+  color: var(--foreground);
+  font-size: calc(13.5 * var(--unit));
+  line-height: calc(26 * var(--unit));
+  text-align: center;
+  text-decoration: none;
+  text-overflow: ellipsis;
+  white-space: nowrap;
+  transition: background 0.2s, color 0.2s;
+}
+.page-card:hover { border-color: var(--foreground); text-decoration: underline; }
+.is-article { border-radius: 99px; }
+.is-lost { border-style: dashed; background: var(--paper); color: var(--muted-foreground); }
+.is-end { border: 1px solid var(--foreground); background: var(--foreground); color: var(--card); font-weight: 700; }
 
 figcaption {
   display: flex;

@@ -1,16 +1,17 @@
 // A drawing of the routes from a page up to a category.
+import icons { Icon }
 import extra/zoomable { Zoomable }
 import ../between { between }
-import ../chart { Card, Chart, card_height, lay_out }
+import ../chart { Card, Chart, lay_out }
 import ../desk
 import ../place
 import ../routes { climb, descend }
 import ../trail { Membership }
 import ../wires { Wire }
+import ./link_button { LinkButton }
 
 // Past this, the drawing would be slow to make and too small to read.
 const most_links = 400
-const least_width = 460.0
 
 pub view RouteMap(ends: Membership) {
   live shown = between(desk.pasted, ends, place.route)
@@ -25,6 +26,7 @@ pub view RouteMap(ends: Membership) {
       <figcaption>
         <span class="key is-followed">"The route told below"</span>
         <span class="key drifts">"The subject drifts"</span>
+        <span><Icon name={icons.lock_open}/>"Click to lock a link that must stay"</span>
         if @shown.left_out > 0 {
           <span>
             "Not drawn: {@shown.left_out.with_noun("category", "categories")} on other routes"
@@ -35,16 +37,15 @@ pub view RouteMap(ends: Membership) {
   </figure>
 }
 
+// The cards and knobs are HTML over the wires, so that they're real links and buttons. The style
+// sheet scales their positions with the drawing.
 view Drawing(ends: Membership, chart: Chart) {
   live above = climb(desk.graph, :standing, ends.page)
-  live width = max(chart.width, least_width)
 
-  <svg
-    class="drawing"
-    viewBox="{(chart.width - @width) / 2.0} 0 {@width} {chart.height}"
-    style.max-height="{chart.height}px"
-  >
-    for wire in chart.wires { <Line wire={wire}/> }
+  <div class="drawing" style.--width={chart.width}>
+    <svg viewBox="0 0 {chart.width} {chart.height}" aria-hidden="true">
+      for wire in chart.wires { <Line wire={wire}/> }
+    </svg>
     for card in chart.cards {
       <PageCard
         card={card}
@@ -52,7 +53,12 @@ view Drawing(ends: Membership, chart: Chart) {
         is_reached={@above.has(card.page)}
       />
     }
-  </svg>
+    for wire in chart.wires {
+      <span class="knob" style.--x={wire.knob.x} style.--y={wire.knob.y}>
+        <LinkButton id={wire.link}/>
+      </span>
+    }
+  </div>
 }
 
 view Line(wire: Wire) {
@@ -67,23 +73,19 @@ view Line(wire: Wire) {
 }
 
 view PageCard(card: Card, is_end: Bool, is_reached: Bool) {
-  // A link that began the view would be an HTML one, which an SVG doesn't draw.
-  <g>
-    <a
-      class="page-card"
-      class.is-end={is_end}
-      class.is-lost={not is_reached}
-      href={place.page_address(card.page)}
-      aria-label={desk.name_of(card.page)}
-    >
-      <rect
-        x={card.at.x - card.width / 2.0}
-        y={card.at.y - card_height / 2.0}
-        width={card.width}
-        height={card_height}
-        rx={if desk.pasted.pages[card.page].is_category { 4 } else { 14 }}
-      />
-      <text x={card.at.x} y={card.at.y}>{card.label}</text>
-    </a>
-  </g>
+  title = desk.pasted.pages[card.page]
+
+  <a
+    class="page-card"
+    class.is-article={not title.is_category}
+    class.is-end={is_end}
+    class.is-lost={not is_reached}
+    style.--x={card.at.x}
+    style.--y={card.at.y}
+    style.--card-width={card.width}
+    href={place.page_address(card.page)}
+    title={title.full()}
+  >
+    {title.name}
+  </a>
 }

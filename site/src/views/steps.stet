@@ -2,6 +2,7 @@
 import icons { Icon }
 import ../desk
 import ../drift { Tie }
+import ./link_button { LinkButton }
 import ./names { PageLink }
 
 pub view Steps(route: [Int]) {
@@ -17,6 +18,7 @@ pub view Steps(route: [Int]) {
             {describe(tie)}
           </small>
         </div>
+        <LinkButton id={id}/>
       </li>
     }
   </ol>

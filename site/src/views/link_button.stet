@@ -1,0 +1,31 @@
+// The button that shows a link's state, and locks, unlocks or restores it.
+import icons { Icon }
+import ../desk
+import ../graph { State }
+
+pub view LinkButton(id: Int) {
+  state = desk.graph.links[id].state
+
+  <button
+    class="ghost icon small is-{state.name}"
+    aria-label={action_label(id)}
+    title={action_label(id)}
+    on.click={desk.toggle_link(id)}
+  >
+    <Icon name={state_icon(state)}/>
+  </button>
+}
+
+pub fn action_label(id: Int) -> Text { "{verb(desk.graph.links[id].state)} {desk.link_name(id)}" }
+
+table verb(state: State) -> Str {
+  :open   => "Lock"
+  :locked => "Unlock"
+  :cut    => "Restore"
+}
+
+pub table state_icon(state: State) -> icons.Drawing {
+  :open   => icons.lock_open
+  :locked => icons.lock
+  :cut    => icons.rotate_ccw
+}
