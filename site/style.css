@@ -51,6 +51,29 @@
 .stage h1 .page-link { font-weight: 700; }
 .stage hgroup p { margin-top: 0.35rem; }
 
+.bench { grid-area: bench; gap: 1.5rem; padding-top: 1.4rem; border-inline-start: 1px solid var(--border); }
+.verdict { --gap: 0.75rem; outline: none; overflow-wrap: anywhere; }
+.verdict h2 { display: flex; gap: 0.5rem; align-items: center; font-size: 1.35rem; }
+.is-cutting { color: var(--cut); }
+.is-held { color: var(--lock); }
+
+.rows { margin: 0; padding: 0; list-style: none; outline: none; }
+.rows li { display: flex; gap: 0.4rem; align-items: center; margin: 0; }
+.rows li:not(:empty) { padding-block: 2px; }
+.rows li > :first-child { flex: 1; min-width: 0; overflow-wrap: anywhere; }
+.hint { margin: 0.2rem 0 0; color: var(--muted-foreground); font-size: 0.8rem; }
+.drift-badge {
+  display: inline-flex;
+  flex: none;
+  gap: 0.15rem;
+  align-items: center;
+  padding: 0 0.4rem;
+  border-radius: 99px;
+  background: var(--drift-wash);
+  color: var(--drift);
+  font-size: 0.72rem;
+  font-weight: 600;
+}
 .eyebrow {
   margin: 0 0 0.5rem;
   color: var(--muted-foreground);

@@ -3,6 +3,7 @@ import site
 import ./desk
 import ./place
 import ./views/question { Question }
+import ./views/verdict { Verdict }
 
 const config = site.Config { base: "./" }
 
@@ -34,5 +35,8 @@ view Page() {
     <main class="stage">
       if place.membership is some(asked) { <Question asked={asked}/> }
     </main>
+    <aside class="bench" aria-label="Cuts">
+      if place.membership is some(asked) { <Verdict asked={asked}/> }
+    </aside>
   </div>
 }

@@ -47,8 +47,9 @@ pub fn remedy(graph: Graph, page: Int, category: Int, suspects: Set<Int>) -> Rem
   if shortest_route(graph, :locked, page, category) is some(route) { return :held(route) }
 
   loads = flow.fill(graph, page, category)
-  cuts = list_cuts(graph, loads, page, category, suspects)
   routes = flow.unpack(graph, loads, page, category)
+  approaches = routes.flat_map(route => approach(graph, loads, route, category, suspects))
+  cuts = list_cuts(graph, loads, page, category, Set.of(approaches))
 
   // The flow's arithmetic isn't proved, so this checks that it found the smallest cuts.
   if not (are_independent(graph, routes, page, category)
@@ -65,13 +66,32 @@ pub fn remedy(graph: Graph, page: Int, category: Int, suspects: Set<Int>) -> Rem
   :cuttable(Proposal { cuts, routes })
 }
 
-// Grows a region of pages from `page` toward the category. Each cut is the links that leave it.
+// The part of a route that comes before its first suspect that has no way round it.
+fn approach(
+  graph: Graph,
+  loads: [Int],
+  route: [Int],
+  category: Int,
+  suspects: Set<Int>,
+) -> List<Int> {
+  for at, id in route {
+    if not suspects.has(id) { continue }
+    round = flow.spread(graph, loads, graph.links[id].child)
+    if not round.has(graph.links[id].parent) and not round.has(category) { return route[..at] }
+  }
+
+  []
+}
+
+// Grows a region of pages from `page` toward the category. Each cut is the links that leave it. The
+// approaches are passed first, so that one cut gathers the suspects and goes no further than it
+// must.
 fn list_cuts(
   graph: Graph,
   loads: [Int],
   page: Int,
   category: Int,
-  suspects: Set<Int>,
+  approaches: Set<Int>,
 ) -> List<List<Int>> {
   proved require not flow.spread(graph, loads, page).has(category)
   claim result.size > 0 and every cut in result { is_cut(graph, cut, page, category) }
@@ -87,8 +107,7 @@ fn list_cuts(
     cuts.push(cut)
     if cuts.size == most_choices { return cuts }
 
-    // Suspects are passed last, so that some cut gathers them from all the routes.
-    exits = cut.sorted_by(id => suspects.has(id))
+    exits = cut.sorted_by(id => not approaches.has(id))
     beyond = first_way_on(graph, loads, exits, category) else return cuts
     add_all(edit region, beyond)
   }

@@ -28,6 +28,11 @@ test "some cut gathers the suspects of both routes" {
   expect cuts_of(links, suspects: [1, 2]).has([1, 2])
 }
 
+test "a route with no suspect is cut next to the page" {
+  links = [link(0, 3), link(0, 4), link(3, 6), link(4, 6)]
+  expect cuts_of(links, suspects: [3]) == [[0, 1], [0, 3], [2, 3]]
+}
+
 test "the shortest route is given up when it blocks two others" {
   ends = [(0, 1), (1, 2), (2, 7), (1, 3), (3, 4), (4, 7), (0, 5), (5, 6), (6, 2)]
   pages = List.filled_by(8, page => Title { name: "{page}", is_category: page > 0 })

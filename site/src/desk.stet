@@ -1,9 +1,11 @@
 // The workbook that's open, and the graph that follows from it.
 import storage
 import extra/undo
+import ./cuts { Remedy, remedy }
 import ./drift
 import ./paste { read_links }
-import ./workbook { Workbook, pair_of }
+import ./trail { Membership }
+import ./workbook { Pair, Workbook, pair_of }
 
 pub const sample: Str = embed "sample.txt"
 
@@ -17,11 +19,22 @@ pub live book = @saved.value
 live text = @book.text
 pub live pasted = read_links(@text).graph
 pub live ties = drift.ties(@pasted)
+live drifting = Set.of(List.filled_by(@ties.size, id => id).filter(id => @ties[id] == :drift))
 pub live graph = @book.apply_to(@pasted)
 
 pub fn name_of(page: Int) -> Text { @pasted.pages[page].name }
 
 pub fn link_name(id: Int) -> Text { pair_of(@pasted, id).label() }
+
+pub fn titles_of(membership: Membership) -> Pair {
+  Pair { page: @pasted.pages[membership.page], category: @pasted.pages[membership.category] }
+}
+
+pub fn is_wrong(membership: Membership) -> Bool { @book.wrong.has(titles_of(membership)) }
+
+pub fn remedy_for(membership: Membership) -> Remedy {
+  remedy(@graph, membership.page, membership.category, @drifting)
+}
 
 // Every change goes through here, to be saved and to be a step for Undo.
 fn change(make_change: pure fn(edit Workbook)) {
@@ -53,3 +66,19 @@ pub fn toggle_link(id: Int) {
     :cut => change(it => it.restore(link))
   }
 }
+
+pub fn lock_all(ids: [Int]) {
+  links = ids.map(id => pair_of(@graph, id))
+  change(it => {
+    for link in links { it.lock(link) }
+  })
+}
+
+pub fn cut_all(ids: [Int]) {
+  links = ids.map(id => pair_of(@graph, id))
+  change(it => it.cut_links(links))
+}
+
+pub fn mark_wrong(membership: Pair) { change(it => it.mark_wrong(membership)) }
+
+pub fn unmark(membership: Pair) { change(it => it.unmark(membership)) }

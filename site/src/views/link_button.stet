@@ -1,5 +1,6 @@
 // The button that shows a link's state, and locks, unlocks or restores it.
 import icons { Icon }
+import ./names { DriftBadge }
 import ../desk
 import ../graph { State }
 
@@ -28,4 +29,12 @@ pub table state_icon(state: State) -> icons.Drawing {
   :open   => icons.lock_open
   :locked => icons.lock
   :cut    => icons.rotate_ccw
+}
+
+pub view LinkRow(id: Int) {
+  <li>
+    <span class="link-name">{desk.link_name(id)}</span>
+    if desk.ties[id] == :drift { <DriftBadge/> }
+    <LinkButton id={id}/>
+  </li>
 }

@@ -13,3 +13,9 @@ pub view PageIcon(page: Int) {
     name={if desk.pasted.pages[page].is_category { icons.folder } else { icons.file_text }}
   />
 }
+
+pub view DriftBadge() {
+  <span class="drift-badge" title="The subject drifts at this link">
+    <Icon name={icons.zap}/>"drift"
+  </span>
+}

@@ -13,6 +13,7 @@
 .wire { fill: none; stroke: var(--wire); stroke-width: 1.5; transition: stroke 0.2s; }
 .is-followed { --wire: var(--foreground); stroke-width: 2.5; }
 .drifts { --wire: light-dark(#e8930c, #f5b04c); stroke-width: 5; }
+.is-proposed { --wire: var(--cut); stroke-width: 5; stroke-dasharray: 4 3; }
 .wire.is-downward { stroke-dasharray: 1 7; stroke-linecap: round; }
 .wire.is-cut { --wire: var(--cut); stroke-width: 1.5; stroke-dasharray: 3 4; }
 .wire.is-locked { --wire: var(--lock); }
@@ -40,6 +41,23 @@
 .knob :global(button:hover) { scale: 1.25; }
 .knob :global(button.is-locked) { border-color: var(--lock); background: var(--lock); color: var(--card); }
 .knob :global(button.is-cut) { border-color: var(--cut); }
+
+/* The scissors cover the lock button until someone reaches for it. */
+.snip {
+  position: absolute;
+  inset: calc(-4 * var(--unit));
+  display: grid;
+  place-items: center;
+  border-radius: 50%;
+  background: var(--cut);
+  box-shadow: 0 0 0 calc(4 * var(--unit)) color-mix(in srgb, var(--cut) 22%, transparent);
+  color: var(--card);
+  pointer-events: none;
+  transition: opacity 0.15s, scale 0.25s;
+  @starting-style { scale: 0.3; }
+}
+.snip :global(svg) { scale: 1.5; }
+.knob:is(:hover, :has(:focus-visible)) .snip { opacity: 0.15; }
 
 .page-card {
   width: calc(var(--card-width) * var(--unit));
@@ -73,3 +91,4 @@ figcaption {
 figcaption span { display: flex; gap: 0.35rem; align-items: center; }
 .key::before { content: ""; width: 1.2rem; border-top: 2.5px solid var(--wire); }
 .key.drifts::before { border-top-width: 5px; }
+.key.is-proposed::before { border-top: 5px dotted var(--cut); }

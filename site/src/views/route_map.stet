@@ -5,6 +5,7 @@ import ../between { between }
 import ../chart { Card, Chart, lay_out }
 import ../desk
 import ../place
+import ../plan
 import ../routes { climb, descend }
 import ../trail { Membership }
 import ../wires { Wire }
@@ -14,7 +15,7 @@ import ./link_button { LinkButton }
 const most_links = 400
 
 pub view RouteMap(ends: Membership) {
-  live shown = between(desk.pasted, ends, place.route)
+  live shown = between(desk.pasted, ends, place.route + plan.evidence)
 
   <figure class="route-map">
     if @shown.links.size > most_links {
@@ -26,6 +27,7 @@ pub view RouteMap(ends: Membership) {
       <figcaption>
         <span class="key is-followed">"The route told below"</span>
         <span class="key drifts">"The subject drifts"</span>
+        if not plan.cut.is_empty() { <span class="key is-proposed">"Proposed cut"</span> }
         <span><Icon name={icons.lock_open}/>"Click to lock a link that must stay"</span>
         if @shown.left_out > 0 {
           <span>
@@ -40,7 +42,7 @@ pub view RouteMap(ends: Membership) {
 // The cards and knobs are HTML over the wires, so that they're real links and buttons. The style
 // sheet scales their positions with the drawing.
 view Drawing(ends: Membership, chart: Chart) {
-  live above = climb(desk.graph, :standing, ends.page)
+  live above = climb(desk.graph, :standing_but(plan.cut), ends.page)
 
   <div class="drawing" style.--width={chart.width}>
     <svg viewBox="0 0 {chart.width} {chart.height}" aria-hidden="true">
@@ -56,6 +58,7 @@ view Drawing(ends: Membership, chart: Chart) {
     for wire in chart.wires {
       <span class="knob" style.--x={wire.knob.x} style.--y={wire.knob.y}>
         <LinkButton id={wire.link}/>
+        if plan.cut.has(wire.link) { <span class="snip"><Icon name={icons.scissors}/></span> }
       </span>
     }
   </div>
@@ -66,6 +69,7 @@ view Line(wire: Wire) {
     class="wire is-{desk.graph.links[wire.link].state.name}"
     class.drifts={desk.ties[wire.link] == :drift}
     class.is-followed={place.route.has(wire.link)}
+    class.is-proposed={plan.cut.has(wire.link)}
     class.is-downward={wire.is_downward}
     d={wire.path()}
     data-link={desk.link_name(wire.link)}

@@ -1,0 +1,45 @@
+// What to do about the membership on show, once she has marked it as wrong.
+import ./cuts { Proposal, Remedy }
+import ./desk
+import ./place
+import ./preview
+import ./survey { count_drifts }
+import ./trail { Membership }
+
+pub live remedy: Remedy? = if place.membership is some(asked) and desk.is_wrong(asked) {
+  desk.remedy_for(asked)
+} else {
+  none
+}
+
+pub live proposal = if @remedy is some(:cuttable(found)) {
+  found
+} else {
+  Proposal { cuts: [], routes: [] }
+}
+
+// The other articles that each of the proposal's cuts would take out of the category.
+pub live leavers: List<List<Int>> = if place.membership is some(asked) {
+  @proposal.cuts.map(links => preview.other_leavers(desk.graph, links, asked.page, asked.category))
+} else {
+  []
+}
+
+// Her pick is remembered by its links, so it outlasts a lock elsewhere, but not one that rules it
+// out.
+var picked: (Membership?, List<Int>) = (none, [])
+
+// Until she picks, the cut with the most drifts in it is shown, and of those the nearest to the
+// page.
+pub live cut: List<Int> = @proposal.cuts.first_where(links => @picked == (place.membership, links))
+  else @proposal.cuts.min_by(links => -count_drifts(desk.ties, links))
+  else []
+
+pub fn pick(links: List<Int>) { @picked = (place.membership, links) }
+
+// The links that the remedy is about, which the map has to show.
+pub live evidence: List<Int> = if @remedy is some(:held(route)) {
+  route
+} else {
+  @proposal.routes.flat_map(route => route)
+}

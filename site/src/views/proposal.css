@@ -1,0 +1,29 @@
+.proposed { padding: 0.25rem 0.4rem 0.25rem 0.7rem; border-radius: var(--radius); background: var(--cut-wash); }
+
+.choices { display: flex; gap: 3px; overflow-x: auto; }
+.choice {
+  display: flex;
+  flex: 1 0 1.4rem;
+  flex-direction: column;
+  gap: 2px;
+  align-items: center;
+  justify-content: end;
+  padding: 0;
+  border-radius: 0;
+  outline-offset: -2px;
+  color: var(--muted-foreground);
+  font-size: 0.75rem;
+}
+.bar { width: 100%; border-radius: 3px 3px 0 0; background: color-mix(in srgb, currentColor 30%, transparent); }
+.choice:hover { color: var(--cut); }
+.choice[aria-pressed="true"] { color: var(--cut); font-weight: 700; }
+.choice[aria-pressed="true"] .bar { background: var(--cut); }
+.ends { display: flex; gap: 1rem; justify-content: space-between; }
+
+.leavers { max-height: 10.3rem; overflow-y: auto; }
+.leaver button { min-height: 1.6rem; color: var(--lock); }
+.leaver :global(.page-link) { font-weight: 400; }
+
+details { padding: 0; border: 0; }
+summary { padding-block: 0; font-size: 0.85rem; }
+.why ol { margin: 0; padding-inline-start: 1.2rem; }

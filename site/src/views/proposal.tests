@@ -1,0 +1,99 @@
+import test_tabs { BrowserTab, css, open_tab }
+
+with test_tabs
+
+fn open_marked() -> BrowserTab {
+  tab = open_tab("/")
+  tab.click("Mark as wrong")
+  tab
+}
+
+fn proposed(tab: BrowserTab) -> List<Text> { tab.texts(css(".proposed .link-name")) }
+
+fn lock_proposed(tab: BrowserTab, link: Str) {
+  tab.click(css(".proposed [aria-label='Lock {link}']"))
+}
+
+test "marking a membership proposes a cut, and previews who else would leave" {
+  tab = open_marked()
+  expect proposed(tab) == ["Teaspoon → Spoons", "Tea → Crops of volcanic soil"]
+  expect tab.count(css(".wire.is-proposed")) == 2 and tab.count(css(".wire.is-cut")) == 0
+  expect tab.count(css(".is-proposed[data-link='Teaspoon → Spoons']")) == 1
+  expect tab.texts(css(".leaver a"))
+    == ["Boston Tea Party", "Earl Grey", "Masala chai", "Samovar", "Tea", "Tea cosy", "Teapot"]
+  expect tab.is_visible("7 other articles would leave")
+  expect tab.is_visible("Volcanoes would go from 31 articles to 23.")
+  tab.click("Teaspoon would also leave 14 other categories")
+  expect tab.has_text(css(".losses"), "Spoons · Cutlery · Kitchen utensils · Blades · Silverware")
+}
+
+test "every equally small cut shows how many it takes along" {
+  tab = open_marked()
+  expect tab.texts(css(".choice")) == ["0", "3", "7", "9", "23", "25", "26", "26", "26"]
+  tab.click("Choice 4 takes 9 others")
+  expect proposed(tab) == ["Spoons → Cutlery", "Tea → Crops of volcanic soil"]
+
+  // The spork is also a fork, and the apostle spoon is silverware, so both stay.
+  expect tab.texts(css(".leaver a")) == [
+    "Boston Tea Party", "Earl Grey", "Lovespoon", "Masala chai", "Samovar", "Soup spoon", "Tea",
+    "Tea cosy", "Teapot",
+  ]
+  tab.click("Choice 1 takes 0 others")
+  expect tab.is_visible("No other article would leave") and tab.count(css(".leaver")) == 0
+}
+
+test "a pick outlasts a lock elsewhere, but not a lock on one of its links" {
+  tab = open_marked()
+  tab.click("Choice 2 takes 3 others")
+  tab.click(css(".knob [aria-label='Lock Teaspoon → Teaware']"))
+  expect proposed(tab) == ["Teaspoon → Spoons", "Teaware → Tea"]
+  lock_proposed(tab, "Teaspoon → Spoons")
+  expect proposed(tab) == ["Spoons → Cutlery", "Tea → Crops of volcanic soil"]
+}
+
+test "locking the sound links drives the cut to the three drifts" {
+  tab = open_marked()
+  lock_proposed(tab, "Teaspoon → Spoons")
+  lock_proposed(tab, "Spoons → Cutlery")
+  tab.click("Keep Basalt")
+  expect proposed(tab)
+    == ["Tea → Crops of volcanic soil", "Blades → Obsidian", "Silver → Volcanic ores"]
+  expect tab.is_visible("Cutting 3 links ends it")
+  expect tab.is_visible("Volcanoes would go from 31 articles to 11.")
+  tab.click("Why not fewer?")
+  expect tab.texts(css(".why li")).sorted() == [
+    "Teaspoon → Spoons → Cutlery → Blades → Obsidian → Volcanic glass → Volcanic rocks → Volcanoes",
+    "Teaspoon → Spoons → Cutlery → Silverware → Silver → Volcanic ores → Volcanic rocks → Volcanoes",
+    "Teaspoon → Teaware → Tea → Crops of volcanic soil → Volcanic soil → Volcanic ash → Volcanic eruptions → Volcanoes",
+  ]
+}
+
+test "the page says so when locked links alone connect the two" {
+  tab = open_tab("/?path=Spork|Category:Spoons|Category:Cutlery")
+  tab.click("Mark as wrong")
+  tab.click(css(".knob [aria-label='Lock Spork → Forks']"))
+  tab.click(css(".knob [aria-label='Lock Forks → Cutlery']"))
+  expect tab.has_text(css(".verdict"), "Locked links alone connect Spork to Cutlery.")
+  expect tab.texts(css(".verdict .link-name")) == ["Spork → Forks", "Forks → Cutlery"]
+  expect tab.count(css(".wire.is-proposed")) == 0 and not tab.is_visible("Cut 2 links")
+  tab.click(css(".verdict [aria-label='Unlock Forks → Cutlery']"))
+  expect proposed(tab) == ["Spork → Spoons", "Forks → Cutlery"] and tab.is_visible("Cut 2 links")
+}
+
+test "cutting ends the membership, and restoring a link brings it back by that route" {
+  tab = open_marked()
+  tab.click("Cut 2 links")
+  expect tab.texts(css(".answer")) == ["It isn’t any more. Every route has been cut."]
+  expect tab.is_visible("Teaspoon is no longer under Volcanoes.")
+  tab.click(css(".knob [aria-label='Restore Tea → Crops of volcanic soil']"))
+  expect tab.texts(css(".step p"))[0] == "Teaspoon is in Teaware"
+  expect proposed(tab) == ["Tea → Crops of volcanic soil"]
+}
+
+test "one Undo takes back a whole cut" {
+  tab = open_marked()
+  tab.click("Cut 2 links")
+  expect tab.count(css(".wire.is-cut")) == 2
+  tab.click("Undo")
+  expect tab.count(css(".wire.is-cut")) == 0 and proposed(tab).size == 2
+}

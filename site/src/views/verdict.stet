@@ -1,0 +1,41 @@
+// Lets her mark a membership as wrong, and then says what would end it.
+import icons { Icon }
+import ../desk
+import ../plan
+import ../routes { shortest_route }
+import ../trail { Membership }
+import ./link_button { LinkRow }
+import ./proposal { ProposedCut }
+
+pub view Verdict(asked: Membership) {
+  live is_filed = shortest_route(desk.graph, :standing, asked.page, asked.category) is not none
+
+  (page, category) = (desk.name_of(asked.page), desk.name_of(asked.category))
+
+  <section class="verdict stack" tabindex="-1">
+    match plan.remedy {
+      some(:cuttable(_)) => <ProposedCut asked={asked}/>
+      some(:held(route)) => {
+        <h2 class="is-held"><Icon name={icons.lock}/>"No cut can end it"</h2>
+        <p>"Locked links alone connect {page} to {category}. Unlock one of these to go on."</p>
+        <ul class="rows">
+          for id in route { <LinkRow id={id}/> }
+        </ul>
+      }
+      none if @is_filed => {
+        <h2>"Does it belong there?"</h2>
+        <p class="muted">
+          "If {page} has no business under {category}, mark it. You’ll see the fewest links to cut, "
+          "and what else would leave, before anything changes."
+        </p>
+        <button class="primary" on.click={desk.mark_wrong(desk.titles_of(asked))}>
+          <Icon name={icons.flag}/>"Mark as wrong"
+        </button>
+      }
+      else => {
+        <h2 class="success"><Icon name={icons.circle_check}/>"Ended"</h2>
+        <p>"{page} is no longer under {category}."</p>
+      }
+    }
+  </section>
+}
