@@ -54,6 +54,8 @@
 .bench { grid-area: bench; gap: 1.5rem; padding-top: 1.4rem; border-inline-start: 1px solid var(--border); }
 .verdict { --gap: 0.75rem; outline: none; overflow-wrap: anywhere; }
 .verdict h2 { display: flex; gap: 0.5rem; align-items: center; font-size: 1.35rem; }
+.worklist [role="tabpanel"] { padding-top: 0.5rem; }
+.handouts { --gap: 0.4rem; margin-top: 0.6rem; }
 .is-cutting { color: var(--cut); }
 .is-held { color: var(--lock); }
 

@@ -1,9 +1,11 @@
 import icons { Icon }
 import site
+import widgets/toasts
 import ./desk
 import ./place
 import ./views/question { Question }
 import ./views/verdict { Verdict }
+import ./views/worklist { Worklist }
 
 const config = site.Config { base: "./" }
 
@@ -37,6 +39,8 @@ view Page() {
     </main>
     <aside class="bench" aria-label="Cuts">
       if place.membership is some(asked) { <Verdict asked={asked}/> }
+      <Worklist/>
     </aside>
+    <toasts.ToastList/>
   </div>
 }

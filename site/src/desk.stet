@@ -30,6 +30,13 @@ pub fn titles_of(membership: Membership) -> Pair {
   Pair { page: @pasted.pages[membership.page], category: @pasted.pages[membership.category] }
 }
 
+pub fn membership_of(pair: Pair) -> Membership? {
+  Membership {
+    page: try @pasted.pages.find(pair.page),
+    category: try @pasted.pages.find(pair.category),
+  }
+}
+
 pub fn is_wrong(membership: Membership) -> Bool { @book.wrong.has(titles_of(membership)) }
 
 pub fn remedy_for(membership: Membership) -> Remedy {

@@ -70,6 +70,10 @@ pub fn Graph.neighbors(self, page: Int, direction: Direction) -> List<Int> {
   @links_from(page, direction).map(id => @links[id].end(direction))
 }
 
+pub fn Graph.links_that_are(self, state: State) -> List<Int> {
+  List.filled_by(@links.size, id => id).filter(id => @links[id].state == state)
+}
+
 // Which links a route may use.
 pub type Using =
   | pasted  // All of them, even those that have been cut.

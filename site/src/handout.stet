@@ -1,0 +1,30 @@
+// The texts that she takes back to the encyclopedia.
+import ./graph { Graph, Title }
+
+// A wikitext list of the edits that make her cuts.
+pub fn edit_list(graph: Graph) -> Text {
+  var text = ""
+  for id in graph.links_that_are(:cut) {
+    (child, parent) = (graph.pages[graph.links[id].child], graph.pages[graph.links[id].parent])
+    text.add("* Remove [[:{child.full()}]] from [[:{parent.full()}]]\n")
+  }
+
+  text
+}
+
+// The links that haven't been cut, in a form that can be pasted again.
+pub fn remaining_links(graph: Graph) -> Text {
+  var text = ""
+  for link in graph.links {
+    if link.state == :cut { continue }
+    text.add("{at_line_start(graph.pages[link.child])} [[{graph.pages[link.parent].full()}]]\n")
+  }
+
+  text
+}
+
+// A colon stops an article's name from being read as a comment or a category.
+fn at_line_start(title: Title) -> Text {
+  may_mislead = not title.is_category and (title.name.starts_with("#") or title.name.has(':'))
+  if may_mislead { ":{title.name}" } else { title.full() }
+}

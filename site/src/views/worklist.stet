@@ -1,0 +1,114 @@
+// All that she has marked, locked and cut.
+import browser
+import icons { Icon }
+import widgets/tabs
+import widgets/toasts
+import ../desk
+import ../handout
+import ../place
+import ../routes { shortest_route }
+import ../trail { Membership, Trail }
+import ../workbook { Pair }
+import ./link_button { LinkRow }
+
+table Sheet | label: Str | when_empty: Str {
+  wrong     | "Wrong"    | "Memberships that you mark as wrong are listed here."
+  locked    | "Locked"   | "Lock a link that must stay, and no cut will include it."
+  cut       | "Cut"      | "Links that you cut are listed here, as edits to make on the wiki."
+}
+
+pub view Worklist() {
+  var sheet = Sheet.wrong
+  live locked = desk.graph.links_that_are(:locked)
+  live cut = desk.graph.links_that_are(:cut)
+
+  fn size_of(which: Sheet) -> Int {
+    match which {
+      :wrong => desk.book.wrong.size
+      :locked => @locked.size
+      :cut => @cut.size
+    }
+  }
+
+  <section class="worklist">
+    <tabs.Tabs
+      id="worklist"
+      aria-label="Your decisions"
+      items={Sheet.all}
+      selected={@sheet}
+      on.select={@sheet = value}
+    >
+      view label(tab) { "{tab.label} ({size_of(tab)})" }
+    </tabs.Tabs>
+    <tabs.Panel id="worklist">
+      if size_of(@sheet) == 0 { <p class="hint">{@sheet.when_empty}</p> }
+      <ul class="rows" tabindex="-1">
+        match @sheet {
+          :wrong => for pair in desk.book.wrong key "{pair.page.full()}|{pair.category.name}" {
+            <WrongRow pair={pair}/>
+          }
+          :locked => for id in @locked { <LinkRow id={id}/> }
+          :cut => for id in @cut { <LinkRow id={id}/> }
+        }
+      </ul>
+      if @sheet == :cut and not @cut.is_empty() { <Handouts/> }
+    </tabs.Panel>
+  </section>
+}
+
+view WrongRow(pair: Pair) {
+  live membership = desk.membership_of(pair)
+  live trail = if @membership is some(found) { trail_for(found) } else { none }
+
+  <li>
+    if @membership is some(membership) and @trail is some(trail) {
+      <a class="page-link" href={place.address_of(trail)}>{pair.label()}</a>
+      match desk.remedy_for(membership) {
+        :ended => <span class="badge success">"Ended"</span>
+        :held(_) => <span class="badge primary">"Held by locks"</span>
+        :cuttable(proposal) => <span class="badge danger">"{proposal.cuts[0].size} to cut"</span>
+      }
+    } else {
+      <span class="muted">{pair.label()}</span>
+      <span class="badge">"Not in these links"</span>
+    }
+    <button
+      class="ghost icon small"
+      aria-label="Unmark {pair.label()}"
+      title="Unmark"
+      on.click={desk.unmark(pair)}
+    >
+      <Icon name={icons.x}/>
+    </button>
+  </li>
+}
+
+// This may use links that have been cut, so that she can look at a membership that she has ended.
+fn trail_for(membership: Membership) -> Trail? {
+  links = try shortest_route(desk.pasted, :pasted, membership.page, membership.category)
+  Trail { start: membership.page, direction: :up, links }
+}
+
+view Handouts() {
+  action copy_edits() {
+    skip if running
+
+    if await Clipboard.write(handout.edit_list(desk.graph)) {
+      toasts.show("The edits are copied, as wikitext.", kind: :success)
+    } else {
+      toasts.show("This browser wouldn’t copy them.", kind: :error)
+    }
+  }
+
+  <div class="row handouts">
+    <button class="small" on.click={copy_edits()}>
+      <Icon name={icons.copy_icon}/>"Copy the edits"
+    </button>
+    <button
+      class="small"
+      on.click={Files.download(File([handout.remaining_links(desk.graph)], "category-links.txt"))}
+    >
+      <Icon name={icons.download}/>"Download what’s left"
+    </button>
+  </div>
+}
