@@ -45,12 +45,13 @@
 .wordmark svg { color: var(--drift); }
 
 .stage, .browser, .bench { display: flex; flex-direction: column; gap: 1rem; padding: 1rem; overflow-y: auto; }
-.stage > *, .bench > * { flex: none; }
+.stage > *, .browser > *, .bench > * { flex: none; }
 .stage { grid-area: stage; padding: 1.25rem 1.5rem; background: var(--paper); }
 .stage h1 { font-size: clamp(1.5rem, 2.3vw, 2.3rem); font-weight: 400; line-height: 1.2; overflow-wrap: anywhere; }
 .stage h1 .page-link { font-weight: 700; }
 .stage hgroup p { margin-top: 0.35rem; }
 
+.browser { grid-area: browser; border-inline-end: 1px solid var(--border); }
 .bench { grid-area: bench; gap: 1.5rem; padding-top: 1.4rem; border-inline-start: 1px solid var(--border); }
 .verdict { --gap: 0.75rem; outline: none; overflow-wrap: anywhere; }
 .verdict h2 { display: flex; gap: 0.5rem; align-items: center; font-size: 1.35rem; }

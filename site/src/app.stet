@@ -3,6 +3,7 @@ import site
 import widgets/toasts
 import ./desk
 import ./place
+import ./views/explorer { Explorer }
 import ./views/question { Question }
 import ./views/verdict { Verdict }
 import ./views/worklist { Worklist }
@@ -41,6 +42,9 @@ view Page() {
       if place.membership is some(asked) { <Verdict asked={asked}/> }
       <Worklist/>
     </aside>
+    <nav class="browser" aria-label="Browse">
+      if place.trail is some(trail) { <Explorer trail={trail}/> }
+    </nav>
     <toasts.ToastList/>
   </div>
 }

@@ -26,3 +26,5 @@ fn route_to_explain() -> List<Int> {
 pub fn address_of(to: Trail) -> Href { "?path={to.path(desk.pasted)}&going={to.direction.name}" }
 
 pub fn page_address(page: Int) -> Href { address_of(trail_at(desk.pasted, page)) }
+
+pub fn go(to: Trail) { router.push(address_of(to)) }

@@ -20,6 +20,12 @@ pub fn Trail.route(self) -> List<Int> {
   if @direction == :up { @links } else { @links.reversed() }
 }
 
+// The same links, followed from the other end.
+pub fn Trail.turned_round(self, graph: Graph) -> Trail {
+  direction = if @direction == :up { Direction.down } else { Direction.up }
+  Trail { start: @pages(graph)[@links.size], direction, links: @links.reversed() }
+}
+
 // The membership that the trail explains, once it has gone anywhere.
 pub fn Trail.membership(self, graph: Graph) -> Membership? {
   route = @route()
