@@ -65,6 +65,8 @@
 .rows li:not(:empty) { padding-block: 2px; }
 .rows li > :first-child { flex: 1; min-width: 0; overflow-wrap: anywhere; }
 .hint { margin: 0.2rem 0 0; color: var(--muted-foreground); font-size: 0.8rem; }
+.drift-names { display: inline-flex; gap: 0.3rem; align-items: center; color: var(--drift); white-space: normal; }
+.drift-names svg { flex: none; }
 .drift-badge {
   display: inline-flex;
   flex: none;

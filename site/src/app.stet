@@ -4,6 +4,7 @@ import widgets/toasts
 import ./desk
 import ./place
 import ./views/explorer { Explorer }
+import ./views/overview { Overview }
 import ./views/question { Question }
 import ./views/verdict { Verdict }
 import ./views/worklist { Worklist }
@@ -36,7 +37,11 @@ view Page() {
       </div>
     </header>
     <main class="stage">
-      if place.membership is some(asked) { <Question asked={asked}/> }
+      if place.membership is some(asked) {
+        <Question asked={asked}/>
+      } else if place.trail is some(trail) {
+        <Overview key={"{trail.start} {trail.direction.name}"} trail={trail}/>
+      }
     </main>
     <aside class="bench" aria-label="Cuts">
       if place.membership is some(asked) { <Verdict asked={asked}/> }

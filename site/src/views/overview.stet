@@ -1,0 +1,72 @@
+// Every category above a page, or every article below it.
+import fields
+import icons { Icon }
+import extra/data_table
+import ../desk
+import ../place
+import ../survey { relatives }
+import ../trail { Trail }
+import ./names { PageLink }
+
+// `at` is the row's position among the relatives.
+data Line { at: Int, name: Text, drifts: Text, links: Int }
+Line is fields.Fields
+
+pub view Overview(trail: Trail) {
+  live is_up = trail.direction == :up
+  live listed = relatives(desk.graph, desk.ties, trail.start, trail.direction)
+  live lines = List.filled_by(@listed.size, at => line_for(at, @listed[at]))
+  live columns = [
+    data_table.column("name", if @is_up { "Category" } else { "Article" }),
+    data_table.column("drifts", "Drifts on its shortest route"),
+    data_table.column("links", "Links", numeric: true),
+  ]
+  live table = data_table.table(@lines, line => line.name, @columns)
+
+  <hgroup>
+    if @is_up {
+      <h1>"Where is "<PageLink page={trail.start}/>" filed?"</h1>
+    } else {
+      <h1>"What’s filed under "<PageLink page={trail.start}/>"?"</h1>
+    }
+    <p class="answer">{summary(@listed, @is_up)}</p>
+  </hgroup>
+  if not @listed.is_empty() {
+    <data_table.DataTable table={@table} label={if @is_up { "Categories" } else { "Articles" }}>
+      view cell(line, field) {
+        match field {
+          "name" => {
+            relative = @listed.get(line.at) else return
+            <a class="row-link page-link" href={place.address_of(relative.trail)}>{line.name}</a>
+          }
+          "drifts" => if not line.drifts.is_empty() {
+            <span class="drift-names"><Icon name={icons.zap}/>{line.drifts}</span>
+          }
+          else => "{line.links}"
+        }
+      }
+    </data_table.DataTable>
+  }
+}
+
+fn line_for(at: Int, relative: survey.Relative) -> Line {
+  links = relative.trail.links
+  drifts = links.filter(id => desk.ties[id] == :drift).map(id => desk.link_name(id)).join("; ")
+  Line { at, name: desk.name_of(relative.page), drifts, links: links.size }
+}
+
+fn summary(listed: [survey.Relative], is_up: Bool) -> Text {
+  if listed.is_empty() {
+    return if is_up { "It isn’t under any category." } else { "No article is under it." }
+  }
+
+  total = if is_up {
+    listed.size.with_noun("category", "categories")
+  } else {
+    listed.size.with_noun("article", "articles")
+  }
+
+  direct = listed.count(relative => relative.trail.links.size == 1)
+  inherited = listed.size - direct
+  "{total}: {direct.with_commas()} direct and {inherited.with_commas()} inherited. Pick one to ask why."
+}
