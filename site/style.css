@@ -34,7 +34,9 @@
   border-bottom: 1px solid var(--border);
 }
 .masthead .end { --gap: 0.25rem; margin-inline-start: auto; }
+.masthead input { flex: 0 1 22rem; width: 22rem; max-width: 100%; }
 .wordmark {
+  min-width: clamp(18rem, 23vw, 24rem);
   display: flex;
   gap: 0.5rem;
   align-items: center;
@@ -52,6 +54,7 @@
 .stage hgroup p { margin-top: 0.35rem; }
 
 .browser { grid-area: browser; border-inline-end: 1px solid var(--border); }
+.oddities .muted { font-weight: 400; }
 .bench { grid-area: bench; gap: 1.5rem; padding-top: 1.4rem; border-inline-start: 1px solid var(--border); }
 .verdict { --gap: 0.75rem; outline: none; overflow-wrap: anywhere; }
 .verdict h2 { display: flex; gap: 0.5rem; align-items: center; font-size: 1.35rem; }

@@ -4,6 +4,7 @@ import widgets/toasts
 import ./desk
 import ./place
 import ./views/explorer { Explorer }
+import ./views/finder { Finder, Oddities }
 import ./views/overview { Overview }
 import ./views/question { Question }
 import ./views/verdict { Verdict }
@@ -15,6 +16,7 @@ view Page() {
   <div class="desk">
     <header class="masthead">
       <a class="wordmark" href="?"><Icon name={icons.folder_tree}/>"Why Is This Filed Here"</a>
+      <Finder/>
       <div class="row end">
         <button
           class="ghost icon"
@@ -49,6 +51,7 @@ view Page() {
     </aside>
     <nav class="browser" aria-label="Browse">
       if place.trail is some(trail) { <Explorer trail={trail}/> }
+      <Oddities/>
     </nav>
     <toasts.ToastList/>
   </div>

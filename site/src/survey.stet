@@ -41,3 +41,15 @@ pub fn opening_trail(graph: Graph, ties: [Tie]) -> Trail? {
   start = graph.pages.find_where(title => not title.is_category) else 0
   relatives(graph, ties, start, :up).first()?.trail
 }
+
+const most_tops_searched = 8
+
+// The trail down to the most far-fetched article of each of the first few categories that have
+// nothing above them, if the subject drifts on the way.
+pub fn oddities(graph: Graph, ties: [Tie]) -> List<Trail> {
+  var tops = List.filled_by(graph.pages.size, page => page)
+  tops.retain(page => graph.links_from(page, :up).is_empty())
+  tops.truncate(most_tops_searched)
+  oddest = tops.filter_map(top => relatives(graph, ties, top, :down).first())
+  oddest.filter(relative => relative.drifts > 0).map(relative => relative.trail)
+}

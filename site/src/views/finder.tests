@@ -1,0 +1,35 @@
+import test_tabs { css, open_tab, role }
+
+with test_tabs
+
+test "a page is found by part of its name" {
+  tab = open_tab("/")
+  tab.type("Find a page", "OBSID")
+  expect tab.texts(role(:option)) == ["Category:Obsidian", "Obsidian"]
+  tab.type("Find a page", "Category:Hot_drinks")
+  tab.press("enter")
+  expect tab.texts(css("h1")) == ["What’s filed under Hot drinks?"]
+    and tab.value("Find a page") == ""
+}
+
+test "a name that no page has goes nowhere" {
+  tab = open_tab("/")
+  tab.type("Find a page", "Zeppelin")
+  expect tab.is_visible("No page has that in its name.")
+  tab.press("enter")
+  expect tab.texts(css("h1")) == ["Why is Teaspoon filed under Volcanoes?"]
+}
+
+test "the oddest memberships are offered until they're ended" {
+  tab = open_tab("/")
+  expect tab.texts(css(".oddities a")) == [
+    "Teaspoon under Volcanoes",
+    "Croissant under Solar System",
+    "Rubber duck under Siege warfare",
+  ]
+  tab.click("Rubber duck under Siege warfare")
+  expect tab.has_text(css(".answer"), "through 5 links, and the subject drifts at 2 of them.")
+  tab.click("Mark as wrong")
+  tab.click("Cut 1 link")
+  expect tab.texts(css(".oddities a"))[2] == "Baths of Caracalla under Siege warfare"
+}
