@@ -6,6 +6,7 @@ import ./place
 import ./views/explorer { Explorer }
 import ./views/finder { Finder, Oddities }
 import ./views/overview { Overview }
+import ./views/paste_dialog { PasteButton }
 import ./views/question { Question }
 import ./views/verdict { Verdict }
 import ./views/worklist { Worklist }
@@ -36,6 +37,7 @@ view Page() {
         >
           <Icon name={icons.redo_2}/>
         </button>
+        <PasteButton/>
       </div>
     </header>
     <main class="stage">

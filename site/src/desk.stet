@@ -89,3 +89,5 @@ pub fn cut_all(ids: [Int]) {
 pub fn mark_wrong(membership: Pair) { change(it => it.mark_wrong(membership)) }
 
 pub fn unmark(membership: Pair) { change(it => it.unmark(membership)) }
+
+pub fn replace_text(pasted_text: Str) { change(it => it.replace_text(pasted_text)) }

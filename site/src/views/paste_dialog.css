@@ -1,0 +1,12 @@
+.paste { width: 50rem; max-width: calc(100vw - 1.5rem); }
+textarea { field-sizing: fixed; width: 100%; height: 38dvh; max-height: none; font: 0.85rem/1.5 ui-monospace, monospace; }
+.tally { margin-inline-end: auto; }
+.problems {
+  max-height: 7rem;
+  padding: 0.5rem 0.75rem;
+  overflow: auto;
+  border-radius: var(--radius);
+  background: var(--cut-wash);
+  font-size: 0.85rem;
+}
+.problems ul { margin: 0; padding: 0; list-style: none; }

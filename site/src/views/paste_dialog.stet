@@ -1,0 +1,124 @@
+// Where she pastes or edits the links.
+import icons { Icon }
+import uploads
+import widgets/dialog
+import widgets/toasts
+import ../desk
+import ../paste { Reading, read_links }
+
+const most_problems_shown = 20
+
+pub view PasteButton() {
+  var is_open = false
+
+  // A draft outlasts Escape, so that a slip of the hand doesn't lose it. Only Cancel drops it.
+  var draft: Text? = none
+  live text = @draft else desk.book.text
+
+  fn finish() {
+    @draft = none
+    @is_open = false
+  }
+
+  <button on.click={@is_open = true}><Icon name={icons.clipboard_paste}/>"Paste links"</button>
+  if @is_open {
+    <dialog.AlertDialog class="paste" aria-labelledby="paste-heading" on.close={@is_open = false}>
+      <Editor
+        text={@text}
+        on.change={@draft = value}
+        on.cancel={finish()}
+        on.accept={
+          desk.replace_text(@text)
+          finish()
+        }
+      />
+    </dialog.AlertDialog>
+  }
+}
+
+view Editor(text: Str, on.change: Text, on.cancel, on.accept) {
+  live reading = read_links(text)
+
+  action open_file(file: File) {
+    restart if running
+
+    if await Files.read_text(file) is some(content) {
+      await on.change(content)
+    } else {
+      toasts.show("That file isn’t UTF-8 text.", kind: :error)
+    }
+  }
+
+  <div class="stack">
+    <h2 id="paste-heading">"Paste category links"</h2>
+    <p class="muted">
+      "On each line, put a page and then what it’s filed in, as "
+      <code>"Teaspoon > Spoons > Cutlery"</code>
+      ", as "<code>"Teaspoon [[Category:Spoons]]"</code>" or as columns from a spreadsheet. "
+      "If you write "<code>"Category:"</code>" before a name, do so everywhere, since "
+      <code>"Tea"</code>" without it is then an article."
+    </p>
+    <div class="row">
+      <button
+        class="small"
+        on.click={
+          on.change("")
+          Window.focus("links")
+        }
+      >
+        "Clear"
+      </button>
+      <uploads.FileButton
+        class="small"
+        multiple={false}
+        on.files={for file in value { open_file(file) }}
+      >
+        "Open a file"
+      </uploads.FileButton>
+      <button class="small" on.click={on.change(desk.sample)}>"Load the sample"</button>
+    </div>
+    <textarea
+      id="links"
+      aria-label="Links"
+      autofocus
+      spellcheck="false"
+      wrap="off"
+      placeholder="Teaspoon > Spoons > Cutlery"
+      value={text}
+      on.input={on.change(value)}
+    ></textarea>
+    <Problems reading={@reading}/>
+    <footer class="row">
+      <p class="tally muted" role="status">{tally(@reading)}</p>
+      <button on.click={on.cancel()}>"Cancel"</button>
+      <button class="primary" disabled={@reading.graph.links.is_empty()} on.click={on.accept()}>
+        "Use these links"
+      </button>
+    </footer>
+  </div>
+}
+
+view Problems(reading: Reading) {
+  count = reading.problems.size
+
+  if count > 0 {
+    <div class="problems">
+      <strong>"{count.with_noun("line", "lines")} can’t be read, and will be skipped."</strong>
+      <ul>
+        for problem in reading.problems[..min(count, most_problems_shown)] {
+          <li>
+            "Line {problem.line_number}, “{problem.line.first_bytes(60)}”: {problem.fault.advice}"
+          </li>
+        }
+      </ul>
+    </div>
+  }
+}
+
+fn tally(reading: Reading) -> Text {
+  pages = reading.graph.pages
+  links = reading.graph.links.size.with_noun("link", "links")
+  articles = pages.count(title => not title.is_category).with_noun("article", "articles")
+  categories = pages.count(title => title.is_category).with_noun("category", "categories")
+  "{links}, {articles} and {categories}"
+}
