@@ -48,16 +48,16 @@
 
 .stage, .browser, .bench { display: flex; flex-direction: column; gap: 1rem; padding: 1rem; overflow-y: auto; }
 .stage > *, .browser > *, .bench > * { flex: none; }
-.stage { grid-area: stage; padding: 1.25rem 1.5rem; background: var(--paper); }
+.stage { --background: var(--paper); grid-area: stage; padding: 1.25rem 1.5rem; background: var(--paper); }
 .stage h1 { font-size: clamp(1.5rem, 2.3vw, 2.3rem); font-weight: 400; line-height: 1.2; overflow-wrap: anywhere; }
 .stage h1 .page-link { font-weight: 700; }
 .stage hgroup p { margin-top: 0.35rem; }
 
 .browser { grid-area: browser; border-inline-end: 1px solid var(--border); }
 .oddities .muted { font-weight: 400; }
-.bench { grid-area: bench; gap: 1.5rem; padding-top: 1.4rem; border-inline-start: 1px solid var(--border); }
-.verdict { --gap: 0.75rem; outline: none; overflow-wrap: anywhere; }
-.verdict h2 { display: flex; gap: 0.5rem; align-items: center; font-size: 1.35rem; }
+.bench { grid-area: bench; gap: 1.25rem; border-inline-start: 1px solid var(--border); }
+.verdict { --gap: 0.7rem; padding-top: 0.4rem; outline: none; overflow-wrap: anywhere; }
+.verdict h2 { display: flex; gap: 0.5rem; align-items: center; font: 700 1.45rem var(--font-heading); }
 .worklist [role="tabpanel"] { padding-top: 0.5rem; }
 .handouts { --gap: 0.4rem; margin-top: 0.6rem; }
 .is-cutting { color: var(--cut); }
@@ -68,7 +68,7 @@
 .rows li:not(:empty) { padding-block: 2px; }
 .rows li > :first-child { flex: 1; min-width: 0; overflow-wrap: anywhere; }
 .hint { margin: 0.2rem 0 0; color: var(--muted-foreground); font-size: 0.8rem; }
-.drift-names { display: inline-flex; gap: 0.3rem; align-items: center; color: var(--drift); white-space: normal; }
+.drift-names { display: flex; gap: 0.3rem; align-items: center; color: var(--drift); white-space: normal; }
 .drift-names svg { flex: none; }
 .drift-badge {
   display: inline-flex;
@@ -103,4 +103,7 @@
 @media (max-width: 48rem) {
   .desk { grid-template: "masthead" "stage" "bench" "browser" 1fr / minmax(0, 1fr); }
   .stage { padding: 1rem; }
+  .wordmark { width: 100%; }
+  .masthead input { flex: 1; width: 6rem; }
+  .browser, .bench { border-inline: 0; }
 }

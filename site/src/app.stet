@@ -40,7 +40,8 @@ view Page() {
         <PasteButton/>
       </div>
     </header>
-    <main class="stage">
+    // The key starts each new place at the top of its page.
+    <main class="stage" key={place.trail?.path(desk.pasted) else ""}>
       if place.membership is some(asked) {
         <Question asked={asked}/>
       } else if place.trail is some(trail) {

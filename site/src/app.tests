@@ -79,3 +79,12 @@ test "two tabs keep each other's locks, and neither can undo the other's" {
   second.click("Undo")
   expect first.texts(css(".step.is-locked p")) == ["Spoons is in Cutlery"]
 }
+
+test "the page fits a phone" {
+  tab = open_tab("/")
+  tab.resize(390, 800)
+  tab.click("Mark as wrong")
+  expect not tab.overflows_horizontally(css("html"))
+  tab.click(css("h1 a", text: "Volcanoes"))
+  expect not tab.overflows_horizontally(css("html"))
+}

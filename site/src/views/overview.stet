@@ -32,7 +32,8 @@ pub view Overview(trail: Trail) {
     <p class="answer">{summary(@listed, @is_up)}</p>
   </hgroup>
   if not @listed.is_empty() {
-    <data_table.DataTable table={@table} label={if @is_up { "Categories" } else { "Articles" }}>
+    <data_table.Search table={@table}/>
+    <data_table.Table table={@table} label={if @is_up { "Categories" } else { "Articles" }}>
       view cell(line, field) {
         match field {
           "name" => {
@@ -45,7 +46,8 @@ pub view Overview(trail: Trail) {
           else => "{line.links}"
         }
       }
-    </data_table.DataTable>
+    </data_table.Table>
+    <data_table.Footer table={@table}/>
   }
 }
 

@@ -13,7 +13,9 @@ pub view PasteButton() {
 
   // A draft outlasts Escape, so that a slip of the hand doesn't lose it. Only Cancel drops it.
   var draft: Text? = none
-  live text = @draft else desk.book.text
+
+  // The sample is left out of the field, or her first paste would be mixed up with it.
+  live text = @draft else (if desk.book.text == desk.sample { "" } else { desk.book.text })
 
   fn finish() {
     @draft = none
@@ -51,13 +53,7 @@ view Editor(text: Str, on.change: Text, on.cancel, on.accept) {
 
   <div class="stack">
     <h2 id="paste-heading">"Paste category links"</h2>
-    <p class="muted">
-      "On each line, put a page and then what it’s filed in, as "
-      <code>"Teaspoon > Spoons > Cutlery"</code>
-      ", as "<code>"Teaspoon [[Category:Spoons]]"</code>" or as columns from a spreadsheet. "
-      "If you write "<code>"Category:"</code>" before a name, do so everywhere, since "
-      <code>"Tea"</code>" without it is then an article."
-    </p>
+    <Formats/>
     <div class="row">
       <button
         class="small"
@@ -95,6 +91,18 @@ view Editor(text: Str, on.change: Text, on.cancel, on.accept) {
         "Use these links"
       </button>
     </footer>
+  </div>
+}
+
+view Formats() {
+  <div class="formats muted">
+    <p>
+      "On each line, put a page and then what it’s filed in. Columns from a spreadsheet work too."
+    </p>
+    <code>"Teaspoon > Spoons > Cutlery"</code><span>"A link, or a whole chain of them"</span>
+    <code>"Teaspoon [[Category:Spoons]]"</code><span>"Wikitext"</span>
+    <code>"Tea > Category:Tea"</code>
+    <span>"Two pages. A category with the prefix needs it every time."</span>
   </div>
 }
 

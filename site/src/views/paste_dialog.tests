@@ -63,7 +63,14 @@ test "Escape keeps a half-written draft, and Cancel drops it" {
   expect tab.value("Links") == "Penguin >"
   tab.click("Cancel")
   tab.click("Paste links")
-  expect tab.value("Links") == desk.sample
+  expect tab.value("Links") == ""
+}
+
+test "her own links are there to edit when she comes back" {
+  tab = open_tab("/")
+  use_links(tab, "# Mine\nPenguin > Tuxedos")
+  tab.click("Paste links")
+  expect tab.value("Links") == "# Mine\nPenguin > Tuxedos"
 }
 
 test "links can come from a file" {

@@ -1,6 +1,7 @@
 .proposed { padding: 0.25rem 0.4rem 0.25rem 0.7rem; border-radius: var(--radius); background: var(--cut-wash); }
 
-.choices { display: flex; gap: 3px; overflow-x: auto; }
+#choices-heading { margin: 0; }
+.choices { display: flex; gap: 3px; margin-top: 0.3rem; overflow-x: auto; }
 .choice {
   display: flex;
   flex: 1 0 1.4rem;

@@ -32,7 +32,8 @@ view Choices(asked: Membership) {
   most = plan.leavers.map(pages => pages.size).max() else 0
 
   <div role="group" aria-labelledby="choices-heading">
-    <h3 class="eyebrow" id="choices-heading">"Equally small cuts, by side effects"</h3>
+    <h3 class="eyebrow" id="choices-heading">"Pick among equally small cuts"</h3>
+    <p class="hint">"Each bar counts the other articles that would leave."</p>
     <div class="choices">
       for at, links in plan.proposal.cuts key at {
         count = plan.leavers.get(at)?.size else continue

@@ -15,7 +15,7 @@ pub view Question(asked: Membership) {
     </h1>
     <p class="answer">{answer(asked)}</p>
   </hgroup>
-  <RouteMap key={"{asked.page} {asked.category}"} ends={asked}/>
+  <RouteMap ends={asked}/>
   <section>
     <h2 class="eyebrow">"One route, step by step"</h2>
     <Steps route={place.route}/>
