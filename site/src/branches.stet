@@ -28,7 +28,7 @@ pub fn branches(graph: Graph, trail: Trail, open: [Text]) -> List<Item> {
   })
 
   onward.map(link => {
-    next = Trail { ..trail, links: trail.links + [link] }
+    next = Trail { ..trail, links: copy trail.links + [link] }
     (id, page) = (row_id(next.links), graph.links[link].end(trail.direction))
     is_branch = graph.allows(:standing, link)
       and not is_loop(graph, next)

@@ -1,0 +1,53 @@
+import test_tabs { css, open_tab }
+
+with test_tabs
+
+// Ten thousand articles are in a lattice of 2,000 categories, where each page has two parents.
+// Two long chains lead from there to the top, so there are millions of routes.
+fn large_list() -> Text {
+  var lines = List<Text>()
+  for article in 0..10_000 {
+    for offset in [0, 500] {
+      lines.push("Article {article} > Topic {1024 + (article + offset) % 1024}")
+    }
+  }
+
+  for topic in 4..2048 {
+    for parent in [topic / 2, (topic / 2) ^ 1] { lines.push("Topic {topic} > Topic {parent}") }
+  }
+
+  for topic in [2, 3] {
+    chain = List.filled_by(20, step => "Chain {topic}.{step}").join(" > ")
+    lines.push("Topic {topic} > {chain} > Everything")
+  }
+
+  lines.join("\n")
+}
+
+test "a list of 24,000 links can be worked through" {
+  set_time_limit(3m)
+  tab = open_tab("/")
+  tab.add_file("links.txt", "text/plain", large_list().bytes)
+  tab.click("Paste links")
+  tab.type("Open a file", "links.txt")
+  expect tab.texts(css(".tally")) == ["24,130 links, 10,000 articles and 2,087 categories"]
+  tab.click("Use these links")
+  expect tab.texts(css("h1")) == ["Why is Article 0 filed under Everything?"]
+  tab.click("Mark as wrong")
+  expect tab.is_visible("9,999 other articles would leave") and tab.count(css(".choice")) == 40
+  tab.click(css(".proposed [aria-label='Lock Topic 2 → Chain 2.0']"))
+  expect tab.is_visible("Everything would go from 10,000 articles to 0.")
+  tab.click("Choice 1 takes 0 others")
+  expect tab.is_visible("No other article would leave")
+  tab.click("Cut 2 links")
+  expect tab.is_visible("Article 0 is no longer under Everything.")
+  tab.click(css("h1 a", text: "Everything"))
+  expect tab.has_text(css(".answer"), "9,999 articles: 0 direct and 9,999 inherited.")
+}
+
+test "random clicks and typing never break the page" {
+  set_time_limit(3m)
+  tab = open_tab("/")
+  tab.click("Mark as wrong")
+  tab.run_random_steps(80)
+}
