@@ -48,10 +48,13 @@
 
 .stage, .browser, .bench { display: flex; flex-direction: column; gap: 1rem; padding: 1rem; overflow-y: auto; }
 .stage > *, .browser > *, .bench > * { flex: none; }
-.stage { --background: var(--paper); grid-area: stage; padding: 1.25rem 1.5rem; background: var(--paper); }
+.stage { grid-area: stage; padding: 1.25rem 1.5rem; background: var(--paper); }
 .stage h1 { font-size: clamp(1.5rem, 2.3vw, 2.3rem); font-weight: 400; line-height: 1.2; overflow-wrap: anywhere; }
 .stage h1 .page-link { font-weight: 700; }
 .stage hgroup p { margin-top: 0.35rem; }
+.stage :is(tr, th) { --row-background: var(--paper); }
+.stage :is(table, th) { background: var(--paper); }
+.stage tbody tr:hover { --row-background: var(--card); }
 
 .browser { grid-area: browser; border-inline-end: 1px solid var(--border); }
 .oddities .muted { font-weight: 400; }

@@ -51,3 +51,16 @@ test "random clicks and typing never break the page" {
   tab.click("Mark as wrong")
   tab.run_random_steps(80)
 }
+
+test "a chain too long to draw can still be cut" {
+  set_time_limit(3m)
+  tab = open_tab("/")
+  tab.add_file("links.txt", "text/plain", List.filled_by(450, at => "Level {at}").join(" > ").bytes)
+  tab.click("Paste links")
+  tab.type("Open a file", "links.txt")
+  tab.click("Use these links")
+  expect tab.is_visible("These routes have too many links to draw.")
+  expect tab.texts(css(".branch .name"))[0] == "Level 1"
+  tab.click("Mark as wrong")
+  expect tab.texts(css(".proposed .link-name")) == ["Level 0 → Level 1"]
+}

@@ -48,3 +48,15 @@ test "a cut link stays in the tree, but nothing is reached through it" {
   tab.click("Cut 1 link")
   expect rows(tab) == ["Crescent-shaped foods"] and tab.texts(css(".branch small")) == ["cut"]
 }
+
+test "the far end of a long chain can still be read and picked" {
+  tab = open_tab("/")
+  tab.click("Paste links")
+  tab.type("Links", List.filled_by(25, level => "Level {level}").join(" > "))
+  tab.click("Use these links")
+  expect not tab.overflows_horizontally(css(".branch .name", text: "Level 23"))
+  pick(tab, "Level 23")
+  expect tab.texts(css("h1")) == ["Why is Level 0 filed under Level 23?"]
+  tab.click(css(".branches [aria-label='Lock Level 22 → Level 23']"))
+  expect tab.texts(css(".branch.is-locked .name")) == ["Level 23"]
+}

@@ -88,3 +88,12 @@ test "the page still works when the browser won't save" {
   tab.click("Mark as wrong")
   expect tab.texts(css(".proposed .link-name")) == ["Tuxedos → Opera"]
 }
+
+test "names with awkward characters survive the address" {
+  tab = open_tab("/")
+  use_links(tab, "C++ & C# > 100% \"sure\"? > Ελλάδα/日本=x")
+  tab.click("Descend")
+  tab.reload()
+  expect tab.texts(css(".branch .name")) == ["100% \"sure\"?", "C++ & C#"]
+  expect tab.texts(css("h1")) == ["Why is C++ & C# filed under Ελλάδα/日本=x?"]
+}
