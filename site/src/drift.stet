@@ -60,14 +60,15 @@ fn telling_words(name: Str) -> List<Text> {
     .map(word => "{word}")
 }
 
-// "Tea" is akin to "teaware", and "volcanic" to "volcanoes".
+// "Tea" is akin to "teaware", "baths" to "bathing", and "volcanic" to "volcanoes".
 fn are_akin(first: Str, second: Str) -> Bool {
   first.starts_with(stem(second)) or second.starts_with(stem(first))
 }
 
 fn stem(word: Str) -> Text {
+  singular = if word.size > 3 { word.strip_suffix("s") else word } else { word }
   var start = ""
-  for char in word.chars {
+  for char in singular.chars {
     if start.char_count() < 5 { start.push_char(char) }
   }
 

@@ -8,6 +8,7 @@ test "an article's own link is never a drift" {
 
 test "names that share a word are tied by it" {
   expect first_tie("Category:Teaware > Tea") == :word("tea")
+  expect first_tie("Category:Bathing > Roman baths") == :word("baths")
   expect first_tie("Category:Volcanic rocks > Volcanoes") == :word("volcanic")
   expect first_tie("Category:Crescent-shaped foods > Crescents") == :word("crescent")
   expect first_tie("Category:Вулканические породы > Вулканы") == :word("вулканы")

@@ -28,8 +28,9 @@ test "the oddest memberships are offered until they're ended" {
     "Rubber duck under Siege warfare",
   ]
   tab.click("Rubber duck under Siege warfare")
-  expect tab.has_text(css(".answer"), "through 5 links, and the subject drifts at 2 of them.")
+  expect tab.has_text(css(".answer"), "through 5 links, and the subject drifts at 1 of them.")
   tab.click("Mark as wrong")
   tab.click("Cut 1 link")
-  expect tab.texts(css(".oddities a"))[2] == "Baths of Caracalla under Siege warfare"
+  expect tab.texts(css(".oddities a"))
+    == ["Teaspoon under Volcanoes", "Croissant under Solar System"]
 }

@@ -27,7 +27,7 @@ pub view Steps(route: [Int]) {
 fn describe(tie: Tie) -> Text {
   match tie {
     :direct => "This is one of the article’s own categories."
-    :word(word) => "Their names have “{word}” in common."
+    :word(word) => "Both names have a word like “{word}”."
     :member(page) => "{desk.name_of(page)} is filed on both sides."
     :category(page) => "Both are linked to {desk.name_of(page)}."
     :drift => "The subject drifts here. No word or nearby page ties these two."
