@@ -23,8 +23,9 @@ pub fn remaining_links(graph: Graph) -> Text {
   text
 }
 
-// A colon stops an article's name from being read as a comment or a category.
+// A colon stops an article's name from being read as a comment, or losing its own colon.
 fn at_line_start(title: Title) -> Text {
-  may_mislead = not title.is_category and (title.name.starts_with("#") or title.name.has(':'))
+  may_mislead =
+    not title.is_category and (title.name.starts_with("#") or title.name.starts_with(":"))
   if may_mislead { ":{title.name}" } else { title.full() }
 }

@@ -75,11 +75,14 @@ fn read_wikitext(line: Str) -> List<Filing> {
 
 fn read_name(written: Str) -> Name {
   if written.chars.any(char => char is '<' | '>' | '[' | ']' | '|') { fail Fault.bad_character }
-  (before, after) = written.cut(':')
-  name = match (tidy(before).lower_ascii()[..], after) {
-    ("category", some(rest)) => Name { text: tidy(rest), prefix: :category }
-    ("", some(rest)) => Name { text: tidy(rest), prefix: :article }
-    else => Name { text: tidy(written), prefix: :bare }
+  after_colon = written.trim().strip_prefix(":")
+  title = tidy(after_colon else written)
+  name = match title.cut(':') {
+    (space, some(rest)) if space.trim().equals_no_case_ascii("category") => Name {
+      text: tidy(rest),
+      prefix: :category,
+    }
+    else => Name { text: title, prefix: if after_colon is none { :bare } else { :article } }
   }
 
   if name.text.is_empty() { fail Fault.no_name }

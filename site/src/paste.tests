@@ -27,7 +27,8 @@ test "a name is a category even if its members come later" {
 }
 
 test "an article can share its category's name" {
-  text = each("Tea > Category:Tea > Drinks", ":Tea > Tea\nTea > Drinks")
+  text =
+    each("Tea > Category:Tea > Drinks", ":Tea > Tea\nTea > Drinks", ":Tea > :Category:Tea > Drinks")
   expect links_in(text) == ["Tea in Category:Tea", "Category:Tea in Category:Drinks"]
 }
 
