@@ -1,45 +1,37 @@
-import icons { Icon }
 import site
+import widgets/shortcuts
 import widgets/toasts
 import ./desk
 import ./place
 import ./views/explorer { Explorer }
-import ./views/finder { Finder, Oddities }
+import ./views/finder { Oddities }
 import ./views/overview { Overview }
-import ./views/paste_dialog { PasteButton }
+import ./views/masthead { Masthead }
 import ./views/question { Question }
 import ./views/verdict { Verdict }
 import ./views/worklist { Worklist }
 
 const config = site.Config { base: "./" }
 
+type Shortcut = undo | redo
+
 view Page() {
-  <div class="desk">
-    <header class="masthead">
-      <a class="wordmark" href="?"><Icon name={icons.folder_tree}/>"Why Is This Filed Here"</a>
-      <Finder/>
-      <div class="row end">
-        <button
-          class="ghost icon"
-          aria-label="Undo"
-          title="Undo"
-          disabled={not desk.history.can_undo()}
-          on.click={desk.undo_change()}
-        >
-          <Icon name={icons.undo_2}/>
-        </button>
-        <button
-          class="ghost icon"
-          aria-label="Redo"
-          title="Redo"
-          disabled={not desk.history.can_redo()}
-          on.click={desk.redo_change()}
-        >
-          <Icon name={icons.redo_2}/>
-        </button>
-        <PasteButton/>
-      </div>
-    </header>
+  var listener = shortcuts.Listener()
+  live commands = [
+    shortcuts.Command { id: Shortcut.undo, label: "Undo", keys: "mod+z" },
+    shortcuts.Command { id: Shortcut.redo, label: "Redo", keys: "mod+shift+z" },
+  ]
+
+  fn press(key: KeyEvent) {
+    shortcut = @listener.press(key, @commands) else return
+    match shortcut {
+      :undo => desk.undo_change()
+      :redo => desk.redo_change()
+    }
+  }
+
+  <div class="desk" on.keydown={press(event)}>
+    <Masthead/>
     // The key starts each new place at the top of its page.
     <main class="stage" key={place.trail?.path(desk.pasted) else ""}>
       if place.membership is some(asked) {

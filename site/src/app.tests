@@ -68,6 +68,10 @@ test "Undo and Redo go back and forth over a lock" {
   expect tab.count(css(".wire.is-locked")) == 0 and tab.is_disabled("Undo")
   tab.click("Redo")
   expect tab.count(css(".wire.is-locked")) == 1
+  tab.press("ctrl+z")
+  expect tab.count(css(".wire.is-locked")) == 0
+  tab.press("ctrl+shift+z")
+  expect tab.count(css(".wire.is-locked")) == 1
 }
 
 test "two tabs keep each other's locks, and neither can undo the other's" {
