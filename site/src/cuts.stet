@@ -1,13 +1,13 @@
 // Finds the fewest links to cut so that a page is no longer under a category.
 import ./flow
-import ./graph { Graph }
+import ./graph { Graph, Using }
 import ./routes { AnyRoute, is_route, is_under, route_leaves, route_shows_under, shortest_route }
 import ./search { Found }
 
 part proofs/cuts
 
 // There can be exponentially many smallest cuts, and nobody would look through more than this.
-pub const most_choices = 40
+const most_choices = 40
 
 pub type Remedy =
   | ended                   // The page isn't under the category.
@@ -42,7 +42,7 @@ pub fn remedy(graph: Graph, page: Int, category: Int, suspects: Set<Int>) -> Rem
     }
   }
 
-  proof locked_routes_stand(graph, page, category)
+  proof locked_routes_stand(graph, :standing, page, category)
   if shortest_route(graph, :standing, page, category) is none { return :ended }
   if shortest_route(graph, :locked, page, category) is some(route) { return :held(route) }
 
@@ -64,6 +64,21 @@ pub fn remedy(graph: Graph, page: Int, category: Int, suspects: Set<Int>) -> Rem
   }
 
   :cuttable(Proposal { cuts, routes })
+}
+
+// No cut ever ends a membership that has a route of locked links, whichever page it was made for.
+pub proof fn locked_memberships_survive(
+  graph: Graph,
+  cut: List<Int>,
+  page: Int,
+  category: Int,
+  kept: Int,
+  keeper: Int,
+) {
+  require is_cut(graph, cut, page, category), is_under(graph, :locked, kept, keeper)
+  claim is_under(graph, :standing_but(cut), kept, keeper)
+
+  locked_routes_stand(graph, :standing_but(cut), kept, keeper)
 }
 
 // The part of a route that comes before its first suspect that has no way round it.

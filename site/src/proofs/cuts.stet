@@ -36,25 +36,32 @@ proof fn border_is_cut(graph: Graph, region: Set<Int>, cut: List<Int>, page: Int
   }
 }
 
-proof fn locked_route_stands(graph: Graph, route: [Int], page: Int, category: Int) {
-  require is_route(graph, :locked, route, page, category)
-  claim is_route(graph, :standing, route, page, category)
-
-  if route.size > 0 {
-    locked_route_stands(graph, route[1..], graph.links[route[0]].parent, category)
+spec fn spares_locks(graph: Graph, using: Using) -> Bool {
+  every id, link in graph.links {
+    if link.state == :locked { graph.allows(using, id) }
   }
 }
 
-proof fn locked_routes_stand(graph: Graph, page: Int, category: Int) {
-  claim if is_under(graph, :locked, page, category) { is_under(graph, :standing, page, category) }
+proof fn locked_route_stands(graph: Graph, using: Using, route: [Int], page: Int, category: Int) {
+  require spares_locks(graph, using), is_route(graph, :locked, route, page, category)
+  claim is_route(graph, using, route, page, category)
+
+  if route.size > 0 {
+    locked_route_stands(graph, using, route[1..], graph.links[route[0]].parent, category)
+  }
+}
+
+proof fn locked_routes_stand(graph: Graph, using: Using, page: Int, category: Int) {
+  require spares_locks(graph, using)
+  claim if is_under(graph, :locked, page, category) { is_under(graph, using, page, category) }
 
   prove every route: AnyRoute {
     if is_route(graph, :locked, route.links, page, category) {
-      is_under(graph, :standing, page, category)
+      is_under(graph, using, page, category)
     }
   } by {
-    locked_route_stands(graph, route.links, page, category)
-    route_shows_under(graph, :standing, route, page, category)
+    locked_route_stands(graph, using, route.links, page, category)
+    route_shows_under(graph, using, route, page, category)
   }
 }
 
