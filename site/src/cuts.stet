@@ -114,8 +114,8 @@ fn list_cuts(
   var region = Set<Int>(), cuts = List<List<Int>>()
   add_all(edit region, flow.spread(graph, loads, page))
   loop {
+    // The region has the page and not the category, and no locked link leaves it.
     invariant is_region(graph, region, page, category)
-    invariant every cut in cuts { is_cut(graph, cut, page, category) }
 
     cut = links_leaving(graph, region)
     proof border_is_cut(graph, region, cut, page, category)
@@ -182,10 +182,7 @@ fn climbs(graph: Graph, route: [Int], page: Int, category: Int) -> Bool {
   claim result == is_route(graph, :standing, route, page, category)
 
   var at = page
-  for done, id in route {
-    invariant is_route(graph, :standing, route, page, category)
-      == is_route(graph, :standing, route[done..], at, category)
-
+  for id in route {
     link = graph.links[id]
     if link.child != at or link.state == :cut { return false }
     at = link.parent

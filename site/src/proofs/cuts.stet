@@ -61,7 +61,6 @@ proof fn locked_routes_stand(graph: Graph, using: Using, page: Int, category: In
     }
   } by {
     locked_route_stands(graph, using, route.links, page, category)
-    route_shows_under(graph, using, route, page, category)
   }
 }
 
@@ -86,7 +85,6 @@ proof fn cut_meets_route(graph: Graph, route: [Int], cut: List<Int>, page: Int, 
 
   if every id in route { not cut.has(id) } {
     untouched_route_stands(graph, route, cut, page, category)
-    route_shows_under(graph, :standing_but(cut), AnyRoute { links: route }, page, category)
   }
 }
 

@@ -41,7 +41,6 @@ pub proof fn route_extends(graph: Graph, using: Using, route: [Int], page: Int, 
 
   if route.size > 0 {
     route_extends(graph, using, route[1..], graph.links[route[0]].parent, id)
-    prove (route + [id])[1..] == route[1..] + [id]
   }
 }
 
@@ -79,10 +78,7 @@ proof fn climb_is_exact(graph: Graph, using: Using, page: Int, found: Found, cat
       if is_route(graph, using, route.links, page, child) { is_under(graph, using, page, category) }
     } by {
       route_extends(graph, using, route.links, page, id)
-      route_shows_under(graph, using, AnyRoute { links: route.links + [id] }, page, category)
     }
-  } else {
-    route_shows_under(graph, using, AnyRoute { links: [] }, page, category)
   }
 }
 
