@@ -97,3 +97,34 @@ test "one Undo takes back a whole cut" {
   tab.click("Undo")
   expect tab.count(css(".wire.is-cut")) == 0 and proposed(tab).size == 2
 }
+
+test "the map fades the categories that the page would leave" {
+  tab = open_marked()
+  tab.click("Choice 5 takes 23 others")
+  expect tab.texts(css(".page-card.is-lost")) == [
+    "Crops of volcanic soil",
+    "Volcanic soil",
+    "Volcanic ash",
+    "Volcanic eruptions",
+    "Volcanoes",
+  ]
+}
+
+test "the counts allow for earlier cuts" {
+  tab = open_marked()
+  tab.click("Cut 2 links")
+  tab.visit("/?path=Olympus Mons|Category:Volcanoes")
+  tab.click("Mark as wrong")
+  expect tab.is_visible("Volcanoes would go from 23 articles to 22.")
+  expect tab.texts(css(".branch small")) == ["2", "23"]
+}
+
+test "a map that's short of room still shows the whole cut" {
+  tab = open_tab("/")
+  tab.click("Paste links")
+  tab.paste("Links", List.filled_by(32, way => "A > Way {way} > Top").join("\n"))
+  tab.click("Use these links")
+  expect tab.is_visible("Not drawn: 4 categories on other routes")
+  tab.click("Mark as wrong")
+  expect tab.is_visible("Cutting 32 links ends it") and tab.count(css(".wire.is-proposed")) == 32
+}
