@@ -1,6 +1,7 @@
 import site
 import widgets/shortcuts
 import widgets/toasts
+import widgets/tooltips
 import ./desk
 import ./place
 import ./views/explorer { Explorer }
@@ -49,5 +50,6 @@ view Page() {
       <Oddities/>
     </nav>
     <toasts.ToastList/>
+    <tooltips.Tooltips/>
   </div>
 }

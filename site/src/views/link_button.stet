@@ -10,7 +10,7 @@ pub view LinkButton(id: Int) {
   <button
     class="ghost icon small is-{state.name}"
     aria-label={action_label(id)}
-    title={action_label(id)}
+    data-tip={action_label(id)}
     on.click={desk.toggle_link(id)}
   >
     <Icon name={state_icon(state)}/>

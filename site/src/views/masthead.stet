@@ -26,5 +26,5 @@ pub view Masthead() {
 }
 
 view Tool(label: Str, icon: icons.Drawing, ...button) {
-  <button class="ghost icon" aria-label={label} title={label} ...><Icon name={icon}/></button>
+  <button class="ghost icon" aria-label={label} data-tip={label} ...><Icon name={icon}/></button>
 }

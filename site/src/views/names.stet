@@ -15,7 +15,7 @@ pub view PageIcon(page: Int) {
 }
 
 pub view DriftBadge() {
-  <span class="drift-badge" title="The subject drifts at this link">
+  <span class="drift-badge" data-tip="The subject drifts at this link">
     <Icon name={icons.zap}/>"drift"
   </span>
 }

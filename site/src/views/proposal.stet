@@ -41,7 +41,7 @@ view Choices(asked: Membership) {
           class="plain choice"
           aria-pressed={links == plan.cut}
           aria-label="Choice {at + 1} takes {count.with_noun("other", "others")}"
-          title={links.map(id => desk.link_name(id)).join("\n")}
+          data-tip={links.map(id => desk.link_name(id)).join("; ")}
           on.click={plan.pick(links)}
         >
           {count.with_commas()}
@@ -83,7 +83,7 @@ view Leavers(asked: Membership) {
           <button
             class="ghost small"
             aria-label="Keep {desk.name_of(page)}"
-            title="Lock its shortest route to {category}"
+            data-tip="Lock its shortest route to {category}"
             on.click={keep(page)}
           >
             "Keep"

@@ -75,7 +75,7 @@ view WrongRow(pair: Pair) {
     <button
       class="ghost icon small"
       aria-label="Unmark {pair.label()}"
-      title="Unmark"
+      data-tip="Unmark"
       on.click={desk.unmark(pair)}
     >
       <Icon name={icons.x}/>
