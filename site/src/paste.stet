@@ -27,7 +27,7 @@ pub fn read_links(text: Str) -> Reading {
     line = unicode.trim(whole_line)
     if line.is_empty() or line.starts_with("#") { continue }
     filings.append(read_line(line) catch fault {
-      problems.push(Problem { line_number: index + 1, line, fault })
+      problems.push(Problem { line_number: index + 1, line: whole_line, fault })
       continue
     })
   }

@@ -1,5 +1,4 @@
-.paste { width: 50rem; max-width: calc(100vw - 1.5rem); }
-textarea { field-sizing: fixed; width: 100%; height: 38dvh; max-height: none; font: 0.85rem/1.5 ui-monospace, monospace; }
+.paste { --code-min-height: 36dvh; --code-max-height: 36dvh; width: 50rem; max-width: calc(100vw - 1.5rem); }
 .formats { display: grid; grid-template-columns: auto 1fr; gap: 0.25rem 1rem; align-items: baseline; justify-items: start; }
 .formats p { grid-column: 1 / -1; margin: 0 0 0.25rem; }
 @media (max-width: 48rem) { .formats { grid-template-columns: 1fr; } }

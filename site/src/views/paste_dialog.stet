@@ -1,6 +1,7 @@
 // Where she pastes or edits the links.
 import icons { Icon }
 import uploads
+import extra/code_view
 import widgets/dialog
 import widgets/toasts
 import ../desk
@@ -12,25 +13,32 @@ pub view PasteButton() {
   var is_open = false
 
   // A draft outlasts Escape, so that a slip of the hand doesn't lose it. Only Cancel drops it.
-  var draft: Text? = none
+  var draft = ""
+  var untouched = ""
 
-  // The sample is left out of the field, or her first paste would be mixed up with it.
-  live text = @draft else (if desk.book.text == desk.sample { "" } else { desk.book.text })
+  fn open() {
+    if @draft == @untouched {
+      // The sample is left out of the field, or her first paste would be mixed up with it.
+      @untouched = if desk.book.text == desk.sample { "" } else { desk.book.text }
+      @draft = @untouched
+    }
+
+    @is_open = true
+  }
 
   fn finish() {
-    @draft = none
+    @draft = @untouched
     @is_open = false
   }
 
-  <button on.click={@is_open = true}><Icon name={icons.clipboard_paste}/>"Paste links"</button>
+  <button on.click={open()}><Icon name={icons.clipboard_paste}/>"Paste links"</button>
   if @is_open {
     <dialog.AlertDialog class="paste" aria-labelledby="paste-heading" on.close={@is_open = false}>
       <Editor
-        text={@text}
-        on.change={@draft = value}
+        text={edit @draft}
         on.cancel={finish()}
         on.accept={
-          desk.replace_text(@text)
+          desk.replace_text(@draft)
           finish()
         }
       />
@@ -38,14 +46,19 @@ pub view PasteButton() {
   }
 }
 
-view Editor(text: Str, on.change: Text, on.cancel, on.accept) {
-  live reading = read_links(text)
+view Editor(edit text: Text, on.cancel, on.accept) {
+  live reading = read_links(@text)
+  live marks = @reading.problems.map(problem => code_view.Mark {
+    line: problem.line_number,
+    start: 0,
+    end: problem.line.size,
+  })
 
   action open_file(file: File) {
     restart if running
 
     if await Files.read_text(file) is some(content) {
-      await on.change(content)
+      @text = content
     } else {
       toasts.show("That file isn’t UTF-8 text.", kind: :error)
     }
@@ -58,7 +71,7 @@ view Editor(text: Str, on.change: Text, on.cancel, on.accept) {
       <button
         class="small"
         on.click={
-          on.change("")
+          @text = ""
           Window.focus("links")
         }
       >
@@ -71,20 +84,21 @@ view Editor(text: Str, on.change: Text, on.cancel, on.accept) {
       >
         "Open a file"
       </uploads.FileButton>
-      <button class="small" on.click={on.change(desk.sample)}>"Load the sample"</button>
+      <button class="small" on.click={@text = desk.sample}>"Load the sample"</button>
     </div>
-    <textarea
-      id="links"
-      aria-label="Links"
-      autofocus
-      spellcheck="false"
-      wrap="off"
-      placeholder="Teaspoon > Spoons > Cutlery"
-      value={text}
-      on.input={on.change(value)}
-    ></textarea>
+    // Tab indents in this field, so the first Escape only leaves it for the buttons.
+    <div on.keydown.escape.prevent={Window.focus("paste-buttons")}>
+      <code_view.CodeField
+        id="links"
+        aria-label="Links"
+        autofocus
+        placeholder="Teaspoon > Spoons > Cutlery"
+        marks={@marks}
+        value={edit @text}
+      />
+    </div>
     <Problems reading={@reading}/>
-    <footer class="row">
+    <footer class="row" id="paste-buttons" tabindex="-1">
       <p class="tally muted" role="status">{tally(@reading)}</p>
       <button on.click={on.cancel()}>"Cancel"</button>
       <button class="primary" disabled={@reading.graph.links.is_empty()} on.click={on.accept()}>

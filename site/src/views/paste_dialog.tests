@@ -57,13 +57,22 @@ test "Escape keeps a half-written draft, and Cancel drops it" {
   tab = open_tab("/")
   tab.click("Paste links")
   tab.type("Links", "Penguin >")
-  tab.press("escape")
+  for _ in 0..2 { tab.press("escape") }
+  expect tab.count(css("dialog")) == 0
   expect tab.texts(css("h1")) == ["Why is Teaspoon filed under Volcanoes?"]
   tab.click("Paste links")
   expect tab.value("Links") == "Penguin >"
   tab.click("Cancel")
   tab.click("Paste links")
   expect tab.value("Links") == ""
+}
+
+test "links can be used with the keyboard alone" {
+  tab = open_tab("/")
+  tab.click("Paste links")
+  tab.type("Links", "Penguin > Tuxedos")
+  for key in ["escape", "tab", "tab", "enter"] { tab.press(key) }
+  expect tab.texts(css("h1")) == ["Why is Penguin filed under Tuxedos?"]
 }
 
 test "her own links are there to edit when she comes back" {
