@@ -11,12 +11,12 @@ test "the page opens on why a teaspoon is under Volcanoes" {
     "Teaspoon is in Spoons",
     "Spoons is in Cutlery",
     "Cutlery is in Blades",
-    "Blades is in Obsidian",
-    "Obsidian is in Volcanic glass",
+    "Blades is in Category:Obsidian",
+    "Category:Obsidian is in Volcanic glass",
     "Volcanic glass is in Volcanic rocks",
     "Volcanic rocks is in Volcanoes",
   ]
-  expect tab.texts(css(".step.drifts p")) == ["Blades is in Obsidian"]
+  expect tab.texts(css(".step.drifts p")) == ["Blades is in Category:Obsidian"]
 }
 
 test "an address names the route to explain" {
@@ -38,7 +38,7 @@ test "the map draws every route, and marks the drifts" {
   ]
   expect tab.count(css(".wire")) == 9 and tab.count(css(".wire.is-followed")) == 5
   expect tab.count(css(".wire.drifts")) == 2
-  expect tab.count(css(".drifts[data-link='Blades → Obsidian']")) == 1
+  expect tab.count(css(".drifts[data-link='Blades → Category:Obsidian']")) == 1
   expect tab.count(css(".drifts[data-link='Silver → Volcanic ores']")) == 1
 }
 
@@ -51,13 +51,13 @@ test "the map has the category above the page" {
 
 test "a link is locked on the map or in the steps, and stays locked after a reload" {
   tab = open_tab("/")
-  tab.click(css(".knob [aria-label='Lock Teaware → Tea']"))
+  tab.click(css(".knob [aria-label='Lock Teaware → Category:Tea']"))
   tab.click(css(".step [aria-label='Lock Spoons → Cutlery']"))
   tab.reload()
   expect tab.count(css(".wire.is-locked")) == 2
   expect tab.texts(css(".step.is-locked p")) == ["Spoons is in Cutlery"]
   tab.press_in(css(".knob [aria-label='Unlock Spoons → Cutlery']"), "enter")
-  expect tab.attribute(css(".wire.is-locked"), "data-link") == "Teaware → Tea"
+  expect tab.attribute(css(".wire.is-locked"), "data-link") == "Teaware → Category:Tea"
 }
 
 test "Undo and Redo go back and forth over a lock" {

@@ -3,6 +3,7 @@ import storage
 import extra/undo
 import ./cuts { Remedy, remedy }
 import ./drift
+import ./naming { article_names, shown_name }
 import ./paste { read_links }
 import ./trail { Membership }
 import ./workbook { Pair, Workbook, pair_of }
@@ -22,9 +23,17 @@ pub live ties = drift.ties(@pasted)
 live drifting = Set.of(List.filled_by(@ties.size, id => id).filter(id => @ties[id] == :drift))
 pub live graph = @book.apply_to(@pasted)
 
-pub fn name_of(page: Int) -> Text { @pasted.pages[page].name }
+// A mark is listed even when its page has left the links, so it has to be told apart too.
+live marked = @book.wrong.map(membership => membership.page)
+live articles = article_names(@pasted.pages + @marked)
 
-pub fn link_name(id: Int) -> Text { pair_of(@pasted, id).label() }
+pub fn name_of(page: Int) -> Text { shown_name(@pasted.pages[page], @articles) }
+
+pub fn pair_name(pair: Pair) -> Text {
+  "{shown_name(pair.page, @articles)} → {shown_name(pair.category, @articles)}"
+}
+
+pub fn link_name(id: Int) -> Text { pair_name(pair_of(@pasted, id)) }
 
 pub fn titles_of(membership: Membership) -> Pair {
   Pair { page: @pasted.pages[membership.page], category: @pasted.pages[membership.category] }

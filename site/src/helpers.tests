@@ -1,3 +1,4 @@
+import test_tabs { BrowserTab }
 import ./graph { Graph, Link, State, Title }
 
 pub const small_size = 7
@@ -29,4 +30,10 @@ pub fn fewest_steps(links: [SmallLink], page: Int, category: Int) -> Int? {
   }
 
   none
+}
+
+pub fn use_links(tab: BrowserTab, text: Str) {
+  tab.click("Paste links")
+  tab.type("Links", text)
+  tab.click("Use these links")
 }

@@ -7,8 +7,6 @@ import ./graph { Graph, Link, State, Title }
 pub data Pair { page: Title, category: Title }
 pub Pair is Json
 
-pub fn Pair.label(self) -> Text { "{@page.name} → {@category.name}" }
-
 pub fn pair_of(graph: Graph, id: Int) -> Pair {
   link = graph.links[id]
   Pair { page: graph.pages[link.child], category: graph.pages[link.parent] }

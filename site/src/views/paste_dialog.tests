@@ -1,12 +1,7 @@
-import test_tabs { BrowserTab, css, open_tab }
+import test_tabs { css, open_tab }
+import ../helpers { use_links }
 
 with test_tabs
-
-fn use_links(tab: BrowserTab, text: Str) {
-  tab.click("Paste links")
-  tab.type("Links", text)
-  tab.click("Use these links")
-}
 
 test "pasted links replace the sample, are kept, and can be undone" {
   tab = open_tab("/")

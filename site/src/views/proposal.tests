@@ -1,4 +1,5 @@
 import test_tabs { BrowserTab, css, open_tab }
+import ../helpers { use_links }
 
 with test_tabs
 
@@ -16,7 +17,7 @@ fn lock_proposed(tab: BrowserTab, link: Str) {
 
 test "marking a membership proposes a cut, and previews who else would leave" {
   tab = open_marked()
-  expect proposed(tab) == ["Teaspoon → Spoons", "Tea → Crops of volcanic soil"]
+  expect proposed(tab) == ["Teaspoon → Spoons", "Category:Tea → Crops of volcanic soil"]
   expect tab.count(css(".wire.is-proposed")) == 2 and tab.count(css(".wire.is-cut")) == 0
   expect tab.count(css(".is-proposed[data-link='Teaspoon → Spoons']")) == 1
   expect tab.texts(css(".leaver a"))
@@ -31,7 +32,7 @@ test "every equally small cut shows how many it takes along" {
   tab = open_marked()
   expect tab.texts(css(".choice")) == ["0", "3", "7", "9", "23", "25", "26", "26", "26"]
   tab.click("Choice 4 takes 9 others")
-  expect proposed(tab) == ["Spoons → Cutlery", "Tea → Crops of volcanic soil"]
+  expect proposed(tab) == ["Spoons → Cutlery", "Category:Tea → Crops of volcanic soil"]
 
   // The spork is also a fork, and the apostle spoon is silverware, so both stay.
   expect tab.texts(css(".leaver a")) == [
@@ -46,9 +47,9 @@ test "a pick outlasts a lock elsewhere, but not a lock on one of its links" {
   tab = open_marked()
   tab.click("Choice 2 takes 3 others")
   tab.click(css(".knob [aria-label='Lock Teaspoon → Teaware']"))
-  expect proposed(tab) == ["Teaspoon → Spoons", "Teaware → Tea"]
+  expect proposed(tab) == ["Teaspoon → Spoons", "Teaware → Category:Tea"]
   lock_proposed(tab, "Teaspoon → Spoons")
-  expect proposed(tab) == ["Spoons → Cutlery", "Tea → Crops of volcanic soil"]
+  expect proposed(tab) == ["Spoons → Cutlery", "Category:Tea → Crops of volcanic soil"]
 }
 
 test "locking the sound links drives the cut to the three drifts" {
@@ -56,15 +57,18 @@ test "locking the sound links drives the cut to the three drifts" {
   lock_proposed(tab, "Teaspoon → Spoons")
   lock_proposed(tab, "Spoons → Cutlery")
   tab.click("Keep Basalt")
-  expect proposed(tab)
-    == ["Tea → Crops of volcanic soil", "Blades → Obsidian", "Silver → Volcanic ores"]
+  expect proposed(tab) == [
+    "Category:Tea → Crops of volcanic soil",
+    "Blades → Category:Obsidian",
+    "Silver → Volcanic ores",
+  ]
   expect tab.is_visible("Cutting 3 links ends it")
   expect tab.is_visible("Volcanoes would go from 31 articles to 11.")
   tab.click("Why not fewer?")
   expect tab.texts(css(".why li")).sorted() == [
-    "Teaspoon → Spoons → Cutlery → Blades → Obsidian → Volcanic glass → Volcanic rocks → Volcanoes",
+    "Teaspoon → Spoons → Cutlery → Blades → Category:Obsidian → Volcanic glass → Volcanic rocks → Volcanoes",
     "Teaspoon → Spoons → Cutlery → Silverware → Silver → Volcanic ores → Volcanic rocks → Volcanoes",
-    "Teaspoon → Teaware → Tea → Crops of volcanic soil → Volcanic soil → Volcanic ash → Volcanic eruptions → Volcanoes",
+    "Teaspoon → Teaware → Category:Tea → Crops of volcanic soil → Volcanic soil → Volcanic ash → Volcanic eruptions → Volcanoes",
   ]
 }
 
@@ -85,9 +89,9 @@ test "cutting ends the membership, and restoring a link brings it back by that r
   tab.click("Cut 2 links")
   expect tab.texts(css(".answer")) == ["It isn’t any more. Every route has been cut."]
   expect tab.is_visible("Teaspoon is no longer under Volcanoes.")
-  tab.click(css(".knob [aria-label='Restore Tea → Crops of volcanic soil']"))
+  tab.click(css(".knob [aria-label='Restore Category:Tea → Crops of volcanic soil']"))
   expect tab.texts(css(".step p"))[0] == "Teaspoon is in Teaware"
-  expect proposed(tab) == ["Tea → Crops of volcanic soil"]
+  expect proposed(tab) == ["Category:Tea → Crops of volcanic soil"]
 }
 
 test "one Undo takes back a whole cut" {
@@ -127,4 +131,20 @@ test "a map that's short of room still shows the whole cut" {
   expect tab.is_visible("Not drawn: 4 categories on other routes")
   tab.click("Mark as wrong")
   expect tab.is_visible("Cutting 32 links ends it") and tab.count(css(".wire.is-proposed")) == 32
+}
+
+test "an article and its namesake category are told apart in a cut" {
+  tab = open_tab("/")
+  use_links(tab, "Tea > Category:Tea > Drinks\nTea > Drinks")
+  tab.visit("/?path=Tea|Category:Drinks")
+  tab.click("Mark as wrong")
+  expect proposed(tab) == ["Tea → Category:Tea", "Tea → Drinks"]
+  expect tab.attribute(css(".choice:last-child"), "data-tip")
+    == "Category:Tea → Drinks; Tea → Drinks"
+  tab.click("Choice 2 takes 0 others")
+  expect proposed(tab) == ["Category:Tea → Drinks", "Tea → Drinks"]
+  tab.click("Why not fewer?")
+  expect tab.texts(css(".why li")) == ["Tea → Drinks", "Tea → Category:Tea → Drinks"]
+  lock_proposed(tab, "Category:Tea → Drinks")
+  expect proposed(tab) == ["Tea → Category:Tea", "Tea → Drinks"]
 }

@@ -60,21 +60,23 @@ view WrongRow(pair: Pair) {
   live membership = desk.membership_of(pair)
   live trail = if @membership is some(found) { trail_for(found) } else { none }
 
+  label = desk.pair_name(pair)
+
   <li>
     if @membership is some(membership) and @trail is some(trail) {
-      <a class="page-link" href={place.address_of(trail)}>{pair.label()}</a>
+      <a class="page-link" href={place.address_of(trail)}>{label}</a>
       match desk.remedy_for(membership) {
         :ended => <span class="badge success">"Ended"</span>
         :held(_) => <span class="badge primary">"Held by locks"</span>
         :cuttable(proposal) => <span class="badge danger">"{proposal.cuts[0].size} to cut"</span>
       }
     } else {
-      <span class="muted">{pair.label()}</span>
+      <span class="muted">{label}</span>
       <span class="badge">"Not in these links"</span>
     }
     <button
       class="ghost icon small"
-      aria-label="Unmark {pair.label()}"
+      aria-label="Unmark {label}"
       data-tip="Unmark"
       on.click={desk.unmark(pair)}
     >

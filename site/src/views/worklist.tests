@@ -1,4 +1,5 @@
 import test_tabs { BrowserTab, css, open_tab }
+import ../helpers { use_links }
 
 with test_tabs
 
@@ -22,7 +23,7 @@ test "each mark says what it needs, and one cut can end several" {
   expect tab.texts(css(".worklist .badge")) == ["Held by locks", "1 to cut"]
   tab.click("Locked (3)")
   expect tab.texts(css(".worklist .link-name"))
-    == ["Teaware → Tea", "Tea → Hot drinks", "Teapot → Teaware"]
+    == ["Teaware → Category:Tea", "Category:Tea → Hot drinks", "Teapot → Teaware"]
   tab.click("Undo")
   tab.click("Cut 1 link")
   tab.click("Wrong (2)")
@@ -49,4 +50,19 @@ test "the cuts can be copied as edits, and the other links downloaded" {
   expect lines.contains("Teapot [[Category:Teaware]]")
     and lines.contains("Teaspoon [[Category:Spoons]]")
   expect not lines.contains("Teaspoon [[Category:Teaware]]")
+}
+
+test "the marks of an article and its namesake are told apart, even once they've left the links" {
+  tab = open_tab("/")
+  use_links(tab, "Tea > Category:Tea > Drinks\nTea > Drinks")
+  for page in ["Tea", "Category:Tea"] {
+    tab.visit("/?path={page}|Category:Drinks")
+    tab.click("Mark as wrong")
+  }
+
+  expect tab.texts(css(".worklist a")) == ["Tea → Drinks", "Category:Tea → Drinks"]
+  use_links(tab, "Penguin > Tuxedos")
+  expect tab.texts(css(".worklist li .muted")) == ["Tea → Drinks", "Category:Tea → Drinks"]
+  tab.click("Unmark Tea → Drinks")
+  expect tab.count(css(".worklist li")) == 1
 }
