@@ -36,15 +36,23 @@ pub fn read_links(text: Str) -> Reading {
 }
 
 fn read_line(line: Str) -> List<Filing> {
-  filings = if line.contains("[[") { read_wikitext(line) } else { read_chain(line) }
+  written = if line.contains("[[") { read_wikitext(line) } else { read_chain(line) }
+  filings = written.map(filing => Filing { ..filing, child: settle(filing.child, written) })
   for filing in filings {
     if filing.parent.prefix == :article { fail Fault.not_category }
-    is_same_page = filing.child == filing.parent
-      or filing.child == Name { ..filing.parent, prefix: :category }
-    if is_same_page { fail Fault.in_itself }
+    if filing.child.text == filing.parent.text and filing.child.prefix != :article {
+      fail Fault.in_itself
+    }
   }
 
   filings
+}
+
+// On a line with `Tea > Category:Tea`, the bare name can only be the article.
+fn settle(child: Name, line: [Filing]) -> Name {
+  is_article = child.prefix == :bare
+    and line.has(Filing { child, parent: Name { ..child, prefix: :category } })
+  if is_article { Name { ..child, prefix: :article } } else { child }
 }
 
 fn read_chain(line: Str) -> List<Filing> {
@@ -75,7 +83,7 @@ fn read_wikitext(line: Str) -> List<Filing> {
 
 fn read_name(written: Str) -> Name {
   if written.chars.any(char => char is '<' | '>' | '[' | ']' | '|') { fail Fault.bad_character }
-  after_colon = written.trim().strip_prefix(":")
+  after_colon = unicode.trim(written).strip_prefix(":")
   title = tidy(after_colon else written)
   name = match title.cut(':') {
     (space, some(rest)) if space.trim().equals_no_case_ascii("category") => Name {
@@ -92,8 +100,8 @@ fn read_name(written: Str) -> Name {
 // Spells a name as a wiki does: an underscore is a space, and the first letter is a capital. Text
 // that's copied from a wiki's category page has invisible direction marks, which are dropped.
 fn tidy(name: Str) -> Text {
-  visible = unicode.nfc(name).replace("\u{200e}", "").replace("\u{200f}", "")
-  spaced = visible.replace("_", " ").replace("\u{a0}", " ").words().list().join(" ")
+  visible = unicode.nfc(name.replace("\u{200e}", "").replace("\u{200f}", ""))
+  spaced = unicode.words(visible.replace("_", " ")).join(" ")
   var tidied = ""
   for char in spaced.chars {
     tidied.push_char(if tidied.is_empty() { unicode.title_char(char) } else { char })
@@ -102,8 +110,8 @@ fn tidy(name: Str) -> Text {
   tidied
 }
 
-// A bare name at the start of a line is a category if something is filed under that bare name. So
-// `Tea > Category:Tea` files an article in its namesake, and a list with no prefixes works too.
+// A bare name at the start of a line is a category if something is filed under that bare name, so a
+// list with no prefixes works too.
 fn graph_of(filings: [Filing]) -> Graph {
   parents = Set.of(filings.map(filing => filing.parent))
   var ids = Map<Title, Int>(), links = Set<Link>()

@@ -62,3 +62,60 @@ test "a bad line is reported by its number, and adds nothing" {
 test "any text can be read, and no page is filed in itself" (text: Text) {
   expect read_links(text).graph.links.all(link => link.child != link.parent)
 }
+
+test "a line that files a name in its namesake means the article, whatever the other lines say" {
+  expect links_in("Tea > Category:Tea\nTeapot > Tea")
+    == ["Tea in Category:Tea", "Teapot in Category:Tea"]
+  expect links_in("Tea [[Category:Drinks]] [[Category:Tea]]\nTeapot > Tea")
+    == ["Tea in Category:Drinks", "Tea in Category:Tea", "Teapot in Category:Tea"]
+}
+
+test "any kind of space is a space" {
+  space = each("\u{a0}", "\u{2009}", "\u{3000}")
+  expect links_in("A > Hot{space}drinks{space}> C\nHot drinks > C{space}")
+    == ["A in Category:Hot drinks", "Category:Hot drinks in Category:C"]
+}
+
+// With so few names, the lines of a generated list often mention the same one.
+table Subject | spelled: Str | misspelled: Str {
+  tea         | "Tea"        | "\u{3000}tea\u{200e}"
+  drinks      | "Hot drinks" | "hot_\u{2009}drinks_"
+  eclair      | "Éclair"     | "e\u{200e}\u{301}clair"
+}
+
+data Mention { subject: Subject, prefix: Prefix, is_misspelled: Bool }
+data Written { child: Mention, parent: Mention }
+
+fn write(mention: Mention) -> Text {
+  name = if mention.is_misspelled { mention.subject.misspelled } else { mention.subject.spelled }
+  match mention.prefix {
+    :bare => name
+    :category => "Category:{name}"
+    :article => ":{name}"
+  }
+}
+
+// A slow model of README.md's rules for which pages a line names.
+fn links_meant(lines: [Written]) -> List<Text> {
+  sound = lines.filter(line => {
+    prefixes = (line.child.prefix, line.parent.prefix)
+    line.parent.prefix != :article
+      and (line.child.subject != line.parent.subject
+        or prefixes is (:article, _) | (:bare, :category))
+  })
+
+  links = sound.map(line => {
+    subject = line.child.subject
+    is_holder = sound.any(other => other.parent.subject == subject and other.parent.prefix == :bare)
+    is_category = line.child.prefix == :category
+      or (line.child.prefix == :bare and is_holder and subject != line.parent.subject)
+    "{if is_category { "Category:" } else { "" }}{subject.spelled} in Category:{line.parent.subject.spelled}"
+  })
+
+  Set.of(links).keys()
+}
+
+test "a list has each link once, however its names are spelled" (lines: List<Written>) {
+  text = lines.map(line => "{write(line.child)} > {write(line.parent)}").join("\n")
+  expect links_in(text) == links_meant(lines)
+}
