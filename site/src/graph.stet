@@ -61,6 +61,12 @@ pub fn Graph.new(take pages: List<Title>, take links: List<Link>) -> Graph {
   Graph { pages, links, touching }
 }
 
+// Each title has one page, and each link is there once. So a count of pages is a count of titles,
+// and a link can be saved by the titles at its ends.
+pub spec fn Graph.has_no_repeats(self) -> Bool {
+  @pages.all_distinct(title => title) and @links.all_distinct(link => (link.child, link.parent))
+}
+
 // The links to a page's own categories, or down to its own members, whatever their state.
 pub fn Graph.links_from(self, page: Int, direction: Direction) -> List<Int> {
   @touching[page].filter(id => @links[id].start(direction) == page)

@@ -18,10 +18,33 @@ pub data Reading { graph: Graph, problems: List<Problem> }
 
 // As on a wiki, "Category:Tea" is a category and ":Tea" is an article.
 type Prefix = bare | category | article
-data Name { text: Text, prefix: Prefix }
+
+type Name { text: Text, prefix: Prefix }
+  claim @prefix == :category or not @text.starts_with("Category:")
+
 data Filing { child: Name, parent: Name }
 
+// An article holds no pages, and only an article may be filed in a category of its own name.
+spec fn is_sound(filing: Filing) -> Bool {
+  filing.parent.prefix != :article
+    and (filing.child.text != filing.parent.text or filing.child.prefix == :article)
+}
+
+// The link is open, and files a page in a category other than itself.
+pub spec fn is_sound_link(pages: [Title], link: Link) -> Bool {
+  link.state == :open
+    and link.child != link.parent
+    and 0 <= link.child < pages.size
+    and pages.get(link.parent)?.is_category == some(true)
+}
+
 pub fn read_links(text: Str) -> Reading {
+  claim result.graph.has_no_repeats()
+  claim every link in result.graph.links { is_sound_link(result.graph.pages, link) }
+  claim every title in result.graph.pages {
+    title.is_category or not title.name.starts_with("Category:")
+  }
+
   var filings = List<Filing>(), problems = List<Problem>()
   for index, whole_line in text.replace("\u{feff}", "").lines() {
     line = unicode.trim(whole_line)
@@ -36,6 +59,10 @@ pub fn read_links(text: Str) -> Reading {
 }
 
 fn read_line(line: Str) -> List<Filing> {
+  claim if succeeds {
+    every filing in result { is_sound(filing) }
+  }
+
   written = if line.contains("[[") { read_wikitext(line) } else { read_chain(line) }
   filings = written.map(filing => Filing { ..filing, child: settle(filing.child, written) })
   for filing in filings {
@@ -113,19 +140,37 @@ fn tidy(name: Str) -> Text {
 // A bare name at the start of a line is a category if something is filed under that bare name, so a
 // list with no prefixes works too.
 fn graph_of(filings: [Filing]) -> Graph {
+  proved require every filing in filings { is_sound(filing) }
+  claim result.has_no_repeats()
+  claim every link in result.links { is_sound_link(result.pages, link) }
+  claim every title in result.pages { title.is_category or not title.name.starts_with("Category:") }
+
   parents = Set.of(filings.map(filing => filing.parent))
   var ids = Map<Title, Int>(), links = Set<Link>()
   for filing in filings {
+    invariant is_numbered(ids)
+    invariant every link in links { is_sound_link(ids.keys(), link) }
+    invariant every title, _ in ids { title.is_category or not title.name.starts_with("Category:") }
+
     is_category = filing.child.prefix == :category or parents.has(filing.child)
     child = number(edit ids, Title { name: filing.child.text, is_category })
     parent = number(edit ids, Title { name: filing.parent.text, is_category: true })
     links.add(Link { child, parent })
   }
 
-  Graph(ids.keys(), List.filled_by(links.size, id => links.key_at(id)))
+  prove every link in links.keys() { link.state == :open }
+  Graph(ids.keys(), links.keys())
 }
 
 fn number(edit ids: Map<Title, Int>, title: Title) -> Int {
+  proved require is_numbered(ids)
+  claim is_numbered(ids) and ids.keys().get(result) == some(title)
+  claim ids.keys() == (old ids).keys() or ids.keys() == (old ids).keys() + [title]
+
   next = ids.size
   ids.get_or_insert(title, next)
+}
+
+spec fn is_numbered(ids: Map<Title, Int>) -> Bool {
+  every at, entry in ids.entry_list() { entry.value == at }
 }
