@@ -14,6 +14,9 @@ import ./views/worklist { Worklist }
 
 const config = site.Config { base: "./" }
 
+// No handler can go round `desk.change`, and its rule about locks, except to undo or redo.
+claim never uses Storage.set except [desk.change, desk.undo_change, desk.redo_change]
+
 type Shortcut = undo | redo
 
 view Page() {

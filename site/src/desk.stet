@@ -52,15 +52,22 @@ pub fn remedy_for(membership: Membership) -> Remedy {
   remedy(@graph, membership.page, membership.category, @drifting)
 }
 
-// Every change goes through here, to be saved and to be a step for Undo.
-fn change(make_change: pure fn(edit Workbook)) {
+// Every change goes through here, to be saved and to be a step for Undo. It can't drop a lock,
+// other than the one that it says it's `unlocking`.
+fn change(make_change: pure fn(edit Workbook), unlocking: Pair? = none) {
   before = @saved.change(book => {
     kept = copy book
     make_change(edit book)
+    keeps_locks(kept, book, unlocking)
     kept
   })
 
   if before != @book { @history.record(before) }
+}
+
+// This does nothing when it runs. Each change has to be proved to meet its condition.
+fn keeps_locks(before: Workbook, after: Workbook, unlocking: Pair?) {
+  proved require every link in before.locked { after.locked.has(link) or unlocking == some(link) }
 }
 
 pub fn undo_change() {
@@ -78,7 +85,7 @@ pub fn toggle_link(id: Int) {
   link = pair_of(@graph, id)
   match @graph.links[id].state {
     :open => change(it => it.lock(link))
-    :locked => change(it => it.unlock(link))
+    :locked => change(it => it.unlock(link), unlocking: link)
     :cut => change(it => it.restore(link))
   }
 }

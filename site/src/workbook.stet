@@ -8,6 +8,9 @@ pub data Pair { page: Title, category: Title }
 pub Pair is Json
 
 pub fn pair_of(graph: Graph, id: Int) -> Pair {
+  claim result.page == graph.pages[graph.links[id].child]
+  claim result.category == graph.pages[graph.links[id].parent]
+
   link = graph.links[id]
   Pair { page: graph.pages[link.child], category: graph.pages[link.parent] }
 }
@@ -21,30 +24,69 @@ pub type Workbook {
   // No link is ever both locked and cut.
   claim every link in @cut { not @locked.has(link) }
 
+  // Each decision stays until it's taken back, whatever methods are added later.
+  claim every method except [unlock] {
+    every link in old @locked { @locked.has(link) }
+  }
+  claim every method except [restore] {
+    every link in old @cut { @cut.has(link) }
+  }
+  claim every method except [unmark] {
+    every membership in old @wrong { @wrong.has(membership) }
+  }
+
 pub Workbook is Json
 
 pub fn Workbook.new(text: Str) -> Workbook { Workbook { text } }
 
-pub fn Workbook.replace_text(edit self, text: Str) { @text = text }
+pub fn Workbook.replace_text(edit self, text: Str) {
+  claim @text == text and identical(self, Workbook { ..old self, text: @text })
+
+  @text = text
+}
 
 pub fn Workbook.mark_wrong(edit self, membership: Pair) {
+  claim @wrong == if (old @wrong).has(membership) { old @wrong } else { old @wrong + [membership] }
+  claim identical(self, Workbook { ..old self, wrong: @wrong })
+
   if not @wrong.has(membership) { @wrong.push(membership) }
 }
 
-pub fn Workbook.unmark(edit self, membership: Pair) { @wrong.retain(other => other != membership) }
+pub fn Workbook.unmark(edit self, membership: Pair) {
+  claim every other: Pair {
+    @wrong.has(other) == ((old @wrong).has(other) and other != membership)
+  }
+
+  claim identical(self, Workbook { ..old self, wrong: @wrong })
+
+  @wrong.retain(other => other != membership)
+}
 
 // A link that has been cut has to be restored before it can be locked.
 pub fn Workbook.lock(edit self, link: Pair) {
   claim @locked.has(link) == not @cut.has(link)
+  claim every other: Pair {
+    other == link or @locked.has(other) == (old @locked).has(other)
+  }
+
+  claim identical(self, Workbook { ..old self, locked: @locked })
 
   if not @cut.has(link) { @locked.add(link) }
 }
 
-pub fn Workbook.unlock(edit self, link: Pair) { @locked.swap_remove(link) }
+pub fn Workbook.unlock(edit self, link: Pair) {
+  claim every other: Pair {
+    @locked.has(other) == ((old @locked).has(other) and other != link)
+  }
+
+  claim identical(self, Workbook { ..old self, locked: @locked })
+
+  @locked.swap_remove(link)
+}
 
 // Cuts all of the links, or none if any of them is locked.
 pub fn Workbook.cut_links(edit self, links: [Pair]) {
-  claim identical(@locked, old @locked)
+  claim identical(self, Workbook { ..old self, cut: @cut })
   claim if any link in links { @locked.has(link) } {
     identical(self, old self)
   } else {
@@ -55,7 +97,12 @@ pub fn Workbook.cut_links(edit self, links: [Pair]) {
   for link in links { @cut.add(link) }
 }
 
-pub fn Workbook.restore(edit self, link: Pair) { @cut.retain(other => other != link) }
+pub fn Workbook.restore(edit self, link: Pair) {
+  claim every other: Pair { @cut.has(other) == ((old @cut).has(other) and other != link) }
+  claim identical(self, Workbook { ..old self, cut: @cut })
+
+  @cut.retain(other => other != link)
+}
 
 // Returns the graph with its links locked and cut as she has decided.
 pub fn Workbook.apply_to(self, graph: Graph) -> Graph {
