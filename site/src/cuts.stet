@@ -1,7 +1,10 @@
 // Finds the fewest links to cut so that a page is no longer under a category.
 import ./flow
 import ./graph { Graph, Using }
-import ./routes { AnyRoute, is_route, is_under, route_leaves, route_shows_under, shortest_route }
+import ./routes {
+  AnyRoute, is_route, is_under, route_has_only_allowed_links, route_leaves, route_shows_under,
+  shortest_route,
+}
 import ./search { Found }
 
 part proofs/cuts
@@ -29,6 +32,11 @@ pub spec fn is_cut(graph: Graph, links: List<Int>, page: Int, category: Int) -> 
 // listed.
 pub fn remedy(graph: Graph, page: Int, category: Int, suspects: Set<Int>) -> Remedy {
   claim (result is :held(_)) == is_under(graph, :locked, page, category)
+  claim if result is :held(route) {
+    is_route(graph, :locked, route, page, category)
+      and every id in route { graph.links.get(id)?.state == some(:locked) }
+  }
+
   claim (result is :ended) == not is_under(graph, :standing, page, category)
   claim if result is :cuttable(proposal) {
     proposal.cuts.size > 0 and every cut in proposal.cuts { is_cut(graph, cut, page, category) }
@@ -44,7 +52,10 @@ pub fn remedy(graph: Graph, page: Int, category: Int, suspects: Set<Int>) -> Rem
 
   proof locked_routes_stand(graph, :standing, page, category)
   if shortest_route(graph, :standing, page, category) is none { return :ended }
-  if shortest_route(graph, :locked, page, category) is some(route) { return :held(route) }
+  if shortest_route(graph, :locked, page, category) is some(route) {
+    proof route_has_only_allowed_links(graph, :locked, route, page, category)
+    return :held(route)
+  }
 
   loads = flow.fill(graph, page, category)
   routes = flow.unpack(graph, loads, page, category)

@@ -1,6 +1,6 @@
 // What it means for a page to be filed under a category, and the walks that find out.
 import ./graph { Direction, Graph, Using }
-import ./search { Found, is_accounted_for, links_to, search }
+import ./search { Found, is_accounted_for, is_beside, is_tree, links_to, search, way_to }
 
 part proofs/routes
 
@@ -21,8 +21,29 @@ pub spec fn is_under(graph: Graph, using: Using, page: Int, category: Int) -> Bo
   any route: AnyRoute { is_route(graph, using, route.links, page, category) }
 }
 
+// What a search finds when it goes one way along the links that `using` allows.
+pub spec fn is_walk(graph: Graph, using: Using, start: Int, way: Direction, found: Found) -> Bool {
+  found.get(start)?.steps == some(0)
+    and is_tree(graph, found)
+    and (every id, link in graph.links {
+      if found.has(link.start(way)) and graph.allows(using, id) {
+        is_beside(found, link.start(way), link.end(way))
+      }
+    })
+    and (every page, _ in found {
+      is_accounted_for(
+        graph,
+        start,
+        (id, direction) => direction == way and graph.allows(using, id),
+        found,
+        page,
+      )
+    })
+}
+
 // The page itself, and every category that it's under.
 pub fn climb(graph: Graph, using: Using, page: Int) -> Found {
+  claim is_walk(graph, using, page, :up, result)
   claim every category: Int {
     result.has(category) == is_under(graph, using, page, category)
   }
@@ -39,6 +60,7 @@ pub fn climb(graph: Graph, using: Using, page: Int) -> Found {
 
 // The category itself, and every page that's under it.
 pub fn descend(graph: Graph, using: Using, category: Int) -> Found {
+  claim is_walk(graph, using, category, :down, result)
   claim every page: Int { result.has(page) == is_under(graph, using, page, category) }
 
   found = search(graph, category, (id, direction) => direction == :down and graph.allows(using, id))
@@ -51,9 +73,26 @@ pub fn descend(graph: Graph, using: Using, category: Int) -> Found {
 
 pub fn shortest_route(graph: Graph, using: Using, page: Int, category: Int) -> List<Int>? {
   claim (result is not none) == is_under(graph, using, page, category)
+  claim if result is some(route) { is_route(graph, using, route, page, category) }
+  claim if result is some(route) {
+    every other: AnyRoute {
+      if is_route(graph, using, other.links, page, category) { route.size <= other.links.size }
+    }
+  }
 
   above = climb(graph, using, page)
-  if above.has(category) { links_to(graph, above, category) } else { none }
+  if not above.has(category) { return none }
+
+  proof way_is_route(graph, using, page, above, category)
+  prove every other: AnyRoute {
+    if is_route(graph, using, other.links, page, category) {
+      above[category].steps <= other.links.size
+    }
+  } by {
+    no_short_cut(graph, using, page, above, other.links, page, category)
+  }
+
+  links_to(graph, above, category)
 }
 
 // The articles under a category. Each is listed once, however many routes lead from it.

@@ -44,40 +44,70 @@ pub proof fn route_extends(graph: Graph, using: Using, route: [Int], page: Int, 
   }
 }
 
-spec fn is_walk(graph: Graph, using: Using, start: Int, way: Direction, found: Found) -> Bool {
-  found.has(start)
-    and (every id, link in graph.links {
-      if found.has(link.start(way)) and graph.allows(using, id) { found.has(link.end(way)) }
-    })
-    and (every page, _ in found {
-      is_accounted_for(
-        graph,
-        start,
-        (id, direction) => direction == way and graph.allows(using, id),
-        found,
-        page,
-      )
-    })
+pub proof fn route_has_only_allowed_links(
+  graph: Graph,
+  using: Using,
+  route: [Int],
+  page: Int,
+  category: Int,
+) {
+  require is_route(graph, using, route, page, category)
+  claim every id in route { 0 <= id < graph.links.size and graph.allows(using, id) }
+
+  if route.size > 0 {
+    route_has_only_allowed_links(graph, using, route[1..], graph.links[route[0]].parent, category)
+  }
+}
+
+proof fn way_is_route(graph: Graph, using: Using, page: Int, found: Found, category: Int) {
+  require is_walk(graph, using, page, :up, found), found.has(category)
+  claim is_route(graph, using, way_to(graph, found, category), page, category)
+  decreases found[category].steps
+
+  if found[category].link is some(id) {
+    child = graph.links[id].child
+    way_is_route(graph, using, page, found, child)
+    route_extends(graph, using, way_to(graph, found, child), page, id)
+  }
+}
+
+// Each link of a route gets at most one step further from where the climb began.
+proof fn no_short_cut(
+  graph: Graph,
+  using: Using,
+  start: Int,
+  found: Found,
+  route: [Int],
+  page: Int,
+  category: Int,
+) {
+  require is_walk(graph, using, start, :up, found), found.has(page)
+  require is_route(graph, using, route, page, category)
+  claim found.has(category) and found[category].steps <= found[page].steps + route.size
+
+  if route.size > 0 {
+    no_short_cut(graph, using, start, found, route[1..], graph.links[route[0]].parent, category)
+  }
 }
 
 proof fn climb_is_exact(graph: Graph, using: Using, page: Int, found: Found, category: Int) {
   require is_walk(graph, using, page, :up, found)
   claim found.has(category) == is_under(graph, using, page, category)
-  decreases found.get(category)?.steps else 0
 
-  if not found.has(category) {
+  if found.has(category) {
+    way_is_route(graph, using, page, found, category)
+    route_shows_under(
+      graph,
+      using,
+      AnyRoute { links: way_to(graph, found, category) },
+      page,
+      category,
+    )
+  } else {
     prove every route: AnyRoute {
       if is_route(graph, using, route.links, page, category) { false }
     } by {
-      route_leaves(graph, using, route.links, page, category, other => found.has(other))
-    }
-  } else if found[category].link is some(id) {
-    child = graph.links[id].child
-    climb_is_exact(graph, using, page, found, child)
-    prove every route: AnyRoute {
-      if is_route(graph, using, route.links, page, child) { is_under(graph, using, page, category) }
-    } by {
-      route_extends(graph, using, route.links, page, id)
+      no_short_cut(graph, using, page, found, route.links, page, category)
     }
   }
 }
