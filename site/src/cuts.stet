@@ -1,5 +1,7 @@
 // Finds the fewest links to cut so that a page is no longer under a category.
-import ./flow
+import ./flow {
+  border_matches_flow, fits, is_flow, is_packing, is_sealed, leaves, outflow, union_is_sealed,
+}
 import ./graph { Graph, Using }
 import ./routes {
   AnyRoute, is_route, is_under, route_has_only_allowed_links, route_leaves, route_shows_under,
@@ -31,6 +33,9 @@ pub spec fn is_cut(graph: Graph, links: List<Int>, page: Int, category: Int) -> 
 // `suspects` are the links that would be best to cut. They only decide which smallest cuts are
 // listed.
 pub fn remedy(graph: Graph, page: Int, category: Int, suspects: Set<Int>) -> Remedy {
+  require 0 <= page < graph.pages.size
+  claim never panics
+  claim terminates
   claim (result is :held(_)) == is_under(graph, :locked, page, category)
   claim if result is :held(route) {
     is_route(graph, :locked, route, page, category)
@@ -50,6 +55,12 @@ pub fn remedy(graph: Graph, page: Int, category: Int, suspects: Set<Int>) -> Rem
     }
   }
 
+  // What "Why not fewer?" says is true.
+  claim if result is :cuttable(proposal) {
+    is_packing(graph, proposal.routes, page, category)
+      and every cut in proposal.cuts { cut.size == proposal.routes.size }
+  }
+
   proof locked_routes_stand(graph, :standing, page, category)
   if shortest_route(graph, :standing, page, category) is none { return :ended }
   if shortest_route(graph, :locked, page, category) is some(route) {
@@ -59,15 +70,16 @@ pub fn remedy(graph: Graph, page: Int, category: Int, suspects: Set<Int>) -> Rem
 
   loads = flow.fill(graph, page, category)
   routes = flow.unpack(graph, loads, page, category)
+  prove every route in routes {
+    every id in route { 0 <= id < graph.links.size }
+  } by {
+    route_has_only_allowed_links(graph, :standing, route, page, category)
+  }
+
   approaches = routes.flat_map(route => approach(graph, loads, route, category, suspects))
   cuts = list_cuts(graph, loads, page, category, Set.of(approaches))
 
-  // The flow's arithmetic isn't proved, so this checks that it found the smallest cuts.
-  if not (are_independent(graph, routes, page, category)
-      and cuts.all(cut => cut.size == routes.size)) {
-    panic("a full flow has one route for each link of a cut")
-  }
-
+  proof each_route_needs_a_link(graph, routes, cuts[0], page, category)
   prove every other: List<Int> {
     if is_cut(graph, other, page, category) { routes.size <= other.size }
   } by {
@@ -100,6 +112,9 @@ fn approach(
   category: Int,
   suspects: Set<Int>,
 ) -> List<Int> {
+  proved require fits(graph, loads) and every id in route { 0 <= id < graph.links.size }
+  claim never panics
+
   for at, id in route {
     if not suspects.has(id) { continue }
     round = flow.spread(graph, loads, graph.links[id].child)
@@ -119,32 +134,40 @@ fn list_cuts(
   category: Int,
   approaches: Set<Int>,
 ) -> List<List<Int>> {
+  proved require is_flow(graph, loads, page, category)
   proved require not flow.spread(graph, loads, page).has(category)
   claim result.size > 0 and every cut in result { is_cut(graph, cut, page, category) }
+  claim every cut in result { cut.size == outflow(graph, loads, [page]) }
+  claim never panics
+  claim terminates
 
   var region = Set<Int>(), cuts = List<List<Int>>()
   add_all(edit region, flow.spread(graph, loads, page))
   loop {
-    // The region has the page and not the category, and no locked link leaves it.
-    invariant is_region(graph, region, page, category)
+    decreases most_choices - cuts.size
+    invariant cuts.size < most_choices
+    invariant region.has(page) and not region.has(category)
+    invariant is_sealed(graph, loads, region.keys())
 
     cut = links_leaving(graph, region)
     proof border_is_cut(graph, region, cut, page, category)
+    proof border_matches_flow(graph, loads, region.keys(), page, category)
     cuts.push(cut)
     if cuts.size == most_choices { return cuts }
 
     exits = cut.sorted_by(id => not approaches.has(id))
     beyond = first_way_on(graph, loads, exits, category) else return cuts
+    spec before = region.keys()
     add_all(edit region, beyond)
+    proof union_is_sealed(graph, loads, before, beyond.keys(), region.keys())
   }
 }
 
 // What a region gains by passing the first of these links that doesn't lead it to the category.
 fn first_way_on(graph: Graph, loads: [Int], links: [Int], category: Int) -> Found? {
+  proved require fits(graph, loads)
   claim if result is some(pages) {
-    not pages.has(category) and every link in graph.links {
-      if link.state == :locked and pages.has(link.child) { pages.has(link.parent) }
-    }
+    not pages.has(category) and is_sealed(graph, loads, pages.keys())
   }
 
   for id in links {
@@ -160,44 +183,26 @@ fn add_all(edit region: Set<Int>, pages: Found) {
     region.has(page) == ((old region).has(page) or pages.has(page))
   }
 
+  claim every page: Int {
+    region.keys().has(page) == ((old region).keys().has(page) or pages.keys().has(page))
+  }
+
   for page, _ in pages { region.add(page) }
 }
 
 fn links_leaving(graph: Graph, region: Set<Int>) -> List<Int> {
   claim is_border(graph, region, result)
+  claim result.size
+    == range_list(0, graph.links.size).sum(id => Int(leaves(graph, region.keys(), id)))
 
   var leaving = List<Int>()
   for id, link in graph.links {
+    invariant leaving.size == range_list(0, id).sum(it => Int(leaves(graph, region.keys(), it)))
+
     if link.state != :cut and region.has(link.child) and not region.has(link.parent) {
       leaving.push(id)
     }
   }
 
   leaving
-}
-
-fn are_independent(graph: Graph, routes: [List<Int>], page: Int, category: Int) -> Bool {
-  claim if result { is_packing(graph, routes, page, category) }
-
-  for number, route in routes {
-    if not climbs(graph, route, page, category) { return false }
-    for earlier in routes[..number] {
-      if route.any(id => graph.links[id].state == :open and earlier.has(id)) { return false }
-    }
-  }
-
-  true
-}
-
-fn climbs(graph: Graph, route: [Int], page: Int, category: Int) -> Bool {
-  claim result == is_route(graph, :standing, route, page, category)
-
-  var at = page
-  for id in route {
-    link = graph.links[id]
-    if link.child != at or link.state == :cut { return false }
-    at = link.parent
-  }
-
-  at == category
 }

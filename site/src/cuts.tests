@@ -88,3 +88,51 @@ test "each cut works, and trying every smaller set finds none" (seed: Int) {
 
   if cuts.first() is some(cut) { expect not can_part(edit links, 0, cut.size - 1) }
 }
+
+// Thirty categories in six layers lie between page 0 and page 31. A few links run downward.
+fn layered_links(seed: Int) -> List<Link> {
+  var dice = random.new(seed), ends = List<(Int, Int)>()
+  for page in 1..=5 { ends.extend([(0, page), (25 + page, 31)]) }
+  for _ in 0..80 {
+    layer = dice.below(5)
+    (lower, upper) = (1 + 5 * layer + dice.below(5), 6 + 5 * layer + dice.below(5))
+    ends.push(if dice.below(8) == 0 { (upper, lower) } else { (lower, upper) })
+  }
+
+  states = List.filled(6, State.open)
+    + List.filled(dice.below(5), State.locked)
+    + List.filled(dice.below(5), State.cut)
+  ends.map(((child, parent)) => Link { child, parent, state: states[dice.below(states.size)] })
+}
+
+fn reaches_top(links: [Link]) -> Bool {
+  var reached = Set.of([0])
+  for _ in 0..32 {
+    for it in links {
+      if it.state != :cut and reached.has(it.child) { reached.add(it.parent) }
+    }
+  }
+
+  reached.has(31)
+}
+
+// Routes often have to be rerouted here, which seven pages leave little room for.
+test "in a larger graph, each cut works and has one link for each separate route" (seed: Int) {
+  links = layered_links(seed)
+  graph = Graph(List.filled_by(32, page => Title { name: "{page}", is_category: page > 0 }), links)
+  match remedy(graph, 0, 31, Set.of(List.filled_by(12, at => at * 7))) {
+    :ended => expect not reaches_top(links)
+    :held(route) => expect reaches_top(route.map(id => links[id]).filter(it => it.state == :locked))
+    :cuttable(proposal) => {
+      expect proposal.routes.all(route => reaches_top(route.map(id => links[id])))
+      open = proposal.routes.flat_map(route => route).filter(id => links[id].state == :open)
+      expect Set.of(open).size == open.size
+      for cut in proposal.cuts {
+        var after = copy links
+        for id in cut { after[id].state = :cut }
+        expect not reaches_top(after) and cut.all(id => links[id].state == :open)
+        expect cut.size == proposal.routes.size
+      }
+    }
+  }
+}

@@ -88,6 +88,15 @@ pub type Using =
   | standing_but(List<Int>)  // Those that would stand if these were cut too.
 
 pub fn Graph.allows(self, using: Using, id: Int) -> Bool {
+  require 0 <= id < @links.size
+  spec is_standing = @links[id].state is :open | :locked
+  claim if using is :pasted { result }
+  claim if using is :standing { result == is_standing }
+  claim if using is :locked { result == (@links[id].state is :locked) }
+  claim if using is :standing_but(cut) {
+    result == (is_standing and every other in cut { other != id })
+  }
+
   state = @links[id].state
   match using {
     :pasted => true

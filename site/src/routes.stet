@@ -43,6 +43,8 @@ pub spec fn is_walk(graph: Graph, using: Using, start: Int, way: Direction, foun
 
 // The page itself, and every category that it's under.
 pub fn climb(graph: Graph, using: Using, page: Int) -> Found {
+  require 0 <= page < graph.pages.size
+  claim never panics
   claim is_walk(graph, using, page, :up, result)
   claim every category: Int {
     result.has(category) == is_under(graph, using, page, category)
@@ -72,6 +74,8 @@ pub fn descend(graph: Graph, using: Using, category: Int) -> Found {
 }
 
 pub fn shortest_route(graph: Graph, using: Using, page: Int, category: Int) -> List<Int>? {
+  require 0 <= page < graph.pages.size
+  claim never panics
   claim (result is not none) == is_under(graph, using, page, category)
   claim if result is some(route) { is_route(graph, using, route, page, category) }
   claim if result is some(route) {

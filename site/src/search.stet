@@ -80,16 +80,17 @@ pub fn search(graph: Graph, start: Int, may_cross: pure fn(Int, Direction) -> Bo
 
 // The links that a search followed from its start to a page that it found.
 pub fn links_to(graph: Graph, found: Found, page: Int) -> List<Int> {
+  require found.has(page)
   proved require is_tree(graph, found)
-  claim found.has(page) and result == way_to(graph, found, page)
+  claim result == way_to(graph, found, page)
+  claim never panics
   claim terminates
 
   var links = List<Int>(), at = page
   while found[at].link is some(id) {
     decreases found[at].steps
-    invariant if found.has(page) {
-      found.has(at) and way_to(graph, found, page) == way_to(graph, found, at) + links.reversed()
-    }
+    invariant found.has(at)
+    invariant way_to(graph, found, page) == way_to(graph, found, at) + links.reversed()
 
     links.push(id)
     at = graph.links[id].other_end(at)

@@ -13,18 +13,6 @@ spec fn is_border(graph: Graph, region: Set<Int>, links: [Int]) -> Bool {
   }
 }
 
-// These are all routes, and no two of them share an open link.
-spec fn is_packing(graph: Graph, routes: [List<Int>], page: Int, category: Int) -> Bool {
-  (every route in routes { is_route(graph, :standing, route, page, category) })
-    and every later in 0..routes.size {
-      every earlier in 0..later {
-        every id in routes[later] {
-          if routes[earlier].has(id) { graph.links.get(id)?.state != some(:open) }
-        }
-      }
-    }
-}
-
 proof fn border_is_cut(graph: Graph, region: Set<Int>, cut: List<Int>, page: Int, category: Int) {
   require is_region(graph, region, page, category), is_border(graph, region, cut)
   claim is_cut(graph, cut, page, category)

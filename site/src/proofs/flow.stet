@@ -1,0 +1,256 @@
+part of flow
+
+// This lets a claim speak of any set of pages.
+spec data Fence { pages: [Int] }
+
+spec fn outflow_at(graph: Graph, loads: [Int], pages: [Int], id: Int) -> Int {
+  link = graph.links.get(id) else return 0
+  load = loads.get(id) else 0
+  (if pages.has(link.child) { load } else { 0 }) - (if pages.has(link.parent) { load } else { 0 })
+}
+
+// The loads amount to `count` whole routes, and part of another from `loose_end` to the category.
+spec fn carries(
+  graph: Graph,
+  loads: [Int],
+  page: Int,
+  category: Int,
+  count: Int,
+  loose_end: Int,
+) -> Bool {
+  every fence: Fence {
+    if fence.pages.has(page) and not fence.pages.has(category) {
+      outflow(graph, loads, fence.pages) == count + Int(fence.pages.has(loose_end))
+    }
+  }
+}
+
+spec fn is_spread(graph: Graph, loads: [Int], start: Int, found: Found) -> Bool {
+  is_tree(graph, found) and every page, _ in found {
+    is_accounted_for(
+      graph,
+      start,
+      (id, direction) => graph.links.get(id) is some(link)
+        and loads.get(id) is some(load)
+        and has_room(direction, link.state, load),
+      found,
+      page,
+    )
+  }
+}
+
+spec fn is_within(found: Found, link: graph.Link, steps: Int) -> Bool {
+  found.has(link.child)
+    and found[link.child].steps <= steps
+    and found.has(link.parent)
+    and found[link.parent].steps <= steps
+}
+
+spec fn is_loaded_route(
+  graph: Graph,
+  loads: [Int],
+  route: [Int],
+  page: Int,
+  category: Int,
+) -> Bool {
+  is_route(graph, :standing, route, page, category)
+    and route.all_distinct(id => id)
+    and every id in route { 0 <= id < loads.size and loads[id] > 0 }
+}
+
+proof fn crosses_fence(
+  graph: Graph,
+  loads: [Int],
+  page: Int,
+  category: Int,
+  count: Int,
+  fence: Fence,
+) {
+  require carries(graph, loads, page, category, count, category)
+  require fence.pages.has(page), not fence.pages.has(category)
+  claim outflow(graph, loads, fence.pages) == count
+}
+
+proof fn count_is_outflow(graph: Graph, loads: [Int], page: Int, category: Int, count: Int) {
+  require page != category, carries(graph, loads, page, category, count, category)
+  claim outflow(graph, loads, [page]) == count
+
+  crosses_fence(graph, loads, page, category, count, Fence { pages: [page] })
+}
+
+proof fn nothing_flows(graph: Graph, loads: [Int], page: Int, category: Int) {
+  require loads.size == graph.links.size, every load in loads { load == 0 }
+  require 0 <= page < graph.pages.size, not is_under(graph, :locked, page, category)
+  claim is_flow(graph, loads, page, category) and outflow(graph, loads, [page]) == 0
+
+  if page == category {
+    route_shows_under(graph, :locked, AnyRoute { links: [] }, page, category)
+  }
+
+  prove every fence: Fence { outflow(graph, loads, fence.pages) == 0 } by {
+    sum_bounds(
+      range_list(0, graph.links.size),
+      id => outflow_at(graph, loads, fence.pages, id),
+      0,
+      0,
+    )
+  }
+
+  count_is_outflow(graph, loads, page, category, 0)
+}
+
+// The loose end moves down a link that gains a route, or up one that loses a route.
+proof fn loose_end_moves(
+  graph: Graph,
+  before: [Int],
+  after: [Int],
+  page: Int,
+  category: Int,
+  count: Int,
+  id: Int,
+  at: Int,
+) {
+  require 0 <= id < graph.links.size, before.size == graph.links.size
+  require carries(graph, before, page, category, count, at)
+
+  link = graph.links[id]
+
+  require (link.parent == at and after == before.with_item_at(id, before[id] + 1))
+    or (link.child == at and after == before.with_item_at(id, before[id] - 1))
+
+  claim carries(graph, after, page, category, count, link.other_end(at))
+
+  prove every fence: Fence {
+    outflow(graph, after, fence.pages) - outflow_at(graph, after, fence.pages, id)
+      == outflow(graph, before, fence.pages) - outflow_at(graph, before, fence.pages, id)
+  } by {
+    sum_differs_at(
+      range_list(0, graph.links.size),
+      id,
+      other => outflow_at(graph, after, fence.pages, other),
+      other => outflow_at(graph, before, fence.pages, other),
+    )
+  }
+}
+
+proof fn loose_end_arrives(graph: Graph, loads: [Int], page: Int, category: Int, count: Int) {
+  require 0 <= page < graph.pages.size,
+    page != category,
+    fits(graph, loads),
+    carries(graph, loads, page, category, count, page)
+  claim is_flow(graph, loads, page, category) and outflow(graph, loads, [page]) == count + 1
+
+  count_is_outflow(graph, loads, page, category, count + 1)
+}
+
+// Only open links leave the pages that locked links reach, and each carries at most one route.
+proof fn flow_is_limited(graph: Graph, loads: [Int], page: Int, category: Int) {
+  require is_flow(graph, loads, page, category), not is_under(graph, :locked, page, category)
+  claim outflow(graph, loads, [page]) <= graph.links.size
+
+  held = range_list(0, graph.pages.size).filter(other => is_under(graph, :locked, page, other))
+  route_shows_under(graph, :locked, AnyRoute { links: [] }, page, page)
+  prove every other in 0..graph.pages.size {
+    range_list(0, graph.pages.size)[other] == other
+      and held.has(other) == is_under(graph, :locked, page, other)
+  }
+
+  prove every id in 0..graph.links.size { outflow_at(graph, loads, held, id) <= 1 } by {
+    locked_link_extends(graph, page, id)
+  }
+
+  sum_le(range_list(0, graph.links.size), id => outflow_at(graph, loads, held, id), _ => 1)
+  crosses_fence(graph, loads, page, category, outflow(graph, loads, [page]), Fence { pages: held })
+}
+
+proof fn locked_link_extends(graph: Graph, page: Int, id: Int) {
+  require 0 <= id < graph.links.size
+
+  link = graph.links[id]
+  claim if link.state == :locked and is_under(graph, :locked, page, link.child) {
+    is_under(graph, :locked, page, link.parent)
+  }
+
+  prove every route: AnyRoute {
+    if link.state == :locked and is_route(graph, :locked, route.links, page, link.child) {
+      is_under(graph, :locked, page, link.parent)
+    }
+  } by {
+    route_extends(graph, :locked, route.links, page, id)
+    route_shows_under(graph, :locked, AnyRoute { links: route.links + [id] }, page, link.parent)
+  }
+}
+
+proof fn dead_end_has_no_flow(graph: Graph, loads: [Int], pages: [Int], page: Int, category: Int) {
+  require is_flow(graph, loads, page, category), pages.has(page), not pages.has(category)
+  require every id, link in graph.links {
+    if pages.has(link.child) and loads[id] > 0 { pages.has(link.parent) }
+  }
+
+  claim outflow(graph, loads, [page]) <= 0
+
+  sum_le(range_list(0, graph.links.size), id => outflow_at(graph, loads, pages, id), _ => 0)
+  crosses_fence(graph, loads, page, category, outflow(graph, loads, [page]), Fence { pages })
+}
+
+proof fn way_is_loaded(graph: Graph, loads: [Int], found: Found, page: Int, at: Int) {
+  require fits(graph, loads), is_tree(graph, found), found.has(at)
+  require every other, _ in found {
+    is_accounted_for(
+      graph,
+      page,
+      (id, direction) => direction == :up and (loads.get(id) else 0) > 0,
+      found,
+      other,
+    )
+  }
+
+  decreases found[at].steps
+  claim is_loaded_route(graph, loads, way_to(graph, found, at), page, at)
+  claim every id in way_to(graph, found, at) { is_within(found, graph.links[id], found[at].steps) }
+
+  if found[at].link is some(id) {
+    child = graph.links[id].child
+    way_is_loaded(graph, loads, found, page, child)
+    route_extends(graph, :standing, way_to(graph, found, child), page, id)
+    distinct_push(way_to(graph, found, child), id, it => it)
+  }
+}
+
+// Each link that leaves a sealed region is full, and each that enters it is empty. So there's a
+// link on its border for each route.
+pub proof fn border_matches_flow(
+  graph: Graph,
+  loads: [Int],
+  pages: [Int],
+  page: Int,
+  category: Int,
+) {
+  require is_flow(graph, loads, page, category), is_sealed(graph, loads, pages)
+  require pages.has(page), not pages.has(category)
+  claim range_list(0, graph.links.size).sum(id => Int(leaves(graph, pages, id)))
+    == outflow(graph, loads, [page])
+
+  sum_same(
+    range_list(0, graph.links.size),
+    id => Int(leaves(graph, pages, id)),
+    id => outflow_at(graph, loads, pages, id),
+  )
+  crosses_fence(graph, loads, page, category, outflow(graph, loads, [page]), Fence { pages })
+}
+
+pub spec fn leaves(graph: Graph, pages: [Int], id: Int) -> Bool {
+  graph.links.get(id) is some(link)
+    and link.state != :cut
+    and pages.has(link.child)
+    and not pages.has(link.parent)
+}
+
+pub proof fn union_is_sealed(graph: Graph, loads: [Int], first: [Int], second: [Int], both: [Int]) {
+  require is_sealed(graph, loads, first), is_sealed(graph, loads, second)
+  require every page in 0..graph.pages.size {
+    both.has(page) == (first.has(page) or second.has(page))
+  }
+
+  claim is_sealed(graph, loads, both)
+}
