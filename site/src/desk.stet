@@ -4,6 +4,7 @@ import extra/undo
 import ./cuts { Remedy, remedy }
 import ./drift
 import ./naming { article_names, shown_name }
+import ./outcome
 import ./paste { read_links }
 import ./trail { Membership }
 import ./workbook { Pair, Workbook, pair_of }
@@ -90,16 +91,14 @@ pub fn toggle_link(id: Int) {
   }
 }
 
-pub fn lock_all(ids: [Int]) {
-  links = ids.map(id => pair_of(@graph, id))
-  change(it => {
-    for link in links { it.lock(link) }
-  })
+pub fn keep(page: Int, category: Int) {
+  links = @pasted
+  change(it => outcome.keep(edit it, links, page, category))
 }
 
-pub fn cut_all(ids: [Int]) {
-  links = ids.map(id => pair_of(@graph, id))
-  change(it => it.cut_links(links))
+pub fn cut_all(ids: List<Int>) {
+  links = @pasted
+  change(it => outcome.cut(edit it, links, ids))
 }
 
 pub fn mark_wrong(membership: Pair) { change(it => it.mark_wrong(membership)) }

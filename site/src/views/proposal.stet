@@ -3,7 +3,7 @@ import icons { Icon }
 import ../desk
 import ../plan
 import ../preview
-import ../routes { articles_under, shortest_route }
+import ../routes { articles_under }
 import ../trail { Membership }
 import ./link_button { LinkRow }
 import ./names { PageLink }
@@ -62,10 +62,6 @@ view Leavers(asked: Membership) {
   live leaving = preview.other_leavers(desk.graph, plan.cut, asked.page, asked.category)
     .sorted_by(page => desk.name_of(page))
 
-  fn keep(page: Int) {
-    desk.lock_all(shortest_route(desk.graph, :standing, page, asked.category) else return)
-  }
-
   category = desk.name_of(asked.category)
 
   <div class="preview">
@@ -84,7 +80,7 @@ view Leavers(asked: Membership) {
             class="ghost small"
             aria-label="Keep {desk.name_of(page)}"
             data-tip="Lock its shortest route to {category}"
-            on.click={keep(page)}
+            on.click={desk.keep(page, asked.category)}
           >
             "Keep"
           </button>

@@ -148,3 +148,19 @@ test "an article and its namesake category are told apart in a cut" {
   lock_proposed(tab, "Category:Tea → Drinks")
   expect proposed(tab) == ["Tea → Category:Tea", "Tea → Drinks"]
 }
+
+test "Keep holds its article through the cut, and through a later one" {
+  tab = open_tab("/")
+  use_links(tab, "A > Low > Middle > Top\nB > Low\nC > Middle")
+  tab.click("Mark as wrong")
+  tab.click("Choice 3 takes 2 others")
+  tab.click("Keep B")
+  expect proposed(tab) == ["A → Low"]
+  tab.click("Cut 1 link")
+  tab.visit("/?path=C|Category:Middle|Category:Top")
+  tab.click("Mark as wrong")
+  expect proposed(tab) == ["C → Middle"]
+  tab.click("Cut 1 link")
+  tab.click(css("h1 a", text: "Top"))
+  expect tab.texts(css(".row-link")) == ["B"]
+}

@@ -1,0 +1,115 @@
+// What Cut and Keep do. They're worked out by link number and saved by title, and the claims here
+// join the two.
+import ./cuts { is_cut, remedy }
+import ./graph { Graph, Using }
+import ./paste { read_links }
+import ./preview { other_leavers, other_losses }
+import ./routes {
+  AnyRoute, is_route, is_under, route_has_only_allowed_links, route_shows_under, shortest_route,
+}
+import ./workbook { Workbook, pair_of }
+
+part proofs/outcome
+
+// Cuts links that are given by their numbers in the pasted graph.
+pub fn cut(edit book: Workbook, pasted: Graph, links: List<Int>) {
+  spec before = (old book).apply_to(pasted)
+  claim identical(book.locked, (old book).locked) and book.text == (old book).text
+
+  // Just those links are cut, so every membership is as it would be without them.
+  claim if pasted.has_no_repeats()
+      and (every id in links { before.links.get(id)?.state == some(:open) }) {
+    has_same_routes(book.apply_to(pasted), :standing, before, :standing_but(links))
+  }
+
+  book.cut_links(links.map(id => pair_of(pasted, id)))
+}
+
+// Locks a shortest route from a page to a category.
+pub fn keep(edit book: Workbook, pasted: Graph, page: Int, category: Int) {
+  spec before = (old book).apply_to(pasted)
+  claim identical(book.cut, (old book).cut) and book.text == (old book).text
+  claim every link in (old book).locked { book.locked.has(link) }
+
+  // Nothing else is locked.
+  claim every link in book.locked {
+    (old book).locked.has(link)
+      or (shortest_route(before, :standing, page, category) is some(ids)
+        and any id in ids { link == pair_of(pasted, id) })
+  }
+
+  // Locked links now connect the two, so no cut can part them.
+  claim if is_under(before, :standing, page, category) {
+    is_under(book.apply_to(pasted), :locked, page, category)
+  }
+
+  route = shortest_route(book.apply_to(pasted), :standing, page, category) else return
+  proof route_has_only_allowed_links(before, :standing, route, page, category)
+  for done, id in route {
+    invariant identical(book.cut, (old book).cut) and book.text == (old book).text
+    invariant every link in (old book).locked { book.locked.has(link) }
+    invariant every link in book.locked {
+      (old book).locked.has(link) or any earlier in route { link == pair_of(pasted, earlier) }
+    }
+
+    invariant every earlier in route[..done] { book.locked.has(pair_of(pasted, earlier)) }
+
+    book.lock(pair_of(pasted, id))
+  }
+
+  proof route_carries_over(before, :standing, book.apply_to(pasted), :locked, route, page, category)
+}
+
+// From any workbook, cutting any cut that's proposed ends the membership. The category loses just
+// the page and the previewed articles, and the page loses just the category and the previewed
+// others. The page never calls this. It takes the same steps, so that one claim can cover them all.
+pub fn cut_does_as_previewed(
+  take book: Workbook,
+  page: Int,
+  category: Int,
+  suspects: Set<Int>,
+  choice: Int,
+) -> ProofOnly<Bool> {
+  claim result
+
+  pasted = read_links(book.text).graph
+  before = book.apply_to(pasted)
+  :cuttable(proposal) = remedy(before, page, category, suspects) else return proof_only(true)
+  links = proposal.cuts.get(choice) else return proof_only(true)
+  leavers = other_leavers(before, links, page, category)
+  losses = other_losses(before, links, page, category)
+
+  cut(edit book, pasted, links)
+  after = book.apply_to(pasted)
+  proof memberships_carry_over(after, :standing, before, :standing_but(links))
+  proof memberships_carry_over(before, :standing_but(links), after, :standing)
+  proof memberships_carry_over(after, :standing, before, :standing)
+  proof_only(
+    not is_under(after, :standing, page, category)
+      and (every other, title in pasted.pages {
+        title.is_category
+          or is_under(after, :standing, other, category)
+            == (is_under(before, :standing, other, category)
+              and other != page
+              and not leavers.has(other))
+      })
+      and (every other: Int {
+        is_under(after, :standing, page, other)
+          == (is_under(before, :standing, page, other)
+            and other != category
+            and not losses.has(other))
+      })
+  )
+}
+
+// The two graphs have the same links, and may use the same ones.
+pub spec fn has_same_routes(
+  first: Graph,
+  first_using: Using,
+  second: Graph,
+  second_using: Using,
+) -> Bool {
+  has_same_ends(first, second) and every id in 0..first.links.size {
+    first.allows(first_using, id) == second.allows(second_using, id)
+  }
+}
