@@ -24,6 +24,15 @@ pub type Remedy =
 // no smaller cut would do.
 pub data Proposal { cuts: List<List<Int>>, routes: List<List<Int>> }
 
+// The cut that she picked, if it's still on offer, or else the first with the highest score.
+pub fn Proposal.choose(self, picked: List<Int>?, score: pure fn([Int]) -> Int) -> List<Int> {
+  claim if @cuts.is_empty() { result.is_empty() } else { @cuts.has(result) }
+  claim if picked is some(links) and @cuts.has(links) { result == links }
+
+  if picked is some(links) and @cuts.has(links) { return links }
+  @cuts.min_by(cut => -score(cut)) else []
+}
+
 // A cut has no locked link, and leaves no route from the page to the category.
 pub spec fn is_cut(graph: Graph, links: List<Int>, page: Int, category: Int) -> Bool {
   (every id in links { graph.links.get(id)?.state == some(:open) })

@@ -77,6 +77,9 @@ pub fn Graph.neighbors(self, page: Int, direction: Direction) -> List<Int> {
 }
 
 pub fn Graph.links_that_are(self, state: State) -> List<Int> {
+  claim result.all_distinct(id => id) and every id in result { 0 <= id < @links.size }
+  claim every id, link in @links { result.has(id) == (link.state == state) }
+
   List.filled_by(@links.size, id => id).filter(id => @links[id].state == state)
 }
 

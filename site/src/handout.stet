@@ -3,6 +3,8 @@ import ./graph { Graph, Title }
 
 // A wikitext list of the edits that make her cuts.
 pub fn edit_list(graph: Graph) -> Text {
+  claim result.bytes == graph.links_that_are(:cut).flat_map(id => edit_line(graph, id))
+
   var text = ""
   for id in graph.links_that_are(:cut) {
     (child, parent) = (graph.pages[graph.links[id].child], graph.pages[graph.links[id].parent])
@@ -10,6 +12,19 @@ pub fn edit_list(graph: Graph) -> Text {
   }
 
   text
+}
+
+spec fn edit_line(graph: Graph, id: Int) -> [u8] {
+  link = graph.links.get(id) else return []
+  "* Remove [[:".bytes
+    + written(graph.pages[link.child])
+    + "]] from [[:".bytes
+    + written(graph.pages[link.parent])
+    + "]]\n".bytes
+}
+
+spec fn written(title: Title) -> [u8] {
+  if title.is_category { "Category:".bytes + title.name.bytes } else { title.name.bytes }
 }
 
 // The links that haven't been cut, in a form that can be pasted again.

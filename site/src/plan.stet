@@ -31,9 +31,13 @@ var picked: (Membership?, List<Int>) = (none, [])
 
 // Until she picks, the cut with the most drifts in it is shown, and of those the nearest to the
 // page.
-pub live cut: List<Int> = @proposal.cuts.first_where(links => @picked == (place.membership, links))
-  else @proposal.cuts.min_by(links => -count_drifts(desk.ties, links))
-  else []
+pub live cut = chosen_cut()
+
+fn chosen_cut() -> List<Int> {
+  (membership, links) = @picked
+  ties = desk.ties
+  @proposal.choose(if membership == place.membership { links } else { none }, cut => count_drifts(ties, cut))
+}
 
 pub fn pick(links: List<Int>) { @picked = (place.membership, links) }
 

@@ -43,3 +43,7 @@ test "marking a membership twice marks it once" {
   book.unmark(chain_link(0))
   expect book.wrong.is_empty()
 }
+
+test "a workbook reads back as it was saved" (book: Workbook) {
+  expect json.try_decode<Workbook>(json.encode(book)) == some(book)
+}
