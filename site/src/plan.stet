@@ -36,7 +36,10 @@ pub live cut = chosen_cut()
 fn chosen_cut() -> List<Int> {
   (membership, links) = @picked
   ties = desk.ties
-  @proposal.choose(if membership == place.membership { links } else { none }, cut => count_drifts(ties, cut))
+  @proposal.choose(
+    if membership == place.membership { links } else { none },
+    cut => count_drifts(ties, cut),
+  )
 }
 
 pub fn pick(links: List<Int>) { @picked = (place.membership, links) }

@@ -1,0 +1,205 @@
+// Works through random sessions on the page, and compares what it shows with a slow model that
+// knows pages only by the names on screen.
+import random
+import test_tabs { BrowserTab, css, open_tab }
+import ./helpers { use_links }
+
+with test_tabs
+
+const articles: List<Text> = ["Cup", "Jug", "Tea"]
+const categories: List<Text> = ["Category:Tea", "Low", "Middle", "Side", "Top"]
+
+// These have a namesake, a loop and several routes from each article.
+const links: List<Text> = [
+  "Cup → Low",
+  "Cup → Side",
+  "Jug → Low",
+  "Jug → Category:Tea",
+  "Tea → Category:Tea",
+  "Tea → Middle",
+  "Category:Tea → Middle",
+  "Low → Middle",
+  "Low → Side",
+  "Side → Low",
+  "Side → Top",
+  "Middle → Top",
+]
+
+const paths: List<Text> = [
+  "Cup|Category:Side|Category:Top",
+  "Jug|Category:Low|Category:Middle|Category:Top",
+  "Tea|Category:Middle|Category:Top",
+]
+
+data Model { page: Text, locked: List<Text> = [], cut: List<Text> = [] }
+
+fn is_joined(by_links: [Text], page: Str, category: Str) -> Bool {
+  var reached: List<Text> = [page]
+  for _ in categories {
+    for next in categories {
+      if reached.any(it => by_links.has("{it} → {next}")) and not reached.has(next) {
+        reached.push(next)
+      }
+    }
+  }
+
+  reached.has(category)
+}
+
+fn without(all: [Text], some_of_them: [Text]) -> List<Text> {
+  all.filter(it => not some_of_them.has(it))
+}
+
+fn Model.standing(self) -> List<Text> { without(links, @cut) }
+
+fn Model.can_end(self, standing: [Text], budget: Int) -> Bool {
+  if not is_joined(standing, @page, "Top") { return true }
+  budget > 0
+    and without(standing, @locked).any(link => @can_end(without(standing, [link]), budget - 1))
+}
+
+fn proposed(tab: BrowserTab) -> List<Text> { tab.texts(css(".proposed .link-name")) }
+
+fn listed(tab: BrowserTab, sheet: Str, size: Int) -> List<Text> {
+  tab.click("{sheet} ({size})")
+  tab.texts(css(".worklist .link-name")).sorted()
+}
+
+fn check_proposal(tab: BrowserTab, model: Model) {
+  (before, chosen) = (model.standing(), proposed(tab))
+  after = without(before, chosen)
+  expect without(chosen, without(before, model.locked)) == []
+  expect not is_joined(after, model.page, "Top") and not model.can_end(before, chosen.size - 1)
+
+  (inside, staying) = (
+    articles.filter(it => is_joined(before, it, "Top")),
+    articles.filter(it => is_joined(after, it, "Top")),
+  )
+  leaving = without(inside, staying + [model.page])
+  expect tab.texts(css(".leaver a")) == leaving
+  expect tab.texts(css(".choice[aria-pressed='true']")).all(count => count == "{leaving.size}")
+  expect tab.is_visible(
+    "Top would go from {inside.size.with_noun("article", "articles")} to {staying.size}."
+  )
+
+  lost = without(categories, ["Top"])
+    .count(it => is_joined(before, model.page, it) and not is_joined(after, model.page, it))
+  expect tab.texts(css(".losses summary"))
+    == if lost == 0 {
+      []
+    } else {
+      ["{model.page} would also leave {lost.with_noun("other category", "other categories")}"]
+    }
+}
+
+fn check(tab: BrowserTab, model: Model) {
+  expect listed(tab, "Locked", model.locked.size) == model.locked.sorted()
+  expect listed(tab, "Cut", model.cut.size) == model.cut.sorted()
+
+  heading = tab.texts(css(".verdict h2"))
+  if not is_joined(model.standing(), model.page, "Top") {
+    expect heading == ["Ended"]
+  } else if is_joined(model.locked, model.page, "Top") {
+    held = tab.texts(css(".verdict .link-name"))
+    expect heading == ["No cut can end it"]
+    expect without(held, model.locked) == [] and is_joined(held, model.page, "Top")
+  } else {
+    check_proposal(tab, model)
+  }
+
+  after = without(model.standing(), proposed(tab))
+  for category in categories {
+    card = ".page-card[title='Category:{category.strip_prefix("Category:") else category}']"
+    if tab.count(css(card)) == 0 { continue }
+    expect tab.count(css("{card}.is-lost")) == Int(not is_joined(after, model.page, category))
+  }
+}
+
+fn ask(tab: BrowserTab, edit model: Model, article: Int) {
+  model.page = articles[article]
+  tab.visit("/?path={paths[article]}")
+  if tab.is_visible("Mark as wrong") { tab.click("Mark as wrong") }
+}
+
+fn toggle(tab: BrowserTab, edit model: Model, link: Text) {
+  if tab.count(css(".wire[data-link='{link}']")) == 0 { return }
+  verb = if model.cut.has(link) {
+    "Restore"
+  } else if model.locked.has(link) {
+    "Unlock"
+  } else {
+    "Lock"
+  }
+
+  tab.press_in(css(".knob [aria-label='{verb} {link}']"), "enter")
+  model.cut = without(model.cut, [link])
+  model.locked = if verb == "Lock" { model.locked + [link] } else { without(model.locked, [link]) }
+  if tab.is_visible("Mark as wrong") { tab.click("Mark as wrong") }
+}
+
+fn make_cut(tab: BrowserTab, edit model: Model, choice: Int) {
+  if proposed(tab).is_empty() { return }
+  choices = tab.count(css(".choice"))
+  if choices > 0 { tab.click(css(".choice:nth-child({choice % choices + 1})")) }
+  check(tab, model)
+  chosen = proposed(tab)
+  tab.click("Cut {chosen.size.with_noun("link", "links")}")
+  model.cut.extend(chosen)
+}
+
+test "after each step of a session, the page agrees with a plain list of links" {
+  set_time_limit(3m)
+  var dice = random.new(each(0..4)), model = Model { page: "" }, lines = copy links
+  tab = open_tab("/")
+  use_links(tab, lines.join("\n"))
+  ask(tab, edit model, 0)
+  for _ in 0..20 {
+    match dice.below(8) {
+      0 | 1 => ask(tab, edit model, dice.below(articles.size))
+      2 => make_cut(tab, edit model, dice.below(12))
+      3 => {
+        // The same links in another order have other numbers.
+        dice.shuffle(edit lines)
+        use_links(tab, lines.join("\n"))
+      }
+      else => toggle(tab, edit model, links[dice.below(links.size)])
+    }
+
+    check(tab, model)
+  }
+}
+
+test "a membership that another's cut has ended can't be marked" {
+  tab = open_tab("/")
+  use_links(tab, "Cup > Low > Top\nJug > Low")
+  tab.click("Mark as wrong")
+  tab.click("Cut 1 link")
+  tab.visit("/?path=Jug|Category:Low|Category:Top")
+  expect tab.is_visible("Jug is no longer under Top.") and not tab.is_visible("Mark as wrong")
+}
+
+test "a pick for one membership isn't carried to another" {
+  tab = open_tab("/")
+  use_links(tab, "Cup > Cups > Cupboards > Top\nJug > Cups")
+  for page in ["Jug", "Cup"] {
+    tab.visit("/?path={page}|Category:Cups|Category:Cupboards|Category:Top")
+    tab.click("Mark as wrong")
+  }
+
+  tab.click("Choice 2 takes 1 other")
+  expect proposed(tab) == ["Cups → Cupboards"]
+  tab.click("Jug → Top")
+  expect proposed(tab) == ["Cupboards → Top"]
+}
+
+test "the bars leave out an article that an earlier cut took" {
+  tab = open_tab("/")
+  use_links(tab, "Cup > Cups > Top\nJug > Cups\nMug > Cups")
+  tab.click("Mark as wrong")
+  expect tab.texts(css(".choice")) == ["0", "2"]
+  tab.click("Choice 1 takes 0 others")
+  tab.click("Cut 1 link")
+  tab.visit("/?path=Jug|Category:Cups|Category:Top")
+  tab.click("Mark as wrong")
+  expect tab.texts(css(".choice")) == ["0", "1"]
+}
