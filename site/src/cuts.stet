@@ -88,6 +88,7 @@ pub fn remedy(graph: Graph, page: Int, category: Int, suspects: Set<Int>) -> Rem
   approaches = routes.flat_map(route => approach(graph, loads, route, category, suspects))
   cuts = list_cuts(graph, loads, page, category, Set.of(approaches))
 
+  // Each cut has as many links as the flow has routes, and any cut needs a link from each route.
   proof each_route_needs_a_link(graph, routes, cuts[0], page, category)
   prove every other: List<Int> {
     if is_cut(graph, other, page, category) { routes.size <= other.size }

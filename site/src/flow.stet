@@ -63,9 +63,11 @@ pub fn fill(graph: Graph, page: Int, category: Int) -> List<Int> {
   claim terminates
 
   var loads = List.filled(graph.links.size, 0)
-  proof nothing_flows(graph, loads, page, category)
   loop {
+    // Each round adds a route, and there can't be more routes than links.
     decreases graph.links.size - outflow(graph, loads, [page])
+
+    // The loads are whole routes again after each round.
     invariant is_flow(graph, loads, page, category)
     invariant every load in loads { load <= outflow(graph, loads, [page]) }
 
@@ -93,8 +95,9 @@ fn add_route(graph: Graph, edit loads: List<Int>, found: Found, page: Int, categ
   while found[at].link is some(id) {
     decreases found[at].steps
     invariant found.has(at) and fits(graph, loads)
+
+    // So far, the new route runs from `at` to the category.
     invariant carries(graph, loads, page, category, count, at)
-    invariant every other, load in loads { load <= (old loads)[other] + 1 }
 
     // The links that are still to come haven't been touched.
     invariant every other, link in graph.links {
@@ -142,9 +145,10 @@ pub fn unpack(graph: Graph, take loads: List<Int>, page: Int, category: Int) -> 
   var routes = List<List<Int>>()
   loop {
     decreases loads.sum()
+
+    // What's left is still whole routes, so one can be found until they've all been taken.
     invariant is_flow(graph, loads, page, category)
     invariant outflow(graph, loads, [page]) + routes.size == outflow(graph, old loads, [page])
-    invariant is_packing(graph, routes, page, category)
     invariant every route in routes {
       every id in route {
         if graph.links.get(id)?.state == some(:open) { loads[id] == 0 }

@@ -46,8 +46,6 @@ pub fn keep(edit book: Workbook, pasted: Graph, page: Int, category: Int) {
   route = shortest_route(book.apply_to(pasted), :standing, page, category) else return
   proof route_has_only_allowed_links(before, :standing, route, page, category)
   for done, id in route {
-    invariant identical(book.cut, (old book).cut) and book.text == (old book).text
-    invariant every link in (old book).locked { book.locked.has(link) }
     invariant every link in book.locked {
       (old book).locked.has(link) or any earlier in route { link == pair_of(pasted, earlier) }
     }
@@ -111,5 +109,11 @@ pub spec fn has_same_routes(
 ) -> Bool {
   has_same_ends(first, second) and every id in 0..first.links.size {
     first.allows(first_using, id) == second.allows(second_using, id)
+  }
+}
+
+spec fn has_same_ends(first: Graph, second: Graph) -> Bool {
+  first.links.size == second.links.size and every id, link in first.links {
+    link.child == second.links[id].child and link.parent == second.links[id].parent
   }
 }

@@ -58,45 +58,9 @@ spec fn is_loaded_route(
     and every id in route { 0 <= id < loads.size and loads[id] > 0 }
 }
 
-proof fn crosses_fence(
-  graph: Graph,
-  loads: [Int],
-  page: Int,
-  category: Int,
-  count: Int,
-  fence: Fence,
-) {
-  require carries(graph, loads, page, category, count, category)
-  require fence.pages.has(page), not fence.pages.has(category)
-  claim outflow(graph, loads, fence.pages) == count
-}
-
 proof fn count_is_outflow(graph: Graph, loads: [Int], page: Int, category: Int, count: Int) {
   require page != category, carries(graph, loads, page, category, count, category)
   claim outflow(graph, loads, [page]) == count
-
-  crosses_fence(graph, loads, page, category, count, Fence { pages: [page] })
-}
-
-proof fn nothing_flows(graph: Graph, loads: [Int], page: Int, category: Int) {
-  require loads.size == graph.links.size, every load in loads { load == 0 }
-  require 0 <= page < graph.pages.size, not is_under(graph, :locked, page, category)
-  claim is_flow(graph, loads, page, category) and outflow(graph, loads, [page]) == 0
-
-  if page == category {
-    route_shows_under(graph, :locked, AnyRoute { links: [] }, page, category)
-  }
-
-  prove every fence: Fence { outflow(graph, loads, fence.pages) == 0 } by {
-    sum_bounds(
-      range_list(0, graph.links.size),
-      id => outflow_at(graph, loads, fence.pages, id),
-      0,
-      0,
-    )
-  }
-
-  count_is_outflow(graph, loads, page, category, 0)
 }
 
 // The loose end moves down a link that gains a route, or up one that loses a route.
@@ -119,18 +83,6 @@ proof fn loose_end_moves(
     or (link.child == at and after == before.with_item_at(id, before[id] - 1))
 
   claim carries(graph, after, page, category, count, link.other_end(at))
-
-  prove every fence: Fence {
-    outflow(graph, after, fence.pages) - outflow_at(graph, after, fence.pages, id)
-      == outflow(graph, before, fence.pages) - outflow_at(graph, before, fence.pages, id)
-  } by {
-    sum_differs_at(
-      range_list(0, graph.links.size),
-      id,
-      other => outflow_at(graph, after, fence.pages, other),
-      other => outflow_at(graph, before, fence.pages, other),
-    )
-  }
 }
 
 proof fn loose_end_arrives(graph: Graph, loads: [Int], page: Int, category: Int, count: Int) {
@@ -139,8 +91,6 @@ proof fn loose_end_arrives(graph: Graph, loads: [Int], page: Int, category: Int,
     fits(graph, loads),
     carries(graph, loads, page, category, count, page)
   claim is_flow(graph, loads, page, category) and outflow(graph, loads, [page]) == count + 1
-
-  count_is_outflow(graph, loads, page, category, count + 1)
 }
 
 // Only open links leave the pages that locked links reach, and each carries at most one route.
@@ -160,7 +110,6 @@ proof fn flow_is_limited(graph: Graph, loads: [Int], page: Int, category: Int) {
   }
 
   sum_le(range_list(0, graph.links.size), id => outflow_at(graph, loads, held, id), _ => 1)
-  crosses_fence(graph, loads, page, category, outflow(graph, loads, [page]), Fence { pages: held })
 }
 
 proof fn locked_link_extends(graph: Graph, page: Int, id: Int) {
@@ -177,7 +126,6 @@ proof fn locked_link_extends(graph: Graph, page: Int, id: Int) {
     }
   } by {
     route_extends(graph, :locked, route.links, page, id)
-    route_shows_under(graph, :locked, AnyRoute { links: route.links + [id] }, page, link.parent)
   }
 }
 
@@ -190,7 +138,6 @@ proof fn dead_end_has_no_flow(graph: Graph, loads: [Int], pages: [Int], page: In
   claim outflow(graph, loads, [page]) <= 0
 
   sum_le(range_list(0, graph.links.size), id => outflow_at(graph, loads, pages, id), _ => 0)
-  crosses_fence(graph, loads, page, category, outflow(graph, loads, [page]), Fence { pages })
 }
 
 proof fn way_is_loaded(graph: Graph, loads: [Int], found: Found, page: Int, at: Int) {
@@ -236,7 +183,6 @@ pub proof fn border_matches_flow(
     id => Int(leaves(graph, pages, id)),
     id => outflow_at(graph, loads, pages, id),
   )
-  crosses_fence(graph, loads, page, category, outflow(graph, loads, [page]), Fence { pages })
 }
 
 pub spec fn leaves(graph: Graph, pages: [Int], id: Int) -> Bool {

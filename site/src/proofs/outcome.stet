@@ -1,11 +1,5 @@
 part of outcome
 
-spec fn has_same_ends(first: Graph, second: Graph) -> Bool {
-  first.links.size == second.links.size and every id, link in first.links {
-    link.child == second.links[id].child and link.parent == second.links[id].parent
-  }
-}
-
 proof fn route_carries_over(
   from: Graph,
   from_using: Using,
@@ -33,8 +27,6 @@ proof fn route_carries_over(
       category,
     )
   }
-
-  route_shows_under(to, to_using, AnyRoute { links: route }, page, category)
 }
 
 proof fn membership_carries_over(

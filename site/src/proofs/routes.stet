@@ -96,13 +96,6 @@ proof fn climb_is_exact(graph: Graph, using: Using, page: Int, found: Found, cat
 
   if found.has(category) {
     way_is_route(graph, using, page, found, category)
-    route_shows_under(
-      graph,
-      using,
-      AnyRoute { links: way_to(graph, found, category) },
-      page,
-      category,
-    )
   } else {
     prove every route: AnyRoute {
       if is_route(graph, using, route.links, page, category) { false }
