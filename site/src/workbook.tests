@@ -47,3 +47,10 @@ test "marking a membership twice marks it once" {
 test "a workbook reads back as it was saved" (book: Workbook) {
   expect json.try_decode<Workbook>(json.encode(book)) == some(book)
 }
+
+test "a saved workbook that has a link both locked and cut is refused" {
+  link = json.encode(chain_link(0))
+  saved = "\{\"text\":\"\",\"wrong\":[],\"locked\":[{link}],\"cut\":[CUT]}"
+  expect json.try_decode<Workbook>(saved.replace("CUT", "")) is not none
+  expect json.try_decode<Workbook>(saved.replace("CUT", link)) is none
+}
