@@ -101,3 +101,17 @@ test "names with awkward characters survive the address" {
   expect tab.texts(css(".branch .name")) == ["100% \"sure\"?", "C++ & C#"]
   expect tab.texts(css("h1")) == ["Why is C++ & C# filed under Ελλάδα/日本=x?"]
 }
+
+test "her decisions stay when a new line shows that a page is a category" {
+  tab = open_tab("/")
+  use_links(tab, "Spoons > Cutlery > Volcanoes\nSpoons > Volcanoes")
+  tab.visit("/?path=Spoons|Category:Cutlery|Category:Volcanoes")
+  tab.click(css(".step [aria-label='Lock Spoons → Cutlery']"))
+  tab.click("Mark as wrong")
+  tab.click("Cut 2 links")
+  use_links(tab, "Spoons > Cutlery > Volcanoes\nSpoons > Volcanoes\nTeaspoon > Spoons")
+  expect tab.texts(css(".worklist [role='tab']")) == ["Wrong (1)", "Locked (1)", "Cut (2)"]
+  expect tab.texts(css(".worklist .badge")) == ["Ended"]
+  tab.click("Locked (1)")
+  expect tab.texts(css(".worklist .link-name")) == ["Spoons → Cutlery"]
+}
