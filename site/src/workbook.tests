@@ -54,3 +54,63 @@ test "a saved workbook that has a link both locked and cut is refused" {
   expect json.try_decode<Workbook>(saved.replace("CUT", "")) is not none
   expect json.try_decode<Workbook>(saved.replace("CUT", link)) is none
 }
+
+type Subject = cups | jugs | tea | top
+type Spelling = bare | category | article
+
+// A line, what she decides about its link, and which of two lists have it.
+data Line {
+  child: Subject,
+  spelling: Spelling,
+  parent: Subject,
+  is_parent_prefixed: Bool,
+  state: State,
+  is_in_first: Bool,
+  is_in_second: Bool,
+}
+
+fn list_of(lines: [Line]) -> Text {
+  written = lines.map(line => {
+    prefix = match line.spelling {
+      :bare => ""
+      :category => "Category:"
+      :article => ":"
+    }
+
+    "{prefix}{line.child.name} > {if line.is_parent_prefixed { "Category:" } else { "" }}{line.parent.name}"
+  })
+
+  written.join("\n")
+}
+
+fn decide(edit book: Workbook, states: [State]) {
+  graph = read_links(book.text).graph
+  for id, state in states {
+    link = pair_of(graph, id)
+    book.unlock(link)
+    book.restore(link)
+    if state == :locked { book.lock(link) }
+    if state == :cut { book.cut_links([link]) }
+  }
+}
+
+test "a line keeps its lock or its cut, whatever other lines come and go" (drawn: List<Line>) {
+  // No two lines may be the same link, or they couldn't each have a decision.
+  lines = Map
+    .of(drawn, line => ((line.child, line.parent), line))
+    .values()
+    .filter(line => line.child != line.parent)
+  (first, second) = (lines.filter(it => it.is_in_first), lines.filter(it => it.is_in_second))
+
+  var book = Workbook(list_of(first))
+  decide(edit book, first.map(line => line.state))
+  book.replace_text(list_of(second))
+  expect states(book) == second.map(line => if line.is_in_first { line.state } else { :open })
+
+  // What she has taken back doesn't return with the first list.
+  decide(edit book, List.filled(second.size, State.open))
+  book.replace_text(list_of(first))
+  for id, line in first {
+    if line.is_in_second { expect states(book)[id] == :open }
+  }
+}
