@@ -54,7 +54,7 @@ pub fn remedy_for(membership: Membership) -> Remedy {
 }
 
 // Every change goes through here, to be saved and to be a step for Undo. It can't drop a lock,
-// other than the one that it says it's `unlocking`.
+// other than the one that it says it's `unlocking`, though a new list may move one.
 fn change(make_change: pure fn(edit Workbook), unlocking: Pair? = none) {
   before = @saved.change(book => {
     kept = copy book
@@ -68,7 +68,11 @@ fn change(make_change: pure fn(edit Workbook), unlocking: Pair? = none) {
 
 // This does nothing when it runs. Each change has to be proved to meet its condition.
 fn keeps_locks(before: Workbook, after: Workbook, unlocking: Pair?) {
-  proved require every link in before.locked { after.locked.has(link) or unlocking == some(link) }
+  proved require every link in before.locked {
+    after.locked.has(link)
+      or unlocking == some(link)
+      or (after.text != before.text and after.has_moved_lock(link))
+  }
 }
 
 pub fn undo_change() {

@@ -11,6 +11,13 @@ pub fn Title.full(self) -> Text {
   if @is_category { "Category:{@name}" } else { @name }
 }
 
+// The category that has this article's name, or the article that has this category's.
+pub fn Title.namesake(self) -> Title {
+  claim result.name == @name and result.is_category != @is_category
+
+  Title { name: @name, is_category: not @is_category }
+}
+
 // A link that has been cut stays in the graph, so that it can be drawn and restored.
 pub type State = open | locked | cut
 pub type Direction = up | down

@@ -13,8 +13,14 @@ pub table Fault | advice: Str {
 
 pub data Problem { key line_number: Int, line: Text, fault: Fault }
 
-// A line that has a problem adds nothing to the graph.
-pub data Reading { graph: Graph, problems: List<Problem> }
+// A line that has a problem adds nothing to the graph. `holders` are the names that something is
+// filed under with no prefix.
+pub data Reading { graph: Graph, problems: List<Problem>, holders: Set<Text> }
+
+// Whether this is the page that its name means at the start of a line, if it has no prefix.
+pub fn Reading.is_meant_by_name(self, title: Title) -> Bool {
+  title.is_category == @holders.has(title.name)
+}
 
 // As on a wiki, "Category:Tea" is a category and ":Tea" is an article.
 type Prefix = bare | category | article
@@ -55,7 +61,8 @@ pub fn read_links(text: Str) -> Reading {
     })
   }
 
-  Reading { graph: graph_of(filings), problems }
+  holders = Set.of(filings.filter(it => it.parent.prefix == :bare).map(it => it.parent.text))
+  Reading { graph: graph_of(filings, holders), problems, holders }
 }
 
 fn read_line(line: Str) -> List<Filing> {
@@ -139,20 +146,20 @@ fn tidy(name: Str) -> Text {
 
 // A bare name at the start of a line is a category if something is filed under that bare name, so a
 // list with no prefixes works too.
-fn graph_of(filings: [Filing]) -> Graph {
+fn graph_of(filings: [Filing], holders: Set<Text>) -> Graph {
   proved require every filing in filings { is_sound(filing) }
   claim result.has_no_repeats()
   claim every link in result.links { is_sound_link(result.pages, link) }
   claim every title in result.pages { title.is_category or not title.name.starts_with("Category:") }
 
-  parents = Set.of(filings.map(filing => filing.parent))
   var ids = Map<Title, Int>(), links = Set<Link>()
   for filing in filings {
     invariant is_numbered(ids)
     invariant every link in links { is_sound_link(ids.keys(), link) }
     invariant every title, _ in ids { title.is_category or not title.name.starts_with("Category:") }
 
-    is_category = filing.child.prefix == :category or parents.has(filing.child)
+    is_category = filing.child.prefix == :category
+      or (filing.child.prefix == :bare and holders.has(filing.child.text))
     child = number(edit ids, Title { name: filing.child.text, is_category })
     parent = number(edit ids, Title { name: filing.parent.text, is_category: true })
     links.add(Link { child, parent })

@@ -2,10 +2,14 @@
 // they still apply after she pastes a newer list.
 import json { Json }
 import ./graph { Graph, Link, State, Title }
+import ./paste { read_links }
+import ./rereading { has_link, reread }
 
 // A page and a category that it's in, either by one link or by inheritance.
 pub data Pair { page: Title, category: Title }
 pub Pair is Json
+
+pub fn Pair.for_namesake(self) -> Pair { Pair { page: @page.namesake(), category: @category } }
 
 pub fn pair_of(graph: Graph, id: Int) -> Pair {
   claim result.page == graph.pages[graph.links[id].child]
@@ -24,14 +28,15 @@ pub type Workbook {
   // No link is ever both locked and cut.
   claim every link in @cut { not @locked.has(link) }
 
-  // Each decision stays until it's taken back, whatever methods are added later.
-  claim every method except [unlock] {
+  // Each decision stays until it's taken back, whatever methods are added later. `replace_text` may
+  // change the title that one is saved under, and has claims of its own.
+  claim every method except [unlock, replace_text] {
     every link in old @locked { @locked.has(link) }
   }
-  claim every method except [restore] {
+  claim every method except [restore, replace_text] {
     every link in old @cut { @cut.has(link) }
   }
-  claim every method except [unmark] {
+  claim every method except [unmark, replace_text] {
     every membership in old @wrong { @wrong.has(membership) }
   }
 
@@ -39,11 +44,46 @@ pub Workbook is Json
 
 pub fn Workbook.new(text: Str) -> Workbook { Workbook { text } }
 
+// Where the new list reads a line as the namesake's link, her decisions go with the line.
 pub fn Workbook.replace_text(edit self, text: Str) {
-  claim @text == text and identical(self, Workbook { ..old self, text: @text })
+  claim @text == text
+  claim if text == old @text { identical(self, old self) }
 
+  // No decision is lost, except that a cut gives way to a lock.
+  claim every link in old @locked { @locked.has(link) or @has_moved_lock(link) }
+  claim every link in old @cut {
+    @is_decided(link) or (not @lists(link) and @is_decided(link.for_namesake()))
+  }
+
+  claim every membership in old @wrong {
+    @wrong.has(membership)
+      or (not read_links(@text).graph.pages.has(membership.page)
+        and @wrong.has(membership.for_namesake()))
+  }
+
+  // Nor is a link cut that she didn't cut, unless it stands in for one that has gone.
+  claim every link in @cut {
+    (old @cut).has(link)
+      or ((old @cut).has(link.for_namesake()) and not @lists(link.for_namesake()))
+  }
+
+  if text == @text { return }
+  moves = reread(read_links(@text), read_links(text))
+  locked = Set.of(@locked.map(link => moves.link(link)))
+  @cut = Set.of(@cut.map(link => moves.link(link)).filter(link => not locked.has(link)))
+  @locked = locked
+  @wrong = Set.of(@wrong.map(membership => moves.membership(membership))).keys()
   @text = text
 }
+
+// The link has left the list, and its namesake's link is locked in its place.
+pub spec fn Workbook.has_moved_lock(self, link: Pair) -> Bool {
+  not @lists(link) and @lists(link.for_namesake()) and @locked.has(link.for_namesake())
+}
+
+spec fn Workbook.is_decided(self, link: Pair) -> Bool { @locked.has(link) or @cut.has(link) }
+
+spec fn Workbook.lists(self, link: Pair) -> Bool { has_link(read_links(@text).graph, link) }
 
 pub fn Workbook.mark_wrong(edit self, membership: Pair) {
   claim @wrong == if (old @wrong).has(membership) { old @wrong } else { old @wrong + [membership] }

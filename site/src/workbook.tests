@@ -114,3 +114,15 @@ test "a line keeps its lock or its cut, whatever other lines come and go" (drawn
     if line.is_in_second { expect states(book)[id] == :open }
   }
 }
+
+test "a cut doesn't pass to a namesake that the lists tell apart" {
+  (first, second) = each(
+    ("Category:Tea > Drinks", "Tea > Drinks"),
+    ("Tea > Drinks", "Category:Tea > Drinks"),
+    ("Tea > Drinks\nCategory:Tea > Drinks", "Tea > Drinks\nOolong > Tea"),
+  )
+  var book = Workbook(first)
+  decide(edit book, [:cut])
+  book.replace_text(second)
+  expect states(book)[0] == :open
+}
