@@ -119,3 +119,18 @@ test "a list has each link once, however its names are spelled" (lines: List<Wri
   text = lines.map(line => "{write(line.child)} > {write(line.parent)}").join("\n")
   expect links_in(text) == links_meant(lines)
 }
+
+test "a line may end with a carriage return alone" {
+  expect links_in("A\tB\rB\tC\r") == ["A in Category:B", "Category:B in Category:C"]
+  expect faults_in("A > B\r\n\rOops") == [(3, Fault.no_link)]
+}
+
+test "a long arrow leaves nothing behind in a name" {
+  expect links_in("A ==> B ----> C") == ["A in Category:B", "Category:B in Category:C"]
+  expect links_in("C-- > A-→B") == ["C-- in Category:A-", "Category:A- in Category:B"]
+}
+
+test "two columns aren't read as one name" {
+  line = each("A > B\tC", "P → Q\tLogic", "A\tB\t[[Category:C]]")
+  expect links_in(line) == [] and faults_in(line).size == 1
+}
