@@ -134,3 +134,32 @@ test "two columns aren't read as one name" {
   line = each("A > B\tC", "P → Q\tLogic", "A\tB\t[[Category:C]]")
   expect links_in(line) == [] and faults_in(line).size == 1
 }
+
+// All that might be put between two names, whether or not the reader takes it.
+const partings: List<Text> = [
+  " > ", "->", "=>", "===>", " ---> ", "→", "\t", "\t>\t", "\n", "\r\n", "\r", "\u{b}", "\u{c}",
+  "\u{85}", "\u{2028}", "\u{2029}",
+]
+
+type Parting = Int where 0 <= it < partings.size
+
+test "each name is read as it was written, or its line is pointed out" (
+  between: List<Parting>,
+  ends_in_wikitext: Bool,
+) {
+  names = List.filled_by(between.size + 1, at => "Name {at}")
+  var text = copy names[0]
+  for at, parting in between { text.add("{partings[parting]}{names[at + 1]}") }
+  if ends_in_wikitext { text.add(" [[Category:Last]]") }
+
+  reading = read_links(text)
+  pages = reading.graph.pages.map(title => title.name)
+  for page in pages {
+    // In wikitext, a title may have an arrow in it.
+    expect names.has(page) or (ends_in_wikitext and (page == "Last" or page.contains("→")))
+  }
+
+  for name in names {
+    expect pages.any(it => it.contains(name)) or reading.problems.any(it => it.line.contains(name))
+  }
+}
