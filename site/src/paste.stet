@@ -7,6 +7,7 @@ pub table Fault | advice: Str {
   no_link       | "Put > or a tab between a page and its category."
   no_name       | "A name is missing."
   bad_character | "A name can’t have any of < > [ ] or | in it."
+  split_name    | "A name can’t have a tab or a line break in it. Use tabs or arrows, but not both."
   not_category  | "Only a category can hold pages. In brackets, write [[Category:Name]]."
   in_itself     | "A category can’t be filed in itself. To mean the article, begin the line with a colon."
 }
@@ -52,7 +53,8 @@ pub fn read_links(text: Str) -> Reading {
   }
 
   var filings = List<Filing>(), problems = List<Problem>()
-  for index, whole_line in text.replace("\u{feff}", "").lines() {
+  plain = text.replace("\u{feff}", "").replace("\r\n", "\n").replace("\r", "\n")
+  for index, whole_line in plain.lines() {
     line = unicode.trim(whole_line)
     if line.is_empty() or line.starts_with("#") { continue }
     filings.append(read_line(line) catch fault {
@@ -89,11 +91,19 @@ fn settle(child: Name, line: [Filing]) -> Name {
   if is_article { Name { ..child, prefix: :article } } else { child }
 }
 
-fn read_chain(line: Str) -> List<Filing> {
-  chain = line.replace("-->", ">").replace("->", ">").replace("=>", ">").replace("→", ">")
+const shaft = ascii_set("-=")
 
-  // Tabs only part names on a line that has no arrows, since they may be there to line those up.
-  names = chain.split(if chain.has('>') { '>' } else { '\t' }).list().map(read_name)
+// Tabs only part names on a line that has no arrows, since they may be there to line those up.
+fn split_chain(line: Str) -> List<Text> {
+  pieces = line.replace("→", " >").split('>').list().map(piece => "{piece}")
+  if pieces.size == 1 { return line.split('\t').list().map(piece => "{piece}") }
+
+  last = pieces.size - 1
+  pieces[..last].map(piece => "{piece.trim_end_chars(shaft)}") + [pieces[last]]
+}
+
+fn read_chain(line: Str) -> List<Filing> {
+  names = split_chain(line).map(written => read_name(written))
   if names.size < 2 { fail Fault.no_link }
 
   List.filled_by(names.size - 1, at => {
@@ -117,6 +127,7 @@ fn read_wikitext(line: Str) -> List<Filing> {
 
 fn read_name(written: Str) -> Name {
   if written.chars.any(char => char is '<' | '>' | '[' | ']' | '|') { fail Fault.bad_character }
+  if unicode.trim(written).chars.any(is_break) { fail Fault.split_name }
   after_colon = unicode.trim(written).strip_prefix(":")
   title = tidy(after_colon else written)
   name = match title.cut(':') {
@@ -130,6 +141,8 @@ fn read_name(written: Str) -> Name {
   if name.text.is_empty() { fail Fault.no_name }
   name
 }
+
+fn is_break(char: Char) -> Bool { char is '\t'..='\r' | '\u{85}' | '\u{2028}' | '\u{2029}' }
 
 // Spells a name as a wiki does: an underscore is a space, and the first letter is a capital. Text
 // that's copied from a wiki's category page has invisible direction marks, which are dropped.
