@@ -163,3 +163,13 @@ test "each name is read as it was written, or its line is pointed out" (
     expect pages.any(it => it.contains(name)) or reading.problems.any(it => it.line.contains(name))
   }
 }
+
+test "no mark of direction makes a second page, or hides a colon or a comment" {
+  expect links_in("A > \u{202a}Hot drinks\u{202c}\n\u{2068}Hot drinks\u{2069} > C")
+    == ["A in Category:Hot drinks", "Category:Hot drinks in Category:C"]
+  expect links_in("\u{200e}:Tea > Tea\n\u{200e}# A > B") == ["Tea in Category:Tea"]
+}
+
+test "a first letter is the same whether its accent came before or after its capital" {
+  expect links_in("i\u{307}zmir > A\n\u{130}zmir > A") == ["\u{130}zmir in Category:A"]
+}
