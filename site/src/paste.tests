@@ -173,3 +173,24 @@ test "no mark of direction makes a second page, or hides a colon or a comment" {
 test "a first letter is the same whether its accent came before or after its capital" {
   expect links_in("i\u{307}zmir > A\n\u{130}zmir > A") == ["\u{130}zmir in Category:A"]
 }
+
+test "a mark of direction changes nothing, wherever it's put" {
+  ranges = unicode.property_ranges("Bidi_Control") else panic("Unicode has this property")
+  text = "# A > B\n:Tea\t> Category:Hot drinks\t-> E\u{301}clair\nA [[Category:Hot drinks]]"
+  expect ranges.size > 0 and links_in(text).size == 3
+  for range in ranges.chunks(2) {
+    for code in range[0]..=range[1] {
+      for (at, _) in unicode.char_indices(text) {
+        expect read_links("{text[..at]}{Char(code)}{text[at..]}") == read_links(text)
+      }
+    }
+  }
+}
+
+test "a title reads back as itself, whatever letter and accent it begins with" {
+  accent = each("", "\u{301}", "\u{307}", "\u{308}", "\u{30c}", "\u{345}")
+  for code in unicode.case_pairs() {
+    title = tidy("{Char(code)}{accent}")
+    expect tidy(title) == title
+  }
+}
