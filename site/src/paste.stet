@@ -53,9 +53,9 @@ pub fn read_links(text: Str) -> Reading {
   }
 
   var filings = List<Filing>(), problems = List<Problem>()
-  plain = text.replace("\u{feff}", "").replace("\r\n", "\n").replace("\r", "\n")
-  for index, whole_line in plain.lines() {
-    line = unicode.trim(whole_line)
+  for index, whole_line in text.replace("\r\n", "\n").replace("\r", "\n").lines() {
+    visible = without_marks(whole_line)
+    line = unicode.trim(visible)
     if line.is_empty() or line.starts_with("#") { continue }
     filings.append(read_line(line) catch fault {
       problems.push(Problem { line_number: index + 1, line: whole_line, fault })
@@ -144,17 +144,31 @@ fn read_name(written: Str) -> Name {
 
 fn is_break(char: Char) -> Bool { char is '\t'..='\r' | '\u{85}' | '\u{2028}' | '\u{2029}' }
 
-// Spells a name as a wiki does: an underscore is a space, and the first letter is a capital. Text
-// that's copied from a wiki's category page has invisible direction marks, which are dropped.
+// Copied text has invisible marks of direction, and a file may have marks of byte order.
+fn without_marks(text: Str) -> Text {
+  var visible = ""
+  for char in text.chars {
+    if not is_mark(char) { visible.push_char(char) }
+  }
+
+  visible
+}
+
+fn is_mark(char: Char) -> Bool {
+  char is '\u{61c}' | '\u{200e}' | '\u{200f}' | '\u{202a}'..='\u{202e}' | '\u{2066}'..='\u{2069}'
+    | '\u{feff}'
+}
+
+// Spells a name as a wiki does: an underscore is a space, and the first letter is a capital.
 fn tidy(name: Str) -> Text {
-  visible = unicode.nfc(name.replace("\u{200e}", "").replace("\u{200f}", ""))
-  spaced = unicode.words(visible.replace("_", " ")).join(" ")
+  spaced = unicode.words(unicode.nfc(name.replace("_", " "))).join(" ")
   var tidied = ""
   for char in spaced.chars {
     tidied.push_char(if tidied.is_empty() { unicode.title_char(char) } else { char })
   }
 
-  tidied
+  // A capital may join with an accent that its small letter didn't.
+  unicode.nfc(tidied)
 }
 
 // A bare name at the start of a line is a category if something is filed under that bare name, so a
