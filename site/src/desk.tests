@@ -1,4 +1,6 @@
-import test_tabs { css, open_tab }
+import json
+import test_tabs { BrowserTab, css, open_tab }
+import ./graph { Title }
 
 with test_tabs
 
@@ -63,4 +65,28 @@ test "a chain too long to draw can still be cut" {
   expect tab.texts(css(".branch .name"))[0] == "Level 1"
   tab.click("Mark as wrong")
   expect tab.texts(css(".proposed .link-name")) == ["Level 0 → Level 1"]
+}
+
+// Opens a workbook from a version of the page that took each of these names as it stood. Each is a
+// page that's locked into Spoons, and cut from Blades, where it's marked as wrong.
+fn open_saved_as(names: [Text]) -> BrowserTab {
+  var older = Workbook(names.map(name => "{name} > Spoons\n{name} > Blades\n").join(""))
+  for name in names {
+    page = Title { name, is_category: false }
+    blades = Pair { page, category: Title { name: "Blades", is_category: true } }
+    older.lock(Pair { page, category: Title { name: "Spoons", is_category: true } })
+    older.cut_links([blades])
+    older.mark_wrong(blades)
+  }
+
+  tab = open_tab("/")
+  tab.store(:local, "workbook", json.encode(older))
+  tab.reload()
+  tab
+}
+
+test "decisions that were saved under an older spelling still apply" {
+  tab = open_saved_as(["Soup\u{2009}spoon"])
+  expect tab.texts(css(".worklist [role='tab']")) == ["Wrong (1)", "Locked (1)", "Cut (1)"]
+  expect tab.texts(css(".worklist .badge")) == ["Ended"]
 }
