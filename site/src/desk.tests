@@ -1,5 +1,6 @@
 import json
 import test_tabs { BrowserTab, css, open_tab }
+import unicode
 import ./graph { Title }
 
 with test_tabs
@@ -89,4 +90,17 @@ test "decisions that were saved under an older spelling still apply" {
   tab = open_saved_as(["Soup\u{2009}spoon"])
   expect tab.texts(css(".worklist [role='tab']")) == ["Wrong (1)", "Locked (1)", "Cut (1)"]
   expect tab.texts(css(".worklist .badge")) == ["Ended"]
+}
+
+test "no space or mark that a saved title has in it loses a decision" {
+  var names = List<Text>()
+  for property in ["Space_Separator", "Bidi_Control"] {
+    for range in (unicode.property_ranges(property) else panic("Unicode has these")).chunks(2) {
+      for code in range[0]..=range[1] { names.push("Spoon{Char(code)}{code}") }
+    }
+  }
+
+  tab = open_saved_as(names)
+  expect tab.texts(css(".worklist [role='tab']")) == ["Wrong (29)", "Locked (29)", "Cut (29)"]
+  expect tab.texts(css(".worklist .badge")) == List.filled(29, "Ended")
 }
