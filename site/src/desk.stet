@@ -12,7 +12,13 @@ import ./workbook { Pair, Workbook, pair_of }
 pub const sample: Str = embed "sample.txt"
 
 // Undo would erase what another tab has done, so the history is dropped when one saves.
-live saved = storage.slot("workbook", Workbook(sample), on.outside_change: @history.clear())
+live saved = storage.slot(
+  "workbook",
+  Workbook(sample),
+  from_text: workbook.load,
+  on.outside_change: @history.clear(),
+)
+
 pub var history = undo.History<Workbook>.new(max_steps: 100)
 
 pub live book = @saved.value

@@ -49,3 +49,9 @@ test "whatever is left reads back as the same links" (
   again = read_links(remaining_links(graph))
   expect again.problems == [] and standing_titles(again.graph) == standing_titles(graph)
 }
+
+test "loading respells no title that the reader gives" (lines: List<(Awkward, Awkward)>) {
+  text = lines.map(((child, parent)) => "{child.written} > {parent.written}").join("\n")
+  pages = read_links(text).graph.pages
+  expect pages.map(title => paste.respell(title)) == pages
+}

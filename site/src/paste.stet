@@ -144,6 +144,16 @@ fn read_name(written: Str) -> Name {
 
 fn is_break(char: Char) -> Bool { char is '\t'..='\r' | '\u{85}' | '\u{2028}' | '\u{2029}' }
 
+// The title as it's read today, though an earlier version of the page may have saved it.
+pub fn respell(title: Title) -> Title {
+  visible = without_marks(title.name)
+  if tidy(visible) == title.name { return title }
+
+  // If it's no name at all today, then no link has it.
+  name = read_name(visible) catch _ { return title }
+  Title { name: name.text, is_category: title.is_category or name.prefix == :category }
+}
+
 // Copied text has invisible marks of direction, and a file may have marks of byte order.
 fn without_marks(text: Str) -> Text {
   var visible = ""

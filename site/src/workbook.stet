@@ -2,7 +2,7 @@
 // they still apply after she pastes a newer list.
 import json { Json }
 import ./graph { Graph, Link, State, Title }
-import ./paste { read_links }
+import ./paste { read_links, respell }
 import ./rereading { has_link, reread }
 
 // A page and a category that it's in, either by one link or by inheritance.
@@ -10,6 +10,8 @@ pub data Pair { page: Title, category: Title }
 pub Pair is Json
 
 pub fn Pair.for_namesake(self) -> Pair { Pair { page: @page.namesake(), category: @category } }
+
+fn Pair.respelled(self) -> Pair { Pair { page: respell(@page), category: respell(@category) } }
 
 pub fn pair_of(graph: Graph, id: Int) -> Pair {
   claim result.page == graph.pages[graph.links[id].child]
@@ -69,11 +71,24 @@ pub fn Workbook.replace_text(edit self, text: Str) {
 
   if text == @text { return }
   moves = reread(read_links(@text), read_links(text))
-  locked = Set.of(@locked.map(link => moves.link(link)))
-  @cut = Set.of(@cut.map(link => moves.link(link)).filter(link => not locked.has(link)))
-  @locked = locked
-  @wrong = Set.of(@wrong.map(membership => moves.membership(membership))).keys()
-  @text = text
+  self = Workbook { ..@retitled(link => moves.link(link), pair => moves.membership(pair)), text }
+}
+
+// Reads a saved workbook, and spells its titles as they're spelled today.
+pub fn load(saved: Str) -> Workbook? {
+  book = try json.try_decode<Workbook>(saved)
+  book.retitled(link => link.respelled(), membership => membership.respelled())
+}
+
+// If a lock and a cut land on one link, the lock wins.
+fn Workbook.retitled(
+  self,
+  link_for: pure fn(Pair) -> Pair,
+  membership_for: pure fn(Pair) -> Pair,
+) -> Workbook {
+  locked = Set.of(@locked.map(link_for))
+  cut = Set.of(@cut.map(link_for).filter(link => not locked.has(link)))
+  Workbook { text: @text, wrong: Set.of(@wrong.map(membership_for)).keys(), locked, cut }
 }
 
 // The link has left the list, and its namesake's link is locked in its place.

@@ -53,6 +53,7 @@ test "a saved workbook that has a link both locked and cut is refused" {
   saved = "\{\"text\":\"\",\"wrong\":[],\"locked\":[{link}],\"cut\":[CUT]}"
   expect json.try_decode<Workbook>(saved.replace("CUT", "")) is not none
   expect json.try_decode<Workbook>(saved.replace("CUT", link)) is none
+  expect load(saved.replace("CUT", link)) is none
 }
 
 type Subject = cups | jugs | tea | top
