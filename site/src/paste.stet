@@ -53,7 +53,7 @@ pub fn read_links(text: Str) -> Reading {
   }
 
   var filings = List<Filing>(), problems = List<Problem>()
-  for index, whole_line in text.replace("\r\n", "\n").replace("\r", "\n").lines() {
+  for index, whole_line in with_line_feeds(text).lines() {
     visible = without_marks(whole_line)
     line = unicode.trim(visible)
     if line.is_empty() or line.starts_with("#") { continue }
@@ -66,6 +66,9 @@ pub fn read_links(text: Str) -> Reading {
   holders = Set.of(filings.filter(it => it.parent.prefix == :bare).map(it => it.parent.text))
   Reading { graph: graph_of(filings, holders), problems, holders }
 }
+
+// Some spreadsheets end a line with a carriage return alone.
+pub fn with_line_feeds(text: Str) -> Text { text.replace("\r\n", "\n").replace("\r", "\n") }
 
 fn read_line(line: Str) -> List<Filing> {
   claim if succeeds {

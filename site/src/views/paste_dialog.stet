@@ -5,7 +5,7 @@ import extra/code_view
 import widgets/dialog
 import widgets/toasts
 import ../desk
-import ../paste { Reading, read_links }
+import ../paste { Reading, read_links, with_line_feeds }
 
 const most_problems_shown = 20
 
@@ -58,7 +58,7 @@ view Editor(edit text: Text, on.cancel, on.accept) {
     restart if running
 
     if await Files.read_text(file) is some(content) {
-      @text = content
+      @text = with_line_feeds(content)
     } else {
       toasts.show("That file isn’t UTF-8 text.", kind: :error)
     }

@@ -115,3 +115,13 @@ test "her decisions stay when a new line shows that a page is a category" {
   tab.click("Locked (1)")
   expect tab.texts(css(".worklist .link-name")) == ["Spoons → Cutlery"]
 }
+
+test "a file's lines are numbered alike in the field and in its problems" {
+  tab = open_tab("/")
+  tab.add_file("links.tsv", "text/plain", "A\tB\rOops".bytes)
+  tab.click("Paste links")
+  tab.type("Open a file", "links.tsv")
+  expect tab.has_text(css(".problems li"), "Line 2")
+  tab.click("Use these links")
+  expect (tab.stored(:local, "workbook") else "").contains(`"A\tB\nOops"`)
+}
