@@ -1,4 +1,5 @@
-import test_tabs { css, open_tab }
+import test_tabs { BrowserTab, css, open_tab }
+import ./helpers { use_links }
 
 with test_tabs
 
@@ -91,4 +92,42 @@ test "the page fits a phone" {
   expect not tab.overflows_horizontally(css("html"))
   tab.click(css("h1 a", text: "Volcanoes"))
   expect not tab.overflows_horizontally(css("html"))
+}
+
+test "a reload asks first if links have been typed and not used" {
+  tab = open_tab("/")
+  tab.click("Paste links")
+  tab.type("Links", "Penguin > Tuxedos")
+  tab.reload()
+  expect tab.browser_messages() == ["Leave site?"]
+}
+
+test "the page says that her work isn't saved, for as long as it isn't" {
+  tab = open_tab("/")
+  tab.set_storage_full(true)
+  use_links(tab, "Penguin > Tuxedos > Opera")
+  if tab.is_visible("Dismiss") { tab.click("Dismiss") }
+  tab.click("Mark as wrong")
+  expect tab.has_text(css("body"), "couldn’t save")
+  tab.set_storage_full(false)
+  tab.click("Cut 1 link")
+  expect not tab.has_text(css("body"), "couldn’t save")
+}
+
+test "the page says so if it can't read her saved work" {
+  tab = open_tab("/")
+  tab.store(:local, "workbook", "\{\"text\":")
+  tab.reload()
+  expect tab.has_text(css("body"), "Your saved work couldn’t be read")
+  tab.click("Mark as wrong")
+  expect tab.stored(:local, "workbook.unread") == "\{\"text\":"
+}
+
+test "a draft says so if it would replace links that were saved after it began" {
+  (first, second) = (open_tab("/"), open_tab("/"))
+  first.click("Paste links")
+  first.type("Links", "Penguin > Tuxedos")
+  expect not first.has_text(css("dialog"), "have changed since")
+  use_links(second, "Banana > Crescents")
+  expect first.has_text(css("dialog"), "have changed since")
 }
