@@ -131,3 +131,39 @@ test "a draft says so if it would replace links that were saved after it began" 
   use_links(second, "Banana > Crescents")
   expect first.has_text(css("dialog"), "have changed since")
 }
+
+type Work = nothing | mark | links | draft | closed_draft | canceled_draft
+
+// All that she has made, as the page shows it. This leaves the dialog open.
+fn work_shown(tab: BrowserTab) -> (List<Text>, Text) {
+  if tab.count(css("dialog")) == 0 { tab.click("Paste links") }
+  (tab.texts(css(".worklist [role='tab']")), tab.value("Links"))
+}
+
+test "a reload asks first just when it would lose something" {
+  set_time_limit(3m)
+  (work, is_full) = (each(Work.all), each(false, true))
+  tab = open_tab("/")
+  tab.set_storage_full(is_full)
+  match work {
+    :nothing => {}
+    :mark => tab.click("Mark as wrong")
+    :links => use_links(tab, "Penguin > Tuxedos")
+    :draft | :closed_draft | :canceled_draft => {
+      tab.click("Paste links")
+      tab.type("Links", "Penguin > Tuxedos")
+      if work == :canceled_draft { tab.click("Cancel") }
+      if work == :closed_draft {
+        for _ in 0..2 { tab.press("escape") }
+      }
+    }
+  }
+
+  // Moving about the page loses nothing.
+  if tab.count(css("dialog")) == 0 { tab.click(css("a.root")) }
+  expect tab.browser_messages() == []
+
+  before = work_shown(tab)
+  tab.reload()
+  expect tab.browser_messages() == if work_shown(tab) == before { [] } else { ["Leave site?"] }
+}
