@@ -34,6 +34,7 @@
   border-bottom: 1px solid var(--border);
 }
 .masthead .end { --gap: 0.25rem; margin-inline-start: auto; }
+.masthead .alert { flex: 1 0 100%; margin: 0; }
 .masthead input { flex: 0 1 22rem; width: 22rem; max-width: 100%; }
 .wordmark {
   min-width: clamp(18rem, 23vw, 24rem);

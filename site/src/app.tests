@@ -106,7 +106,6 @@ test "the page says that her work isn't saved, for as long as it isn't" {
   tab = open_tab("/")
   tab.set_storage_full(true)
   use_links(tab, "Penguin > Tuxedos > Opera")
-  if tab.is_visible("Dismiss") { tab.click("Dismiss") }
   tab.click("Mark as wrong")
   expect tab.has_text(css("body"), "couldn’t save")
   tab.set_storage_full(false)

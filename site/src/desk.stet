@@ -16,12 +16,15 @@ live saved = storage.slot(
   "workbook",
   Workbook(sample),
   from_text: workbook.load,
+  shows_notice: false,
   on.outside_change: @history.clear(),
 )
 
 pub var history = undo.History<Workbook>.new(max_steps: 100)
 
 pub live book = @saved.value
+pub live is_unsaved = @saved.has_failed
+pub live is_unreadable = @saved.is_unreadable
 
 // The text is a value of its own, so that a lock or a cut doesn't have it read all over again.
 live text = @book.text

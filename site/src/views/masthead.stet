@@ -2,6 +2,7 @@ import icons { Icon }
 import ../desk
 import ./finder { Finder }
 import ./paste_dialog { PasteButton }
+import ./saving { SavingAlerts }
 
 pub view Masthead() {
   <header class="masthead">
@@ -22,6 +23,7 @@ pub view Masthead() {
       />
       <PasteButton/>
     </div>
+    <SavingAlerts/>
   </header>
 }
 

@@ -6,6 +6,7 @@ import widgets/dialog
 import widgets/toasts
 import ../desk
 import ../paste { Reading, read_links, with_line_feeds }
+import ./saving { AskBeforeUnloading }
 
 const most_problems_shown = 20
 
@@ -16,10 +17,12 @@ pub view PasteButton() {
   var draft = ""
   var untouched = ""
 
+  // The sample is left out of the field, or her first paste would be mixed up with it.
+  live in_use = if desk.book.text == desk.sample { "" } else { desk.book.text }
+
   fn open() {
     if @draft == @untouched {
-      // The sample is left out of the field, or her first paste would be mixed up with it.
-      @untouched = if desk.book.text == desk.sample { "" } else { desk.book.text }
+      @untouched = @in_use
       @draft = @untouched
     }
 
@@ -32,10 +35,12 @@ pub view PasteButton() {
   }
 
   <button on.click={open()}><Icon name={icons.clipboard_paste}/>"Paste links"</button>
+  if @draft != @untouched { <AskBeforeUnloading/> }
   if @is_open {
     <dialog.AlertDialog class="paste" aria-labelledby="paste-heading" on.close={@is_open = false}>
       <Editor
         text={edit @draft}
+        is_stale={@untouched != @in_use}
         on.cancel={finish()}
         on.accept={
           desk.replace_text(@draft)
@@ -46,7 +51,7 @@ pub view PasteButton() {
   }
 }
 
-view Editor(edit text: Text, on.cancel, on.accept) {
+view Editor(edit text: Text, is_stale: Bool, on.cancel, on.accept) {
   live reading = read_links(@text)
   live marks = @reading.problems.map(problem => code_view.Mark {
     line: problem.line_number,
@@ -98,6 +103,12 @@ view Editor(edit text: Text, on.cancel, on.accept) {
       />
     </div>
     <Problems reading={@reading}/>
+    if is_stale {
+      <p class="alert warning" role="alert">
+        "Your links have changed since you began this draft, and using it would replace them. "
+        "To start from them, cancel."
+      </p>
+    }
     <footer class="row" id="paste-buttons" tabindex="-1">
       <p class="tally muted" role="status">{tally(@reading)}</p>
       <button on.click={on.cancel()}>"Cancel"</button>
