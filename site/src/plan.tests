@@ -203,3 +203,13 @@ test "the bars leave out an article that an earlier cut took" {
   tab.click("Mark as wrong")
   expect tab.texts(css(".choice")) == ["0", "1"]
 }
+
+test "her pick is the same cut after the list has been edited" {
+  tab = open_tab("/")
+  use_links(tab, "Cup > Low > Middle > Top\nJug > Low")
+  tab.click("Mark as wrong")
+  tab.click("Choice 2 takes 1 other")
+  expect proposed(tab) == ["Low → Middle"]
+  use_links(tab, "Cup > Low\nMiddle > Top\nLow > Middle\nJug > Low")
+  expect proposed(tab) == ["Low → Middle"]
+}
