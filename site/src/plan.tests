@@ -213,3 +213,24 @@ test "her pick is the same cut after the list has been edited" {
   use_links(tab, "Cup > Low\nMiddle > Top\nLow > Middle\nJug > Low")
   expect proposed(tab) == ["Low → Middle"]
 }
+
+test "any pick outlasts any order of the lines" {
+  set_time_limit(3m)
+  var lines: List<Text> = [
+    "Cup → Low", "Low → Middle", "Middle → Top", "Cup → Top", "Top → Summit", "Jug → Low",
+  ]
+  var dice = random.new(1)
+  tab = open_tab("/")
+  use_links(tab, lines.join("\n"))
+  tab.visit("/?path=Cup|Category:Top")
+  tab.click("Mark as wrong")
+  for choice in 1..=3 {
+    tab.click(css(".choice:nth-child({choice})"))
+    before = proposed(tab).sorted()
+    for _ in 0..3 {
+      dice.shuffle(edit lines)
+      use_links(tab, lines.join("\n"))
+      expect proposed(tab).sorted() == before
+    }
+  }
+}
