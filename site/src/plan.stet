@@ -4,7 +4,7 @@ import ./desk
 import ./place
 import ./preview
 import ./survey { count_drifts }
-import ./trail { Membership }
+import ./workbook { Pair, pair_of }
 
 pub live remedy: Remedy? = if place.membership is some(asked) and desk.is_wrong(asked) {
   desk.remedy_for(asked)
@@ -25,9 +25,10 @@ pub live leavers: List<List<Int>> = if place.membership is some(asked) {
   []
 }
 
-// Her pick is remembered by its links, so it outlasts a lock elsewhere, but not one that rules it
-// out.
-var picked: (Membership?, List<Int>) = (none, [])
+// Her pick is remembered by its links' titles, so it outlasts a lock elsewhere or a newer list, but
+// not one that rules it out.
+var picked: (Pair?, Set<Pair>) = (none, Set())
+live asked_titles = place.membership.map(membership => desk.titles_of(membership))
 
 // Until she picks, the cut with the most drifts in it is shown, and of those the nearest to the
 // page.
@@ -37,12 +38,14 @@ fn chosen_cut() -> List<Int> {
   (membership, links) = @picked
   ties = desk.ties
   @proposal.choose(
-    if membership == place.membership { links } else { none },
+    @proposal.cuts.first_where(cut => membership == @asked_titles and titles_in(cut) == links),
     cut => count_drifts(ties, cut),
   )
 }
 
-pub fn pick(links: List<Int>) { @picked = (place.membership, links) }
+pub fn pick(links: List<Int>) { @picked = (@asked_titles, titles_in(links)) }
+
+fn titles_in(links: [Int]) -> Set<Pair> { Set.of(links.map(id => pair_of(desk.pasted, id))) }
 
 // The links that the remedy is about, which the map has to show.
 pub live evidence: List<Int> = if @remedy is some(:held(route)) {
