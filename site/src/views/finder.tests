@@ -1,4 +1,5 @@
 import test_tabs { css, open_tab, role }
+import ../helpers { use_links }
 
 with test_tabs
 
@@ -33,4 +34,11 @@ test "the oddest memberships are offered until they're ended" {
   tab.click("Cut 1 link")
   expect tab.texts(css(".oddities a"))
     == ["Teaspoon under Volcanoes", "Croissant under Solar System"]
+}
+
+test "a name with accents isn't crowded out by longer ones that have none" {
+  tab = open_tab("/")
+  use_links(tab, "Été > X\n" + List.filled_by(13, at => "Ete{Char(97 + at)} > X").join("\n"))
+  tab.type("Find a page", "Été")
+  expect tab.texts(role(:option)).has("Été")
 }
