@@ -42,3 +42,14 @@ test "a name with accents isn't crowded out by longer ones that have none" {
   tab.type("Find a page", "Été")
   expect tab.texts(role(:option)).has("Été")
 }
+
+test "any name that's typed in full comes first, however many others have it in theirs" {
+  names: List<Text> = ["Tea", "Éléphant à thé", "Hà Nội", "Ｗｉｄｅ", "Ελλάδα", "日本"]
+  longer = names.flat_map(name => List.filled_by(13, at => "{text_search.fold(name)}{at}"))
+  tab = open_tab("/")
+  use_links(tab, (longer + names).map(name => "{name} > X").join("\n"))
+  for name in names {
+    tab.type("Find a page", name)
+    expect tab.texts(role(:option))[0] == name
+  }
+}
