@@ -37,7 +37,7 @@ fn best_matches(names: [Text], query: Str) -> List<Int> {
   typed = text_search.fold(query.replace("_", " ").trim())
   wanted = typed.strip_prefix("category:") else typed
   var found = List.filled_by(names.size, page => page).filter(page => names[page].contains(wanted))
-  if not wanted.is_empty() { found.sort_by(page => desk.pasted.pages[page].name.size) }
+  if not wanted.is_empty() { found.sort_by(page => names[page].size) }
   found.truncate(most_matches)
   found
 }
