@@ -40,9 +40,15 @@ pub spec fn is_cut(graph: Graph, links: List<Int>, page: Int, category: Int) -> 
 }
 
 // `suspects` are the links that would be best to cut. They only decide which smallest cuts are
-// listed.
-pub fn remedy(graph: Graph, page: Int, category: Int, suspects: Set<Int>) -> Remedy {
-  require 0 <= page < graph.pages.size
+// listed, and there are at most `choices` of those.
+pub fn remedy(
+  graph: Graph,
+  page: Int,
+  category: Int,
+  suspects: Set<Int>,
+  choices: Int = most_choices,
+) -> Remedy {
+  require 0 <= page < graph.pages.size and choices > 0
   claim never panics
   claim terminates
   claim (result is :held(_)) == is_under(graph, :locked, page, category)
@@ -86,7 +92,7 @@ pub fn remedy(graph: Graph, page: Int, category: Int, suspects: Set<Int>) -> Rem
   }
 
   approaches = routes.flat_map(route => approach(graph, loads, route, category, suspects))
-  cuts = list_cuts(graph, loads, page, category, Set.of(approaches))
+  cuts = list_cuts(graph, loads, page, category, Set.of(approaches), choices)
 
   // Each cut has as many links as the flow has routes, and any cut needs a link from each route.
   proof each_route_needs_a_link(graph, routes, cuts[0], page, category)
@@ -143,8 +149,9 @@ fn list_cuts(
   page: Int,
   category: Int,
   approaches: Set<Int>,
+  choices: Int,
 ) -> List<List<Int>> {
-  proved require is_flow(graph, loads, page, category)
+  proved require is_flow(graph, loads, page, category) and choices > 0
   proved require not flow.spread(graph, loads, page).has(category)
   claim result.size > 0 and every cut in result { is_cut(graph, cut, page, category) }
   claim every cut in result { cut.size == outflow(graph, loads, [page]) }
@@ -154,8 +161,8 @@ fn list_cuts(
   var region = Set<Int>(), cuts = List<List<Int>>()
   add_all(edit region, flow.spread(graph, loads, page))
   loop {
-    decreases most_choices - cuts.size
-    invariant cuts.size < most_choices
+    decreases choices - cuts.size
+    invariant cuts.size < choices
     invariant region.has(page) and not region.has(category)
     invariant is_sealed(graph, loads, region.keys())
 
@@ -163,7 +170,7 @@ fn list_cuts(
     proof border_is_cut(graph, region, cut, page, category)
     proof border_matches_flow(graph, loads, region.keys(), page, category)
     cuts.push(cut)
-    if cuts.size == most_choices { return cuts }
+    if cuts.size == choices { return cuts }
 
     exits = cut.sorted_by(id => not approaches.has(id))
     beyond = first_way_on(graph, loads, exits, category) else return cuts

@@ -62,6 +62,11 @@ pub fn remedy_for(membership: Membership) -> Remedy {
   remedy(@graph, membership.page, membership.category, @drifting)
 }
 
+// Every mark's badge is worked out again after each lock or cut, and needs only one cut's size.
+pub fn brief_remedy_for(membership: Membership) -> Remedy {
+  remedy(@graph, membership.page, membership.category, Set(), choices: 1)
+}
+
 // Every change goes through here, to be saved and to be a step for Undo. It can't drop a lock,
 // other than the one that it says it's `unlocking`, though a new list may move one.
 fn change(make_change: pure fn(edit Workbook), unlocking: Pair? = none) {

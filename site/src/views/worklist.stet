@@ -65,7 +65,7 @@ view WrongRow(pair: Pair) {
   <li>
     if @membership is some(membership) and @trail is some(trail) {
       <a class="page-link" href={place.address_of(trail)}>{label}</a>
-      match desk.remedy_for(membership) {
+      match desk.brief_remedy_for(membership) {
         :ended => <span class="badge success">"Ended"</span>
         :held(_) => <span class="badge primary">"Held by locks"</span>
         :cuttable(proposal) => <span class="badge danger">"{proposal.cuts[0].size} to cut"</span>
