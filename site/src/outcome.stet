@@ -16,6 +16,11 @@ pub fn cut(edit book: Workbook, pasted: Graph, links: List<Int>) {
   spec before = (old book).apply_to(pasted)
   claim identical(book.locked, (old book).locked) and book.text == (old book).text
 
+  // If another tab has just locked one of the links, none is cut.
+  claim if any id in links { (old book).locked.has(pair_of(pasted, id)) } {
+    identical(book, old book)
+  }
+
   // Just those links are cut, so every membership is as it would be without them.
   claim if pasted.has_no_repeats()
       and (every id in links { before.links.get(id)?.state == some(:open) }) {
