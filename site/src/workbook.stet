@@ -63,10 +63,19 @@ pub fn Workbook.replace_text(edit self, text: Str) {
         and @wrong.has(membership.for_namesake()))
   }
 
-  // Nor is a link cut that she didn't cut, unless it stands in for one that has gone.
+  // Nor is one made up, though it may stand in for the namesake's.
+  claim every link in @locked {
+    (old @locked).has(link)
+      or ((old @locked).has(link.for_namesake()) and not @lists(link.for_namesake()))
+  }
+
   claim every link in @cut {
     (old @cut).has(link)
       or ((old @cut).has(link.for_namesake()) and not @lists(link.for_namesake()))
+  }
+
+  claim every membership in @wrong {
+    (old @wrong).has(membership) or (old @wrong).has(membership.for_namesake())
   }
 
   if text == @text { return }
