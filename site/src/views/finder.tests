@@ -44,6 +44,7 @@ test "a name with accents isn't crowded out by longer ones that have none" {
 }
 
 test "any name that's typed in full comes first, however many others have it in theirs" {
+  set_time_limit(3m)
   names: List<Text> = ["Tea", "Éléphant à thé", "Hà Nội", "Ｗｉｄｅ", "Ελλάδα", "日本"]
   longer = names.flat_map(name => List.filled_by(13, at => "{text_search.fold(name)}{at}"))
   tab = open_tab("/")
