@@ -37,3 +37,12 @@ pub fn use_links(tab: BrowserTab, text: Str) {
   tab.type("Links", text)
   tab.click("Use these links")
 }
+
+// Line 2 is read as filing an article called Spoons, unless it has the prefix "Category:".
+pub fn spoons_list(prefix: Str = "") -> Text {
+  """
+    Teaspoon [[Category:Spoons]] [[Category:Teaware]]
+    {prefix}Spoons > Cutlery > Volcanoes
+    Category:Teaware > Volcanoes
+    """
+}

@@ -1,5 +1,5 @@
 import test_tabs { css, open_tab }
-import ../helpers { use_links }
+import ../helpers { spoons_list, use_links }
 
 with test_tabs
 
@@ -124,4 +124,60 @@ test "a file's lines are numbered alike in the field and in its problems" {
   expect tab.has_text(css(".problems li"), "Line 2")
   tab.click("Use these links")
   expect (tab.stored(:local, "workbook") else "").contains(`"A\tB\nOops"`)
+}
+
+test "a line that may split a chain is pointed out, and still used" {
+  tab = open_tab("/")
+  tab.click("Paste links")
+  tab.type("Links", spoons_list())
+  expect tab.texts(css(".doubts strong"))
+    == ["1 line will be read as filing an article, though a category has the same name."]
+  expect tab.texts(css(".doubts li"))
+    == ["Line 2: Write “Category:Spoons” for the category, or “:Spoons” for the article."]
+  expect tab.count(css(".problems")) == 0
+  expect tab.texts(css(".tally")) == ["5 links, 2 articles and 4 categories"]
+  tab.click("Use these links")
+  tab.visit("/?path=Teaspoon|Category:Teaware|Category:Volcanoes")
+  tab.click("Mark as wrong")
+  expect tab.is_visible("Cutting 1 link ends it")
+}
+
+test "either prefix settles such a line" {
+  (prefix, size) = each(("Category:", "2 links"), (":", "1 link"))
+  tab = open_tab("/")
+  tab.click("Paste links")
+  tab.type("Links", spoons_list(prefix: prefix))
+  expect tab.count(css(".doubts")) == 0
+  tab.click("Use these links")
+  tab.visit("/?path=Teaspoon|Category:Teaware|Category:Volcanoes")
+  tab.click("Mark as wrong")
+  expect tab.is_visible("Cutting {size} ends it")
+}
+
+test "an article that's filed straight in its namesake isn't in doubt, on any line" {
+  tab = open_tab("/")
+  tab.click("Paste links")
+  tab.click("Load the sample")
+  expect tab.count(css(".doubts")) == 0
+  (drinks, tea) = ("Tea [[Category:Drinks]]", "Tea [[Category:Tea]]")
+  for text in ["{drinks}\n{tea}", "{tea}\n{drinks}"] {
+    tab.type("Links", text)
+    expect tab.count(css(".doubts")) == 0
+  }
+
+  tab.type("Links", "Oolong [[Category:Tea]]\n{drinks}")
+  expect tab.texts(css(".doubts li"))
+    == ["Line 2: Write “Category:Tea” for the category, or “:Tea” for the article."]
+}
+
+test "many lines in doubt are counted apart from the skipped ones, and the first 20 are shown" {
+  tab = open_tab("/")
+  tab.click("Paste links")
+  tab.paste("Links", "Oops\nOolong [[Category:Tea]]\n{"Tea > Drinks\n".repeat(25)}")
+  expect tab.texts(css(".problems strong")) == ["1 line can’t be read, and will be skipped."]
+  expect tab.count(css(".problems li")) == 1
+  expect tab.texts(css(".doubts strong"))
+    == ["25 lines will be read as filing an article, though a category has the same name."]
+  expect tab.texts(css(".doubts li")).map(it => "{it.cut(':').0}")
+    == List.filled_by(20, at => "Line {at + 3}")
 }
