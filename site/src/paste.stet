@@ -14,9 +14,12 @@ pub table Fault | advice: Str {
 
 pub data Problem { key line_number: Int, line: Text, fault: Fault }
 
-// A line that has a problem adds nothing to the graph. `holders` are the names that something is
-// filed under with no prefix.
-pub data Reading { graph: Graph, problems: List<Problem>, holders: Set<Text> }
+// The line begins with this name, which is read as an article though it may mean the category.
+pub data Doubt { key line_number: Int, name: Text }
+
+// A line that has a problem adds nothing to the graph, but one in doubt is used like any other.
+// `holders` are the names that something is filed under with no prefix.
+pub data Reading { graph: Graph, problems: List<Problem>, doubts: List<Doubt>, holders: Set<Text> }
 
 // Whether this is the page that its name means at the start of a line, if it has no prefix.
 pub fn Reading.is_meant_by_name(self, title: Title) -> Bool {
@@ -64,7 +67,7 @@ pub fn read_links(text: Str) -> Reading {
   }
 
   holders = Set.of(filings.filter(it => it.parent.prefix == :bare).map(it => it.parent.text))
-  Reading { graph: graph_of(filings, holders), problems, holders }
+  Reading { graph: graph_of(filings, holders), problems, doubts: [], holders }
 }
 
 // Some spreadsheets end a line with a carriage return alone.
