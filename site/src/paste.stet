@@ -55,19 +55,37 @@ pub fn read_links(text: Str) -> Reading {
     title.is_category or not title.name.starts_with("Category:")
   }
 
-  var filings = List<Filing>(), problems = List<Problem>()
+  var filings = List<Filing>(), problems = List<Problem>(), first_names = Map<Int, Name>()
   for index, whole_line in with_line_feeds(text).lines() {
     visible = without_marks(whole_line)
     line = unicode.trim(visible)
     if line.is_empty() or line.starts_with("#") { continue }
-    filings.append(read_line(line) catch fault {
+    filed = read_line(line) catch fault {
       problems.push(Problem { line_number: index + 1, line: whole_line, fault })
       continue
-    })
+    }
+
+    first_names[index + 1] = filed[0].child
+    filings.append(filed)
   }
 
   holders = Set.of(filings.filter(it => it.parent.prefix == :bare).map(it => it.parent.text))
-  Reading { graph: graph_of(filings, holders), problems, doubts: [], holders }
+  graph = graph_of(filings, holders)
+  Reading { graph, problems, doubts: doubts_in(first_names, graph, holders), holders }
+}
+
+// `first_names` has the name that each line begins with, by the line's number. One line that can
+// only mean an article settles its name for all the others.
+fn doubts_in(first_names: Map<Int, Name>, graph: Graph, holders: Set<Text>) -> List<Doubt> {
+  var unsettled = Set.of(graph.pages.filter(it => it.is_category).map(it => it.name))
+  unsettled.remove_all(holders)
+  for _, name in first_names {
+    if name.prefix == :article { unsettled.swap_remove(name.text) }
+  }
+
+  first_names
+    .filter((_, name) => name.prefix == :bare and unsettled.has(name.text))
+    .map((line_number, name) => Doubt { line_number, name: name.text })
 }
 
 // Some spreadsheets end a line with a carriage return alone.

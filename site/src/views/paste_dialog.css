@@ -3,12 +3,13 @@
 .formats p { grid-column: 1 / -1; margin: 0 0 0.25rem; }
 @media (max-width: 48rem) { .formats { grid-template-columns: 1fr; } }
 .tally { margin-inline-end: auto; }
-.problems {
+.problems, .doubts {
   max-height: 7rem;
   padding: 0.5rem 0.75rem;
   overflow: auto;
   border-radius: var(--radius);
-  background: var(--cut-wash);
   font-size: 0.85rem;
 }
-.problems ul { margin: 0; padding: 0; list-style: none; }
+.problems { background: var(--cut-wash); }
+.doubts { background: var(--muted); }
+.problems ul, .doubts ul { margin: 0; padding: 0; list-style: none; }

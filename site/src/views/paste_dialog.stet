@@ -8,7 +8,7 @@ import ../desk
 import ../paste { Reading, read_links, with_line_feeds }
 import ./saving { AskBeforeUnloading }
 
-const most_problems_shown = 20
+const most_lines_shown = 20
 
 pub view PasteButton() {
   var is_open = false
@@ -103,6 +103,7 @@ view Editor(edit text: Text, is_stale: Bool, on.cancel, on.accept) {
       />
     </div>
     <Problems reading={@reading}/>
+    <Doubts reading={@reading}/>
     if is_stale {
       <p class="alert warning" role="alert">
         "Your links have changed since you began this draft, and using it would replace them. "
@@ -138,9 +139,28 @@ view Problems(reading: Reading) {
     <div class="problems">
       <strong>"{count.with_noun("line", "lines")} can’t be read, and will be skipped."</strong>
       <ul>
-        for problem in reading.problems[..min(count, most_problems_shown)] {
+        for problem in reading.problems[..min(count, most_lines_shown)] {
           <li>
             "Line {problem.line_number}, “{problem.line.first_bytes(60)}”: {problem.fault.advice}"
+          </li>
+        }
+      </ul>
+    </div>
+  }
+}
+
+view Doubts(reading: Reading) {
+  count = reading.doubts.size
+
+  if count > 0 {
+    <div class="doubts">
+      <strong>
+        "{count.with_noun("line", "lines")} will be read as filing an article, though a category has the same name."
+      </strong>
+      <ul>
+        for doubt in reading.doubts[..min(count, most_lines_shown)] {
+          <li>
+            "Line {doubt.line_number}: Write “Category:{doubt.name}” for the category, or “:{doubt.name}” for the article."
           </li>
         }
       </ul>
