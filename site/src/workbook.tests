@@ -127,3 +127,11 @@ test "a cut doesn't pass to a namesake that the lists tell apart" {
   book.replace_text(second)
   expect states(book)[0] == :open
 }
+
+test "a lock isn't swallowed by one that its namesake's link has already" {
+  both = "Tea > Drinks\nCategory:Tea > Drinks"
+  var book = Workbook(both)
+  decide(edit book, [:locked, :locked])
+  for text in ["Tea > Drinks", "Tea > Drinks\nOolong > Tea", both] { book.replace_text(text) }
+  expect states(book) == [:locked, :locked]
+}

@@ -1,5 +1,5 @@
 import test_tabs { BrowserTab, css, open_tab }
-import ../helpers { use_links }
+import ../helpers { spoons_list, use_links }
 
 with test_tabs
 
@@ -65,4 +65,76 @@ test "the marks of an article and its namesake are told apart, even once they've
   expect tab.texts(css(".worklist li .muted")) == ["Tea → Drinks", "Category:Tea → Drinks"]
   tab.click("Unmark Tea → Drinks")
   expect tab.count(css(".worklist li")) == 1
+}
+
+fn lock_step(tab: BrowserTab, path: Str, link: Str) {
+  tab.visit("/?path={path}")
+  tab.click(css(".step [aria-label='Lock {link}']"))
+}
+
+fn expect_locks(tab: BrowserTab, listed: [Text], unlisted: [Text]) {
+  tab.click("Locked ({listed.size + unlisted.size})")
+  expect tab.texts(css(".worklist li > :first-child")) == listed + unlisted
+  expect tab.texts(css(".worklist li .muted")) == unlisted
+  expect tab.texts(css(".worklist .badge")) == List.filled(unlisted.size, "Not in these links")
+}
+
+test "a lock passes to the category when she corrects its line" {
+  tab = open_tab("/")
+  use_links(tab, spoons_list())
+  lock_step(tab, "Spoons|Category:Cutlery", "Spoons → Cutlery")
+  use_links(tab, spoons_list(prefix: "Category:"))
+  expect_locks(tab, ["Spoons → Cutlery"], [])
+  tab.visit("/?path=Teaspoon|Category:Spoons|Category:Cutlery|Category:Volcanoes")
+  expect tab.texts(css(".step.is-locked p")) == ["Spoons is in Cutlery"]
+  tab.click("Mark as wrong")
+  expect tab.count(css(".choice")) == 3
+  expect tab.count(css(".choice[data-tip*='Spoons → Cutlery']")) == 0
+  expect tab.count(css(".choice[data-tip*='Cutlery → Volcanoes']")) > 0
+}
+
+const by_cutlery = "Teaspoon > Spoons > Cutlery > Volcanoes"
+
+fn open_unlisted_lock() -> BrowserTab {
+  tab = open_tab("/")
+  use_links(tab, by_cutlery)
+  lock_step(tab, "Category:Spoons|Category:Cutlery", "Spoons → Cutlery")
+  use_links(tab, "Teaspoon > Spoons > Eating utensils > Volcanoes")
+  tab
+}
+
+test "a lock is still listed when its link has left the list, and applies when it's back" {
+  tab = open_unlisted_lock()
+  expect_locks(tab, [], ["Spoons → Cutlery"])
+  tab.reload()
+  expect_locks(tab, [], ["Spoons → Cutlery"])
+  use_links(tab, by_cutlery)
+  expect_locks(tab, ["Spoons → Cutlery"], [])
+}
+
+test "such a lock can be unlocked, and Undo takes that back" {
+  tab = open_unlisted_lock()
+  tab.click("Locked (1)")
+  tab.click("Unlock Spoons → Cutlery")
+  expect_locks(tab, [], [])
+  tab.click("Undo")
+  expect_locks(tab, [], ["Spoons → Cutlery"])
+  tab.click("Unlock Spoons → Cutlery")
+  use_links(tab, by_cutlery)
+  expect_locks(tab, [], [])
+  expect tab.count(css(".step [aria-label='Lock Spoons → Cutlery']")) == 1
+}
+
+test "such locks come last, keep their order, and are told apart from their namesakes'" {
+  tab = open_tab("/")
+  use_links(tab, "Cup > Drinks\nTea > Drinks\nJug > Drinks\nCategory:Tea > Drinks")
+  for page in ["Cup", "Tea", "Jug", "Category:Tea"] {
+    lock_step(tab, "{page}|Category:Drinks", "{page} → Drinks")
+  }
+
+  use_links(tab, "Category:Tea > Drinks")
+  expect_locks(tab, ["Category:Tea → Drinks"], ["Cup → Drinks", "Tea → Drinks", "Jug → Drinks"])
+  use_links(tab, "Penguin > Tuxedos")
+  tab.click("Unlock Cup → Drinks")
+  expect_locks(tab, [], ["Tea → Drinks", "Jug → Drinks", "Category:Tea → Drinks"])
 }
