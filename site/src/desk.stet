@@ -85,7 +85,7 @@ fn keeps_locks(before: Workbook, after: Workbook, unlocking: Pair?) {
   proved require every link in before.locked {
     after.locked.has(link)
       or unlocking == some(link)
-      or (after.text != before.text and after.has_moved_lock(link))
+      or (before.passes_lock(link, after) and after.locked.has(link.for_namesake()))
   }
 }
 

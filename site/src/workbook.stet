@@ -51,8 +51,16 @@ pub fn Workbook.replace_text(edit self, text: Str) {
   claim @text == text
   claim if text == old @text { identical(self, old self) }
 
-  // No decision is lost, except that a cut gives way to a lock.
-  claim every link in old @locked { @locked.has(link) or @has_moved_lock(link) }
+  // Each lock either stays, or passes to a link that had none, so two never become one.
+  claim every link in old @locked {
+    if (old self).passes_lock(link, self) {
+      @locked.has(link.for_namesake()) and not @locked.has(link)
+    } else {
+      @locked.has(link)
+    }
+  }
+
+  // No other decision is lost either, except that a cut gives way to a lock.
   claim every link in old @cut {
     @is_decided(link) or (not @lists(link) and @is_decided(link.for_namesake()))
   }
@@ -100,9 +108,10 @@ fn Workbook.retitled(
   Workbook { text: @text, wrong: Set.of(@wrong.map(membership_for)).keys(), locked, cut }
 }
 
-// The link has left the list, and its namesake's link is locked in its place.
-pub spec fn Workbook.has_moved_lock(self, link: Pair) -> Bool {
-  not @lists(link) and @lists(link.for_namesake()) and @locked.has(link.for_namesake())
+// The next list drops the link, and newly has its namesake's, which has no lock of its own.
+pub spec fn Workbook.passes_lock(self, link: Pair, next: Workbook) -> Bool {
+  other = link.for_namesake()
+  @lists(link) and not next.lists(link) and next.lists(other) and not @lists(other) and not @locked.has(other)
 }
 
 spec fn Workbook.is_decided(self, link: Pair) -> Bool { @locked.has(link) or @cut.has(link) }

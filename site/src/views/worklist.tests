@@ -138,3 +138,17 @@ test "such locks come last, keep their order, and are told apart from their name
   tab.click("Unlock Cup → Drinks")
   expect_locks(tab, [], ["Tea → Drinks", "Jug → Drinks", "Category:Tea → Drinks"])
 }
+
+test "every lock is listed once, whichever of their links a list has" {
+  set_time_limit(3m)
+  pages: List<Text> = ["Cup", "Tea", "Category:Tea"]
+  links = pages.map(page => "{page} → Drinks")
+  tab = open_tab("/")
+  use_links(tab, links.join("\n"))
+  for at, page in pages { lock_step(tab, "{page}|Category:Drinks", links[at]) }
+  for bits in 0..8 {
+    listed = [0, 1, 2].filter(at => (bits >> at) % 2 == 1).map(at => links[at])
+    use_links(tab, "Penguin > Tuxedos\n{listed.join("\n")}")
+    expect_locks(tab, listed, links.filter(link => not listed.has(link)))
+  }
+}
