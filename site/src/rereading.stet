@@ -1,21 +1,28 @@
 // A name with no prefix is an article until something is filed under it. So when other lines come
-// or go, the same line may name the other page, and what she decided about it has to follow.
+// or go, the same line may name the other page, and what she decided about it has to follow. A lock
+// also follows a line that she has rewritten to name the other page.
 import ./graph { Graph, Title }
 import ./paste { Reading }
 import ./workbook { Pair, pair_of }
 
-// The links and the pages of the old list that the new one reads as their namesakes'.
-pub data Moves { links: Set<Pair>, pages: Set<Title> }
+// `swapped` are the links that the new list drops, while it newly has the same link from the page's
+// namesake. `links` and `pages` are just those that it reads as their namesakes' from the same name.
+pub data Moves { swapped: Set<Pair>, links: Set<Pair>, pages: Set<Title> }
 
 pub spec fn has_link(graph: Graph, link: Pair) -> Bool {
   any id in 0..graph.links.size { pair_of(graph, id) == link }
 }
 
-pub fn reread(before: Reading, after: Reading) -> Moves {
-  claim every link in result.links {
-    not has_link(after.graph, link) and has_link(after.graph, link.for_namesake())
-  }
+pub spec fn is_swapped(before: Graph, after: Graph, link: Pair) -> Bool {
+  has_link(before, link)
+    and not has_link(after, link)
+    and has_link(after, link.for_namesake())
+    and not has_link(before, link.for_namesake())
+}
 
+pub fn reread(before: Reading, after: Reading) -> Moves {
+  claim every link: Pair { result.swapped.has(link) == is_swapped(before.graph, after.graph, link) }
+  claim every link in result.links { is_swapped(before.graph, after.graph, link) }
   claim every page in result.pages { not after.graph.pages.has(page) }
 
   (old_links, new_links) = (links_of(before.graph), links_of(after.graph))
@@ -23,18 +30,25 @@ pub fn reread(before: Reading, after: Reading) -> Moves {
   turned = Set.of(before.graph.pages)
     .filter(page => before.is_meant_by_name(page) and not after.is_meant_by_name(page))
 
+  swapped = old_links.filter(
+    link => not new_links.has(link)
+      and new_links.has(link.for_namesake())
+      and not old_links.has(link.for_namesake())
+  )
+
   Moves {
-    links: old_links.filter(
-      link => turned.has(link.page)
-        and not new_links.has(link)
-        and new_links.has(link.for_namesake())
-        and not old_links.has(link.for_namesake())
-    ),
+    swapped,
+    links: swapped.filter(link => turned.has(link.page)),
     pages: turned.filter(page => not new_pages.has(page) and new_pages.has(page.namesake())),
   }
 }
 
-pub fn Moves.link(self, link: Pair) -> Pair {
+// A lock stays if the namesake's link is `locked` already, or one of the two would be lost.
+pub fn Moves.lock(self, link: Pair, locked: Set<Pair>) -> Pair {
+  if @swapped.has(link) and not locked.has(link.for_namesake()) { link.for_namesake() } else { link }
+}
+
+pub fn Moves.cut(self, link: Pair) -> Pair {
   if @links.has(link) { link.for_namesake() } else { link }
 }
 

@@ -3,7 +3,7 @@
 import json { Json }
 import ./graph { Graph, Link, State, Title }
 import ./paste { read_links, respell }
-import ./rereading { has_link, reread }
+import ./rereading { has_link, is_swapped, reread }
 
 // A page and a category that it's in, either by one link or by inheritance.
 pub data Pair { page: Title, category: Title }
@@ -46,7 +46,8 @@ pub Workbook is Json
 
 pub fn Workbook.new(text: Str) -> Workbook { Workbook { text } }
 
-// Where the new list reads a line as the namesake's link, her decisions go with the line.
+// Where the new list reads a line as the namesake's link, her decisions go with the line. If she
+// has rewritten the line to say so, only a lock does.
 pub fn Workbook.replace_text(edit self, text: Str) {
   claim @text == text
   claim if text == old @text { identical(self, old self) }
@@ -88,30 +89,36 @@ pub fn Workbook.replace_text(edit self, text: Str) {
 
   if text == @text { return }
   moves = reread(read_links(@text), read_links(text))
-  self = Workbook { ..@retitled(link => moves.link(link), pair => moves.membership(pair)), text }
+  moved = @retitled(
+    link => moves.lock(link, @locked),
+    link => moves.cut(link),
+    pair => moves.membership(pair),
+  )
+  self = Workbook { ..moved, text }
 }
 
 // Reads a saved workbook, and spells its titles as they're spelled today.
 pub fn load(saved: Str) -> Workbook? {
   book = try json.try_decode<Workbook>(saved)
-  book.retitled(link => link.respelled(), membership => membership.respelled())
+  book.retitled(Pair.respelled, Pair.respelled, Pair.respelled)
 }
 
 // If a lock and a cut land on one link, the lock wins.
 fn Workbook.retitled(
   self,
-  link_for: pure fn(Pair) -> Pair,
+  lock_for: pure fn(Pair) -> Pair,
+  cut_for: pure fn(Pair) -> Pair,
   membership_for: pure fn(Pair) -> Pair,
 ) -> Workbook {
-  locked = Set.of(@locked.map(link_for))
-  cut = Set.of(@cut.map(link_for).filter(link => not locked.has(link)))
+  locked = Set.of(@locked.map(lock_for))
+  cut = Set.of(@cut.map(cut_for).filter(link => not locked.has(link)))
   Workbook { text: @text, wrong: Set.of(@wrong.map(membership_for)).keys(), locked, cut }
 }
 
 // The next list drops the link, and newly has its namesake's, which has no lock of its own.
 pub spec fn Workbook.passes_lock(self, link: Pair, next: Workbook) -> Bool {
-  other = link.for_namesake()
-  @lists(link) and not next.lists(link) and next.lists(other) and not @lists(other) and not @locked.has(other)
+  is_swapped(read_links(@text).graph, read_links(next.text).graph, link)
+    and not @locked.has(link.for_namesake())
 }
 
 spec fn Workbook.is_decided(self, link: Pair) -> Bool { @locked.has(link) or @cut.has(link) }

@@ -135,3 +135,23 @@ test "a lock isn't swallowed by one that its namesake's link has already" {
   for text in ["Tea > Drinks", "Tea > Drinks\nOolong > Tea", both] { book.replace_text(text) }
   expect states(book) == [:locked, :locked]
 }
+
+test "a lock follows a corrected line either way, and a mark doesn't" {
+  (first, second) =
+    each(("Category:Tea > Drinks", "Tea > Drinks"), ("Tea > Drinks", "Category:Tea > Drinks"))
+  var book = Workbook(first)
+  link = pair_of(read_links(first).graph, 0)
+  book.lock(link)
+  book.mark_wrong(link)
+  book.replace_text(second)
+  expect book.locked.keys() == [link.for_namesake()] and book.wrong == [link]
+}
+
+test "a cut gives way to a lock that passes to its link" {
+  var book = Workbook("Category:Tea > Drinks")
+  decide(edit book, [:cut])
+  book.replace_text("Tea > Drinks")
+  decide(edit book, [:locked])
+  book.replace_text("Category:Tea > Drinks")
+  expect states(book) == [:locked] and book.cut.is_empty()
+}
