@@ -32,10 +32,11 @@ pub live pasted = read_links(@text).graph
 pub live ties = drift.ties(@pasted)
 live drifting = Set.of(List.filled_by(@ties.size, id => id).filter(id => @ties[id] == :drift))
 pub live graph = @book.apply_to(@pasted)
+pub live stray_locks = @book.locks_missing_from(@graph)
 
-// A mark is listed even when its page has left the links, so it has to be told apart too.
-live marked = @book.wrong.map(membership => membership.page)
-live articles = article_names(@pasted.pages + @marked)
+// A mark or a lock is listed even when its page has left the links, so it has to be told apart too.
+live remembered = (@book.wrong + @stray_locks).map(pair => pair.page)
+live articles = article_names(@pasted.pages + @remembered)
 
 pub fn name_of(page: Int) -> Text { shown_name(@pasted.pages[page], @articles) }
 
@@ -104,10 +105,12 @@ pub fn toggle_link(id: Int) {
   link = pair_of(@graph, id)
   match @graph.links[id].state {
     :open => change(it => it.lock(link))
-    :locked => change(it => it.unlock(link), unlocking: link)
+    :locked => unlock(link)
     :cut => change(it => it.restore(link))
   }
 }
+
+pub fn unlock(link: Pair) { change(it => it.unlock(link), unlocking: link) }
 
 pub fn keep(page: Int, category: Int) {
   links = @pasted

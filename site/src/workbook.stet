@@ -161,7 +161,7 @@ pub fn Workbook.unlock(edit self, link: Pair) {
 
   claim identical(self, Workbook { ..old self, locked: @locked })
 
-  @locked.swap_remove(link)
+  @locked.retain(other => other != link)
 }
 
 // Cuts all of the links, or none if any of them is locked.
@@ -200,6 +200,18 @@ pub fn Workbook.apply_to(self, graph: Graph) -> Graph {
   })
 
   Graph(graph.pages, links)
+}
+
+// The locks that `graph` has no locked link for. With those that it has, that's each lock once.
+pub fn Workbook.locks_missing_from(self, graph: Graph) -> List<Pair> {
+  claim result.all_distinct(link => link)
+  claim every link: Pair {
+    result.has(link) == (@locked.has(link)
+      and not any id, it in graph.links { it.state == :locked and pair_of(graph, id) == link })
+  }
+
+  shown = Set.of(graph.links_that_are(:locked).map(id => pair_of(graph, id)))
+  @locked.keys().filter(link => not shown.has(link))
 }
 
 fn Workbook.state_of(self, link: Pair) -> State {

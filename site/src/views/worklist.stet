@@ -25,7 +25,7 @@ pub view Worklist() {
   fn size_of(which: Sheet) -> Int {
     match which {
       :wrong => desk.book.wrong.size
-      :locked => @locked.size
+      :locked => @locked.size + desk.stray_locks.size
       :cut => @cut.size
     }
   }
@@ -44,10 +44,11 @@ pub view Worklist() {
       if size_of(@sheet) == 0 { <p class="hint">{@sheet.when_empty}</p> }
       <ul class="rows" tabindex="-1">
         match @sheet {
-          :wrong => for pair in desk.book.wrong key "{pair.page.full()}|{pair.category.name}" {
-            <WrongRow pair={pair}/>
+          :wrong => for pair in desk.book.wrong key key_of(pair) { <WrongRow pair={pair}/> }
+          :locked => {
+            for id in @locked { <LinkRow id={id}/> }
+            for pair in desk.stray_locks key key_of(pair) { <StrayLockRow pair={pair}/> }
           }
-          :locked => for id in @locked { <LinkRow id={id}/> }
           :cut => for id in @cut { <LinkRow id={id}/> }
         }
       </ul>
@@ -55,6 +56,8 @@ pub view Worklist() {
     </tabs.Panel>
   </section>
 }
+
+fn key_of(pair: Pair) -> Text { "{pair.page.full()}|{pair.category.name}" }
 
 view WrongRow(pair: Pair) {
   live membership = desk.membership_of(pair)
@@ -71,8 +74,7 @@ view WrongRow(pair: Pair) {
         :cuttable(proposal) => <span class="badge danger">"{proposal.cuts[0].size} to cut"</span>
       }
     } else {
-      <span class="muted">{label}</span>
-      <span class="badge">"Not in these links"</span>
+      <Absent label={label}/>
     }
     <button
       class="ghost icon small"
@@ -83,6 +85,27 @@ view WrongRow(pair: Pair) {
       <Icon name={icons.x}/>
     </button>
   </li>
+}
+
+view StrayLockRow(pair: Pair) {
+  label = desk.pair_name(pair)
+
+  <li>
+    <Absent label={label}/>
+    <button
+      class="ghost icon small is-held"
+      aria-label="Unlock {label}"
+      data-tip="Unlock {label}"
+      on.click={desk.unlock(pair)}
+    >
+      <Icon name={icons.lock}/>
+    </button>
+  </li>
+}
+
+view Absent(label: Str) {
+  <span class="muted">{label}</span>
+  <span class="badge">"Not in these links"</span>
 }
 
 // This may use links that have been cut, so that she can look at a membership that she has ended.
