@@ -164,3 +164,35 @@ test "Keep holds its article through the cut, and through a later one" {
   tab.click(css("h1 a", text: "Top"))
   expect tab.texts(css(".row-link")) == ["B"]
 }
+
+fn numbered(subject: Str, count: Int) -> Text {
+  List.filled_by(count, at => "{subject} {at + 1}").join(" > ")
+}
+
+test "the cut at eight routes' drifts is shown first, though forty others come before it" {
+  set_time_limit(3m)
+  subjects: List<Text> = [
+    "Spoons", "Knives", "Forks", "Plates", "Kettles", "Saucers", "Ladles", "Whisks",
+  ]
+  drifts = subjects.map(subject => "{subject} 6 → Volcanoes")
+  tab = open_tab("/")
+  use_links(tab, subjects.map(it => "Teaspoon > {numbered(it, 6)} > Volcanoes").join("\n"))
+  expect tab.texts(css("h1")) == ["Why is Teaspoon filed under Volcanoes?"]
+  tab.click("Mark as wrong")
+  expect proposed(tab) == drifts
+  expect tab.count(css(".choice")) == 40 and tab.count(css(".choice[aria-pressed='true']")) == 1
+  lock_proposed(tab, "Whisks 6 → Volcanoes")
+  expect proposed(tab) == drifts[..7] + ["Teaspoon → Whisks 1"]
+}
+
+test "the cut at a long chain's only drift is shown first" {
+  set_time_limit(3m)
+  tab = open_tab("/")
+  use_links(tab, "Teaspoon > {numbered("Spoons", 55)} > {numbered("Volcanoes", 5)}")
+  expect tab.texts(css("h1")) == ["Why is Teaspoon filed under Volcanoes 5?"]
+  tab.click("Mark as wrong")
+  expect proposed(tab) == ["Spoons 55 → Volcanoes 1"]
+  expect tab.count(css(".choice")) == 40 and tab.count(css(".choice[aria-pressed='true']")) == 1
+  tab.click("Choice 1 takes 0 others")
+  expect proposed(tab) == ["Teaspoon → Spoons 1"]
+}
