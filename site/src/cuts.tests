@@ -136,3 +136,71 @@ test "in a larger graph, each cut works and has one link for each separate route
     }
   }
 }
+
+// The pages that can still be reached from page 0 once these links are cut.
+fn reached_without(links: [Link], cut: [Int]) -> Set<Int> {
+  var reached = Set.of([0])
+  loop {
+    before = reached.size
+    for id, it in links {
+      if it.state != :cut and not cut.has(id) and reached.has(it.child) { reached.add(it.parent) }
+    }
+
+    if reached.size == before { return reached }
+  }
+}
+
+// A slow model. Every smallest cut takes one link from each of the separate routes, so it tries
+// each way to do that.
+fn smallest_cuts(links: [Link], routes: [List<Int>], top: Int) -> List<List<Int>> {
+  var tries: List<List<Int>> = [[]]
+  for route in routes {
+    open = route.filter(id => links[id].state == :open)
+    tries = tries.flat_map(ids => open.map(id => ids + [id]))
+  }
+
+  tries.filter(cut => not reached_without(links, cut).has(top))
+}
+
+// Three chains of four categories lie between page 0 and page 13, with a few links across or back.
+fn braided_links(seed: Int) -> List<Link> {
+  var dice = random.new(seed), ends = List<(Int, Int)>()
+  for first in [1, 5, 9] {
+    ends.extend([
+      (0, first),
+      (first, first + 1),
+      (first + 1, first + 2),
+      (first + 2, first + 3),
+      (first + 3, 13),
+    ])
+  }
+
+  for _ in 0..dice.below(6) { ends.push((1 + dice.below(12), 1 + dice.below(12))) }
+  dice.shuffle(edit ends)
+  states = List.filled(12, State.open) + [:locked, :locked, :cut]
+  ends.map(((child, parent)) => Link { child, parent, state: states[dice.below(states.size)] })
+}
+
+test "the first cut has the most suspects, and is the nearest such, however few are offered" (
+  seed: Int,
+) {
+  links = braided_links(seed)
+  var dice = random.new(~seed)
+  suspects = Set.of(List.filled_by(dice.below(12), _ => dice.below(links.size)))
+  graph = Graph(List.filled_by(14, page => Title { name: "{page}", is_category: page > 0 }), links)
+  for choices in [most_choices, 3, 1] {
+    :cuttable(proposal) = remedy(graph, 0, 13, suspects, choices: choices) else return
+    first = proposal.choose(none, cut => cut.count(id => suspects.has(id)))
+    best = smallest_cuts(links, proposal.routes, 13)
+      .min_by(cut => (-cut.count(id => suspects.has(id)), reached_without(links, cut).size))
+    expect best?.sorted() == some(first)
+    expect proposal.cuts.has(first) and proposal.cuts.size <= choices
+
+    // Each choice is further from the page than the one before.
+    for at in 1..proposal.cuts.size {
+      (nearer, further) =
+        (reached_without(links, proposal.cuts[at - 1]), reached_without(links, proposal.cuts[at]))
+      expect further.has_all(nearer) and further.size > nearer.size
+    }
+  }
+}
