@@ -6,7 +6,8 @@ import ./paste { Reading }
 import ./workbook { Pair, pair_of }
 
 // `swapped` are the links that the new list drops, while it newly has the same link from the page's
-// namesake. `links` and `pages` are just those that it reads as their namesakes' from the same name.
+// namesake. `links` and `pages` are just those that it reads as their namesakes' from the same
+// name.
 pub data Moves { swapped: Set<Pair>, links: Set<Pair>, pages: Set<Title> }
 
 pub spec fn has_link(graph: Graph, link: Pair) -> Bool {
@@ -21,7 +22,10 @@ pub spec fn is_swapped(before: Graph, after: Graph, link: Pair) -> Bool {
 }
 
 pub fn reread(before: Reading, after: Reading) -> Moves {
-  claim every link: Pair { result.swapped.has(link) == is_swapped(before.graph, after.graph, link) }
+  claim every link: Pair {
+    result.swapped.has(link) == is_swapped(before.graph, after.graph, link)
+  }
+
   claim every link in result.links { is_swapped(before.graph, after.graph, link) }
   claim every page in result.pages { not after.graph.pages.has(page) }
 
@@ -45,7 +49,11 @@ pub fn reread(before: Reading, after: Reading) -> Moves {
 
 // A lock stays if the namesake's link is `locked` already, or one of the two would be lost.
 pub fn Moves.lock(self, link: Pair, locked: Set<Pair>) -> Pair {
-  if @swapped.has(link) and not locked.has(link.for_namesake()) { link.for_namesake() } else { link }
+  if @swapped.has(link) and not locked.has(link.for_namesake()) {
+    link.for_namesake()
+  } else {
+    link
+  }
 }
 
 pub fn Moves.cut(self, link: Pair) -> Pair {

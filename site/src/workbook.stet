@@ -206,8 +206,9 @@ pub fn Workbook.apply_to(self, graph: Graph) -> Graph {
 pub fn Workbook.locks_missing_from(self, graph: Graph) -> List<Pair> {
   claim result.all_distinct(link => link)
   claim every link: Pair {
-    result.has(link) == (@locked.has(link)
-      and not any id, it in graph.links { it.state == :locked and pair_of(graph, id) == link })
+    result.has(link)
+      == (@locked.has(link)
+        and not any id, it in graph.links { it.state == :locked and pair_of(graph, id) == link })
   }
 
   shown = Set.of(graph.links_that_are(:locked).map(id => pair_of(graph, id)))
