@@ -3,6 +3,7 @@ import ./flow {
   border_matches_flow, fits, is_flow, is_packing, is_sealed, leaves, outflow, union_is_sealed,
 }
 import ./graph { Graph, Using }
+import ./preference { preferred_region }
 import ./routes {
   AnyRoute, is_route, is_under, route_has_only_allowed_links, route_leaves, route_shows_under,
   shortest_route,
@@ -19,18 +20,23 @@ pub type Remedy =
   | held(route: List<Int>)  // This route has only locked links.
   | cuttable(Proposal)
 
-// Each of `cuts` is a smallest cut, and they go from the page's end toward the category's. No two
-// of `routes` share an open link, and there are as many of them as a cut has links, which is why
-// no smaller cut would do.
-pub data Proposal { cuts: List<List<Int>>, routes: List<List<Int>> }
+// Each of `cuts` is a smallest cut, and they go from the page's end toward the category's.
+// `preferred` is the one to show first. No two of `routes` share an open link, and there are as
+// many of them as a cut has links, which is why no smaller cut would do.
+pub data Proposal { cuts: List<List<Int>>, preferred: List<Int>, routes: List<List<Int>> }
+  where if cuts.is_empty() { preferred.is_empty() } else { cuts.has(preferred) }
 
-// The cut that she picked, if it's still on offer, or else the first with the highest score.
-pub fn Proposal.choose(self, picked: List<Int>?, score: pure fn([Int]) -> Int) -> List<Int> {
+// The cut that she picked, if it's still on offer, or else the preferred one.
+pub fn Proposal.choose(self, picked: List<Int>?) -> List<Int> {
   claim if @cuts.is_empty() { result.is_empty() } else { @cuts.has(result) }
-  claim if picked is some(links) and @cuts.has(links) { result == links }
+  claim if picked is some(links) and @cuts.has(links) {
+    result == links
+  } else {
+    result == @preferred
+  }
 
   if picked is some(links) and @cuts.has(links) { return links }
-  @cuts.min_by(cut => -score(cut)) else []
+  @preferred
 }
 
 // A cut has no locked link, and leaves no route from the page to the category.
@@ -39,8 +45,8 @@ pub spec fn is_cut(graph: Graph, links: List<Int>, page: Int, category: Int) -> 
     and not is_under(graph, :standing_but(links), page, category)
 }
 
-// `suspects` are the links that would be best to cut. They only decide which smallest cuts are
-// listed, and there are at most `choices` of those.
+// `suspects` are the links that would be best to cut. They only decide which smallest cut is
+// preferred and which others are listed, and there are at most `choices` in all.
 pub fn remedy(
   graph: Graph,
   page: Int,
@@ -85,14 +91,12 @@ pub fn remedy(
 
   loads = flow.fill(graph, page, category)
   routes = flow.unpack(graph, loads, page, category)
-  prove every route in routes {
-    every id in route { 0 <= id < graph.links.size }
-  } by {
-    route_has_only_allowed_links(graph, :standing, route, page, category)
-  }
+  goal = preferred_region(graph, loads, page, category, suspects)
+  preferred = links_leaving(graph, Set.of(goal.keys()))
+  var cuts = list_cuts(graph, loads, page, category, goal, choices)
 
-  approaches = routes.flat_map(route => approach(graph, loads, route, category, suspects))
-  cuts = list_cuts(graph, loads, page, category, Set.of(approaches), choices)
+  // If the choices ran out on the way there, the last one makes room for it.
+  if not cuts.has(preferred) { cuts[cuts.size - 1] = preferred }
 
   // Each cut has as many links as the flow has routes, and any cut needs a link from each route.
   proof each_route_needs_a_link(graph, routes, cuts[0], page, category)
@@ -102,7 +106,7 @@ pub fn remedy(
     each_route_needs_a_link(graph, routes, other, page, category)
   }
 
-  :cuttable(Proposal { cuts, routes })
+  :cuttable(Proposal { cuts, preferred, routes })
 }
 
 // No cut ever ends a membership that has a route of locked links, whichever page it was made for.
@@ -120,35 +124,14 @@ pub proof fn locked_memberships_survive(
   locked_routes_stand(graph, :standing_but(cut), kept, keeper)
 }
 
-// The part of a route that comes before its first suspect that has no way round it.
-fn approach(
-  graph: Graph,
-  loads: [Int],
-  route: [Int],
-  category: Int,
-  suspects: Set<Int>,
-) -> List<Int> {
-  proved require fits(graph, loads) and every id in route { 0 <= id < graph.links.size }
-  claim never panics
-
-  for at, id in route {
-    if not suspects.has(id) { continue }
-    round = flow.spread(graph, loads, graph.links[id].child)
-    if not round.has(graph.links[id].parent) and not round.has(category) { return route[..at] }
-  }
-
-  []
-}
-
 // Grows a region of pages from `page` toward the category. Each cut is the links that leave it. The
-// approaches are passed first, so that one cut gathers the suspects and goes no further than it
-// must.
+// region fills `goal` before it goes any further.
 fn list_cuts(
   graph: Graph,
   loads: [Int],
   page: Int,
   category: Int,
-  approaches: Set<Int>,
+  goal: Found,
   choices: Int,
 ) -> List<List<Int>> {
   proved require is_flow(graph, loads, page, category) and choices > 0
@@ -172,7 +155,7 @@ fn list_cuts(
     cuts.push(cut)
     if cuts.size == choices { return cuts }
 
-    exits = cut.sorted_by(id => not approaches.has(id))
+    exits = cut.sorted_by(id => not goal.has(graph.links[id].parent))
     beyond = first_way_on(graph, loads, exits, category) else return cuts
     spec before = region.keys()
     add_all(edit region, beyond)

@@ -190,7 +190,7 @@ test "the first cut has the most suspects, and is the nearest such, however few 
   graph = Graph(List.filled_by(14, page => Title { name: "{page}", is_category: page > 0 }), links)
   for choices in [most_choices, 3, 1] {
     :cuttable(proposal) = remedy(graph, 0, 13, suspects, choices: choices) else return
-    first = proposal.choose(none, cut => cut.count(id => suspects.has(id)))
+    first = proposal.choose(none)
     best = smallest_cuts(links, proposal.routes, 13)
       .min_by(cut => (-cut.count(id => suspects.has(id)), reached_without(links, cut).size))
     expect best?.sorted() == some(first)

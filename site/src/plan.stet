@@ -3,7 +3,6 @@ import ./cuts { Proposal, Remedy }
 import ./desk
 import ./place
 import ./preview
-import ./survey { count_drifts }
 import ./workbook { Pair, pair_of }
 
 pub live remedy: Remedy? = if place.membership is some(asked) and desk.is_wrong(asked) {
@@ -15,7 +14,7 @@ pub live remedy: Remedy? = if place.membership is some(asked) and desk.is_wrong(
 pub live proposal = if @remedy is some(:cuttable(found)) {
   found
 } else {
-  Proposal { cuts: [], routes: [] }
+  Proposal { cuts: [], preferred: [], routes: [] }
 }
 
 // The other articles that each of the proposal's cuts would take out of the category.
@@ -30,16 +29,14 @@ pub live leavers: List<List<Int>> = if place.membership is some(asked) {
 var picked: (Pair?, Set<Pair>) = (none, Set())
 live asked_titles = place.membership.map(membership => desk.titles_of(membership))
 
-// Until she picks, the cut with the most drifts in it is shown, and of those the nearest to the
-// page.
+// Until she picks, the smallest cut with the most drifts in it is shown, and of those the nearest
+// to the page.
 pub live cut = chosen_cut()
 
 fn chosen_cut() -> List<Int> {
   (membership, links) = @picked
-  ties = desk.ties
   @proposal.choose(
-    @proposal.cuts.first_where(cut => membership == @asked_titles and titles_in(cut) == links),
-    cut => count_drifts(ties, cut),
+    @proposal.cuts.first_where(cut => membership == @asked_titles and titles_in(cut) == links)
   )
 }
 
