@@ -1,12 +1,13 @@
 // Finds the fewest links to cut so that a page is no longer under a category.
 import ./flow {
-  border_matches_flow, fits, is_flow, is_packing, is_sealed, leaves, outflow, union_is_sealed,
+  Fence, border_matches_flow, border_size, fits, is_flow, is_packing, is_sealed, leaves, outflow,
+  short_border_is_sealed, union_is_sealed,
 }
 import ./graph { Graph, Using }
-import ./preference { preferred_region }
+import ./preference { is_near_side, is_preferred, preferred_region, suspects_leaving }
 import ./routes {
-  AnyRoute, is_route, is_under, route_has_only_allowed_links, route_leaves, route_shows_under,
-  shortest_route,
+  AnyRoute, is_route, is_under, link_extends, route_has_only_allowed_links, route_leaves,
+  route_shows_under, shortest_route,
 }
 import ./search { Found }
 
@@ -45,6 +46,24 @@ pub spec fn is_cut(graph: Graph, links: List<Int>, page: Int, category: Int) -> 
     and not is_under(graph, :standing_but(links), page, category)
 }
 
+// `cut` has more suspects than `other`. Or it has as many and is no further from the page, so that
+// the page stays under no category that `other` would take it out of.
+spec fn comes_first(
+  graph: Graph,
+  suspects: Set<Int>,
+  page: Int,
+  cut: List<Int>,
+  other: List<Int>,
+) -> Bool {
+  lead = cut.count(id => suspects.has(id)) - other.count(id => suspects.has(id))
+  lead > 0
+    or (lead == 0 and every above: Int {
+      if is_under(graph, :standing_but(cut), page, above) {
+        is_under(graph, :standing_but(other), page, above)
+      }
+    })
+}
+
 // `suspects` are the links that would be best to cut. They only decide which smallest cut is
 // preferred and which others are listed, and there are at most `choices` in all.
 pub fn remedy(
@@ -76,6 +95,20 @@ pub fn remedy(
     }
   }
 
+  // The preferred cut is on offer, and comes before any smallest cut, whether that's on offer or
+  // not.
+  claim if result is :cuttable(proposal) {
+    proposal.cuts.has(proposal.preferred) and proposal.cuts.size <= choices
+  }
+
+  claim if result is :cuttable(proposal) {
+    every other: List<Int> {
+      if is_cut(graph, other, page, category) and other.size <= proposal.preferred.size {
+        comes_first(graph, suspects, page, proposal.preferred, other)
+      }
+    }
+  }
+
   // What "Why not fewer?" says is true.
   claim if result is :cuttable(proposal) {
     is_packing(graph, proposal.routes, page, category)
@@ -92,7 +125,8 @@ pub fn remedy(
   loads = flow.fill(graph, page, category)
   routes = flow.unpack(graph, loads, page, category)
   goal = preferred_region(graph, loads, page, category, suspects)
-  preferred = links_leaving(graph, Set.of(goal.keys()))
+  preferred = links_leaving(graph, goal)
+  proof border_is_preferred(graph, loads, suspects, goal, preferred, page, category)
   var cuts = list_cuts(graph, loads, page, category, goal, choices)
 
   // If the choices ran out on the way there, the last one makes room for it.
@@ -131,12 +165,12 @@ fn list_cuts(
   loads: [Int],
   page: Int,
   category: Int,
-  goal: Found,
+  goal: Set<Int>,
   choices: Int,
 ) -> List<List<Int>> {
   proved require is_flow(graph, loads, page, category) and choices > 0
   proved require not flow.spread(graph, loads, page).has(category)
-  claim result.size > 0 and every cut in result { is_cut(graph, cut, page, category) }
+  claim 0 < result.size <= choices and every cut in result { is_cut(graph, cut, page, category) }
   claim every cut in result { cut.size == outflow(graph, loads, [page]) }
   claim never panics
   claim terminates
@@ -192,8 +226,7 @@ fn add_all(edit region: Set<Int>, pages: Found) {
 
 fn links_leaving(graph: Graph, region: Set<Int>) -> List<Int> {
   claim is_border(graph, region, result)
-  claim result.size
-    == range_list(0, graph.links.size).sum(id => Int(leaves(graph, region.keys(), id)))
+  claim result.size == border_size(graph, region.keys())
 
   var leaving = List<Int>()
   for id, link in graph.links {

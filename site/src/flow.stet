@@ -2,7 +2,7 @@
 // one route and a locked link has room for any number. That's a maximum flow, and the links that
 // hold it back are a smallest cut.
 import ./graph { Direction, Graph }
-import ./routes { AnyRoute, is_route, is_under, route_extends, route_shows_under }
+import ./routes { AnyRoute, is_route, is_under, link_extends, route_extends, route_shows_under }
 import ./search { Found, is_accounted_for, is_tree, links_to, search, way_to }
 
 part proofs/flow

@@ -101,3 +101,111 @@ proof fn each_route_needs_a_link(
 
   pigeonhole(routes, route => link_lost(route, cut), cut)
 }
+
+// The border of the preferred region is a smallest cut that comes before any other.
+proof fn border_is_preferred(
+  graph: Graph,
+  loads: [Int],
+  suspects: Set<Int>,
+  region: Set<Int>,
+  cut: List<Int>,
+  page: Int,
+  category: Int,
+) {
+  require is_flow(graph, loads, page, category),
+    is_near_side(graph, loads, region.keys(), page, category)
+  require every other: Fence {
+    if is_near_side(graph, loads, other.pages, page, category) {
+      is_preferred(graph, suspects, region.keys(), other.pages)
+    }
+  }
+
+  require is_border(graph, region, cut), cut.size == border_size(graph, region.keys())
+  claim is_cut(graph, cut, page, category) and cut.size == outflow(graph, loads, [page])
+  claim every other: List<Int> {
+    if is_cut(graph, other, page, category) and other.size <= cut.size {
+      comes_first(graph, suspects, page, cut, other)
+    }
+  }
+
+  border_is_cut(graph, region, cut, page, category)
+  border_matches_flow(graph, loads, region.keys(), page, category)
+  suspects_on_border(graph, suspects, region.keys(), cut)
+  prove every above: Int {
+    if is_under(graph, :standing_but(cut), page, above) { region.has(above) }
+  } by {
+    if not region.has(above) { border_is_cut(graph, region, cut, page, above) }
+  }
+
+  prove every other: List<Int> {
+    if is_cut(graph, other, page, category) and other.size <= cut.size {
+      comes_first(graph, suspects, page, cut, other)
+    }
+  } by {
+    pages = side_of(graph, other, page)
+    side_is_near(graph, loads, suspects, other, page, category)
+    prove is_preferred(graph, suspects, region.keys(), Fence { pages }.pages)
+  }
+}
+
+// The pages that are still above `page` after a cut.
+spec fn side_of(graph: Graph, cut: List<Int>, page: Int) -> [Int] {
+  range_list(0, graph.pages.size).filter(above => is_under(graph, :standing_but(cut), page, above))
+}
+
+// Every smallest cut is the border of a sealed region, so none is overlooked.
+proof fn side_is_near(
+  graph: Graph,
+  loads: [Int],
+  suspects: Set<Int>,
+  cut: List<Int>,
+  page: Int,
+  category: Int,
+) {
+  require is_flow(graph, loads, page, category), is_cut(graph, cut, page, category)
+  require cut.size <= outflow(graph, loads, [page])
+
+  pages = side_of(graph, cut, page)
+  claim is_near_side(graph, loads, pages, page, category)
+  claim cut.count(id => suspects.has(id)) == suspects_leaving(graph, pages, suspects)
+  claim every above in pages { is_under(graph, :standing_but(cut), page, above) }
+
+  route_shows_under(graph, :standing_but(cut), AnyRoute { links: [] }, page, page)
+  prove every above in 0..graph.pages.size {
+    range_list(0, graph.pages.size)[above] == above
+      and pages.has(above) == is_under(graph, :standing_but(cut), page, above)
+  }
+
+  prove every id in 0..graph.links.size {
+    if leaves(graph, pages, id) { cut.has(id) }
+  } by {
+    link_extends(graph, :standing_but(cut), page, id)
+  }
+
+  suspects_on_border(graph, suspects, pages, cut)
+  short_border_is_sealed(graph, loads, pages, page, category)
+  border_matches_flow(graph, loads, pages, page, category)
+}
+
+// A list that has all of a border is at least as long. If it's no longer, it has the same suspects.
+proof fn suspects_on_border(graph: Graph, suspects: Set<Int>, pages: [Int], cut: List<Int>) {
+  require every id in 0..graph.links.size {
+    if leaves(graph, pages, id) { cut.has(id) }
+  }
+
+  claim border_size(graph, pages) <= cut.size
+  claim if cut.size == border_size(graph, pages) {
+    cut.count(id => suspects.has(id)) == suspects_leaving(graph, pages, suspects)
+  }
+
+  border = range_list(0, graph.links.size).filter(id => leaves(graph, pages, id))
+  prove border.size == border_size(graph, pages)
+  prove border.count(id => suspects.has(id)) == suspects_leaving(graph, pages, suspects)
+  pigeonhole(border, id => id, cut)
+  pigeonhole(border.filter(id => suspects.has(id)), id => id, cut.filter(id => suspects.has(id)))
+  pigeonhole(
+    border.filter(id => not suspects.has(id)),
+    id => id,
+    cut.filter(id => not suspects.has(id)),
+  )
+}

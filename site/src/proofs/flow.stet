@@ -1,7 +1,7 @@
 part of flow
 
 // This lets a claim speak of any set of pages.
-spec data Fence { pages: [Int] }
+pub spec data Fence { pages: [Int] }
 
 spec fn outflow_at(graph: Graph, loads: [Int], pages: [Int], id: Int) -> Int {
   link = graph.links.get(id) else return 0
@@ -25,7 +25,7 @@ spec fn carries(
   }
 }
 
-spec fn is_spread(graph: Graph, loads: [Int], start: Int, found: Found) -> Bool {
+pub spec fn is_spread(graph: Graph, loads: [Int], start: Int, found: Found) -> Bool {
   is_tree(graph, found) and every page, _ in found {
     is_accounted_for(
       graph,
@@ -106,27 +106,10 @@ proof fn flow_is_limited(graph: Graph, loads: [Int], page: Int, category: Int) {
   }
 
   prove every id in 0..graph.links.size { outflow_at(graph, loads, held, id) <= 1 } by {
-    locked_link_extends(graph, page, id)
+    link_extends(graph, :locked, page, id)
   }
 
   sum_le(range_list(0, graph.links.size), id => outflow_at(graph, loads, held, id), _ => 1)
-}
-
-proof fn locked_link_extends(graph: Graph, page: Int, id: Int) {
-  require 0 <= id < graph.links.size
-
-  link = graph.links[id]
-  claim if link.state == :locked and is_under(graph, :locked, page, link.child) {
-    is_under(graph, :locked, page, link.parent)
-  }
-
-  prove every route: AnyRoute {
-    if link.state == :locked and is_route(graph, :locked, route.links, page, link.child) {
-      is_under(graph, :locked, page, link.parent)
-    }
-  } by {
-    route_extends(graph, :locked, route.links, page, id)
-  }
 }
 
 proof fn dead_end_has_no_flow(graph: Graph, loads: [Int], pages: [Int], page: Int, category: Int) {
@@ -175,14 +158,75 @@ pub proof fn border_matches_flow(
 ) {
   require is_flow(graph, loads, page, category), is_sealed(graph, loads, pages)
   require pages.has(page), not pages.has(category)
-  claim range_list(0, graph.links.size).sum(id => Int(leaves(graph, pages, id)))
-    == outflow(graph, loads, [page])
+  claim border_size(graph, pages) == outflow(graph, loads, [page])
 
   sum_same(
     range_list(0, graph.links.size),
     id => Int(leaves(graph, pages, id)),
     id => outflow_at(graph, loads, pages, id),
   )
+}
+
+// Any other border that has no locked link is longer.
+pub proof fn short_border_is_sealed(
+  graph: Graph,
+  loads: [Int],
+  pages: [Int],
+  page: Int,
+  category: Int,
+) {
+  require is_flow(graph, loads, page, category), holds_locks(graph, pages)
+  require pages.has(page), not pages.has(category)
+  require border_size(graph, pages) <= outflow(graph, loads, [page])
+  claim is_sealed(graph, loads, pages)
+
+  terms_are_equal(
+    graph.links.size,
+    id => outflow_at(graph, loads, pages, id),
+    id => Int(leaves(graph, pages, id)),
+  )
+}
+
+proof fn terms_are_equal(count: Int, low: fn(Int) -> Int, high: fn(Int) -> Int) {
+  require count >= 0, every id in 0..count { low(id) <= high(id) }
+  require range_list(0, count).sum(high) <= range_list(0, count).sum(low)
+  claim every id in 0..count { low(id) == high(id) }
+  decreases count
+
+  if count > 0 {
+    sum_le(range_list(0, count - 1), low, high)
+    terms_are_equal(count - 1, low, high)
+  }
+}
+
+// A spread stays inside any sealed region that it starts in.
+pub proof fn spread_is_least(
+  graph: Graph,
+  loads: [Int],
+  start: Int,
+  found: Found,
+  pages: [Int],
+  at: Int,
+) {
+  require is_spread(graph, loads, start, found), found.has(at)
+  require is_sealed(graph, loads, pages), pages.has(start)
+  claim pages.has(at)
+  decreases found[at].steps
+
+  if found[at].link is some(id) {
+    spread_is_least(graph, loads, start, found, pages, graph.links[id].other_end(at))
+  }
+}
+
+// No locked link leaves these pages.
+pub spec fn holds_locks(graph: Graph, pages: [Int]) -> Bool {
+  every link in graph.links {
+    if link.state == :locked and pages.has(link.child) { pages.has(link.parent) }
+  }
+}
+
+pub spec fn border_size(graph: Graph, pages: [Int]) -> Int {
+  range_list(0, graph.links.size).sum(id => Int(leaves(graph, pages, id)))
 }
 
 pub spec fn leaves(graph: Graph, pages: [Int], id: Int) -> Bool {

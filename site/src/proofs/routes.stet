@@ -44,6 +44,23 @@ pub proof fn route_extends(graph: Graph, using: Using, route: [Int], page: Int, 
   }
 }
 
+pub proof fn link_extends(graph: Graph, using: Using, page: Int, id: Int) {
+  require 0 <= id < graph.links.size
+
+  link = graph.links[id]
+  claim if graph.allows(using, id) and is_under(graph, using, page, link.child) {
+    is_under(graph, using, page, link.parent)
+  }
+
+  prove every route: AnyRoute {
+    if graph.allows(using, id) and is_route(graph, using, route.links, page, link.child) {
+      is_under(graph, using, page, link.parent)
+    }
+  } by {
+    route_extends(graph, using, route.links, page, id)
+  }
+}
+
 pub proof fn route_has_only_allowed_links(
   graph: Graph,
   using: Using,
