@@ -2,6 +2,7 @@ import json
 import test_tabs { BrowserTab, css, open_tab }
 import unicode
 import ./graph { Title }
+import ./helpers { use_links }
 
 with test_tabs
 
@@ -103,4 +104,60 @@ test "no space or mark that a saved title has in it loses a decision" {
   tab = open_saved_as(names)
   expect tab.texts(css(".worklist [role='tab']")) == ["Wrong (29)", "Locked (29)", "Cut (29)"]
   expect tab.texts(css(".worklist .badge")) == List.filled(29, "Ended")
+}
+
+fn saved_book(tab: BrowserTab) -> Workbook {
+  stored = tab.stored(:local, "workbook") else panic("she has made a change")
+  workbook.load(stored) else panic("the page saved this")
+}
+
+// The decisions that one workbook has, and the next one lacks.
+fn dropped(before: Workbook, after: Workbook) -> List<Text> {
+  locks = before.locked.difference(after.locked).map(it => "lock {it.page.name}")
+  cuts = before.cut.difference(after.cut).map(it => "cut {it.page.name}")
+  marks = before.wrong.filter(it => not after.wrong.has(it)).map(it => "mark {it.page.name}")
+  locks + cuts + marks
+}
+
+test "each of the page's buttons takes back no decision but its own" {
+  set_time_limit(3m)
+  tab = open_tab("/")
+  staying = "Cup > Top\nJug > Top\nMug > Top\nPot > Pots > Top\nUrn > Pots\nVat > Top"
+  use_links(tab, "{staying}\nBox > Top\nTin > Top")
+
+  // Box and Tin will leave the list, and their decisions have to stay too.
+  for page in ["Cup", "Jug", "Box"] {
+    tab.visit("/?path={page}|Category:Top")
+    for label in ["Mark as wrong", "Cut 1 link"] { tab.click(label) }
+  }
+
+  for page in ["Mug", "Vat", "Tin"] {
+    tab.visit("/?path={page}|Category:Top")
+    tab.click(css(".step button"))
+  }
+
+  var before = saved_book(tab)
+  expect (before.wrong.size, before.cut.size, before.locked.size) == (3, 3, 3)
+  use_links(tab, staying)
+  tab.visit("/?path=Pot|Category:Pots|Category:Top")
+  presses: List<(Text, List<Text>)> = [
+    ("Mark as wrong", []),
+    ("Keep Urn", []),
+    ("Lock Pot → Pots", []),
+    ("Unlock Pot → Pots", ["lock Pot"]),
+    ("Cut 1 link", []),
+    ("Unmark Cup → Top", ["mark Cup"]),
+    ("Cut (3)", []),
+    ("Restore Jug → Top", ["cut Jug"]),
+    ("Locked (5)", []),
+    ("Unlock Tin → Top", ["lock Tin"]),
+  ]
+
+  for (label, taken_back) in presses {
+    in_bench = css(".bench [aria-label='{label}']")
+    if tab.count(in_bench) > 0 { tab.click(in_bench) } else { tab.click(label) }
+    after = saved_book(tab)
+    expect dropped(before, after) == taken_back
+    before = after
+  }
 }

@@ -152,3 +152,16 @@ test "every lock is listed once, whichever of their links a list has" {
     expect_locks(tab, listed, links.filter(link => not listed.has(link)))
   }
 }
+
+test "a cut stays when its membership is unmarked" {
+  tab = open_tab("/")
+  use_links(tab, "Teaspoon > Spoons > Volcanoes")
+  tab.click("Mark as wrong")
+  tab.click("Cut 1 link")
+  tab.click("Unmark Teaspoon → Volcanoes")
+  for _ in 0..2 {
+    expect tab.texts(css(".worklist [role='tab']")) == ["Wrong (0)", "Locked (0)", "Cut (1)"]
+    expect tab.is_visible("Teaspoon is no longer under Volcanoes.")
+    tab.reload()
+  }
+}
