@@ -7,15 +7,22 @@ import ./place
 import ./views/explorer { Explorer }
 import ./views/finder { Oddities }
 import ./views/overview { Overview }
+import ./views/link_button
 import ./views/masthead { Masthead }
 import ./views/question { Question }
 import ./views/verdict { Verdict }
 import ./views/worklist { Worklist }
+import ./workbook { Workbook }
 
 const config = site.Config { base: "./" }
 
-// No handler can go round `desk.change`, and its rule about locks, except to undo or redo.
+// No handler can go round `desk.change`, and its rule about decisions, except to undo or redo.
 claim never uses Storage.set except [desk.change, desk.undo_change, desk.redo_change]
+
+// Only a decision's own button takes it back, so no other action can do that as a second change.
+claim never uses Workbook.unlock except [link_button.LinkButton, worklist.StrayLockRow]
+claim never uses Workbook.restore except [link_button.LinkButton]
+claim never uses Workbook.unmark except [worklist.WrongRow]
 
 type Shortcut = undo | redo
 

@@ -68,25 +68,39 @@ pub fn brief_remedy_for(membership: Membership) -> Remedy {
   remedy(@graph, membership.page, membership.category, Set(), choices: 1)
 }
 
-// Every change goes through here, to be saved and to be a step for Undo. It can't drop a lock,
-// other than the one that it says it's `unlocking`, though a new list may move one.
-fn change(make_change: pure fn(edit Workbook), unlocking: Pair? = none) {
+type Decision = lock(Pair) | cut(Pair) | mark(Pair)
+
+// Every change goes through here, to be saved and to be a step for Undo. It can't drop a decision,
+// other than the one that it says it's `taking_back`, though a new list may move one.
+fn change(make_change: pure fn(edit Workbook), taking_back: Decision? = none) {
   before = @saved.change(book => {
     kept = copy book
     make_change(edit book)
-    keeps_locks(kept, book, unlocking)
+    keeps_decisions(kept, book, taking_back)
     kept
   })
 
   if before != @book { @history.record(before) }
 }
 
-// This does nothing when it runs. Each change has to be proved to meet its condition.
-fn keeps_locks(before: Workbook, after: Workbook, unlocking: Pair?) {
+// This does nothing when it runs. Each change has to be proved to meet its conditions.
+fn keeps_decisions(before: Workbook, after: Workbook, taking_back: Decision?) {
   proved require every link in before.locked {
     after.locked.has(link)
-      or unlocking == some(link)
+      or taking_back == some(:lock(link))
       or (before.passes_lock(link, after) and after.locked.has(link.for_namesake()))
+  }
+
+  proved require every link in before.cut {
+    after.cut.has(link)
+      or taking_back == some(:cut(link))
+      or (after.text != before.text and after.has_replaced_cut(link))
+  }
+
+  proved require every membership in before.wrong {
+    after.wrong.has(membership)
+      or taking_back == some(:mark(membership))
+      or (after.text != before.text and after.has_moved_mark(membership))
   }
 }
 
@@ -106,11 +120,11 @@ pub fn toggle_link(id: Int) {
   match @graph.links[id].state {
     :open => change(it => it.lock(link))
     :locked => unlock(link)
-    :cut => change(it => it.restore(link))
+    :cut => change(it => it.restore(link), taking_back: :cut(link))
   }
 }
 
-pub fn unlock(link: Pair) { change(it => it.unlock(link), unlocking: link) }
+pub fn unlock(link: Pair) { change(it => it.unlock(link), taking_back: :lock(link)) }
 
 pub fn keep(page: Int, category: Int) {
   links = @pasted
@@ -124,6 +138,8 @@ pub fn cut_all(ids: List<Int>) {
 
 pub fn mark_wrong(membership: Pair) { change(it => it.mark_wrong(membership)) }
 
-pub fn unmark(membership: Pair) { change(it => it.unmark(membership)) }
+pub fn unmark(membership: Pair) {
+  change(it => it.unmark(membership), taking_back: :mark(membership))
+}
 
 pub fn replace_text(pasted_text: Str) { change(it => it.replace_text(pasted_text)) }

@@ -62,15 +62,8 @@ pub fn Workbook.replace_text(edit self, text: Str) {
   }
 
   // No other decision is lost either, except that a cut gives way to a lock.
-  claim every link in old @cut {
-    @is_decided(link) or (not @lists(link) and @is_decided(link.for_namesake()))
-  }
-
-  claim every membership in old @wrong {
-    @wrong.has(membership)
-      or (not read_links(@text).graph.pages.has(membership.page)
-        and @wrong.has(membership.for_namesake()))
-  }
+  claim every link in old @cut { @cut.has(link) or @has_replaced_cut(link) }
+  claim every membership in old @wrong { @wrong.has(membership) or @has_moved_mark(membership) }
 
   // Nor is one made up, though it may stand in for the namesake's.
   claim every link in @locked {
@@ -121,7 +114,16 @@ pub spec fn Workbook.passes_lock(self, link: Pair, next: Workbook) -> Bool {
     and not @locked.has(link.for_namesake())
 }
 
-spec fn Workbook.is_decided(self, link: Pair) -> Bool { @locked.has(link) or @cut.has(link) }
+// The cut has given way to a lock, or its link has left the list and the namesake's stands for it.
+pub spec fn Workbook.has_replaced_cut(self, link: Pair) -> Bool {
+  other = link.for_namesake()
+  @locked.has(link) or (not @lists(link) and (@cut.has(other) or @locked.has(other)))
+}
+
+// The page has left the list, and its namesake is marked in its place.
+pub spec fn Workbook.has_moved_mark(self, membership: Pair) -> Bool {
+  not read_links(@text).graph.pages.has(membership.page) and @wrong.has(membership.for_namesake())
+}
 
 spec fn Workbook.lists(self, link: Pair) -> Bool { has_link(read_links(@text).graph, link) }
 
