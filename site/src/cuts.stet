@@ -127,7 +127,10 @@ pub fn remedy(
   goal = preferred_region(graph, loads, page, category, suspects)
   preferred = links_leaving(graph, goal)
   proof border_is_preferred(graph, loads, suspects, goal, preferred, page, category)
-  var cuts = list_cuts(graph, loads, page, category, goal, choices)
+  var cuts: List<List<Int>> = [preferred]
+  if choices > 1 {
+    cuts = list_cuts(graph, loads, page, category, goal, choices)
+  }
 
   // If the choices ran out on the way there, the last one makes room for it.
   if not cuts.has(preferred) { cuts[cuts.size - 1] = preferred }
