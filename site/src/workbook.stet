@@ -68,7 +68,8 @@ pub fn Workbook.replace_text(edit self, text: Str) {
   // Nor is one made up, though it may stand in for the namesake's.
   claim every link in @locked {
     (old @locked).has(link)
-      or ((old @locked).has(link.for_namesake()) and not @lists(link.for_namesake()))
+      or ((old @locked).has(link.for_namesake())
+        and (old self).passes_lock(link.for_namesake(), self))
   }
 
   claim every link in @cut {
