@@ -170,7 +170,6 @@ proof fn side_is_near(
   claim cut.count(id => suspects.has(id)) == suspects_leaving(graph, pages, suspects)
   claim every above in pages { is_under(graph, :standing_but(cut), page, above) }
 
-  route_shows_under(graph, :standing_but(cut), AnyRoute { links: [] }, page, page)
   prove every above in 0..graph.pages.size {
     range_list(0, graph.pages.size)[above] == above
       and pages.has(above) == is_under(graph, :standing_but(cut), page, above)
@@ -199,7 +198,6 @@ proof fn suspects_on_border(graph: Graph, suspects: Set<Int>, pages: [Int], cut:
   }
 
   border = range_list(0, graph.links.size).filter(id => leaves(graph, pages, id))
-  prove border.size == border_size(graph, pages)
   prove border.count(id => suspects.has(id)) == suspects_leaving(graph, pages, suspects)
   pigeonhole(border, id => id, cut)
   pigeonhole(border.filter(id => suspects.has(id)), id => id, cut.filter(id => suspects.has(id)))

@@ -193,10 +193,7 @@ proof fn terms_are_equal(count: Int, low: fn(Int) -> Int, high: fn(Int) -> Int) 
   claim every id in 0..count { low(id) == high(id) }
   decreases count
 
-  if count > 0 {
-    sum_le(range_list(0, count - 1), low, high)
-    terms_are_equal(count - 1, low, high)
-  }
+  if count > 0 { terms_are_equal(count - 1, low, high) }
 }
 
 // A spread stays inside any sealed region that it starts in.

@@ -15,6 +15,7 @@ spec fn is_second_graph(graph: Graph, loads: [Int], suspects: Set<Int>, second: 
     }
 }
 
+// So the cuts of the second graph are just the smallest cuts of the first.
 proof fn locks_seal(graph: Graph, loads: [Int], suspects: Set<Int>, second: Graph, pages: [Int]) {
   require is_second_graph(graph, loads, suspects, second)
   claim holds_locks(second, pages) == is_sealed(graph, loads, pages)
@@ -33,7 +34,6 @@ proof fn second_can_be_cut(
   require is_near_side(graph, loads, pages, page, category)
   claim not is_under(second, :locked, page, category)
 
-  locks_seal(graph, loads, suspects, second, pages)
   prove every route: AnyRoute {
     if is_route(second, :locked, route.links, page, category) { false }
   } by {
@@ -56,9 +56,7 @@ proof fn second_border(
   claim border_size(second, pages) + suspects_leaving(graph, pages, suspects)
     == outflow(graph, loads, [page])
 
-  locks_seal(graph, loads, suspects, second, pages)
   border_matches_flow(graph, loads, pages, page, category)
-  range_list_join(0, graph.links.size, second.links.size)
   sum_bounds(
     range_list(graph.links.size, second.links.size),
     id => Int(leaves(second, pages, id)),
@@ -100,8 +98,6 @@ proof fn second_cut_is_preferred(
   require is_near_side(graph, loads, others, page, category)
   claim is_preferred(graph, suspects, region.keys(), others)
 
-  locks_seal(graph, loads, suspects, second, region.keys())
-  locks_seal(graph, loads, suspects, second, others)
   second_border(graph, loads, suspects, second, region.keys(), page, category)
   second_border(graph, loads, suspects, second, others, page, category)
   border_matches_flow(second, second_loads, region.keys(), page, category)
@@ -129,6 +125,7 @@ proof fn nearest_is_preferred(
   require is_near_side(graph, loads, others, page, category)
   claim is_preferred(graph, suspects, nearest.keys(), others)
 
+  // Neither border has a suspect, so the nearer comes first.
   ids = range_list(0, graph.links.size)
   sum_bounds(ids, id => Int(leaves(graph, nearest.keys(), id) and suspects.has(id)), 0, 0)
   sum_bounds(ids, id => Int(leaves(graph, others, id) and suspects.has(id)), 0, 0)
