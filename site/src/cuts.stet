@@ -1,7 +1,7 @@
 // Finds the fewest links to cut so that a page is no longer under a category.
 import ./flow {
   Fence, border_matches_flow, border_size, fits, is_flow, is_packing, is_sealed, leaves, outflow,
-  short_border_is_sealed, union_is_sealed,
+  short_border_is_sealed, spread_keeps_out, union_is_sealed,
 }
 import ./graph { Graph, Using }
 import ./preference { is_near_side, is_preferred, preferred_region, suspects_leaving }
@@ -172,12 +172,14 @@ fn list_cuts(
   choices: Int,
 ) -> List<List<Int>> {
   proved require is_flow(graph, loads, page, category) and choices > 0
+  proved require 0 <= category < graph.pages.size
   proved require not flow.spread(graph, loads, page).has(category)
   claim 0 < result.size <= choices and every cut in result { is_cut(graph, cut, page, category) }
   claim every cut in result { cut.size == outflow(graph, loads, [page]) }
   claim never panics
   claim terminates
 
+  too_far = flow.spread_back(graph, loads, category)
   var region = Set<Int>(), cuts = List<List<Int>>()
   add_all(edit region, flow.spread(graph, loads, page))
   loop {
@@ -192,27 +194,15 @@ fn list_cuts(
     cuts.push(cut)
     if cuts.size == choices { return cuts }
 
-    exits = cut.sorted_by(id => not goal.has(graph.links[id].parent))
-    beyond = first_way_on(graph, loads, exits, category) else return cuts
+    // Sorting by a key would make every claim about cuts rest on one that Stet's library assumes.
+    ahead = cut.map(id => graph.links[id].parent).filter(next => not too_far.has(next))
+    next = ahead.first_where(it => goal.has(it)) else (ahead.first() else return cuts)
+    beyond = flow.spread(graph, loads, next)
+    proof spread_keeps_out(graph, loads, next, beyond, too_far, category)
     spec before = region.keys()
     add_all(edit region, beyond)
     proof union_is_sealed(graph, loads, before, beyond.keys(), region.keys())
   }
-}
-
-// What a region gains by passing the first of these links that doesn't lead it to the category.
-fn first_way_on(graph: Graph, loads: [Int], links: [Int], category: Int) -> Found? {
-  proved require fits(graph, loads)
-  claim if result is some(pages) {
-    not pages.has(category) and is_sealed(graph, loads, pages.keys())
-  }
-
-  for id in links {
-    beyond = flow.spread(graph, loads, graph.links[id].parent)
-    if not beyond.has(category) { return beyond }
-  }
-
-  none
 }
 
 fn add_all(edit region: Set<Int>, pages: Found) {

@@ -126,6 +126,18 @@ pub fn spread(graph: Graph, loads: [Int], start: Int) -> Found {
   search(graph, start, (id, direction) => has_room(direction, graph.links[id].state, loads[id]))
 }
 
+// The pages from which one more route could get to `goal`.
+pub fn spread_back(graph: Graph, loads: [Int], goal: Int) -> Found {
+  require 0 <= goal < graph.pages.size
+  proved require fits(graph, loads)
+  claim never panics
+  claim result.has(goal) and has_no_way_in(graph, loads, result)
+
+  search(graph, goal, (id, direction) => {
+    has_room(if direction == :up { :down } else { :up }, graph.links[id].state, loads[id])
+  })
+}
+
 table has_room(direction: Direction, state: graph.State, load: Int) -> Bool {
   :up   | :locked | _ => true
   :up   | :open   | 0 => true

@@ -78,6 +78,7 @@ pub fn shortest_route(graph: Graph, using: Using, page: Int, category: Int) -> L
   claim never panics
   claim (result is not none) == is_under(graph, using, page, category)
   claim if result is some(route) { is_route(graph, using, route, page, category) }
+  claim result is none or 0 <= category < graph.pages.size
   claim if result is some(route) {
     every other: AnyRoute {
       if is_route(graph, using, other.links, page, category) { route.size <= other.links.size }

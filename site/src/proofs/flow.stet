@@ -215,6 +215,35 @@ pub proof fn spread_is_least(
   }
 }
 
+// No link has room for another route to enter these pages.
+pub spec fn has_no_way_in(graph: Graph, loads: [Int], pages: Found) -> Bool {
+  fits(graph, loads) and every id, link in graph.links {
+    (if pages.has(link.parent) and has_room(:up, link.state, loads[id]) { pages.has(link.child) })
+      and (if pages.has(link.child) and has_room(:down, link.state, loads[id]) {
+        pages.has(link.parent)
+      })
+  }
+}
+
+// So a spread that starts outside them stays outside.
+pub proof fn spread_keeps_out(
+  graph: Graph,
+  loads: [Int],
+  start: Int,
+  found: Found,
+  pages: Found,
+  at: Int,
+) {
+  require is_spread(graph, loads, start, found)
+  require has_no_way_in(graph, loads, pages), not pages.has(start)
+  claim not (found.has(at) and pages.has(at))
+  decreases found.get(at)?.steps else 0
+
+  if found.get(at)?.link is some(id) {
+    spread_keeps_out(graph, loads, start, found, pages, graph.links[id].other_end(at))
+  }
+}
+
 // No locked link leaves these pages.
 pub spec fn holds_locks(graph: Graph, pages: [Int]) -> Bool {
   every link in graph.links {
