@@ -14,7 +14,7 @@ import ./search { Found }
 part proofs/cuts
 
 // There can be exponentially many smallest cuts, and nobody would look through more than this.
-const most_choices = 40
+pub const most_choices = 40
 
 pub type Remedy =
   | ended                   // The page isn't under the category.
@@ -26,6 +26,8 @@ pub type Remedy =
 // many of them as a cut has links, which is why no smaller cut would do.
 pub data Proposal { cuts: List<List<Int>>, preferred: List<Int>, routes: List<List<Int>> }
   where if cuts.is_empty() { preferred.is_empty() } else { cuts.has(preferred) }
+
+pub const no_proposal = Proposal { cuts: [], preferred: [], routes: [] }
 
 // The cut that she picked, if it's still on offer, or else the preferred one.
 pub fn Proposal.choose(self, picked: List<Int>?) -> List<Int> {

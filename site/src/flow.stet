@@ -44,13 +44,17 @@ pub spec fn is_sealed(graph: Graph, loads: [Int], pages: [Int]) -> Bool {
 // These are all routes, and no two of them share an open link.
 pub spec fn is_packing(graph: Graph, routes: [List<Int>], page: Int, category: Int) -> Bool {
   (every route in routes { is_route(graph, :standing, route, page, category) })
-    and every later in 0..routes.size {
-      every earlier in 0..later {
-        every id in routes[later] {
-          if routes[earlier].has(id) { graph.links.get(id)?.state != some(:open) }
-        }
+    and share_no_open_link(graph, routes)
+}
+
+pub spec fn share_no_open_link(graph: Graph, routes: [List<Int>]) -> Bool {
+  every later in 0..routes.size {
+    every earlier in 0..later {
+      every id in routes[later] {
+        if routes[earlier].has(id) { graph.links.get(id)?.state != some(:open) }
       }
     }
+  }
 }
 
 // Returns how many routes each link carries. Locked links alone mustn't join the two pages, or

@@ -1,5 +1,5 @@
 // What to do about the membership on show, once she has marked it as wrong.
-import ./cuts { Proposal, Remedy }
+import ./cuts { Remedy, no_proposal }
 import ./desk
 import ./place
 import ./preview
@@ -11,11 +11,7 @@ pub live remedy: Remedy? = if place.membership is some(asked) and desk.is_wrong(
   none
 }
 
-pub live proposal = if @remedy is some(:cuttable(found)) {
-  found
-} else {
-  Proposal { cuts: [], preferred: [], routes: [] }
-}
+pub live proposal = if @remedy is some(:cuttable(found)) { found } else { no_proposal }
 
 // The other articles that each of the proposal's cuts would take out of the category.
 pub live leavers: List<List<Int>> = if place.membership is some(asked) {
