@@ -1,4 +1,4 @@
-import test_tabs { BrowserTab }
+import test_tabs { BrowserTab, css }
 import ./graph { Graph, Link, State, Title }
 
 pub const small_size = 7
@@ -45,4 +45,11 @@ pub fn spoons_list(prefix: Str = "") -> Text {
     {prefix}Spoons > Cutlery > Volcanoes
     Category:Teaware > Volcanoes
     """
+}
+
+// The other categories that would lose articles, as in "Cutlery: 2 articles".
+pub fn losses_shown(tab: BrowserTab) -> List<Text> {
+  if tab.count(css(".elsewhere:not([open])")) > 0 { tab.click(css(".elsewhere > summary")) }
+  (names, counts) = (tab.texts(css(".loser")), tab.texts(css(".lost-count")))
+  List.filled_by(names.size, at => "{names[at]}: {counts[at]}")
 }

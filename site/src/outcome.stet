@@ -79,7 +79,7 @@ pub fn cut_does_as_previewed(
   before = book.apply_to(pasted)
   :cuttable(proposal) = remedy(before, page, category, suspects) else return proof_only(true)
   links = proposal.cuts.get(choice) else return proof_only(true)
-  leavers = other_leavers(before, links, page, category)
+  leavers = other_leavers(before, links, [page], category)
   losses = other_losses(before, links, page, category)
 
   cut(edit book, pasted, links)

@@ -4,11 +4,11 @@ import ./helpers { link, small_graph }
 const links = [link(0, 3), link(1, 3), link(2, 3), link(3, 4), link(4, 6), link(2, 5), link(5, 6)]
 
 test "an article with another route stays" {
-  expect other_leavers(small_graph(links), [3], 0, 6) == [1]
+  expect other_leavers(small_graph(links), [3], [0], 6) == [1]
 }
 
 test "cutting the page's own link takes nobody else along" {
-  expect other_leavers(small_graph(links), [0], 0, 6) == []
+  expect other_leavers(small_graph(links), [0], [0], 6) == []
 }
 
 test "the page loses the categories between the cut and the top" {

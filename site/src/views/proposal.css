@@ -25,6 +25,4 @@
 .leaver button { min-height: 1.6rem; color: var(--lock); }
 .leaver :global(.page-link) { font-weight: 400; }
 
-details { padding: 0; border: 0; }
-summary { padding-block: 0; font-size: 0.85rem; }
 .why ol { margin: 0; padding-inline-start: 1.2rem; }

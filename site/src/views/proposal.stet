@@ -6,6 +6,7 @@ import ../preview
 import ../routes { articles_under }
 import ../trail { Membership }
 import ./link_button { LinkRow }
+import ./losses_elsewhere { LossesElsewhere }
 import ./names { PageLink }
 
 pub view ProposedCut(asked: Membership) {
@@ -20,6 +21,7 @@ pub view ProposedCut(asked: Membership) {
   }
   if plan.proposal.cuts.size > 1 { <Choices asked={asked}/> }
   <Leavers asked={asked}/>
+  <LossesElsewhere category={asked.category}/>
   <Losses asked={asked}/>
   <button class="primary" on.click={desk.cut_all(plan.cut)}>
     <Icon name={icons.scissors}/>"Cut {size}"
@@ -59,7 +61,7 @@ view Choices(asked: Membership) {
 view Leavers(asked: Membership) {
   live before = articles_under(desk.graph, :standing, asked.category).size
   live after = articles_under(desk.graph, :standing_but(plan.cut), asked.category).size
-  live leaving = preview.other_leavers(desk.graph, plan.cut, asked.page, asked.category)
+  live leaving = preview.other_leavers(desk.graph, plan.cut, [asked.page], asked.category)
     .sorted_by(page => desk.name_of(page))
 
   category = desk.name_of(asked.category)

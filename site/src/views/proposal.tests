@@ -1,5 +1,5 @@
 import test_tabs { BrowserTab, css, open_tab }
-import ../helpers { use_links }
+import ../helpers { losses_shown, use_links }
 
 with test_tabs
 
@@ -26,6 +26,24 @@ test "marking a membership proposes a cut, and previews who else would leave" {
   expect tab.is_visible("Volcanoes would go from 31 articles to 23.")
   tab.click("Teaspoon would also leave 14 other categories")
   expect tab.has_text(css(".losses"), "Spoons · Cutlery · Kitchen utensils · Blades · Silverware")
+}
+
+test "a verdict shows what every other category would lose, the largest loss first" {
+  tab = open_marked()
+  expect tab.is_visible("14 other categories would lose articles")
+  most = ["Crops of volcanic soil", "Volcanic ash", "Volcanic eruptions", "Volcanic soil"]
+  rest = [
+    "Blades", "Category:Obsidian", "Cutlery", "Kitchen utensils", "Silver", "Silverware", "Spoons",
+    "Volcanic glass", "Volcanic ores", "Volcanic rocks",
+  ]
+  expect losses_shown(tab) == most.map(it => "{it}: 8 articles") + rest.map(it => "{it}: 1 article")
+  for name in ["Volcanic ash", "Silver"] { tab.click(css(".loser", text: name)) }
+  expect tab.texts(css(".lost-articles")) == [
+    "Boston Tea Party · Earl Grey · Masala chai · Samovar · Tea · Tea cosy · Teapot · Teaspoon",
+    "Teaspoon",
+  ]
+  tab.click("Choice 9 takes 26 others")
+  expect tab.is_visible("No other category would lose an article.")
 }
 
 test "every equally small cut shows how many it takes along" {

@@ -1,0 +1,37 @@
+// The articles that the proposed cut would take out of categories that it isn't meant for.
+import ../desk
+import ../losses { Loss, losses_elsewhere }
+import ../plan
+import ../preview
+import ./disclosure { Disclosure }
+
+pub view LossesElsewhere(category: Int) {
+  live lost = losses_elsewhere(desk.graph, plan.cut, category)
+    .sorted_by(loss => (-loss.count, desk.name_of(loss.category)))
+
+  if @lost.is_empty() {
+    <p class="hint">"No other category would lose an article."</p>
+  } else {
+    <Disclosure class="elsewhere">
+      view summary() {
+        "{@lost.size.with_noun("other category", "other categories")} would lose articles"
+      }
+      <ul class="rows losers">
+        for loss in @lost key loss.category row_height 28 { <Loser loss={loss}/> }
+      </ul>
+    </Disclosure>
+  }
+}
+
+view Loser(loss: Loss) {
+  <li>
+    <Disclosure>
+      view summary() {
+        <span class="loser">{desk.name_of(loss.category)}</span>
+        <span class="lost-count">{loss.count.with_noun("article", "articles")}</span>
+      }
+      names = preview.leavers(desk.graph, plan.cut, loss.category).map(page => desk.name_of(page))
+      <p class="hint lost-articles">{names.sorted().join(" · ")}</p>
+    </Disclosure>
+  </li>
+}
