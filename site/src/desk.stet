@@ -68,10 +68,10 @@ pub fn brief_remedy_for(membership: Membership) -> Remedy {
   remedy(@graph, membership.page, membership.category, Set(), choices: 1)
 }
 
-type Decision = lock(Pair) | cut(Pair) | mark(Pair)
+type Decision = lock(Pair) | cut(Pair) | marks(List<Pair>)
 
 // Every change goes through here, to be saved and to be a step for Undo. It can't drop a decision,
-// other than the one that it says it's `taking_back`, though a new list may move one.
+// other than what it says it's `taking_back`, though a new list may move one.
 fn change(make_change: pure fn(edit Workbook), taking_back: Decision? = none) {
   before = @saved.change(book => {
     kept = copy book
@@ -99,7 +99,7 @@ fn keeps_decisions(before: Workbook, after: Workbook, taking_back: Decision?) {
 
   proved require every membership in before.wrong {
     after.wrong.has(membership)
-      or taking_back == some(:mark(membership))
+      or (taking_back is some(:marks(named)) and named.has(membership))
       or (after.text != before.text and after.has_moved_mark(membership))
   }
 }
@@ -126,9 +126,9 @@ pub fn toggle_link(id: Int) {
 
 pub fn unlock(link: Pair) { change(it => it.unlock(link), taking_back: :lock(link)) }
 
-pub fn keep(page: Int, category: Int) {
+pub fn keep(pages: List<Int>, category: Int) {
   links = @pasted
-  change(it => outcome.keep(edit it, links, page, category))
+  change(it => outcome.keep(edit it, links, pages, category))
 }
 
 pub fn cut_all(ids: List<Int>) {
@@ -136,10 +136,10 @@ pub fn cut_all(ids: List<Int>) {
   change(it => outcome.cut(edit it, links, ids))
 }
 
-pub fn mark_wrong(membership: Pair) { change(it => it.mark_wrong(membership)) }
+pub fn mark_wrong(memberships: List<Pair>) { change(it => it.mark_wrong(memberships)) }
 
-pub fn unmark(membership: Pair) {
-  change(it => it.unmark(membership), taking_back: :mark(membership))
+pub fn unmark(memberships: List<Pair>) {
+  change(it => it.unmark(memberships), taking_back: :marks(memberships))
 }
 
 pub fn replace_text(pasted_text: Str) { change(it => it.replace_text(pasted_text)) }

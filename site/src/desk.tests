@@ -78,7 +78,7 @@ fn open_saved_as(names: [Text]) -> BrowserTab {
     blades = Pair { page, category: Title { name: "Blades", is_category: true } }
     older.lock(Pair { page, category: Title { name: "Spoons", is_category: true } })
     older.cut_links([blades])
-    older.mark_wrong(blades)
+    older.mark_wrong([blades])
   }
 
   tab = open_tab("/")

@@ -5,7 +5,7 @@ import ./graph { Graph, Using }
 import ./paste { read_links }
 import ./preview { other_leavers, other_losses }
 import ./routes {
-  AnyRoute, is_route, is_under, route_has_only_allowed_links, route_shows_under, shortest_route,
+  AnyRoute, is_route, is_under, route_has_only_allowed_links, route_shows_under, shortest_routes,
 }
 import ./workbook { Workbook, pair_of }
 
@@ -30,8 +30,8 @@ pub fn cut(edit book: Workbook, pasted: Graph, links: List<Int>) {
   book.cut_links(links.map(id => pair_of(pasted, id)))
 }
 
-// Locks a shortest route from a page to a category.
-pub fn keep(edit book: Workbook, pasted: Graph, page: Int, category: Int) {
+// Locks a shortest route from each of the pages to a category.
+pub fn keep(edit book: Workbook, pasted: Graph, pages: [Int], category: Int) {
   spec before = (old book).apply_to(pasted)
   claim identical(book.cut, (old book).cut) and book.text == (old book).text
   claim every link in (old book).locked { book.locked.has(link) }
@@ -39,28 +39,20 @@ pub fn keep(edit book: Workbook, pasted: Graph, page: Int, category: Int) {
   // Nothing else is locked.
   claim every link in book.locked {
     (old book).locked.has(link)
-      or (shortest_route(before, :standing, page, category) is some(ids)
-        and any id in ids { link == pair_of(pasted, id) })
+      or any route in shortest_routes(before, :standing, pages, category) {
+        route is some(ids) and any id in ids { link == pair_of(pasted, id) }
+      }
   }
 
-  // Locked links now connect the two, so no cut can part them.
-  claim if is_under(before, :standing, page, category) {
-    is_under(book.apply_to(pasted), :locked, page, category)
-  }
-
-  route = shortest_route(book.apply_to(pasted), :standing, page, category) else return
-  proof route_has_only_allowed_links(before, :standing, route, page, category)
-  for done, id in route {
-    invariant every link in book.locked {
-      (old book).locked.has(link) or any earlier in route { link == pair_of(pasted, earlier) }
+  // Locked links now connect each of them to it, so no cut can part them.
+  claim every page in pages {
+    if is_under(before, :standing, page, category) {
+      is_under(book.apply_to(pasted), :locked, page, category)
     }
-
-    invariant every earlier in route[..done] { book.locked.has(pair_of(pasted, earlier)) }
-
-    book.lock(pair_of(pasted, id))
   }
 
-  proof route_carries_over(before, :standing, book.apply_to(pasted), :locked, route, page, category)
+  routes = shortest_routes(book.apply_to(pasted), :standing, pages, category)
+  for id in Set.of(routes.flat_map(route => route else [])) { book.lock(pair_of(pasted, id)) }
 }
 
 // From any workbook, cutting any cut that's proposed ends the membership. The category loses just

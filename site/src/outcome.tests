@@ -17,7 +17,7 @@ test "Keep locks a route that still stands, and not a shorter one that's been cu
   var book = Workbook(text)
   pasted = read_links(text).graph
   cut(edit book, pasted, [2])
-  keep(edit book, pasted, 0, 2)
+  keep(edit book, pasted, [0], 2)
   expect states(book) == [:locked, :locked, :cut, :open]
 }
 
@@ -25,10 +25,16 @@ test "Keep locks a route that still stands, and not a shorter one that's been cu
 test "a Cut or a Keep that comes too late changes nothing" {
   var book = Workbook(text)
   pasted = read_links(text).graph
-  keep(edit book, pasted, 0, 2)
+  keep(edit book, pasted, [0], 2)
   cut(edit book, pasted, [1, 2])
   expect states(book) == [:open, :open, :locked, :open]
   cut(edit book, pasted, [1])
-  keep(edit book, pasted, 3, 2)
+  keep(edit book, pasted, [3], 2)
   expect states(book) == [:open, :cut, :locked, :open]
+}
+
+test "Keep locks one route for each of several pages" {
+  var book = Workbook(text)
+  keep(edit book, read_links(text).graph, [0, 3], 2)
+  expect states(book) == [:open, :locked, :locked, :locked]
 }

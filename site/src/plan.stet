@@ -15,7 +15,9 @@ pub live proposal = if @remedy is some(:cuttable(found)) { found } else { no_pro
 
 // The other articles that each of the proposal's cuts would take out of the category.
 pub live leavers: List<List<Int>> = if place.membership is some(asked) {
-  @proposal.cuts.map(links => preview.other_leavers(desk.graph, links, [asked.page], asked.category))
+  @proposal.cuts.map(
+    links => preview.other_leavers(desk.graph, links, [asked.page], asked.category)
+  )
 } else {
   []
 }

@@ -22,8 +22,11 @@ pub fn leavers(graph: Graph, cut: List<Int>, category: Int) -> List<Int> {
 
   inside = descend(graph, :standing, category)
   staying = descend(graph, :standing_but(cut), category)
-  List.filled_by(graph.pages.size, page => page)
-    .filter(page => not graph.pages[page].is_category and inside.has(page) and not staying.has(page))
+  List
+    .filled_by(graph.pages.size, page => page)
+    .filter(
+      page => not graph.pages[page].is_category and inside.has(page) and not staying.has(page)
+    )
 }
 
 // Those of them that the cut isn't meant for.

@@ -1,6 +1,6 @@
 // What it means for a page to be filed under a category, and the walks that find out.
 import ./graph { Direction, Graph, Using }
-import ./search { Found, is_accounted_for, is_beside, is_tree, links_to, search, way_to }
+import ./search { Arrival, Found, is_accounted_for, is_beside, is_tree, links_to, search, way_to }
 
 part proofs/routes
 
@@ -19,6 +19,18 @@ pub spec data AnyRoute { links: [Int] }
 
 pub spec fn is_under(graph: Graph, using: Using, page: Int, category: Int) -> Bool {
   any route: AnyRoute { is_route(graph, using, route.links, page, category) }
+}
+
+pub spec fn is_shortest(
+  graph: Graph,
+  using: Using,
+  route: [Int],
+  page: Int,
+  category: Int,
+) -> Bool {
+  is_route(graph, using, route, page, category) and every other: AnyRoute {
+    if is_route(graph, using, other.links, page, category) { route.size <= other.links.size }
+  }
 }
 
 // What a search finds when it goes one way along the links that `using` allows.
@@ -98,6 +110,37 @@ pub fn shortest_route(graph: Graph, using: Using, page: Int, category: Int) -> L
   }
 
   links_to(graph, above, category)
+}
+
+// The route that `shortest_route` would give each of these pages, from one search for them all.
+pub fn shortest_routes(
+  graph: Graph,
+  using: Using,
+  pages: [Int],
+  category: Int,
+) -> List<List<Int>?> {
+  claim result.size == pages.size
+  claim every at, page in pages {
+    match result[at] {
+      some(route) => is_shortest(graph, using, route, page, category)
+      none => not is_under(graph, using, page, category)
+    }
+  }
+
+  // Of the links that bring a page a step nearer, a climb would take the first.
+  var below = descend(graph, using, category)
+  for id, link in reverse graph.links {
+    steps = (below.get(link.parent) else continue).steps + 1
+    if graph.allows(using, id) and below[link.child].steps == steps {
+      below[link.child] = Arrival { steps, link: id }
+    }
+  }
+
+  pages.map(page => if below.has(page) {
+    some(links_to(graph, below, page).reversed())
+  } else {
+    none
+  })
 }
 
 // The articles under a category. Each is listed once, however many routes lead from it.

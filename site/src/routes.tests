@@ -30,3 +30,18 @@ test "each page is found by its fewest steps" (links: List<SmallLink>, start: Sm
     expect shortest_route(graph, :standing, start, page)?.size == above.get(page)?.steps
   }
 }
+
+test "one search gives each page the very route that its own would" (links: List<SmallLink>) {
+  graph = small_graph(links)
+  pages = [0, 1, 2, 3, 4, 5, 6]
+  for category in pages {
+    expect shortest_routes(graph, :standing, pages, category)
+      == pages.map(page => shortest_route(graph, :standing, page, category))
+  }
+}
+
+test "of two routes as short, both searches take the one whose first link was pasted first" {
+  graph = small_graph([link(4, 6), link(3, 6), link(0, 3), link(0, 4)])
+  expect shortest_route(graph, :standing, 0, 6) == some([2, 1])
+  expect shortest_routes(graph, :standing, [0, 1], 6) == [some([2, 1]), none]
+}

@@ -128,21 +128,34 @@ pub spec fn Workbook.has_moved_mark(self, membership: Pair) -> Bool {
 
 spec fn Workbook.lists(self, link: Pair) -> Bool { has_link(read_links(@text).graph, link) }
 
-pub fn Workbook.mark_wrong(edit self, membership: Pair) {
-  claim @wrong == if (old @wrong).has(membership) { old @wrong } else { old @wrong + [membership] }
+// New marks go after the earlier ones, and none is listed twice.
+pub fn Workbook.mark_wrong(edit self, memberships: [Pair]) {
+  claim every other: Pair {
+    @wrong.has(other) == ((old @wrong).has(other) or memberships.has(other))
+  }
+
+  claim @wrong.size >= (old @wrong).size and @wrong[..(old @wrong).size] == old @wrong
+  claim every at in (old @wrong).size..@wrong.size { not @wrong[..at].has(@wrong[at]) }
   claim identical(self, Workbook { ..old self, wrong: @wrong })
 
-  if not @wrong.has(membership) { @wrong.push(membership) }
+  var marked = Set.of(@wrong)
+  for membership in memberships {
+    if not marked.has(membership) {
+      marked.add(membership)
+      @wrong.push(membership)
+    }
+  }
 }
 
-pub fn Workbook.unmark(edit self, membership: Pair) {
+pub fn Workbook.unmark(edit self, memberships: [Pair]) {
   claim every other: Pair {
-    @wrong.has(other) == ((old @wrong).has(other) and other != membership)
+    @wrong.has(other) == ((old @wrong).has(other) and not memberships.has(other))
   }
 
   claim identical(self, Workbook { ..old self, wrong: @wrong })
 
-  @wrong.retain(other => other != membership)
+  taken_back = Set.of(memberships)
+  @wrong.retain(other => not taken_back.has(other))
 }
 
 // A link that has been cut has to be restored before it can be locked.

@@ -38,9 +38,22 @@ test "decisions follow their links into a newer list" {
 
 test "marking a membership twice marks it once" {
   var book = Workbook(chain)
-  for _ in 0..2 { book.mark_wrong(chain_link(0)) }
+  for _ in 0..2 { book.mark_wrong([chain_link(0)]) }
   expect book.wrong.size == 1
-  book.unmark(chain_link(0))
+  book.unmark([chain_link(0)])
+  expect book.wrong.is_empty()
+}
+
+test "several memberships are marked or unmarked at once, and the rest keep their order" {
+  (first, second) = (chain_link(0), chain_link(1))
+  third = first.for_namesake()
+  var book = Workbook(chain)
+  book.mark_wrong([second])
+  book.mark_wrong([third, second, first, third])
+  expect book.wrong == [second, third, first]
+  book.unmark([third])
+  expect book.wrong == [second, first]
+  book.unmark([first, third, second])
   expect book.wrong.is_empty()
 }
 
@@ -142,7 +155,7 @@ test "a lock follows a corrected line either way, and a mark doesn't" {
   var book = Workbook(first)
   link = pair_of(read_links(first).graph, 0)
   book.lock(link)
-  book.mark_wrong(link)
+  book.mark_wrong([link])
   book.replace_text(second)
   expect book.locked.keys() == [link.for_namesake()] and book.wrong == [link]
 }

@@ -82,7 +82,7 @@ view Leavers(asked: Membership) {
             class="ghost small"
             aria-label="Keep {desk.name_of(page)}"
             data-tip="Lock its shortest route to {category}"
-            on.click={desk.keep(page, asked.category)}
+            on.click={desk.keep([page], asked.category)}
           >
             "Keep"
           </button>

@@ -28,7 +28,7 @@ pub view Verdict(asked: Membership) {
           "If {page} has no business under {category}, mark it. You’ll see the fewest links to cut, "
           "and what else would leave, before anything changes."
         </p>
-        <button class="primary" on.click={desk.mark_wrong(desk.titles_of(asked))}>
+        <button class="primary" on.click={desk.mark_wrong([desk.titles_of(asked)])}>
           <Icon name={icons.flag}/>"Mark as wrong"
         </button>
       }

@@ -80,7 +80,7 @@ view WrongRow(pair: Pair) {
       class="ghost icon small"
       aria-label="Unmark {label}"
       data-tip="Unmark"
-      on.click={desk.unmark(pair)}
+      on.click={desk.unmark([pair])}
     >
       <Icon name={icons.x}/>
     </button>
