@@ -10,6 +10,7 @@ import ./views/overview { Overview }
 import ./views/link_button
 import ./views/masthead { Masthead }
 import ./views/question { Question }
+import ./views/tick_bar
 import ./views/verdict { Verdict }
 import ./views/worklist { Worklist }
 import ./workbook { Workbook }
@@ -22,7 +23,7 @@ claim never uses Storage.set except [desk.change, desk.undo_change, desk.redo_ch
 // Only a decision's own button takes it back, so no other action can do that as a second change.
 claim never uses Workbook.unlock except [link_button.LinkButton, worklist.StrayLockRow]
 claim never uses Workbook.restore except [link_button.LinkButton]
-claim never uses Workbook.unmark except [worklist.WrongRow]
+claim never uses Workbook.unmark except [worklist.WrongRow, tick_bar.TickBar]
 
 type Shortcut = undo | redo
 
@@ -48,7 +49,7 @@ view Page() {
       if place.membership is some(asked) {
         <Question asked={asked}/>
       } else if place.trail is some(trail) {
-        <Overview key={"{trail.start} {trail.direction.name}"} trail={trail}/>
+        <Overview key={trail.direction.name} trail={trail}/>
       }
     </main>
     <aside class="bench" aria-label="Cuts">

@@ -50,6 +50,10 @@ pub fn titles_of(membership: Membership) -> Pair {
   Pair { page: @pasted.pages[membership.page], category: @pasted.pages[membership.category] }
 }
 
+pub fn titles_under(pages: [Int], category: Int) -> List<Pair> {
+  pages.map(page => titles_of(Membership { page, category }))
+}
+
 pub fn membership_of(pair: Pair) -> Membership? {
   Membership {
     page: try @pasted.pages.find(pair.page),

@@ -53,3 +53,17 @@ pub fn losses_shown(tab: BrowserTab) -> List<Text> {
   (names, counts) = (tab.texts(css(".loser")), tab.texts(css(".lost-count")))
   List.filled_by(names.size, at => "{names[at]}: {counts[at]}")
 }
+
+pub const volcanoes = "/?path=Category:Volcanoes&going=down"
+
+// Ticks or unticks articles in a category's table, whichever of its pages they're on.
+pub fn flip_ticks(tab: BrowserTab, names: [Text]) {
+  for name in names {
+    tab.type("Search", name)
+    tab.click("Tick {name}")
+  }
+
+  tab.type("Search", "")
+}
+
+pub fn tab_counts(tab: BrowserTab) -> List<Text> { tab.texts(css(".worklist [role='tab']")) }

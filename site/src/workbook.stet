@@ -218,6 +218,18 @@ pub fn Workbook.apply_to(self, graph: Graph) -> Graph {
   Graph(graph.pages, links)
 }
 
+// The pages of `graph` that are marked as wrongly under one of its categories.
+pub fn Workbook.marked_under(self, graph: Graph, category: Int) -> List<Int> {
+  claim result.all_distinct(page => page) and every page in result { 0 <= page < graph.pages.size }
+  claim every page, title in graph.pages {
+    result.has(page) == @wrong.has(Pair { page: title, category: graph.pages[category] })
+  }
+
+  top = graph.pages[category]
+  titles = Set.of(@wrong.filter(pair => pair.category == top).map(pair => pair.page))
+  List.filled_by(graph.pages.size, page => page).filter(page => titles.has(graph.pages[page]))
+}
+
 // The locks that `graph` has no locked link for. With those that it has, that's each lock once.
 pub fn Workbook.locks_missing_from(self, graph: Graph) -> List<Pair> {
   claim result.all_distinct(link => link)

@@ -2,11 +2,13 @@
 import fields
 import icons { Icon }
 import extra/data_table
+import extra/data_table/selection
 import ../desk
 import ../place
 import ../survey { relatives }
 import ../trail { Trail }
 import ./names { PageLink }
+import ./tick_bar { TickBar }
 
 // `at` is the row's position among the relatives.
 data Line { at: Int, name: Text, drifts: Text, links: Int }
@@ -22,6 +24,19 @@ pub view Overview(trail: Trail) {
     data_table.column("links", "Links", numeric: true),
   ]
   live table = data_table.table(@lines, line => line.name, @columns)
+  live marked = Set.of(desk.book.marked_under(desk.graph, trail.start))
+
+  // The table's own selection won't do, since a search clears it.
+  var ticks = selection.empty<Line>()
+  live ticked = @lines.filter(line => @ticks.picked.has(line.name)).map(line => @listed[line.at].page)
+
+  task untick_leavers {
+    restart on @lines
+
+    @ticks.keep_only(Set.of(@lines.map(line => line.name)))
+  }
+
+  fn tick(rows: [Line], is_ticked: Bool) { @ticks.set(rows.map(row => (row.name, row)), is_ticked) }
 
   <hgroup>
     if @is_up {
@@ -33,12 +48,36 @@ pub view Overview(trail: Trail) {
   </hgroup>
   if not @listed.is_empty() {
     <data_table.Search table={@table}/>
+    if not @is_up {
+      <TickBar
+        category={trail.start}
+        ticked={@ticked}
+        matches={if @table.shown_query.is_filtered() { @table.total } else { none }}
+        on.tick_all={tick(@table.matching_rows(), true)}
+        on.clear={@ticks = selection.empty<Line>()}
+      />
+    }
     <data_table.Table table={@table} label={if @is_up { "Categories" } else { "Articles" }}>
       view cell(line, field) {
         match field {
           "name" => {
             relative = @listed.get(line.at) else return
-            <a class="row-link page-link" href={place.address_of(relative.trail)}>{line.name}</a>
+            <span class="relative">
+              if not @is_up {
+                <label class="tick">
+                  <input
+                    type="checkbox"
+                    aria-label="Tick {line.name}"
+                    checked={@ticks.picked.has(line.name)}
+                    on.change={tick([line], checked)}
+                  />
+                </label>
+              }
+              <a class="row-link page-link" href={place.address_of(relative.trail)}>{line.name}</a>
+              if not @is_up and @marked.has(relative.page) {
+                <span class="badge danger"><Icon name={icons.flag}/>"Wrong"</span>
+              }
+            </span>
           }
           "drifts" => if not line.drifts.is_empty() {
             <span class="drift-names"><Icon name={icons.zap}/>{line.drifts}</span>
