@@ -4,6 +4,7 @@ import widgets/toasts
 import widgets/tooltips
 import ./desk
 import ./place
+import ./views/category_plan { CategoryPlan }
 import ./views/explorer { Explorer }
 import ./views/finder { Oddities }
 import ./views/overview { Overview }
@@ -54,6 +55,7 @@ view Page() {
     </main>
     <aside class="bench" aria-label="Cuts">
       if place.membership is some(asked) { <Verdict asked={asked}/> }
+      if place.category is some(category) { <CategoryPlan key={category} category={category}/> }
       <Worklist/>
     </aside>
     <nav class="browser" aria-label="Browse">

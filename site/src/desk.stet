@@ -3,6 +3,7 @@ import storage
 import extra/undo
 import ./cuts { Remedy, remedy }
 import ./drift
+import ./joint { Plan, plan_for }
 import ./naming { article_names, shown_name }
 import ./outcome
 import ./paste { read_links }
@@ -65,6 +66,14 @@ pub fn is_wrong(membership: Membership) -> Bool { @book.wrong.has(titles_of(memb
 
 pub fn remedy_for(membership: Membership) -> Remedy {
   remedy(@graph, membership.page, membership.category, @drifting)
+}
+
+pub fn plan_of(category: Int) -> Plan {
+  plan_for(@graph, @book.marked_under(@graph, category), category, @drifting)
+}
+
+pub fn count_marks(category: Int) -> Int {
+  @book.wrong.count(pair => pair.category == @pasted.pages[category])
 }
 
 // Every mark's badge is worked out again after each lock or cut, and needs only one cut's size.

@@ -13,6 +13,16 @@ live asked = read_trail(desk.pasted, router.query("path") else "", @direction)
 pub live trail: Trail? = if @asked is none { opening_trail(desk.pasted, desk.ties) } else { @asked }
 pub live membership = @trail?.membership(desk.pasted)
 
+// The category whose table of articles is on show.
+pub live category: Int? = if @trail is some(at)
+    and at.links.is_empty()
+    and at.direction == :down
+    and desk.pasted.pages[at.start].is_category {
+  at.start
+} else {
+  none
+}
+
 // The route to explain. It's the one that she followed, unless that's been cut and another stands.
 pub live route = route_to_explain()
 

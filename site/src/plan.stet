@@ -1,6 +1,9 @@
-// What to do about the membership on show, once she has marked it as wrong.
+// What to do about the membership on show, once she has marked it as wrong, or about all the marks
+// of the category on show.
 import ./cuts { Remedy, no_proposal }
 import ./desk
+import ./graph { Title }
+import ./joint { Plan }
 import ./place
 import ./preview
 import ./workbook { Pair, pair_of }
@@ -11,34 +14,59 @@ pub live remedy: Remedy? = if place.membership is some(asked) and desk.is_wrong(
   none
 }
 
-pub live proposal = if @remedy is some(:cuttable(found)) { found } else { no_proposal }
+pub live joint: Plan? = place.category.map(category => desk.plan_of(category))
+
+pub live proposal = if @remedy is some(:cuttable(found)) {
+  found
+} else {
+  @joint?.proposal else no_proposal
+}
+
+// The pages that the proposal is meant to take out of a category.
+pub data Aim { pages: List<Int>, category: Int }
+
+pub live aim: Aim? = if place.membership is some(asked) {
+  Aim { pages: [asked.page], category: asked.category }
+} else {
+  place.category.map(category => Aim { pages: @joint?.covered else [], category })
+}
 
 // The other articles that each of the proposal's cuts would take out of the category.
-pub live leavers: List<List<Int>> = if place.membership is some(asked) {
-  @proposal.cuts.map(
-    links => preview.other_leavers(desk.graph, links, [asked.page], asked.category)
-  )
+pub live leavers: List<List<Int>> = if @aim is some(aim) {
+  @proposal.cuts.map(links => preview.other_leavers(desk.graph, links, aim.pages, aim.category))
 } else {
   []
 }
 
 // Her pick is remembered by its links' titles, so it outlasts a lock elsewhere or a newer list, but
-// not one that rules it out.
+// not one that rules it out. Each category's plan has a pick of its own.
 var picked: (Pair?, Set<Pair>) = (none, Set())
+var plan_picks = Map<Title, Set<Pair>>()
 live asked_titles = place.membership.map(membership => desk.titles_of(membership))
+live category_title = place.category.map(category => desk.pasted.pages[category])
 
 // Until she picks, the smallest cut with the most drifts in it is shown, and of those the nearest
-// to the page.
+// to the marked pages.
 pub live cut = chosen_cut()
 
 fn chosen_cut() -> List<Int> {
-  (membership, links) = @picked
-  @proposal.choose(
-    @proposal.cuts.first_where(cut => membership == @asked_titles and titles_in(cut) == links)
-  )
+  links = pick_here() else return @proposal.choose(none)
+  @proposal.choose(@proposal.cuts.first_where(cut => titles_in(cut) == links))
 }
 
-pub fn pick(links: List<Int>) { @picked = (@asked_titles, titles_in(links)) }
+fn pick_here() -> Set<Pair>? {
+  if @category_title is some(title) { return @plan_picks.get(title) }
+  (membership, links) = @picked
+  if membership == @asked_titles { links } else { none }
+}
+
+pub fn pick(links: List<Int>) {
+  if @category_title is some(title) {
+    @plan_picks[title] = titles_in(links)
+  } else {
+    @picked = (@asked_titles, titles_in(links))
+  }
+}
 
 fn titles_in(links: [Int]) -> Set<Pair> { Set.of(links.map(id => pair_of(desk.pasted, id))) }
 

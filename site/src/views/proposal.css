@@ -1,4 +1,4 @@
-.proposed { padding: 0.25rem 0.4rem 0.25rem 0.7rem; border-radius: var(--radius); background: var(--cut-wash); }
+.proposed { max-height: 14rem; overflow-y: auto; padding: 0.25rem 0.4rem 0.25rem 0.7rem; border-radius: var(--radius); background: var(--cut-wash); }
 
 #choices-heading { margin: 0; }
 .choices { display: flex; gap: 3px; margin-top: 0.3rem; overflow-x: auto; }
@@ -25,4 +25,4 @@
 .leaver button { min-height: 1.6rem; color: var(--lock); }
 .leaver :global(.page-link) { font-weight: 400; }
 
-.why ol { margin: 0; padding-inline-start: 1.2rem; }
+.routes { max-height: 20rem; margin: 0; padding-inline-start: 2.4rem; overflow-y: auto; }

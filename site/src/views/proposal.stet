@@ -5,44 +5,64 @@ import ../plan
 import ../preview
 import ../routes { articles_under }
 import ../trail { Membership }
+import ./disclosure { Disclosure }
 import ./link_button { LinkRow }
 import ./losses_elsewhere { LossesElsewhere }
 import ./names { PageLink }
 
 pub view ProposedCut(asked: Membership) {
-  size = plan.cut.size.with_noun("link", "links")
+  <h2 class="is-cutting"><Icon name={icons.scissors}/>"Cutting {cut_size()} ends it"</h2>
+  <CutAndPreview near={desk.name_of(asked.page)} bystander={:other}/>
+  <Losses asked={asked}/>
+  <CutButton/>
+  if plan.cut.size > 1 { <WhyNotFewer/> }
+}
 
-  <h2 class="is-cutting"><Icon name={icons.scissors}/>"Cutting {size} ends it"</h2>
-  <ul class="rows proposed">
-    for id in plan.cut { <LinkRow id={id}/> }
+pub fn cut_size() -> Text { plan.cut.size.with_noun("link", "links") }
+
+// What to call the articles that a cut isn't meant for.
+pub table Bystander | one: Str | several: Str {
+  other    | "other"            | "others"
+  unmarked | "unmarked article" | "unmarked articles"
+}
+
+// `near` names the pages that the cut is meant for.
+pub view CutAndPreview(near: Str, bystander: Bystander) {
+  aim = plan.aim else return
+
+  <ul class="rows proposed" tabindex="-1">
+    for id in plan.cut row_height 34 { <LinkRow id={id}/> }
   </ul>
   if plan.cut.any(id => desk.ties[id] != :drift) {
     <p class="hint">"If a link here must stay, lock it, and the cut goes elsewhere."</p>
   }
-  if plan.proposal.cuts.size > 1 { <Choices asked={asked}/> }
-  <Leavers asked={asked}/>
-  <LossesElsewhere category={asked.category}/>
-  <Losses asked={asked}/>
-  <button class="primary" on.click={desk.cut_all(plan.cut)}>
-    <Icon name={icons.scissors}/>"Cut {size}"
+  if plan.proposal.cuts.size > 1 {
+    <Choices near={near} category={aim.category} bystander={bystander}/>
+  }
+  <Leavers aim={aim} bystander={bystander}/>
+  <LossesElsewhere category={aim.category}/>
+}
+
+pub view CutButton() {
+  <button class="primary" id="cut" on.click={desk.cut_all(plan.cut)}>
+    <Icon name={icons.scissors}/>"Cut {cut_size()}"
   </button>
-  if plan.cut.size > 1 { <WhyNotFewer asked={asked}/> }
 }
 
 // A bar for each cut, as tall as the number of other articles that it takes along.
-view Choices(asked: Membership) {
+view Choices(near: Str, category: Int, bystander: Bystander) {
   most = plan.leavers.map(pages => pages.size).max() else 0
 
   <div role="group" aria-labelledby="choices-heading">
     <h3 class="eyebrow" id="choices-heading">"Pick among equally small cuts"</h3>
-    <p class="hint">"Each bar counts the other articles that would leave."</p>
+    <p class="hint">"Each bar counts the {bystander.name} articles that would leave."</p>
     <div class="choices">
       for at, links in plan.proposal.cuts key at {
         count = plan.leavers.get(at)?.size else continue
         <button
           class="plain choice"
           aria-pressed={links == plan.cut}
-          aria-label="Choice {at + 1} takes {count.with_noun("other", "others")}"
+          aria-label="Choice {at + 1} takes {count.with_noun(bystander.one, bystander.several)}"
           data-tip={links.map(id => desk.link_name(id)).join("; ")}
           on.click={plan.pick(links)}
         >
@@ -52,26 +72,26 @@ view Choices(asked: Membership) {
       }
     </div>
     <p class="hint ends">
-      <span>"Near {desk.name_of(asked.page)}"</span>
-      <span>"Near {desk.name_of(asked.category)}"</span>
+      <span>"Near {near}"</span>
+      <span>"Near {desk.name_of(category)}"</span>
     </p>
   </div>
 }
 
-view Leavers(asked: Membership) {
-  live before = articles_under(desk.graph, :standing, asked.category).size
-  live after = articles_under(desk.graph, :standing_but(plan.cut), asked.category).size
-  live leaving = preview.other_leavers(desk.graph, plan.cut, [asked.page], asked.category)
+view Leavers(aim: plan.Aim, bystander: Bystander) {
+  live before = articles_under(desk.graph, :standing, aim.category).size
+  live after = articles_under(desk.graph, :standing_but(plan.cut), aim.category).size
+  live leaving = preview.other_leavers(desk.graph, plan.cut, aim.pages, aim.category)
     .sorted_by(page => desk.name_of(page))
 
-  category = desk.name_of(asked.category)
+  category = desk.name_of(aim.category)
 
   <div class="preview">
     <h3 class="eyebrow">
       if @leaving.is_empty() {
-        "No other article would leave"
+        "No {bystander.name} article would leave"
       } else {
-        "{@leaving.size.with_noun("other article", "other articles")} would leave"
+        "{@leaving.size.with_noun("{bystander.name} article", "{bystander.name} articles")} would leave"
       }
     </h3>
     <ul class="rows leavers" tabindex="-1">
@@ -82,7 +102,7 @@ view Leavers(asked: Membership) {
             class="ghost small"
             aria-label="Keep {desk.name_of(page)}"
             data-tip="Lock its shortest route to {category}"
-            on.click={desk.keep([page], asked.category)}
+            on.click={desk.keep([page], aim.category)}
           >
             "Keep"
           </button>
@@ -108,17 +128,23 @@ view Losses(asked: Membership) {
   }
 }
 
-view WhyNotFewer(asked: Membership) {
-  <details class="why">
-    <summary>"Why not fewer?"</summary>
+pub view WhyNotFewer() {
+  routes = plan.proposal.routes
+
+  <Disclosure class="why">
+    view summary() { "Why not fewer?" }
     <p class="hint">
-      "These {plan.proposal.routes.size} routes share no unlocked link, so each needs a cut of its own."
+      if routes.size == 1 {
+        "This route needs a cut."
+      } else {
+        "These {routes.size.with_commas()} routes share no unlocked link, so each needs a cut of its own."
+      }
     </p>
-    <ol>
-      for at, route in plan.proposal.routes key at {
-        pages = [asked.page] + route.map(id => desk.graph.links[id].parent)
-        <li class="hint">{pages.map(page => desk.name_of(page)).join(" → ")}</li>
+    <ol class="routes">
+      for at, route in routes key at row_height 40 {
+        pages = [desk.graph.links[route[0]].child] + route.map(id => desk.graph.links[id].parent)
+        <li class="hint" value={at + 1}>{pages.map(page => desk.name_of(page)).join(" → ")}</li>
       }
     </ol>
-  </details>
+  </Disclosure>
 }
