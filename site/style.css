@@ -98,6 +98,21 @@
 }
 .page-link { color: var(--foreground); font-weight: 600; text-decoration: none; overflow-wrap: anywhere; }
 .page-link:hover { text-decoration: underline; }
+.plan-link {
+  display: flex;
+  gap: 0.5rem;
+  align-items: center;
+  padding: 0.45rem 0.7rem;
+  border: 1px solid var(--border);
+  border-radius: var(--radius);
+  background: var(--card);
+  font-weight: 600;
+  text-decoration: none;
+}
+.plan-link:hover { background: var(--muted); }
+.plan-link svg, .plan-link .muted { flex: none; font-weight: 400; }
+.plan-name { flex: 1; min-width: 0; overflow-wrap: anywhere; }
+.worklist .plan-link { margin-bottom: 0.4rem; }
 .page-icon { flex: none; color: var(--muted-foreground); }
 
 @media (max-width: 68rem) {
@@ -106,6 +121,7 @@
     height: auto;
     min-height: 100dvh;
   }
+  .stage { overflow: clip visible; }
 }
 @media (max-width: 48rem) {
   .desk { grid-template: "masthead" "stage" "bench" "browser" 1fr / minmax(0, 1fr); }

@@ -37,4 +37,9 @@ pub fn address_of(to: Trail) -> Href { "?path={to.path(desk.pasted)}&going={to.d
 
 pub fn page_address(page: Int) -> Href { address_of(trail_at(desk.pasted, page)) }
 
+// On a narrow screen the plan is below the table, so this goes straight to it.
+pub fn plan_address(of: Int) -> Href {
+  "?path={trail_at(desk.pasted, of).path(desk.pasted)}&going=down#plan"
+}
+
 pub fn go(to: Trail) { router.push(address_of(to)) }

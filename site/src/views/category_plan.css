@@ -1,3 +1,4 @@
+.plan { scroll-margin-top: 1rem; }
 .plan > .eyebrow { margin-bottom: -0.5rem; }
 .mark-counts { --gap: 0.3rem; margin: 0; }
 

@@ -192,3 +192,73 @@ test "300 articles are marked and unmarked at once" {
   for label in ["Tick all", "Unmark"] { tab.click(label) }
   expect tab_counts(tab) == ["Wrong (0)", "Locked (1)", "Cut (0)"]
 }
+
+test "the Wrong tab leads to each category's plan, and so does a verdict that has company" {
+  set_time_limit(3m)
+  tab = open_tab("/")
+  in_verdict = css(".verdict .plan-link")
+  mark(tab, "Teapot|Category:Teaware")
+  mark(tab, "Olympus Mons|Category:Volcanoes")
+  expect tab.count(in_verdict) == 0
+  tab.visit("/")
+  expect tab.count(in_verdict) == 1
+  tab.click("Mark as wrong")
+  expect tab.texts(css(".worklist .plan-name")) == ["Plan for Teaware", "Plan for Volcanoes"]
+  expect tab.texts(css(".worklist .plan-link .muted")) == ["1 mark", "2 marks"]
+  tab.click(in_verdict)
+  expect heading(tab) == "Cutting 3 links ends 2 marks"
+  tab.click(css(".worklist .plan-name", text: "Plan for Teaware"))
+  expect proposed(tab) == ["Teapot → Teaware"]
+  use_links(tab, "Basalt > Volcanoes")
+  expect tab.texts(css(".worklist .plan-name")) == ["Plan for Volcanoes"]
+}
+
+test "a plan's pick is its own, and leaves a verdict's and another plan's alone" {
+  set_time_limit(3m)
+  tab = open_tab("/")
+  use_links(tab, "Cup > Cups > Cupboards > Top\nJug > Cups")
+  mark(tab, "Cup|Category:Cups|Category:Cupboards")
+  mark(tab, "Cup|Category:Cups|Category:Cupboards|Category:Top")
+  tab.click("Choice 1 takes 0 others")
+  tab.click(css(".worklist .plan-name", text: "Plan for Top"))
+  expect proposed(tab) == ["Cupboards → Top"] and tab.texts(css(".choice")) == ["0", "1", "1"]
+  tab.click("Choice 2 takes 1 unmarked article")
+  tab.click(css(".worklist .plan-name", text: "Plan for Cupboards"))
+  expect proposed(tab) == ["Cup → Cups"]
+  tab.click("Choice 1 takes 0 unmarked articles")
+  tab.click("Cup → Top")
+  expect proposed(tab) == ["Cup → Cups"]
+  tab.click(css(".worklist .plan-name", text: "Plan for Top"))
+  tab.click("Cut 1 link")
+  tab.click("Cut (1)")
+  expect tab.texts(css(".worklist .link-name")) == ["Cups → Cupboards"]
+}
+
+test "on a phone the plan fits, and its links bring it into view and keep the ticks" {
+  set_time_limit(3m)
+  tab = open_tab("/")
+  tab.resize(390, 800)
+  tab.click("Mark as wrong")
+  tab.click(css(".worklist .plan-link"))
+  expect 0.0 <= tab.bounding_box(css(".plan h2")).y < 700.0
+  tab.click("Tick Spork")
+  tab.click(css(".stage .plan-link"))
+  expect 0.0 <= tab.bounding_box(css(".plan h2")).y < 700.0 and tab.is_visible("1 ticked")
+  _ = losses_shown(tab)
+  tab.click("Why not fewer?")
+  expect not tab.overflows_horizontally(css("html"))
+}
+
+test "the keyboard goes from the table to the plan, and on to Cut" {
+  set_time_limit(3m)
+  tab = open_tab(volcanoes)
+  tab.press_in("Tick Teaspoon", "space")
+  tab.press_in("Mark as wrong", "enter")
+  tab.press_in(css(".stage .plan-link"), "enter")
+  expect tab.is_focused(css(".plan"))
+  tab.press_in(css(".why summary"), "enter")
+  expect tab.texts(css(".why li")).size == 2
+  tab.focus(css(".plan"))
+  for key in ["tab", "enter", "enter"] { tab.press(key) }
+  expect heading(tab) == "Nothing is left to cut" and tab.is_focused(css(".plan"))
+}

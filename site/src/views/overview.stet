@@ -7,7 +7,7 @@ import ../desk
 import ../place
 import ../survey { relatives }
 import ../trail { Trail }
-import ./names { PageLink }
+import ./names { PageLink, PlanLink }
 import ./tick_bar { TickBar }
 
 // `at` is the row's position among the relatives.
@@ -46,6 +46,9 @@ pub view Overview(trail: Trail) {
     }
     <p class="answer">{summary(@listed, @is_up)}</p>
   </hgroup>
+  if place.category is some(category) and desk.count_marks(category) > 0 {
+    <div class="to-plan"><PlanLink category={category} marks={desk.count_marks(category)}/></div>
+  }
   if not @listed.is_empty() {
     <data_table.Search table={@table}/>
     if not @is_up {

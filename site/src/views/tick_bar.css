@@ -16,5 +16,5 @@
 .tick-count { font-size: 0.85rem; font-variant-numeric: tabular-nums; }
 
 @media (max-width: 68rem) {
-  .tick-bar { position: static; }
+  .tick-bar { top: 0; }
 }

@@ -5,10 +5,12 @@ import ../plan
 import ../routes { shortest_route }
 import ../trail { Membership }
 import ./link_button { LinkRow }
+import ./names { PlanLink }
 import ./proposal { ProposedCut }
 
 pub view Verdict(asked: Membership) {
   live is_filed = shortest_route(desk.graph, :standing, asked.page, asked.category) is not none
+  live marks = desk.count_marks(asked.category)
 
   (page, category) = (desk.name_of(asked.page), desk.name_of(asked.category))
 
@@ -37,5 +39,6 @@ pub view Verdict(asked: Membership) {
         <p>"{page} is no longer under {category}."</p>
       }
     }
+    if @marks > Int(desk.is_wrong(asked)) { <PlanLink category={asked.category} marks={@marks}/> }
   </section>
 }

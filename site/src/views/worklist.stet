@@ -4,12 +4,14 @@ import icons { Icon }
 import widgets/tabs
 import widgets/toasts
 import ../desk
+import ../graph { Title }
 import ../handout
 import ../place
 import ../routes { shortest_route }
 import ../trail { Membership, Trail }
 import ../workbook { Pair }
 import ./link_button { LinkRow }
+import ./names { PlanLink }
 
 table Sheet | label: Str | when_empty: Str {
   wrong     | "Wrong"    | "Memberships that you mark as wrong are listed here."
@@ -42,6 +44,7 @@ pub view Worklist() {
     </tabs.Tabs>
     <tabs.Panel id="worklist">
       if size_of(@sheet) == 0 { <p class="hint">{@sheet.when_empty}</p> }
+      if @sheet == :wrong { <PlanLinks/> }
       <ul class="rows" tabindex="-1">
         match @sheet {
           :wrong => for pair in desk.book.wrong key key_of(pair) { <WrongRow pair={pair}/> }
@@ -55,6 +58,24 @@ pub view Worklist() {
       if @sheet == :cut and not @cut.is_empty() { <Handouts/> }
     </tabs.Panel>
   </section>
+}
+
+// A category that has left the links has no table, and so no plan.
+view PlanLinks() {
+  for category, marks in marks_by_category() key category {
+    <PlanLink category={category} marks={marks}/>
+  }
+}
+
+fn marks_by_category() -> Map<Int, Int> {
+  var marks = Map<Title, Int>()
+  for pair in desk.book.wrong { marks.get_or_insert(pair.category, 0) += 1 }
+  var listed = Map<Int, Int>()
+  for title, count in marks {
+    if desk.pasted.pages.find(title) is some(category) { listed[category] = count }
+  }
+
+  listed
 }
 
 fn key_of(pair: Pair) -> Text { "{pair.page.full()}|{pair.category.name}" }

@@ -16,7 +16,7 @@ fn open_two_marks() -> BrowserTab {
 
 test "each mark says what it needs, and one cut can end several" {
   tab = open_two_marks()
-  expect tab.texts(css(".worklist a")) == ["Teapot → Hot drinks", "Teaspoon → Hot drinks"]
+  expect tab.texts(css(".worklist li a")) == ["Teapot → Hot drinks", "Teaspoon → Hot drinks"]
   expect tab.texts(css(".worklist .badge")) == ["1 to cut", "1 to cut"]
   tab.click("Choice 2 takes 3 others")
   tab.click("Keep Teapot")
@@ -35,7 +35,7 @@ test "each mark says what it needs, and one cut can end several" {
 test "unmarking a membership withdraws its proposal" {
   tab = open_two_marks()
   tab.click("Unmark Teaspoon → Hot drinks")
-  expect tab.texts(css(".worklist a")) == ["Teapot → Hot drinks"]
+  expect tab.texts(css(".worklist li a")) == ["Teapot → Hot drinks"]
   expect tab.is_visible("Mark as wrong") and tab.count(css(".wire.is-proposed")) == 0
 }
 
@@ -60,7 +60,7 @@ test "the marks of an article and its namesake are told apart, even once they've
     tab.click("Mark as wrong")
   }
 
-  expect tab.texts(css(".worklist a")) == ["Tea → Drinks", "Category:Tea → Drinks"]
+  expect tab.texts(css(".worklist li a")) == ["Tea → Drinks", "Category:Tea → Drinks"]
   use_links(tab, "Penguin > Tuxedos")
   expect tab.texts(css(".worklist li .muted")) == ["Tea → Drinks", "Category:Tea → Drinks"]
   tab.click("Unmark Tea → Drinks")
