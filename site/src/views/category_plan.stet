@@ -1,5 +1,6 @@
 // One cut for all of a category's marks, and what becomes of those that it doesn't cover.
 import icons { Icon }
+import router
 import ../desk
 import ../joint { Plan }
 import ../plan
@@ -13,7 +14,13 @@ pub view CategoryPlan(category: Int) {
   (name, marks) = (desk.name_of(category), desk.count_marks(category))
   absent = marks - joint.covered.size - joint.held.size - joint.ended.size
 
-  <section class="verdict plan stack" id="plan" tabindex="-1" aria-label="Plan for {name}">
+  <section
+    class="verdict plan stack"
+    id="plan"
+    tabindex="-1"
+    aria-label="Plan for {name}"
+    autofocus={router.fragment() == "plan"}
+  >
     <p class="eyebrow">"Plan for {name}"</p>
     if not joint.covered.is_empty() {
       <h2 class="is-cutting">

@@ -206,9 +206,9 @@ test "the Wrong tab leads to each category's plan, and so does a verdict that ha
   expect tab.texts(css(".worklist .plan-name")) == ["Plan for Teaware", "Plan for Volcanoes"]
   expect tab.texts(css(".worklist .plan-link .muted")) == ["1 mark", "2 marks"]
   tab.click(in_verdict)
-  expect heading(tab) == "Cutting 3 links ends 2 marks"
+  expect heading(tab) == "Cutting 3 links ends 2 marks" and tab.is_focused(css(".plan"))
   tab.click(css(".worklist .plan-name", text: "Plan for Teaware"))
-  expect proposed(tab) == ["Teapot → Teaware"]
+  expect proposed(tab) == ["Teapot → Teaware"] and tab.is_focused(css(".plan"))
   use_links(tab, "Basalt > Volcanoes")
   expect tab.texts(css(".worklist .plan-name")) == ["Plan for Volcanoes"]
 }

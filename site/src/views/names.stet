@@ -7,20 +7,17 @@ pub view PageLink(page: Int) {
   <a class="page-link" href={place.page_address(page)}>{desk.name_of(page)}</a>
 }
 
+// A plan takes the focus as it appears, so only one that's on show already has to be given it.
 pub view PlanLink(category: Int, marks: Int) {
-  <a class="plan-link" href={place.plan_address(category)} on.click={focus_plan()}>
+  <a
+    class="plan-link"
+    href={place.plan_address(category)}
+    on.click={if place.category == some(category) { Window.focus("plan") }}
+  >
     <Icon name={icons.list_checks}/>
     <span class="plan-name">"Plan for {desk.name_of(category)}"</span>
     <span class="muted">{marks.with_noun("mark", "marks")}</span>
   </a>
-}
-
-// The link scrolls to the plan, but would leave the keyboard behind.
-action focus_plan() {
-  restart if running
-
-  await next_draw()
-  Window.focus("plan")
 }
 
 pub view PageIcon(page: Int) {
