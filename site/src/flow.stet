@@ -4,6 +4,7 @@
 import ./graph { Direction, Graph }
 import ./routes { AnyRoute, is_route, is_under, link_extends, route_extends, route_shows_under }
 import ./search { Found, is_accounted_for, is_tree, links_to, search, way_to }
+import ./ways { Ways, no_ways }
 
 part proofs/flow
 
@@ -66,7 +67,7 @@ pub fn fill(graph: Graph, page: Int, category: Int) -> List<Int> {
   claim never panics
   claim terminates
 
-  var loads = List.filled(graph.links.size, 0)
+  var loads = List.filled(graph.links.size, 0), ways = no_ways
   loop {
     // Each round adds a route, and there can't be more routes than links.
     decreases graph.links.size - outflow(graph, loads, [page])
@@ -76,9 +77,18 @@ pub fn fill(graph: Graph, page: Int, category: Int) -> List<Int> {
     invariant every load in loads { load <= outflow(graph, loads, [page]) }
 
     proof flow_is_limited(graph, loads, page, category)
-    found = spread(graph, loads, page)
-    if not found.has(category) { return loads }
-    add_route(graph, edit loads, found, page, category)
+    way = ways.next(graph, page, category, (id, direction) => {
+      has_room(direction, graph.links[id].state, loads[id])
+    })
+
+    if way is some(found) {
+      add_route(graph, edit loads, found, page, category)
+    } else {
+      found = spread(graph, loads, page)
+      if not found.has(category) { return loads }
+      add_route(graph, edit loads, found, page, category)
+      ways = Ways(graph, found)
+    }
   }
 }
 
@@ -158,7 +168,7 @@ pub fn unpack(graph: Graph, take loads: List<Int>, page: Int, category: Int) -> 
   claim never panics
   claim terminates
 
-  var routes = List<List<Int>>()
+  var routes = List<List<Int>>(), ways = no_ways
   loop {
     decreases loads.sum()
 
@@ -171,13 +181,13 @@ pub fn unpack(graph: Graph, take loads: List<Int>, page: Int, category: Int) -> 
       }
     }
 
-    route = loaded_route(graph, loads, page, category) else return routes
+    route = loaded_route(graph, loads, edit ways, page, category) else return routes
     remove_route(graph, edit loads, route, page, category)
     routes.push(route)
   }
 }
 
-fn loaded_route(graph: Graph, loads: [Int], page: Int, category: Int) -> List<Int>? {
+fn loaded_route(graph: Graph, loads: [Int], edit ways: Ways, page: Int, category: Int) -> List<Int>? {
   proved require is_flow(graph, loads, page, category)
   claim never panics
   claim if result is some(route) {
@@ -186,12 +196,19 @@ fn loaded_route(graph: Graph, loads: [Int], page: Int, category: Int) -> List<In
     outflow(graph, loads, [page]) <= 0
   }
 
+  way = ways.next(graph, page, category, (id, direction) => direction == :up and loads[id] > 0)
+  if way is some(found) {
+    proof way_is_loaded(graph, loads, found, page, category)
+    return links_to(graph, found, category)
+  }
+
   found = search(graph, page, (id, direction) => direction == :up and loads[id] > 0)
   if not found.has(category) {
     proof dead_end_has_no_flow(graph, loads, found.keys(), page, category)
     return none
   }
 
+  ways = Ways(graph, found)
   proof way_is_loaded(graph, loads, found, page, category)
   links_to(graph, found, category)
 }
