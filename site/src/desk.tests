@@ -49,6 +49,47 @@ test "a list of 24,000 links can be worked through" {
   expect tab.has_text(css(".answer"), "9,999 articles: 0 direct and 9,999 inherited.")
 }
 
+fn open_file(text: Str) -> BrowserTab {
+  tab = open_tab("/")
+  tab.add_file("links.txt", "text/plain", text.bytes)
+  tab.click("Paste links")
+  tab.type("Open a file", "links.txt")
+  tab.click("Use these links")
+  tab.visit("/?path=Category:Everything&going=down")
+  tab
+}
+
+test "1,000 marks among 24,000 links get a plan" {
+  set_time_limit(3m)
+  var lines = large_list().lines().map(line => "{line}")
+  for at in 0..2000 { lines[at] = "Odd {lines[at]}" }
+  tab = open_file(lines.join("\n"))
+  tab.type("Search", "Odd")
+  for label in ["Tick 1,000 matches", "Mark as wrong"] { tab.click(label) }
+  expect tab.is_visible("Cutting 2 links ends 1,000 marks") and tab.count(css(".choice")) == 40
+  expect tab.is_visible("9,000 unmarked articles would leave")
+  tab.click(css(".proposed [aria-label='Lock Topic 2 → Chain 2.0']"))
+  tab.click("Cut 2 links")
+  expect tab.is_visible("1,000 ended") and tab.is_visible("No article is under it.")
+}
+
+test "a plan can have 12,000 links" {
+  set_time_limit(3m)
+  routes = List.filled_by(12_000, at => "Article {at / 12} > Way {at} > Everything")
+  tab = open_file(routes.join("\n"))
+  for label in ["Tick all", "Mark as wrong"] { tab.click(label) }
+  expect tab.is_visible("Cutting 12,000 links ends 1,000 marks")
+  tab.click(css(".proposed [aria-label='Lock Article 0 → Way 0']"))
+  expect tab.is_visible("11,999 other categories would lose articles")
+  tab.click("Why not fewer?")
+  expect tab.has_text(css(".why"), "These 12,000 routes share no unlocked link")
+  tab.click("Cut 12,000 links")
+  expect tab.is_visible("1,000 ended")
+  tab.click("Undo")
+  for label in ["Tick all", "Keep"] { tab.click(label) }
+  expect tab.is_visible("1,000 held by locks")
+}
+
 test "random clicks and typing never break the page" {
   set_time_limit(3m)
   tab = open_tab("/")

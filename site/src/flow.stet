@@ -187,7 +187,13 @@ pub fn unpack(graph: Graph, take loads: List<Int>, page: Int, category: Int) -> 
   }
 }
 
-fn loaded_route(graph: Graph, loads: [Int], edit ways: Ways, page: Int, category: Int) -> List<Int>? {
+fn loaded_route(
+  graph: Graph,
+  loads: [Int],
+  edit ways: Ways,
+  page: Int,
+  category: Int,
+) -> List<Int>? {
   proved require is_flow(graph, loads, page, category)
   claim never panics
   claim if result is some(route) {

@@ -1,8 +1,8 @@
 // How many articles each category would lose to a cut.
 //
-// That takes two climbs from every article, so these climbs are leaner than `routes.climb`. They
-// look only at links that lead up, and keep no record of how they got anywhere.
-import ./graph { Graph, Using }
+// That takes a climb from every article, so these climbs are leaner than `routes.climb`. They look
+// only at links that lead up, and keep no record of how they got anywhere.
+import ./graph { Graph }
 import ./preview { count_leavers }
 
 pub data Loss { category: Int, count: Int }
@@ -33,45 +33,56 @@ fn count_losses(graph: Graph, cut: List<Int>) -> List<Int> {
   claim result.size == graph.pages.size
   claim every category, count in result { count == count_leavers(graph, cut, category) }
 
-  var before = Climber(graph, :standing), after = Climber(graph, :standing_but(cut))
-  var counts = List.filled(graph.pages.size, 0)
+  gone = Set.of(cut)
+  standing = parents_by(graph, _ => true)
+  staying = parents_by(graph, id => not gone.has(id))
+  severed = parents_by(graph, id => gone.has(id))
+
+  var counts = List.filled(graph.pages.size, 0), reached_from = List.filled(graph.pages.size, -1)
   for article, title in graph.pages {
     if title.is_category { continue }
-    _ = after.climb(article)
-    for category in before.climb(article) {
-      if after.reached_from[category] != article { counts[category] += 1 }
-    }
+    var found: List<Int> = [article]
+    reached_from[article] = article
+    rise(staying, edit found, 0, edit reached_from, article)
+
+    // Whatever is found from here on can only be reached across the cut.
+    kept = found.size
+    rise(severed, edit found, 0, edit reached_from, article)
+    rise(standing, edit found, kept, edit reached_from, article)
+    for category in found[kept..] { counts[category] += 1 }
   }
 
   counts
 }
 
-// For each page, its categories, and where the latest climb to reach it began.
-type Climber { parents: List<List<Int>>, reached_from: List<Int> }
-
-fn Climber.new(graph: Graph, using: Using) -> Climber {
+// For each page, the categories that it's in by a standing link that `is_wanted`.
+fn parents_by(graph: Graph, is_wanted: pure fn(Int) -> Bool) -> List<List<Int>> {
   var parents = List.filled(graph.pages.size, List<Int>())
   for id, link in graph.links {
-    if graph.allows(using, id) { parents[link.child].push(link.parent) }
+    if link.state != :cut and is_wanted(id) { parents[link.child].push(link.parent) }
   }
 
-  Climber { parents, reached_from: List.filled(graph.pages.size, -1) }
+  parents
 }
 
-// The page itself and every category that it's under, each once. No page may be climbed from twice.
-fn Climber.climb(edit self, start: Int) -> List<Int> {
-  var found: List<Int> = [start], next = 0
-  @reached_from[start] = start
+// Adds all that's above the pages in `found[from..]`. A page has been found just if it was last
+// `reached_from` this article, so nothing has to be cleared for the next one.
+fn rise(
+  parents: [List<Int>],
+  edit found: List<Int>,
+  from: Int,
+  edit reached_from: List<Int>,
+  article: Int,
+) {
+  var next = from
   while next < found.size {
-    for parent in @parents[found[next]] {
-      if @reached_from[parent] != start {
-        @reached_from[parent] = start
+    for parent in parents[found[next]] {
+      if reached_from[parent] != article {
+        reached_from[parent] = article
         found.push(parent)
       }
     }
 
     next += 1
   }
-
-  found
 }

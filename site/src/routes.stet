@@ -77,7 +77,17 @@ pub fn descend(graph: Graph, using: Using, category: Int) -> Found {
   claim is_walk(graph, using, category, :down, result)
   claim every page: Int { result.has(page) == is_under(graph, using, page, category) }
 
-  found = search(graph, category, (id, direction) => direction == :down and graph.allows(using, id))
+  // A plan's cut can be too long to look through at every link.
+  left_out = if using is :standing_but(cut) { Set.of(cut) } else { Set<Int>() }
+  found = search(graph, category, (id, direction) => {
+    direction == :down
+      and if using is :standing_but(_) {
+        graph.allows(:standing, id) and not left_out.has(id)
+      } else {
+        graph.allows(using, id)
+      }
+  })
+
   prove every page: Int { found.has(page) == is_under(graph, using, page, category) } by {
     descent_is_exact(graph, using, category, found, page)
   }

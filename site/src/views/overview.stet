@@ -28,7 +28,8 @@ pub view Overview(trail: Trail) {
 
   // The table's own selection won't do, since a search clears it.
   var ticks = selection.empty<Line>()
-  live ticked = @lines.filter(line => @ticks.picked.has(line.name)).map(line => @listed[line.at].page)
+  live ticked =
+    @lines.filter(line => @ticks.picked.has(line.name)).map(line => @listed[line.at].page)
 
   task untick_leavers {
     restart on @lines

@@ -21,9 +21,9 @@ pub view ProposedCut(asked: Membership) {
 pub fn cut_size() -> Text { plan.cut.size.with_noun("link", "links") }
 
 // What to call the articles that a cut isn't meant for.
-pub table Bystander | one: Str | several: Str {
-  other    | "other"            | "others"
-  unmarked | "unmarked article" | "unmarked articles"
+pub table Bystander | one: Str           | several: Str {
+  other             | "other"            | "others"
+  unmarked          | "unmarked article" | "unmarked articles"
 }
 
 // `near` names the pages that the cut is meant for.
@@ -31,7 +31,7 @@ pub view CutAndPreview(near: Str, bystander: Bystander) {
   aim = plan.aim else return
 
   <ul class="rows proposed" tabindex="-1">
-    for id in plan.cut row_height 34 { <LinkRow id={id}/> }
+    for id in plan.cut row_height 30 { <LinkRow id={id}/> }
   </ul>
   if plan.cut.any(id => desk.ties[id] != :drift) {
     <p class="hint">"If a link here must stay, lock it, and the cut goes elsewhere."</p>

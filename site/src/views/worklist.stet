@@ -47,12 +47,14 @@ pub view Worklist() {
       if @sheet == :wrong { <PlanLinks/> }
       <ul class="rows" tabindex="-1">
         match @sheet {
-          :wrong => for pair in desk.book.wrong key key_of(pair) { <WrongRow pair={pair}/> }
+          :wrong => for pair in desk.book.wrong key key_of(pair) row_height 30 {
+            <WrongRow pair={pair}/>
+          }
           :locked => {
-            for id in @locked { <LinkRow id={id}/> }
+            for id in @locked row_height 30 { <LinkRow id={id}/> }
             for pair in desk.stray_locks key key_of(pair) { <StrayLockRow pair={pair}/> }
           }
-          :cut => for id in @cut { <LinkRow id={id}/> }
+          :cut => for id in @cut row_height 30 { <LinkRow id={id}/> }
         }
       </ul>
       if @sheet == :cut and not @cut.is_empty() { <Handouts/> }
