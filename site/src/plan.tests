@@ -2,7 +2,7 @@
 // knows pages only by the names on screen.
 import random
 import test_tabs { BrowserTab, css, open_tab }
-import ./helpers { use_links }
+import ./helpers { flip_ticks, losses_shown, use_links }
 
 with test_tabs
 
@@ -167,6 +167,92 @@ test "after each step of a session, the page agrees with a plain list of links" 
 
     check(tab, model)
   }
+}
+
+fn members(by_links: [Text], category: Str) -> List<Text> {
+  articles.filter(it => is_joined(by_links, it, category))
+}
+
+fn can_end_all(pages: [Text], standing: [Text], locked: [Text], budget: Int) -> Bool {
+  if not pages.any(page => is_joined(standing, page, "Top")) { return true }
+  budget > 0
+    and without(standing, locked)
+      .any(link => can_end_all(pages, without(standing, [link]), locked, budget - 1))
+}
+
+fn check_plan(tab: BrowserTab, model: Model, marked: [Text]) {
+  (before, chosen) = (model.standing(), proposed(tab))
+  after = without(before, chosen)
+  held = marked.filter(it => is_joined(model.locked, it, "Top"))
+  covered = without(marked, held).filter(it => is_joined(before, it, "Top"))
+  expect tab.texts(css(".held-name")) == held.sorted()
+  expect chosen.is_empty() == covered.is_empty() and tab.count(css("#cut")) == min(covered.size, 1)
+  if covered.is_empty() { return }
+
+  expect tab.has_text(css(".plan h2"), "ends {covered.size.with_noun("mark", "marks")}")
+  expect without(chosen, without(before, model.locked)) == []
+  expect can_end_all(covered, after, model.locked, 0)
+  expect not can_end_all(covered, before, model.locked, chosen.size - 1)
+  (inside, staying) = (members(before, "Top"), members(after, "Top"))
+  expect tab.texts(css(".leaver a")) == without(inside, staying + marked)
+  expect tab.is_visible(
+    "Top would go from {inside.size.with_noun("article", "articles")} to {staying.size}."
+  )
+
+  losers = without(categories, ["Top"])
+    .map(it => (it, without(members(before, it), members(after, it))))
+    .filter(((_, lost)) => not lost.is_empty())
+    .sorted_by(((name, lost)) => (-lost.size, name))
+  expect losses_shown(tab)
+    == losers.map(((name, lost)) => "{name}: {lost.size.with_noun("article", "articles")}")
+  while tab.texts(css(".losers details:not([open]) .loser")).first() is some(name) {
+    tab.click(css(".loser", text: name))
+  }
+
+  expect tab.texts(css(".lost-articles")) == losers.map(((_, lost)) => lost.join(" · "))
+}
+
+test "after each step of a session, a category's plan agrees with a plain list of links" {
+  set_time_limit(3m)
+  var dice = random.new(each(0..3)), model = Model { page: "" }, marked: List<Text> = ["Low"]
+  tab = open_tab("/")
+  use_links(tab, links.join("\n"))
+  tab.visit("/?path=Category:Low|Category:Middle|Category:Top")
+  tab.click("Mark as wrong")
+  tab.click(css(".worklist .plan-link"))
+  for _ in 0..16 {
+    (inside, chosen) = (members(model.standing(), "Top"), proposed(tab))
+    step = dice.below(8)
+    if step < 4 and not inside.is_empty() {
+      article = inside[dice.below(inside.size)]
+      flip_ticks(tab, [article])
+      tab.click(if step == 0 { "Unmark" } else { "Mark as wrong" })
+      marked = without(marked, [article]) + if step == 0 { [] } else { [article] }
+    } else if step < 7 and not chosen.is_empty() {
+      link = chosen[dice.below(chosen.size)]
+      tab.click(css(".proposed [aria-label='Lock {link}']"))
+      model.locked.push(link)
+    } else if not chosen.is_empty() {
+      make_plan_cut(tab, edit model, marked, dice.below(12))
+    } else if model.cut.pop() is some(link) {
+      tab.click("Cut ({model.cut.size + 1})")
+      tab.click(css(".worklist [aria-label='Restore {link}']"))
+    } else if model.locked.pop() is some(link) {
+      tab.click("Locked ({model.locked.size + 1})")
+      tab.click(css(".worklist [aria-label='Unlock {link}']"))
+    }
+
+    check_plan(tab, model, marked)
+    expect tab.texts(css(".row-link")).sorted() == members(model.standing(), "Top")
+  }
+}
+
+fn make_plan_cut(tab: BrowserTab, edit model: Model, marked: [Text], choice: Int) {
+  choices = tab.count(css(".choice"))
+  if choices > 0 { tab.click(css(".choice:nth-child({choice % choices + 1})")) }
+  check_plan(tab, model, marked)
+  model.cut.extend(proposed(tab))
+  tab.click(css("#cut"))
 }
 
 test "a membership that another's cut has ended can't be marked" {
