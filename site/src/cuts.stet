@@ -50,7 +50,7 @@ pub spec fn is_cut(graph: Graph, links: List<Int>, page: Int, category: Int) -> 
 
 // `cut` has more suspects than `other`. Or it has as many and is no further from the page, so that
 // the page stays under no category that `other` would take it out of.
-spec fn comes_first(
+pub spec fn comes_first(
   graph: Graph,
   suspects: Set<Int>,
   page: Int,

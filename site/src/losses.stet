@@ -2,8 +2,12 @@
 //
 // That takes a climb from every article, so these climbs are leaner than `routes.climb`. They look
 // only at links that lead up, and keep no record of how they got anywhere.
-import ./graph { Graph }
-import ./preview { count_leavers }
+import ./flow { Fence }
+import ./graph { Graph, Using }
+import ./preview { count_leavers, is_leaver, is_parted }
+import ./routes { AnyRoute, is_route, is_under, link_extends, route_leaves, route_shows_under }
+
+part proofs/losses
 
 pub data Loss { category: Int, count: Int }
 
@@ -34,39 +38,119 @@ fn count_losses(graph: Graph, cut: List<Int>) -> List<Int> {
   claim every category, count in result { count == count_leavers(graph, cut, category) }
 
   gone = Set.of(cut)
-  standing = parents_by(graph, _ => true)
-  staying = parents_by(graph, id => not gone.has(id))
-  severed = parents_by(graph, id => gone.has(id))
+  parents = Parents {
+    standing: parents_by(graph, _ => true),
+    staying: parents_by(graph, id => not gone.has(id)),
+    severed: parents_by(graph, id => gone.has(id)),
+  }
 
   var counts = List.filled(graph.pages.size, 0), reached_from = List.filled(graph.pages.size, -1)
   for article, title in graph.pages {
-    if title.is_category { continue }
-    var found: List<Int> = [article]
-    reached_from[article] = article
-    rise(staying, edit found, 0, edit reached_from, article)
+    invariant counts.size == graph.pages.size and reached_from.size == graph.pages.size
+    invariant every start in reached_from { start < article }
+    invariant every category, count in counts {
+      count == range_list(0, article).count(page => is_leaver(graph, cut, page, category))
+    }
 
-    // Whatever is found from here on can only be reached across the cut.
-    kept = found.size
-    rise(severed, edit found, 0, edit reached_from, article)
-    rise(standing, edit found, kept, edit reached_from, article)
-    for category in found[kept..] { counts[category] += 1 }
+    if not title.is_category {
+      add_one_to_each(edit counts, left_by(graph, cut, parents, article, edit reached_from))
+    }
   }
 
   counts
 }
 
-// For each page, the categories that it's in by a standing link that `is_wanted`.
+fn add_one_to_each(edit counts: List<Int>, categories: [Int]) {
+  proved require categories.all_distinct(category => category)
+  claim counts.size == (old counts).size
+  claim every category, count in counts {
+    count == (old counts)[category] + Int(categories.has(category))
+  }
+
+  for done, category in categories {
+    invariant counts.size == (old counts).size and every other, count in counts {
+      count == (old counts)[other] + Int(categories[..done].has(other))
+    }
+
+    counts[category] += 1
+  }
+}
+
+// Each page's categories: by any standing link, by one that would stay, and by one in the cut.
+data Parents { standing: List<List<Int>>, staying: List<List<Int>>, severed: List<List<Int>> }
+
 fn parents_by(graph: Graph, is_wanted: pure fn(Int) -> Bool) -> List<List<Int>> {
+  claim are_parents(graph, result, graph.links.size, is_wanted)
+
   var parents = List.filled(graph.pages.size, List<Int>())
   for id, link in graph.links {
+    invariant are_parents(graph, parents, id, is_wanted)
+
     if link.state != :cut and is_wanted(id) { parents[link.child].push(link.parent) }
   }
 
   parents
 }
 
-// Adds all that's above the pages in `found[from..]`. A page has been found just if it was last
-// `reached_from` this article, so nothing has to be cleared for the next one.
+// The categories that an article would leave. `reached_from` has, for each page, the latest article
+// whose climb got there, so nothing has to be cleared for the next one.
+fn left_by(
+  graph: Graph,
+  cut: List<Int>,
+  parents: Parents,
+  article: Int,
+  edit reached_from: List<Int>,
+) -> List<Int> {
+  proved require are_parents(graph, parents.standing, graph.links.size, _ => true)
+  proved require are_parents(graph, parents.staying, graph.links.size, id => not cut.has(id))
+  proved require are_parents(graph, parents.severed, graph.links.size, id => cut.has(id))
+  proved require 0 <= article < graph.pages.size and reached_from.size == graph.pages.size
+  proved require every start in reached_from { start < article }
+  claim reached_from.size == graph.pages.size and every start in reached_from { start <= article }
+  claim result.all_distinct(category => category)
+  claim every category in 0..graph.pages.size {
+    result.has(category) == is_parted(graph, cut, article, category)
+  }
+
+  var found: List<Int> = [article]
+  reached_from[article] = article
+  rise(parents.staying, edit found, 0, edit reached_from, article)
+  spec after = found
+  proof above_is_closed(graph, :standing_but(cut), parents.staying, id => not cut.has(id), article)
+  proof closed_is_above(graph, :standing_but(cut), after, article)
+  prove every page in after {
+    all_above(graph, :standing_but(cut), article).pages.has(page)
+  }
+
+  prove every page in 0..graph.pages.size {
+    after.has(page) == is_under(graph, :standing_but(cut), article, page)
+  }
+
+  // Whatever is found from here on can only be reached across the cut.
+  kept = found.size
+  rise(parents.severed, edit found, 0, edit reached_from, article)
+  proof above_is_closed(graph, :standing, parents.severed, id => cut.has(id), article)
+  proof above_is_closed(graph, :standing, parents.staying, id => not cut.has(id), article)
+  prove every page in found { all_above(graph, :standing, article).pages.has(page) }
+  spec across = found
+  rise(parents.standing, edit found, kept, edit reached_from, article)
+  proof above_is_closed(graph, :standing, parents.standing, _ => true, article)
+  prove every page in found { all_above(graph, :standing, article).pages.has(page) }
+  prove found[..kept] == after
+  prove every page in found { after.has(page) != found[kept..].has(page) }
+  prove every link in graph.links {
+    if link.state != :cut and after.has(link.child) { across.has(link.parent) }
+  }
+
+  proof closed_is_above(graph, :standing, found, article)
+  prove every page in 0..graph.pages.size {
+    found.has(page) == is_under(graph, :standing, article, page)
+  }
+
+  found[kept..]
+}
+
+// Adds all that's above the pages in `found[from..]`.
 fn rise(
   parents: [List<Int>],
   edit found: List<Int>,
@@ -74,9 +158,28 @@ fn rise(
   edit reached_from: List<Int>,
   article: Int,
 ) {
+  proved require 0 <= from <= found.size and is_noted(found, reached_from, article)
+  claim is_noted(found, reached_from, article) and reached_from.size == (old reached_from).size
+  claim found.size >= (old found).size and found[..(old found).size] == old found
+  claim every page in found[from..] { has_parents_in(parents, page, found) }
+  claim is_least(parents, old found, found)
+
   var next = from
   while next < found.size {
-    for parent in parents[found[next]] {
+    invariant from <= next <= found.size and reached_from.size == (old reached_from).size
+    invariant is_noted(found, reached_from, article) and is_least(parents, old found, found)
+    invariant found.size >= (old found).size and found[..(old found).size] == old found
+    invariant every at in from..next { has_parents_in(parents, found[at], found) }
+
+    page = found[next]
+    for done, parent in parents[page] {
+      invariant next < found.size and found[next] == page
+      invariant reached_from.size == (old reached_from).size
+      invariant is_noted(found, reached_from, article) and is_least(parents, old found, found)
+      invariant found.size >= (old found).size and found[..(old found).size] == old found
+      invariant every at in from..next { has_parents_in(parents, found[at], found) }
+      invariant every earlier in parents[page][..done] { found.has(earlier) }
+
       if reached_from[parent] != article {
         reached_from[parent] = article
         found.push(parent)

@@ -2,12 +2,14 @@
 // join the two.
 import ./cuts { is_cut, remedy }
 import ./graph { Graph, Using }
+import ./joint { plan_for }
+import ./losses { losses_elsewhere }
 import ./paste { read_links }
-import ./preview { other_leavers, other_losses }
+import ./preview { leavers, other_leavers, other_losses }
 import ./routes {
   AnyRoute, is_route, is_under, route_has_only_allowed_links, route_shows_under, shortest_routes,
 }
-import ./workbook { Workbook, pair_of }
+import ./workbook { Pair, Workbook, pair_of }
 
 part proofs/outcome
 
@@ -15,6 +17,7 @@ part proofs/outcome
 pub fn cut(edit book: Workbook, pasted: Graph, links: List<Int>) {
   spec before = (old book).apply_to(pasted)
   claim identical(book.locked, (old book).locked) and book.text == (old book).text
+  claim book.wrong == (old book).wrong
 
   // If another tab has just locked one of the links, none is cut.
   claim if any id in links { (old book).locked.has(pair_of(pasted, id)) } {
@@ -40,7 +43,7 @@ pub fn keep(edit book: Workbook, pasted: Graph, pages: [Int], category: Int) {
   claim every link in book.locked {
     (old book).locked.has(link)
       or any route in shortest_routes(before, :standing, pages, category) {
-        route is some(ids) and any id in ids { link == pair_of(pasted, id) }
+        any id in route { link == pair_of(pasted, id) }
       }
   }
 
@@ -52,7 +55,45 @@ pub fn keep(edit book: Workbook, pasted: Graph, pages: [Int], category: Int) {
   }
 
   routes = shortest_routes(book.apply_to(pasted), :standing, pages, category)
-  for id in Set.of(routes.flat_map(route => route else [])) { book.lock(pair_of(pasted, id)) }
+  prove every at, page in pages {
+    every earlier in routes[at] {
+      0 <= earlier < before.links.size and before.allows(:standing, earlier)
+    }
+  } by {
+    if is_under(before, :standing, page, category) {
+      route_has_only_allowed_links(before, :standing, routes[at], page, category)
+    }
+  }
+
+  links = links_on(routes)
+  for done, id in links {
+    invariant every link in book.locked {
+      (old book).locked.has(link) or any earlier in links { link == pair_of(pasted, earlier) }
+    }
+
+    invariant every earlier in links[..done] { book.locked.has(pair_of(pasted, earlier)) }
+
+    book.lock(pair_of(pasted, id))
+  }
+
+  proof routes_carry_over(
+    before,
+    :standing,
+    book.apply_to(pasted),
+    :locked,
+    routes,
+    pages,
+    category,
+  )
+}
+
+// Many routes end with the same links, so each is given once.
+fn links_on(routes: [List<Int>]) -> List<Int> {
+  claim every id: Int {
+    result.has(id) == any route in routes { route.has(id) }
+  }
+
+  Set.of(routes.flat_map(route => route)).keys()
 }
 
 // From any workbook, cutting any cut that's proposed ends the membership. The category loses just
@@ -71,8 +112,8 @@ pub fn cut_does_as_previewed(
   before = book.apply_to(pasted)
   :cuttable(proposal) = remedy(before, page, category, suspects) else return proof_only(true)
   links = proposal.cuts.get(choice) else return proof_only(true)
-  leavers = other_leavers(before, links, [page], category)
-  losses = other_losses(before, links, page, category)
+  others = other_leavers(before, links, [page], category)
+  lost = other_losses(before, links, page, category)
 
   cut(edit book, pasted, links)
   after = book.apply_to(pasted)
@@ -86,14 +127,89 @@ pub fn cut_does_as_previewed(
           or is_under(after, :standing, other, category)
             == (is_under(before, :standing, other, category)
               and other != page
-              and not leavers.has(other))
+              and not others.has(other))
       })
       and (every other: Int {
         is_under(after, :standing, page, other)
           == (is_under(before, :standing, page, other)
             and other != category
-            and not losses.has(other))
+            and not lost.has(other))
       })
+  )
+}
+
+// The same for any cut that a category's plan offers. Afterward a marked page is still under the
+// category just if locks held it, and an unmarked article has left just if the preview said so.
+pub fn plan_does_as_previewed(
+  take book: Workbook,
+  category: Int,
+  suspects: Set<Int>,
+  choice: Int,
+) -> ProofOnly<Bool> {
+  claim result
+
+  pasted = read_links(book.text).graph
+  before = book.apply_to(pasted)
+  plan = plan_for(before, book.marked_under(before, category), category, suspects)
+  links = plan.proposal.cuts.get(choice) else return proof_only(true)
+  unmarked = other_leavers(before, links, plan.covered, category)
+
+  cut(edit book, pasted, links)
+  after = book.apply_to(pasted)
+  proof memberships_carry_over(after, :standing, before, :standing_but(links))
+  proof memberships_carry_over(before, :standing_but(links), after, :standing)
+  proof memberships_carry_over(after, :standing, before, :standing)
+  proof memberships_carry_over(before, :locked, after, :standing)
+  proof_only(
+    every page,
+    title in pasted.pages {
+      stays = is_under(after, :standing, page, category)
+      if book.wrong.has(Pair { page: title, category: pasted.pages[category] }) {
+        stays == is_under(before, :locked, page, category) and not unmarked.has(page)
+      } else {
+        title.is_category
+          or unmarked.has(page) == (is_under(before, :standing, page, category) and not stays)
+      }
+    },
+  )
+}
+
+// Whatever open links are cut for one category, any `other` loses just the articles that were
+// listed for it, and gains none. The count shown for it is theirs, or it isn't shown if there are
+// none.
+pub fn others_lose_as_previewed(
+  take book: Workbook,
+  links: List<Int>,
+  category: Int,
+  other: Int,
+) -> ProofOnly<Bool> {
+  claim result
+
+  pasted = read_links(book.text).graph
+  before = book.apply_to(pasted)
+  are_open = links.all(id => before.links.get(id)?.state == some(:open))
+  if not are_open or other == category or not 0 <= other < before.pages.size {
+    return proof_only(true)
+  }
+
+  shown = losses_elsewhere(before, links, category).first_where(loss => loss.category == other)
+  listed = leavers(before, links, other)
+
+  cut(edit book, pasted, links)
+  after = book.apply_to(pasted)
+  proof memberships_carry_over(after, :standing, before, :standing_but(links))
+  proof memberships_carry_over(before, :standing_but(links), after, :standing)
+  proof memberships_carry_over(after, :standing, before, :standing)
+  proof_only(
+    (shown?.count else 0) == listed.size
+      and (shown is none) == listed.is_empty()
+      and listed.all_distinct(page => page)
+      and every page,
+    title in pasted.pages {
+      (was_in, stays) =
+        (is_under(before, :standing, page, other), is_under(after, :standing, page, other))
+      listed.has(page) == (not title.is_category and was_in and not stays) and (was_in or not stays)
+    },
   )
 }
 

@@ -122,35 +122,61 @@ pub fn shortest_route(graph: Graph, using: Using, page: Int, category: Int) -> L
   links_to(graph, above, category)
 }
 
-// The route that `shortest_route` would give each of these pages, from one search for them all.
-pub fn shortest_routes(
-  graph: Graph,
-  using: Using,
-  pages: [Int],
-  category: Int,
-) -> List<List<Int>?> {
+// The route that `shortest_route` would give each of these pages, from one search for them all. A
+// page that has no route gets no links.
+pub fn shortest_routes(graph: Graph, using: Using, pages: [Int], category: Int) -> List<List<Int>> {
   claim result.size == pages.size
   claim every at, page in pages {
-    match result[at] {
-      some(route) => is_shortest(graph, using, route, page, category)
-      none => not is_under(graph, using, page, category)
+    if is_under(graph, using, page, category) {
+      is_shortest(graph, using, result[at], page, category)
+    } else {
+      result[at].is_empty()
     }
   }
 
   // Of the links that bring a page a step nearer, a climb would take the first.
   var below = descend(graph, using, category)
   for id, link in reverse graph.links {
+    invariant is_walk(graph, using, category, :down, below)
+    invariant every page: Int { below.has(page) == is_under(graph, using, page, category) }
+
     steps = (below.get(link.parent) else continue).steps + 1
     if graph.allows(using, id) and below[link.child].steps == steps {
       below[link.child] = Arrival { steps, link: id }
     }
   }
 
-  pages.map(page => if below.has(page) {
-    some(links_to(graph, below, page).reversed())
+  var routes = List<List<Int>>()
+  for page in pages { routes.push(route_up(graph, using, below, page, category)) }
+  routes
+}
+
+fn route_up(graph: Graph, using: Using, below: Found, page: Int, category: Int) -> List<Int> {
+  proved require is_walk(graph, using, category, :down, below)
+  claim if below.has(page) {
+    is_shortest(graph, using, result, page, category)
   } else {
-    none
-  })
+    result.is_empty()
+  }
+
+  if not below.has(page) { return [] }
+  var route = List<Int>(), at = page
+  while below[at].link is some(id) {
+    invariant below.has(at) and is_route(graph, using, route, page, at)
+    invariant route.size + below[at].steps == below[page].steps
+
+    proof route_extends(graph, using, route, page, id)
+    route.push(id)
+    at = graph.links[id].parent
+  }
+
+  prove every other: AnyRoute {
+    if is_route(graph, using, other.links, page, category) { route.size <= other.links.size }
+  } by {
+    no_short_cut_down(graph, using, below, other.links, page, category)
+  }
+
+  route
 }
 
 // The articles under a category. Each is listed once, however many routes lead from it.

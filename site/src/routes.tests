@@ -36,12 +36,12 @@ test "one search gives each page the very route that its own would" (links: List
   pages = [0, 1, 2, 3, 4, 5, 6]
   for category in pages {
     expect shortest_routes(graph, :standing, pages, category)
-      == pages.map(page => shortest_route(graph, :standing, page, category))
+      == pages.map(page => shortest_route(graph, :standing, page, category) else [])
   }
 }
 
 test "of two routes as short, both searches take the one whose first link was pasted first" {
   graph = small_graph([link(4, 6), link(3, 6), link(0, 3), link(0, 4)])
   expect shortest_route(graph, :standing, 0, 6) == some([2, 1])
-  expect shortest_routes(graph, :standing, [0, 1], 6) == [some([2, 1]), none]
+  expect shortest_routes(graph, :standing, [0, 1], 6) == [[2, 1], []]
 }

@@ -6,16 +6,16 @@ import ./search { Arrival, Found, is_accounted_for, is_tree }
 // For each page, how many steps a search took to reach it, or -1 if it didn't, and how many of its
 // links may still lead back toward the start.
 pub type Ways { steps: List<Int>, untried: List<Int> }
-  claim every steps in @steps { steps >= -1 }
-  claim every count in @untried { count >= 0 }
+  claim @steps.size == @untried.size and every count in @untried { count >= 0 }
 
 // Before any search, there's nothing to go on.
 pub const no_ways = Ways { steps: [], untried: [] }
 
 pub fn Ways.new(graph: Graph, found: Found) -> Ways {
-  var steps = List.filled(graph.pages.size, -1)
-  for page, arrival in found { steps[page] = arrival.steps }
-  Ways { steps, untried: graph.touching.map(ids => ids.size) }
+  Ways {
+    steps: List.filled_by(graph.pages.size, page => found.get(page)?.steps else -1),
+    untried: graph.touching.map(ids => ids.size),
+  }
 }
 
 // Another way from `start` to `goal` that's as short as the search's, given as a search would give
@@ -45,8 +45,18 @@ fn Ways.walk_back(
   goal: Int,
   may_cross: pure fn(Int, Direction) -> Bool,
 ) -> List<Int>? {
+  claim if result is some(links) {
+    every id in links { 0 <= id < graph.links.size }
+  }
+
+  claim terminates
+
+  if @steps.size != graph.pages.size { return none }
   var links = List<Int>(), at = goal
   while (try @steps.get(at)) > 0 {
+    decreases (@untried.sum(), @steps.get(at) else 0)
+    invariant every id in links { 0 <= id < graph.links.size }
+
     ids = graph.touching[at]
     id = try ids.get(ids.size - @untried[at])
     link = graph.links[id]
@@ -71,12 +81,16 @@ fn follow(
   links: [Int],
   may_cross: pure fn(Int, Direction) -> Bool,
 ) -> Found {
+  proved require every id in links { 0 <= id < graph.links.size }
   claim is_tree(graph, result)
   claim every page, _ in result { is_accounted_for(graph, start, may_cross, result, page) }
 
   var way = Found(), at = start
   way[start] = Arrival { steps: 0, link: none }
   for done, id in links {
+    invariant way.get(at)?.steps == some(done) and is_tree(graph, way)
+    invariant every page, _ in way { is_accounted_for(graph, start, may_cross, way, page) }
+
     link = graph.links[id]
     direction = if link.child == at { Direction.up } else { Direction.down }
     beyond = link.end(direction)

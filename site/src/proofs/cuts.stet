@@ -24,7 +24,7 @@ proof fn border_is_cut(graph: Graph, region: Set<Int>, cut: List<Int>, page: Int
   }
 }
 
-spec fn spares_locks(graph: Graph, using: Using) -> Bool {
+pub spec fn spares_locks(graph: Graph, using: Using) -> Bool {
   every id, link in graph.links {
     if link.state == :locked { graph.allows(using, id) }
   }
@@ -39,7 +39,7 @@ proof fn locked_route_stands(graph: Graph, using: Using, route: [Int], page: Int
   }
 }
 
-proof fn locked_routes_stand(graph: Graph, using: Using, page: Int, category: Int) {
+pub proof fn locked_routes_stand(graph: Graph, using: Using, page: Int, category: Int) {
   require spares_locks(graph, using)
   claim if is_under(graph, :locked, page, category) { is_under(graph, using, page, category) }
 

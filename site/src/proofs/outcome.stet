@@ -29,6 +29,35 @@ proof fn route_carries_over(
   }
 }
 
+proof fn routes_carry_over(
+  from: Graph,
+  from_using: Using,
+  to: Graph,
+  to_using: Using,
+  routes: [List<Int>],
+  pages: [Int],
+  category: Int,
+) {
+  require has_same_ends(from, to), routes.size == pages.size
+  require every route in routes {
+    every id in route { 0 <= id < from.links.size and to.allows(to_using, id) }
+  }
+
+  claim every at, page in pages {
+    if is_route(from, from_using, routes[at], page, category) {
+      is_under(to, to_using, page, category)
+    }
+  }
+
+  prove every at, page in pages {
+    if is_route(from, from_using, routes[at], page, category) {
+      is_under(to, to_using, page, category)
+    }
+  } by {
+    route_carries_over(from, from_using, to, to_using, routes[at], page, category)
+  }
+}
+
 proof fn membership_carries_over(
   from: Graph,
   from_using: Using,

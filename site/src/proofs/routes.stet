@@ -107,6 +107,23 @@ proof fn no_short_cut(
   }
 }
 
+proof fn no_short_cut_down(
+  graph: Graph,
+  using: Using,
+  found: Found,
+  route: [Int],
+  page: Int,
+  category: Int,
+) {
+  require is_walk(graph, using, category, :down, found),
+    is_route(graph, using, route, page, category)
+  claim found.has(page) and found[page].steps <= route.size
+
+  if route.size > 0 {
+    no_short_cut_down(graph, using, found, route[1..], graph.links[route[0]].parent, category)
+  }
+}
+
 proof fn climb_is_exact(graph: Graph, using: Using, page: Int, found: Found, category: Int) {
   require is_walk(graph, using, page, :up, found)
   claim found.has(category) == is_under(graph, using, page, category)
