@@ -46,8 +46,9 @@ fn count_losses(graph: Graph, cut: List<Int>) -> List<Int> {
 
   var counts = List.filled(graph.pages.size, 0), reached_from = List.filled(graph.pages.size, -1)
   for article, title in graph.pages {
-    invariant counts.size == graph.pages.size and reached_from.size == graph.pages.size
     invariant every start in reached_from { start < article }
+
+    // The counts are right for the articles so far.
     invariant every category, count in counts {
       count == range_list(0, article).count(page => is_leaver(graph, cut, page, category))
     }
@@ -67,25 +68,17 @@ fn add_one_to_each(edit counts: List<Int>, categories: [Int]) {
     count == (old counts)[category] + Int(categories.has(category))
   }
 
-  for done, category in categories {
-    invariant counts.size == (old counts).size and every other, count in counts {
-      count == (old counts)[other] + Int(categories[..done].has(other))
-    }
-
-    counts[category] += 1
-  }
+  for category in categories { counts[category] += 1 }
 }
 
 // Each page's categories: by any standing link, by one that would stay, and by one in the cut.
 data Parents { standing: List<List<Int>>, staying: List<List<Int>>, severed: List<List<Int>> }
 
 fn parents_by(graph: Graph, is_wanted: pure fn(Int) -> Bool) -> List<List<Int>> {
-  claim are_parents(graph, result, graph.links.size, is_wanted)
+  claim are_parents(graph, result, is_wanted)
 
   var parents = List.filled(graph.pages.size, List<Int>())
   for id, link in graph.links {
-    invariant are_parents(graph, parents, id, is_wanted)
-
     if link.state != :cut and is_wanted(id) { parents[link.child].push(link.parent) }
   }
 
@@ -101,9 +94,9 @@ fn left_by(
   article: Int,
   edit reached_from: List<Int>,
 ) -> List<Int> {
-  proved require are_parents(graph, parents.standing, graph.links.size, _ => true)
-  proved require are_parents(graph, parents.staying, graph.links.size, id => not cut.has(id))
-  proved require are_parents(graph, parents.severed, graph.links.size, id => cut.has(id))
+  proved require are_parents(graph, parents.standing, _ => true)
+  proved require are_parents(graph, parents.staying, id => not cut.has(id))
+  proved require are_parents(graph, parents.severed, id => cut.has(id))
   proved require 0 <= article < graph.pages.size and reached_from.size == graph.pages.size
   proved require every start in reached_from { start < article }
   claim reached_from.size == graph.pages.size and every start in reached_from { start <= article }
@@ -118,9 +111,6 @@ fn left_by(
   spec after = found
   proof above_is_closed(graph, :standing_but(cut), parents.staying, id => not cut.has(id), article)
   proof closed_is_above(graph, :standing_but(cut), after, article)
-  prove every page in after {
-    all_above(graph, :standing_but(cut), article).pages.has(page)
-  }
 
   prove every page in 0..graph.pages.size {
     after.has(page) == is_under(graph, :standing_but(cut), article, page)
@@ -131,7 +121,6 @@ fn left_by(
   rise(parents.severed, edit found, 0, edit reached_from, article)
   proof above_is_closed(graph, :standing, parents.severed, id => cut.has(id), article)
   proof above_is_closed(graph, :standing, parents.staying, id => not cut.has(id), article)
-  prove every page in found { all_above(graph, :standing, article).pages.has(page) }
   spec across = found
   rise(parents.standing, edit found, kept, edit reached_from, article)
   proof above_is_closed(graph, :standing, parents.standing, _ => true, article)
@@ -166,18 +155,9 @@ fn rise(
 
   var next = from
   while next < found.size {
-    invariant from <= next <= found.size and reached_from.size == (old reached_from).size
-    invariant is_noted(found, reached_from, article) and is_least(parents, old found, found)
-    invariant found.size >= (old found).size and found[..(old found).size] == old found
-    invariant every at in from..next { has_parents_in(parents, found[at], found) }
-
     page = found[next]
     for done, parent in parents[page] {
-      invariant next < found.size and found[next] == page
-      invariant reached_from.size == (old reached_from).size
       invariant is_noted(found, reached_from, article) and is_least(parents, old found, found)
-      invariant found.size >= (old found).size and found[..(old found).size] == old found
-      invariant every at in from..next { has_parents_in(parents, found[at], found) }
       invariant every earlier in parents[page][..done] { found.has(earlier) }
 
       if reached_from[parent] != article {

@@ -46,7 +46,6 @@ proof fn route_from_root(
 
   page = pages[route[0] - graph.links.size]
   route_is_same(graph, pages, rooted, using, route[1..], page, category)
-  route_shows_under(graph, using, AnyRoute { links: route[1..] }, page, category)
 }
 
 // The root is under just what any of the pages is under.
@@ -113,6 +112,5 @@ proof fn order_is_same(
         == is_under(rooted, :standing_but(other), graph.pages.size, above)
   } by {
     root_is_under(graph, pages, rooted, :standing_but(cut), above)
-    root_is_under(graph, pages, rooted, :standing_but(other), above)
   }
 }

@@ -1,17 +1,10 @@
 part of losses
 
-// These are the parents by just the wanted links among the first `count`, less any that are cut.
-spec fn are_parents(
-  graph: Graph,
-  parents: [List<Int>],
-  count: Int,
-  is_wanted: fn(Int) -> Bool,
-) -> Bool {
+// These are the parents by just the wanted links, less any that are cut.
+spec fn are_parents(graph: Graph, parents: [List<Int>], is_wanted: fn(Int) -> Bool) -> Bool {
   parents.size == graph.pages.size
     and (every id, link in graph.links {
-      if id < count and link.state != :cut and is_wanted(id) {
-        parents[link.child].has(link.parent)
-      }
+      if link.state != :cut and is_wanted(id) { parents[link.child].has(link.parent) }
     })
     and every page, list in parents {
       every parent in list {
@@ -61,7 +54,7 @@ proof fn above_is_closed(
   is_wanted: fn(Int) -> Bool,
   page: Int,
 ) {
-  require 0 <= page < graph.pages.size, are_parents(graph, parents, graph.links.size, is_wanted)
+  require 0 <= page < graph.pages.size, are_parents(graph, parents, is_wanted)
   require every id, link in graph.links {
     if link.state != :cut and is_wanted(id) { graph.allows(using, id) }
   }
@@ -70,7 +63,6 @@ proof fn above_is_closed(
   claim pages.has(page) and is_closed(parents, pages)
   claim every other in pages { is_under(graph, using, page, other) }
 
-  route_shows_under(graph, using, AnyRoute { links: [] }, page, page)
   prove every other in 0..graph.pages.size {
     range_list(0, graph.pages.size)[other] == other
       and pages.has(other) == is_under(graph, using, page, other)
