@@ -97,6 +97,13 @@ test "random clicks and typing never break the page" {
   tab.run_random_steps(80)
 }
 
+test "nor do they break a category's table and plan" {
+  set_time_limit(3m)
+  tab = open_tab("/?path=Category:Volcanic rocks&going=down")
+  for label in ["Tick all", "Tick Basalt", "Mark as wrong"] { tab.click(label) }
+  tab.run_random_steps(60)
+}
+
 test "a chain too long to draw can still be cut" {
   set_time_limit(3m)
   tab = open_tab("/")
@@ -192,13 +199,30 @@ test "each of the page's buttons takes back no decision but its own" {
     ("Restore Jug → Top", ["cut Jug"]),
     ("Locked (5)", []),
     ("Unlock Tin → Top", ["lock Tin"]),
+    ("Top", []),
+    ("Tick Jug", []),
+    ("Unmark", ["mark Jug"]),
+    ("Tick all", []),
+    ("Mark as wrong", []),
+    ("Cut 1 link", []),
+    ("Tick all", []),
+    ("Keep", []),
+    ("Tick all", []),
+    ("Unmark", ["mark Mug", "mark Urn", "mark Vat"]),
   ]
 
   for (label, taken_back) in presses {
     in_bench = css(".bench [aria-label='{label}']")
-    if tab.count(in_bench) > 0 { tab.click(in_bench) } else { tab.click(label) }
+    if label == "Top" {
+      tab.click(css("h1 a", text: label))
+    } else if tab.count(in_bench) > 0 {
+      tab.click(in_bench)
+    } else {
+      tab.click(label)
+    }
+
     after = saved_book(tab)
-    expect dropped(before, after) == taken_back
+    expect dropped(before, after).sorted() == taken_back
     before = after
   }
 }
