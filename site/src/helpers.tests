@@ -32,6 +32,18 @@ pub fn fewest_steps(links: [SmallLink], page: Int, category: Int) -> Int? {
   none
 }
 
+// The pages that any of these is still under, once the links in `cut` are gone.
+pub fn reached(links: [SmallLink], cut: [Int], pages: [Int]) -> List<Int> {
+  var left = List<SmallLink>()
+  for id, it in links {
+    if it.state != :cut and not cut.has(id) { left.push(it) }
+  }
+
+  [0, 1, 2, 3, 4, 5, 6].filter(
+    above => pages.any(page => fewest_steps(left, page, above) is not none)
+  )
+}
+
 pub fn use_links(tab: BrowserTab, text: Str) {
   tab.click("Paste links")
   tab.type("Links", text)

@@ -22,7 +22,7 @@ pub spec fn is_joint_cut(graph: Graph, links: List<Int>, pages: [Int], category:
 
 // `cut` has more suspects than `other`. Or it has as many and is no further from the pages, so that
 // none of them stays under a category that `other` would take them all out of.
-spec fn comes_first(
+pub spec fn comes_first(
   graph: Graph,
   suspects: Set<Int>,
   pages: [Int],

@@ -1,6 +1,6 @@
 import random
 import ./graph { State }
-import ./helpers { SmallLink, fewest_steps, link, small_graph }
+import ./helpers { SmallLink, link, reached, small_graph }
 
 fn plan_of(links: [SmallLink], marked: [Int], suspects: [Int] = []) -> Plan {
   plan_for(small_graph(links), marked, 6, Set.of(suspects))
@@ -30,18 +30,6 @@ test "marks that are held, have ended or were never there are left out of the cu
 test "a category that's marked under itself is held, as its own verdict says" {
   plan = plan_of([link(0, 6), link(6, 3), link(3, 6)], [6, 0])
   expect (plan.covered, plan.held, plan.proposal.cuts) == ([0], [6], [[0]])
-}
-
-// The pages that any of these is still under, once the links in `cut` are gone.
-fn reached(links: [SmallLink], cut: [Int], pages: [Int]) -> List<Int> {
-  var left = List<SmallLink>()
-  for id, it in links {
-    if it.state != :cut and not cut.has(id) { left.push(it) }
-  }
-
-  [0, 1, 2, 3, 4, 5, 6].filter(
-    above => pages.any(page => fewest_steps(left, page, above) is not none)
-  )
 }
 
 // A slow model, which tries every set of open links, the smaller ones first.
