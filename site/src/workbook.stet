@@ -26,6 +26,7 @@ pub type Workbook {
   pub readonly wrong: List<Pair> = [],
   pub readonly locked: Set<Pair> = Set(),
   pub readonly cut: Set<Pair> = Set(),
+  pub readonly is_sparing: Bool = false,  // Whether cuts spare articles' own categories.
 }
   // No link is ever both locked and cut.
   claim every link in @cut { not @locked.has(link) }
@@ -41,6 +42,7 @@ pub type Workbook {
   claim every method except [unmark, replace_text] {
     every membership in old @wrong { @wrong.has(membership) }
   }
+  claim every method except [set_sparing] { @is_sparing == old @is_sparing }
 
 pub Workbook is Json
 
@@ -106,7 +108,7 @@ fn Workbook.retitled(
 ) -> Workbook {
   locked = Set.of(@locked.map(lock_for))
   cut = Set.of(@cut.map(cut_for).filter(link => not locked.has(link)))
-  Workbook { text: @text, wrong: Set.of(@wrong.map(membership_for)).keys(), locked, cut }
+  Workbook { ..self, wrong: Set.of(@wrong.map(membership_for)).keys(), locked, cut }
 }
 
 // The next list drops the link, and newly has its namesake's, which has no lock of its own.
@@ -198,6 +200,12 @@ pub fn Workbook.restore(edit self, link: Pair) {
   claim identical(self, Workbook { ..old self, cut: @cut })
 
   @cut.retain(other => other != link)
+}
+
+pub fn Workbook.set_sparing(edit self, is_sparing: Bool) {
+  claim identical(self, Workbook { ..old self, is_sparing })
+
+  @is_sparing = is_sparing
 }
 
 // Returns the graph with its links locked and cut as she has decided.
