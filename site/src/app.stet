@@ -11,6 +11,7 @@ import ./views/overview { Overview }
 import ./views/link_button
 import ./views/masthead { Masthead }
 import ./views/question { Question }
+import ./views/sparing_box
 import ./views/tick_bar
 import ./views/verdict { Verdict }
 import ./views/worklist { Worklist }
@@ -25,6 +26,7 @@ claim never uses Storage.set except [desk.change, desk.undo_change, desk.redo_ch
 claim never uses Workbook.unlock except [link_button.LinkButton, worklist.StrayLockRow]
 claim never uses Workbook.restore except [link_button.LinkButton]
 claim never uses Workbook.unmark except [worklist.WrongRow, tick_bar.TickBar]
+claim never uses Workbook.set_sparing except [sparing_box.SparingBox]
 
 type Shortcut = undo | redo
 

@@ -1,12 +1,13 @@
 // The workbook that's open, and the graph that follows from it.
 import storage
 import extra/undo
-import ./cuts { Remedy, remedy }
+import ./cuts { Remedy }
 import ./drift
-import ./joint { Plan, plan_for }
+import ./joint { Plan }
 import ./naming { article_names, shown_name }
 import ./outcome
 import ./paste { read_links }
+import ./sparing { plan_with, remedy_with }
 import ./trail { Membership }
 import ./workbook { Pair, Workbook, pair_of }
 
@@ -24,6 +25,7 @@ live saved = storage.slot(
 pub var history = undo.History<Workbook>.new(max_steps: 100)
 
 pub live book = @saved.value
+pub live is_sparing = @book.is_sparing
 pub live is_unsaved = @saved.has_failed
 pub live is_unreadable = @saved.is_unreadable
 
@@ -65,11 +67,11 @@ pub fn membership_of(pair: Pair) -> Membership? {
 pub fn is_wrong(membership: Membership) -> Bool { @book.wrong.has(titles_of(membership)) }
 
 pub fn remedy_for(membership: Membership) -> Remedy {
-  remedy(@graph, membership.page, membership.category, @drifting)
+  remedy_with(@graph, @is_sparing, membership.page, membership.category, @drifting)
 }
 
 pub fn plan_of(category: Int) -> Plan {
-  plan_for(@graph, @book.marked_under(@graph, category), category, @drifting)
+  plan_with(@graph, @is_sparing, @book.marked_under(@graph, category), category, @drifting)
 }
 
 pub fn count_marks(category: Int) -> Int {
@@ -78,7 +80,7 @@ pub fn count_marks(category: Int) -> Int {
 
 // Every mark's badge is worked out again after each lock or cut, and needs only one cut's size.
 pub fn brief_remedy_for(membership: Membership) -> Remedy {
-  remedy(@graph, membership.page, membership.category, Set(), choices: 1)
+  remedy_with(@graph, @is_sparing, membership.page, membership.category, Set(), choices: 1)
 }
 
 type Decision = lock(Pair) | cut(Pair) | marks(List<Pair>)
@@ -154,5 +156,7 @@ pub fn mark_wrong(memberships: List<Pair>) { change(it => it.mark_wrong(membersh
 pub fn unmark(memberships: List<Pair>) {
   change(it => it.unmark(memberships), taking_back: :marks(memberships))
 }
+
+pub fn set_sparing(is_on: Bool) { change(it => it.set_sparing(is_on)) }
 
 pub fn replace_text(pasted_text: Str) { change(it => it.replace_text(pasted_text)) }

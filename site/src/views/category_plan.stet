@@ -8,6 +8,7 @@ import ../routes { shortest_route }
 import ./disclosure { Disclosure }
 import ./link_button { LinkRow }
 import ./proposal { CutAndPreview, CutButton, WhyNotFewer, cut_size }
+import ./sparing_box { SparingBox }
 
 pub view CategoryPlan(category: Int) {
   joint = plan.joint else return
@@ -50,6 +51,8 @@ pub view CategoryPlan(category: Int) {
       <CutAndPreview near="the marked pages" bystander={:unmarked}/>
       <CutButton/>
       <WhyNotFewer/>
+    } else {
+      <SparingBox/>
     }
   </section>
 }

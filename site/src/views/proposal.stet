@@ -9,6 +9,7 @@ import ./disclosure { Disclosure }
 import ./link_button { LinkRow }
 import ./losses_elsewhere { LossesElsewhere }
 import ./names { PageLink }
+import ./sparing_box { SparingBox }
 
 pub view ProposedCut(asked: Membership) {
   <h2 class="is-cutting"><Icon name={icons.scissors}/>"Cutting {cut_size()} ends it"</h2>
@@ -30,6 +31,7 @@ pub table Bystander | one: Str           | several: Str {
 pub view CutAndPreview(near: Str, bystander: Bystander) {
   aim = plan.aim else return
 
+  <SparingBox/>
   <ul class="rows proposed" tabindex="-1">
     for id in plan.cut row_height 30 { <LinkRow id={id}/> }
   </ul>
@@ -136,6 +138,9 @@ pub view WhyNotFewer() {
     <p class="hint">
       if routes.size == 1 {
         "This route needs a cut."
+      } else if desk.is_sparing {
+        "These {routes.size.with_commas()} routes may share an article’s own link, which is spared. "
+        "They share no other unlocked link, so each needs a cut of its own."
       } else {
         "These {routes.size.with_commas()} routes share no unlocked link, so each needs a cut of its own."
       }

@@ -7,6 +7,7 @@ import ../trail { Membership }
 import ./link_button { LinkRow }
 import ./names { PlanLink }
 import ./proposal { ProposedCut }
+import ./sparing_box { SparingBox }
 
 pub view Verdict(asked: Membership) {
   live is_filed = shortest_route(desk.graph, :standing, asked.page, asked.category) is not none
@@ -39,6 +40,8 @@ pub view Verdict(asked: Membership) {
         <p>"{page} is no longer under {category}."</p>
       }
     }
+    // A proposed cut has the checkbox above its links.
+    if plan.cut.is_empty() { <SparingBox/> }
     if @marks > Int(desk.is_wrong(asked)) { <PlanLink category={asked.category} marks={@marks}/> }
   </section>
 }

@@ -1,0 +1,175 @@
+import json
+import test_tabs { BrowserTab, css, open_tab }
+import ../desk
+import ../helpers { flip_ticks, losses_shown, tab_counts, use_links, volcanoes }
+
+with test_tabs
+
+const checkbox = "Spare articles' own categories"
+
+const first_cut: List<Text> = ["Category:Tea → Crops of volcanic soil", "Teaspoon → Spoons"]
+const spared_cut: List<Text> = ["Category:Tea → Crops of volcanic soil", "Spoons → Cutlery"]
+
+const three_drifts: List<Text> = [
+  "Blades → Category:Obsidian",
+  "Category:Tea → Crops of volcanic soil",
+  "Silver → Volcanic ores",
+]
+
+const silverware = """
+  Teaspoon > Spoons > Cutlery > Volcanoes
+  Spoons > Silverware > Volcanoes
+  Ladle > Spoons
+  Basalt > Volcanic rocks > Volcanoes
+  """
+
+fn proposed(tab: BrowserTab) -> List<Text> { tab.texts(css(".proposed .link-name")).sorted() }
+
+fn badges(tab: BrowserTab) -> List<Text> { tab.texts(css(".worklist .badge")) }
+
+fn lock_proposed(tab: BrowserTab, link: Str) {
+  tab.click(css(".proposed [aria-label='Lock {link}']"))
+}
+
+fn open_with_basalt_kept() -> BrowserTab {
+  tab = open_tab(volcanoes)
+  flip_ticks(tab, ["Basalt"])
+  tab.click("Keep")
+  tab
+}
+
+test "sparing leaves the teaspoon in Spoons, is one step for Undo, and outlasts a reload" {
+  set_time_limit(3m)
+  tab = open_tab("/")
+  tab.click("Mark as wrong")
+  expect not tab.is_checked(checkbox) and proposed(tab) == first_cut
+  tab.click(checkbox)
+  expect proposed(tab) == spared_cut and tab.is_visible("9 other articles would leave")
+  expect tab.texts(css(".leaver a")) == [
+    "Boston Tea Party", "Earl Grey", "Lovespoon", "Masala chai", "Samovar", "Soup spoon", "Tea",
+    "Tea cosy", "Teapot",
+  ]
+  expect tab.is_visible("Volcanoes would go from 31 articles to 21.")
+  expect tab_counts(tab) == ["Wrong (1)", "Locked (0)", "Cut (0)"]
+  expect tab.count(css(".wire.is-locked")) == 0
+
+  tab.click("Undo")
+  expect not tab.is_checked(checkbox) and proposed(tab) == first_cut
+  expect tab_counts(tab)[0] == "Wrong (1)"
+  tab.click("Redo")
+  tab.reload()
+  expect tab.is_checked(checkbox) and proposed(tab) == spared_cut
+}
+
+test "locks and Keep move a sparing cut, the badge counts it, and turning it off keeps the locks" {
+  set_time_limit(3m)
+  tab = open_tab("/")
+  for label in ["Mark as wrong", checkbox] { tab.click(label) }
+  lock_proposed(tab, "Spoons → Cutlery")
+  tab.click("Keep Basalt")
+  expect proposed(tab) == three_drifts and badges(tab) == ["3 to cut"]
+  expect tab.is_visible("Volcanoes would go from 31 articles to 11.")
+  expect tab_counts(tab)[1] == "Locked (3)"
+  tab.click(checkbox)
+  expect proposed(tab) == first_cut and badges(tab) == ["2 to cut"]
+  expect tab_counts(tab)[1] == "Locked (3)"
+}
+
+test "a plan spares its articles' own categories too" {
+  set_time_limit(3m)
+  tab = open_with_basalt_kept()
+  flip_ticks(tab, ["Butter knife", "Teapot"])
+  tab.click("Mark as wrong")
+  expect proposed(tab) == ["Butter knife → Cutlery", "Category:Tea → Crops of volcanic soil"]
+  tab.click(checkbox)
+  expect proposed(tab) == three_drifts and tab.is_visible("18 unmarked articles would leave")
+  expect losses_shown(tab).size == 8 and losses_shown(tab)[0] == "Volcanic rocks: 13 articles"
+  tab.click("Cut 3 links")
+  expect tab.texts(css(".row-link")).size == 11 and badges(tab) == ["Ended", "Ended"]
+  expect tab.is_checked(checkbox)
+  tab.visit("/?path=Category:Cutlery&going=down")
+  expect tab.texts(css(".row-link")).has("Butter knife")
+}
+
+test "sparing may take more links, whose routes share the article's own" {
+  set_time_limit(3m)
+  tab = open_tab("/")
+  use_links(tab, silverware)
+  tab.click("Mark as wrong")
+  expect proposed(tab) == ["Teaspoon → Spoons"]
+  tab.click(checkbox)
+  expect proposed(tab) == ["Spoons → Cutlery", "Spoons → Silverware"]
+  expect tab.texts(css(".leaver a")) == ["Ladle"]
+  expect tab.is_visible("Volcanoes would go from 3 articles to 1.")
+  expect losses_shown(tab) == ["Cutlery: 2 articles", "Silverware: 2 articles"]
+  tab.click("Why not fewer?")
+  expect tab.has_text(css(".why"), "These 2 routes may share an article’s own link")
+  expect tab.texts(css(".why li")).sorted()
+    == ["Teaspoon → Spoons → Cutlery → Volcanoes", "Teaspoon → Spoons → Silverware → Volcanoes"]
+  lock_proposed(tab, "Spoons → Cutlery")
+  expect proposed(tab) == ["Cutlery → Volcanoes", "Spoons → Silverware"]
+}
+
+test "a marked category has the same cut either way" {
+  set_time_limit(3m)
+  tab = open_with_basalt_kept()
+  tab.visit(
+    "/?path=Category:Cutlery|Category:Silverware|Category:Silver|Category:Volcanic ores|Category:Volcanic rocks|Category:Volcanoes"
+  )
+  for label in ["Mark as wrong", checkbox] {
+    tab.click(label)
+    expect proposed(tab) == ["Blades → Category:Obsidian", "Silver → Volcanic ores"]
+    expect tab.is_visible("Volcanoes would go from 31 articles to 19.")
+  }
+}
+
+test "work that was saved before the checkbox opens with it off, and a new list leaves it on" {
+  set_time_limit(3m)
+  mark = `{"page":{"name":"Teaspoon","is_category":false},"category":{"name":"Volcanoes","is_category":true}}`
+  tab = open_tab("/")
+  tab.store(
+    :local,
+    "workbook",
+    "\{\"text\":{json.encode("{desk.sample}")},\"wrong\":[{mark}],\"locked\":[],\"cut\":[]}",
+  )
+  tab.reload()
+  expect not tab.is_checked(checkbox) and proposed(tab) == first_cut
+  tab.click(checkbox)
+  use_links(tab, silverware)
+  expect tab.is_checked(checkbox) and proposed(tab) == ["Spoons → Cutlery", "Spoons → Silverware"]
+}
+
+test "an article's own link can still be locked and unlocked by hand" {
+  tab = open_tab("/")
+  for label in [checkbox, "Mark as wrong"] { tab.click(label) }
+  tab.click(css(".step [aria-label='Lock Teaspoon → Spoons']"))
+  expect tab_counts(tab)[1] == "Locked (1)" and proposed(tab) == spared_cut
+  tab.click(css(".step [aria-label='Unlock Teaspoon → Spoons']"))
+  expect tab_counts(tab)[1] == "Locked (0)" and proposed(tab) == spared_cut
+}
+
+test "two tabs share the setting, and keep each other's work" {
+  (first, second) = (open_tab("/"), open_tab(volcanoes))
+  first.click("Mark as wrong")
+  second.click(checkbox)
+  expect first.is_checked(checkbox) and proposed(first) == spared_cut
+  lock_proposed(first, "Spoons → Cutlery")
+  expect second.is_checked(checkbox) and tab_counts(second)[1] == "Locked (1)"
+}
+
+test "on a phone, the keyboard reaches the checkbox in a verdict and a plan, and keeps its place" {
+  set_time_limit(3m)
+  (address, tabs) = each(("/", 1), (volcanoes, 2))
+  tab = open_tab("/")
+  tab.resize(390, 800)
+  tab.click("Mark as wrong")
+  tab.visit(address)
+  tab.focus(css(".verdict"))
+  for _ in 0..tabs { tab.press("tab") }
+  tab.press("space")
+  expect tab.is_focused(checkbox) and proposed(tab) == spared_cut
+  expect 0.0 <= tab.bounding_box(css(".sparing")).y < 780.0
+  expect not tab.overflows_horizontally(css("html"))
+  tab.press("ctrl+z")
+  expect tab.is_focused(checkbox) and not tab.is_checked(checkbox) and proposed(tab) == first_cut
+}
