@@ -31,10 +31,11 @@ pub table state_icon(state: State) -> icons.Drawing {
   :cut    => icons.rotate_ccw
 }
 
-pub view LinkRow(id: Int) {
+pub view LinkRow(id: Int, is_unspared: Bool = false) {
   <li>
     <span class="link-name">{desk.link_name(id)}</span>
     if desk.ties[id] == :drift { <DriftBadge/> }
+    if is_unspared { <span class="badge unspared">"own link"</span> }
     <LinkButton id={id}/>
   </li>
 }

@@ -4,6 +4,7 @@ import ../desk
 import ../plan
 import ../preview
 import ../routes { articles_under }
+import ../sparing { is_own_link }
 import ../trail { Membership }
 import ./disclosure { Disclosure }
 import ./link_button { LinkRow }
@@ -33,8 +34,9 @@ pub view CutAndPreview(near: Str, bystander: Bystander) {
 
   <SparingBox/>
   <ul class="rows proposed" tabindex="-1">
-    for id in plan.cut row_height 30 { <LinkRow id={id}/> }
+    for id in plan.cut row_height 30 { <LinkRow id={id} is_unspared={is_unspared(id)}/> }
   </ul>
+  <Unspared category={aim.category}/>
   if plan.cut.any(id => desk.ties[id] != :drift) {
     <p class="hint">"If a link here must stay, lock it, and the cut goes elsewhere."</p>
   }
@@ -43,6 +45,21 @@ pub view CutAndPreview(near: Str, bystander: Bystander) {
   }
   <Leavers aim={aim} bystander={bystander}/>
   <LossesElsewhere category={aim.category}/>
+}
+
+fn is_unspared(id: Int) -> Bool { desk.is_sparing and is_own_link(desk.pasted, id) }
+
+// Says why the cut has an article's own link, though she asked to spare those.
+view Unspared(category: Int) {
+  count = plan.cut.count(id => is_unspared(id))
+
+  if count > 0 {
+    <p class="hint why-unspared">
+      "{count.with_noun("own link", "own links")} can’t be spared. "
+      if count == 1 { "It" } else { "Each" }
+      " files an article straight in {desk.name_of(category)}, or in a category that locks hold there."
+    </p>
+  }
 }
 
 pub view CutButton() {
@@ -139,7 +156,7 @@ pub view WhyNotFewer() {
       if routes.size == 1 {
         "This route needs a cut."
       } else if desk.is_sparing {
-        "These {routes.size.with_commas()} routes may share an article’s own link, which is spared. "
+        "These {routes.size.with_commas()} routes may share an article’s own link, if it’s spared. "
         "They share no other unlocked link, so each needs a cut of its own."
       } else {
         "These {routes.size.with_commas()} routes share no unlocked link, so each needs a cut of its own."

@@ -148,6 +148,46 @@ test "an article's own link can still be locked and unlocked by hand" {
   expect tab_counts(tab)[1] == "Locked (0)" and proposed(tab) == spared_cut
 }
 
+fn unspared(tab: BrowserTab) -> List<Text> {
+  tab.texts(css(".proposed li:has(.unspared) .link-name")).sorted()
+}
+
+test "an own link that no cut can do without is still offered, and the verdict says why" {
+  set_time_limit(3m)
+  tab = open_tab("/?path=Olympus Mons|Category:Volcanoes")
+  tab.click("Mark as wrong")
+  expect unspared(tab) == [] and tab.count(css(".why-unspared")) == 0
+  tab.click(checkbox)
+  expect proposed(tab) == ["Olympus Mons → Volcanoes"] and unspared(tab) == proposed(tab)
+  expect badges(tab) == ["1 to cut"]
+  expect tab.texts(css(".why-unspared")) == [
+    "1 own link can’t be spared. It files an article straight in Volcanoes, or in a category that locks hold there.",
+  ]
+  lock_proposed(tab, "Olympus Mons → Volcanoes")
+  expect tab.is_visible("No cut can end it") and badges(tab) == ["Held by locks"]
+  expect tab.is_checked(checkbox)
+}
+
+test "a plan covers the marks that can't be spared, and still spares the others" {
+  set_time_limit(3m)
+  tab = open_tab(volcanoes)
+  tab.click(checkbox)
+  flip_ticks(tab, ["Teaspoon"])
+  tab.click("Mark as wrong")
+  expect proposed(tab) == spared_cut and tab.count(css(".why-unspared")) == 0
+  flip_ticks(tab, ["Olympus Mons"])
+  tab.click("Mark as wrong")
+  expect proposed(tab) == (spared_cut + ["Olympus Mons → Volcanoes"]).sorted()
+
+  // This locks Spoons under Volcanoes.
+  tab.click("Keep Lovespoon")
+  expect proposed(tab) == (first_cut + ["Olympus Mons → Volcanoes"]).sorted()
+  expect unspared(tab) == ["Olympus Mons → Volcanoes", "Teaspoon → Spoons"]
+  expect tab.has_text(css(".why-unspared"), "2 own links can’t be spared. Each files")
+  tab.click("Cut 3 links")
+  expect badges(tab) == ["Ended", "Ended"]
+}
+
 test "two tabs share the setting, and keep each other's work" {
   (first, second) = (open_tab("/"), open_tab(volcanoes))
   first.click("Mark as wrong")
