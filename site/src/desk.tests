@@ -2,7 +2,7 @@ import json
 import test_tabs { BrowserTab, css, open_tab }
 import unicode
 import ./graph { Title }
-import ./helpers { use_links }
+import ./helpers { sparing_box, use_links }
 
 with test_tabs
 
@@ -190,6 +190,8 @@ test "each of the page's buttons takes back no decision but its own" {
   tab.visit("/?path=Pot|Category:Pots|Category:Top")
   presses: List<(Text, List<Text>)> = [
     ("Mark as wrong", []),
+    (sparing_box, []),
+    (sparing_box, []),
     ("Keep Urn", []),
     ("Lock Pot → Pots", []),
     ("Unlock Pot → Pots", ["lock Pot"]),
@@ -212,7 +214,7 @@ test "each of the page's buttons takes back no decision but its own" {
   ]
 
   for (label, taken_back) in presses {
-    in_bench = css(".bench [aria-label='{label}']")
+    in_bench = css(".bench [aria-label=\"{label}\"]")
     if label == "Top" {
       tab.click(css("h1 a", text: label))
     } else if tab.count(in_bench) > 0 {

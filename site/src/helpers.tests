@@ -66,6 +66,7 @@ pub fn losses_shown(tab: BrowserTab) -> List<Text> {
   List.filled_by(names.size, at => "{names[at]}: {counts[at]}")
 }
 
+pub const sparing_box = "Spare articles' own categories"
 pub const volcanoes = "/?path=Category:Volcanoes&going=down"
 
 // Ticks or unticks articles in a category's table, whichever of its pages they're on.

@@ -2,7 +2,7 @@
 // knows pages only by the names on screen.
 import random
 import test_tabs { BrowserTab, css, open_tab }
-import ./helpers { flip_ticks, losses_shown, use_links }
+import ./helpers { flip_ticks, losses_shown, sparing_box, use_links }
 
 with test_tabs
 
@@ -31,7 +31,7 @@ const paths: List<Text> = [
   "Tea|Category:Middle|Category:Top",
 ]
 
-data Model { page: Text, locked: List<Text> = [], cut: List<Text> = [] }
+data Model { page: Text, locked: List<Text> = [], cut: List<Text> = [], is_sparing: Bool = false }
 
 fn is_joined(by_links: [Text], page: Str, category: Str) -> Bool {
   var reached: List<Text> = [page]
@@ -52,10 +52,20 @@ fn without(all: [Text], some_of_them: [Text]) -> List<Text> {
 
 fn Model.standing(self) -> List<Text> { without(links, @cut) }
 
+// What no cut may have: the locks, and while she's sparing, each article's own links, as long as
+// the article could be taken out without them.
+fn Model.off_limits(self) -> List<Text> {
+  if not @is_sparing { return @locked }
+  @locked + articles.flat_map(article => links.filter(link => {
+    link.starts_with("{article} → ") and not is_joined(@locked + [link], article, "Top")
+  }))
+}
+
 fn Model.can_end(self, standing: [Text], budget: Int) -> Bool {
   if not is_joined(standing, @page, "Top") { return true }
   budget > 0
-    and without(standing, @locked).any(link => @can_end(without(standing, [link]), budget - 1))
+    and without(standing, @off_limits())
+      .any(link => @can_end(without(standing, [link]), budget - 1))
 }
 
 fn proposed(tab: BrowserTab) -> List<Text> { tab.texts(css(".proposed .link-name")) }
@@ -68,8 +78,11 @@ fn listed(tab: BrowserTab, sheet: Str, size: Int) -> List<Text> {
 fn check_proposal(tab: BrowserTab, model: Model) {
   (before, chosen) = (model.standing(), proposed(tab))
   after = without(before, chosen)
-  expect without(chosen, without(before, model.locked)) == []
+  expect without(chosen, without(before, model.off_limits())) == []
   expect not is_joined(after, model.page, "Top") and not model.can_end(before, chosen.size - 1)
+  tab.click(css(".worklist [role='tab']:first-child"))
+  badge = css(".worklist li:has([aria-label='Unmark {model.page} → Top']) .badge")
+  expect tab.texts(badge) == ["{chosen.size} to cut"]
 
   (inside, staying) = (
     articles.filter(it => is_joined(before, it, "Top")),
@@ -147,13 +160,21 @@ fn make_cut(tab: BrowserTab, edit model: Model, choice: Int) {
   model.cut.extend(chosen)
 }
 
+fn flip_sparing(tab: BrowserTab, edit model: Model) {
+  tab.click(sparing_box)
+  model.is_sparing = not model.is_sparing
+}
+
 test "after each step of a session, the page agrees with a plain list of links" {
   set_time_limit(3m)
-  var dice = random.new(each(0..4)), model = Model { page: "" }, lines = copy links
+  seed = each(0..7)
+  var dice = random.new(seed), model = Model { page: "" }, lines = copy links
   tab = open_tab("/")
   use_links(tab, lines.join("\n"))
   ask(tab, edit model, 0)
-  for _ in 0..20 {
+  for turn in 0..20 {
+    // The later sessions are sparing for two turns in three.
+    if seed >= 4 and turn % 3 != 1 { flip_sparing(tab, edit model) }
     match dice.below(8) {
       0 | 1 => ask(tab, edit model, dice.below(articles.size))
       2 => make_cut(tab, edit model, dice.below(12))
@@ -190,9 +211,9 @@ fn check_plan(tab: BrowserTab, model: Model, marked: [Text]) {
   if covered.is_empty() { return }
 
   expect tab.has_text(css(".plan h2"), "ends {covered.size.with_noun("mark", "marks")}")
-  expect without(chosen, without(before, model.locked)) == []
+  expect without(chosen, without(before, model.off_limits())) == []
   expect can_end_all(covered, after, model.locked, 0)
-  expect not can_end_all(covered, before, model.locked, chosen.size - 1)
+  expect not can_end_all(covered, before, model.off_limits(), chosen.size - 1)
   (inside, staying) = (members(before, "Top"), members(after, "Top"))
   expect tab.texts(css(".leaver a")) == without(inside, staying + marked)
   expect tab.is_visible(
@@ -214,13 +235,15 @@ fn check_plan(tab: BrowserTab, model: Model, marked: [Text]) {
 
 test "after each step of a session, a category's plan agrees with a plain list of links" {
   set_time_limit(3m)
-  var dice = random.new(each(0..3)), model = Model { page: "" }, marked: List<Text> = ["Low"]
+  seed = each(0..6)
+  var dice = random.new(seed), model = Model { page: "" }, marked: List<Text> = ["Low"]
   tab = open_tab("/")
   use_links(tab, links.join("\n"))
   tab.visit("/?path=Category:Low|Category:Middle|Category:Top")
   tab.click("Mark as wrong")
   tab.click(css(".worklist .plan-link"))
-  for _ in 0..16 {
+  for turn in 0..16 {
+    if seed >= 3 and turn % 3 != 1 { flip_sparing(tab, edit model) }
     (inside, chosen) = (members(model.standing(), "Top"), proposed(tab))
     step = dice.below(8)
     if step < 4 and not inside.is_empty() {

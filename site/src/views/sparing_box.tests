@@ -1,11 +1,9 @@
 import json
 import test_tabs { BrowserTab, css, open_tab }
 import ../desk
-import ../helpers { flip_ticks, losses_shown, tab_counts, use_links, volcanoes }
+import ../helpers { flip_ticks, losses_shown, sparing_box, tab_counts, use_links, volcanoes }
 
 with test_tabs
-
-const checkbox = "Spare articles' own categories"
 
 const first_cut: List<Text> = ["Category:Tea → Crops of volcanic soil", "Teaspoon → Spoons"]
 const spared_cut: List<Text> = ["Category:Tea → Crops of volcanic soil", "Spoons → Cutlery"]
@@ -42,8 +40,8 @@ test "sparing leaves the teaspoon in Spoons, is one step for Undo, and outlasts 
   set_time_limit(3m)
   tab = open_tab("/")
   tab.click("Mark as wrong")
-  expect not tab.is_checked(checkbox) and proposed(tab) == first_cut
-  tab.click(checkbox)
+  expect not tab.is_checked(sparing_box) and proposed(tab) == first_cut
+  tab.click(sparing_box)
   expect proposed(tab) == spared_cut and tab.is_visible("9 other articles would leave")
   expect tab.texts(css(".leaver a")) == [
     "Boston Tea Party", "Earl Grey", "Lovespoon", "Masala chai", "Samovar", "Soup spoon", "Tea",
@@ -54,23 +52,23 @@ test "sparing leaves the teaspoon in Spoons, is one step for Undo, and outlasts 
   expect tab.count(css(".wire.is-locked")) == 0
 
   tab.click("Undo")
-  expect not tab.is_checked(checkbox) and proposed(tab) == first_cut
+  expect not tab.is_checked(sparing_box) and proposed(tab) == first_cut
   expect tab_counts(tab)[0] == "Wrong (1)"
   tab.click("Redo")
   tab.reload()
-  expect tab.is_checked(checkbox) and proposed(tab) == spared_cut
+  expect tab.is_checked(sparing_box) and proposed(tab) == spared_cut
 }
 
 test "locks and Keep move a sparing cut, the badge counts it, and turning it off keeps the locks" {
   set_time_limit(3m)
   tab = open_tab("/")
-  for label in ["Mark as wrong", checkbox] { tab.click(label) }
+  for label in ["Mark as wrong", sparing_box] { tab.click(label) }
   lock_proposed(tab, "Spoons → Cutlery")
   tab.click("Keep Basalt")
   expect proposed(tab) == three_drifts and badges(tab) == ["3 to cut"]
   expect tab.is_visible("Volcanoes would go from 31 articles to 11.")
   expect tab_counts(tab)[1] == "Locked (3)"
-  tab.click(checkbox)
+  tab.click(sparing_box)
   expect proposed(tab) == first_cut and badges(tab) == ["2 to cut"]
   expect tab_counts(tab)[1] == "Locked (3)"
 }
@@ -81,12 +79,12 @@ test "a plan spares its articles' own categories too" {
   flip_ticks(tab, ["Butter knife", "Teapot"])
   tab.click("Mark as wrong")
   expect proposed(tab) == ["Butter knife → Cutlery", "Category:Tea → Crops of volcanic soil"]
-  tab.click(checkbox)
+  tab.click(sparing_box)
   expect proposed(tab) == three_drifts and tab.is_visible("18 unmarked articles would leave")
   expect losses_shown(tab).size == 8 and losses_shown(tab)[0] == "Volcanic rocks: 13 articles"
   tab.click("Cut 3 links")
   expect tab.texts(css(".row-link")).size == 11 and badges(tab) == ["Ended", "Ended"]
-  expect tab.is_checked(checkbox)
+  expect tab.is_checked(sparing_box)
   tab.visit("/?path=Category:Cutlery&going=down")
   expect tab.texts(css(".row-link")).has("Butter knife")
 }
@@ -97,7 +95,7 @@ test "sparing may take more links, whose routes share the article's own" {
   use_links(tab, silverware)
   tab.click("Mark as wrong")
   expect proposed(tab) == ["Teaspoon → Spoons"]
-  tab.click(checkbox)
+  tab.click(sparing_box)
   expect proposed(tab) == ["Spoons → Cutlery", "Spoons → Silverware"]
   expect tab.texts(css(".leaver a")) == ["Ladle"]
   expect tab.is_visible("Volcanoes would go from 3 articles to 1.")
@@ -116,7 +114,7 @@ test "a marked category has the same cut either way" {
   tab.visit(
     "/?path=Category:Cutlery|Category:Silverware|Category:Silver|Category:Volcanic ores|Category:Volcanic rocks|Category:Volcanoes"
   )
-  for label in ["Mark as wrong", checkbox] {
+  for label in ["Mark as wrong", sparing_box] {
     tab.click(label)
     expect proposed(tab) == ["Blades → Category:Obsidian", "Silver → Volcanic ores"]
     expect tab.is_visible("Volcanoes would go from 31 articles to 19.")
@@ -133,15 +131,16 @@ test "work that was saved before the checkbox opens with it off, and a new list 
     "\{\"text\":{json.encode("{desk.sample}")},\"wrong\":[{mark}],\"locked\":[],\"cut\":[]}",
   )
   tab.reload()
-  expect not tab.is_checked(checkbox) and proposed(tab) == first_cut
-  tab.click(checkbox)
+  expect not tab.is_checked(sparing_box) and proposed(tab) == first_cut
+  tab.click(sparing_box)
   use_links(tab, silverware)
-  expect tab.is_checked(checkbox) and proposed(tab) == ["Spoons → Cutlery", "Spoons → Silverware"]
+  expect tab.is_checked(sparing_box)
+    and proposed(tab) == ["Spoons → Cutlery", "Spoons → Silverware"]
 }
 
 test "an article's own link can still be locked and unlocked by hand" {
   tab = open_tab("/")
-  for label in [checkbox, "Mark as wrong"] { tab.click(label) }
+  for label in [sparing_box, "Mark as wrong"] { tab.click(label) }
   tab.click(css(".step [aria-label='Lock Teaspoon → Spoons']"))
   expect tab_counts(tab)[1] == "Locked (1)" and proposed(tab) == spared_cut
   tab.click(css(".step [aria-label='Unlock Teaspoon → Spoons']"))
@@ -157,7 +156,7 @@ test "an own link that no cut can do without is still offered, and the verdict s
   tab = open_tab("/?path=Olympus Mons|Category:Volcanoes")
   tab.click("Mark as wrong")
   expect unspared(tab) == [] and tab.count(css(".why-unspared")) == 0
-  tab.click(checkbox)
+  tab.click(sparing_box)
   expect proposed(tab) == ["Olympus Mons → Volcanoes"] and unspared(tab) == proposed(tab)
   expect badges(tab) == ["1 to cut"]
   expect tab.texts(css(".why-unspared")) == [
@@ -165,13 +164,13 @@ test "an own link that no cut can do without is still offered, and the verdict s
   ]
   lock_proposed(tab, "Olympus Mons → Volcanoes")
   expect tab.is_visible("No cut can end it") and badges(tab) == ["Held by locks"]
-  expect tab.is_checked(checkbox)
+  expect tab.is_checked(sparing_box)
 }
 
 test "a plan covers the marks that can't be spared, and still spares the others" {
   set_time_limit(3m)
   tab = open_tab(volcanoes)
-  tab.click(checkbox)
+  tab.click(sparing_box)
   flip_ticks(tab, ["Teaspoon"])
   tab.click("Mark as wrong")
   expect proposed(tab) == spared_cut and tab.count(css(".why-unspared")) == 0
@@ -191,10 +190,10 @@ test "a plan covers the marks that can't be spared, and still spares the others"
 test "two tabs share the setting, and keep each other's work" {
   (first, second) = (open_tab("/"), open_tab(volcanoes))
   first.click("Mark as wrong")
-  second.click(checkbox)
-  expect first.is_checked(checkbox) and proposed(first) == spared_cut
+  second.click(sparing_box)
+  expect first.is_checked(sparing_box) and proposed(first) == spared_cut
   lock_proposed(first, "Spoons → Cutlery")
-  expect second.is_checked(checkbox) and tab_counts(second)[1] == "Locked (1)"
+  expect second.is_checked(sparing_box) and tab_counts(second)[1] == "Locked (1)"
 }
 
 test "on a phone, the keyboard reaches the checkbox in a verdict and a plan, and keeps its place" {
@@ -207,9 +206,11 @@ test "on a phone, the keyboard reaches the checkbox in a verdict and a plan, and
   tab.focus(css(".verdict"))
   for _ in 0..tabs { tab.press("tab") }
   tab.press("space")
-  expect tab.is_focused(checkbox) and proposed(tab) == spared_cut
+  expect tab.is_focused(sparing_box) and proposed(tab) == spared_cut
   expect 0.0 <= tab.bounding_box(css(".sparing")).y < 780.0
   expect not tab.overflows_horizontally(css("html"))
   tab.press("ctrl+z")
-  expect tab.is_focused(checkbox) and not tab.is_checked(checkbox) and proposed(tab) == first_cut
+  expect tab.is_focused(sparing_box)
+    and not tab.is_checked(sparing_box)
+    and proposed(tab) == first_cut
 }
