@@ -90,6 +90,18 @@ test "a plan can have 12,000 links" {
   expect tab.is_visible("1,000 held by locks")
 }
 
+test "sparing 1,000 articles' own categories can take 11,500 links" {
+  set_time_limit(3m)
+  own = List.filled_by(1000, at => "Article {at} > Hub {at % 100}")
+  ways = List.filled_by(11_500, at => "Hub {at % 100} > Way {at} > Everything")
+  tab = open_file((own + ways).join("\n"))
+  for label in ["Tick all", "Mark as wrong"] { tab.click(label) }
+  expect tab.is_visible("Cutting 1,000 links ends 1,000 marks")
+  tab.click(sparing_box)
+  tab.click("Cut 11,500 links")
+  expect tab.is_visible("1,000 ended")
+}
+
 test "random clicks and typing never break the page" {
   set_time_limit(3m)
   tab = open_tab("/")
