@@ -1,14 +1,14 @@
 // What Cut and Keep do. They're worked out by link number and saved by title, and the claims here
 // join the two.
-import ./cuts { is_cut, remedy }
+import ./cuts { is_cut }
 import ./graph { Graph, Using }
-import ./joint { plan_for }
 import ./losses { losses_elsewhere }
 import ./paste { read_links }
 import ./preview { leavers, other_leavers, other_losses }
 import ./routes {
   AnyRoute, is_route, is_under, route_has_only_allowed_links, route_shows_under, shortest_routes,
 }
+import ./sparing { plan_with, remedy_with }
 import ./workbook { Pair, Workbook, pair_of }
 
 part proofs/outcome
@@ -110,7 +110,8 @@ pub fn cut_does_as_previewed(
 
   pasted = read_links(book.text).graph
   before = book.apply_to(pasted)
-  :cuttable(proposal) = remedy(before, page, category, suspects) else return proof_only(true)
+  :cuttable(proposal) =
+    remedy_with(before, book.is_sparing, page, category, suspects) else return proof_only(true)
   links = proposal.cuts.get(choice) else return proof_only(true)
   others = other_leavers(before, links, [page], category)
   lost = other_losses(before, links, page, category)
@@ -150,7 +151,7 @@ pub fn plan_does_as_previewed(
 
   pasted = read_links(book.text).graph
   before = book.apply_to(pasted)
-  plan = plan_for(before, book.marked_under(before, category), category, suspects)
+  plan = plan_with(before, book.is_sparing, book.marked_under(before, category), category, suspects)
   links = plan.proposal.cuts.get(choice) else return proof_only(true)
   unmarked = other_leavers(before, links, plan.covered, category)
 

@@ -1,9 +1,12 @@
 // Finds cuts that spare articles' own categories. They're the usual cuts, of a graph in which the
 // links to be spared are locked. That graph never leaves this file, so no such lock is shown.
-import ./cuts { Proposal, Remedy, is_cut, most_choices, remedy }
-import ./graph { Graph, Link }
-import ./joint { Plan, comes_first, is_joint_cut, plan_for }
-import ./routes { descend, is_route, is_under }
+import ./cuts { Proposal, Remedy, is_cut, locked_routes_stand, most_choices, remedy }
+import ./flow { share_no_open_link }
+import ./graph { Graph, Link, Using }
+import ./joint { Plan, comes_first, is_any_under, is_joint_cut, plan_for }
+import ./routes { AnyRoute, descend, is_route, is_under, route_shows_under }
+
+part proofs/sparing
 
 // The link files an article in one of its own categories. Any other is between categories.
 pub fn is_own_link(graph: Graph, id: Int) -> Bool {
@@ -72,6 +75,8 @@ pub fn remedy_with(
   choices: Int = most_choices,
 ) -> Remedy {
   require 0 <= page < graph.pages.size and 0 <= category < graph.pages.size and choices > 0
+  claim never panics
+  claim terminates
   claim if not is_sparing {
     result == remedy(graph, page, category, suspects, choices: choices)
   }
@@ -93,7 +98,19 @@ pub fn remedy_with(
     return remedy(graph, page, category, suspects, choices: choices)
   }
 
-  remedy(with_spared_locked(graph, category), page, category, suspects, choices: choices)
+  spared = with_spared_locked(graph, category)
+  found = remedy(spared, page, category, suspects, choices: choices)
+  proof memberships_are_same(graph, category, spared, :standing, category)
+  proof memberships_are_same(graph, category, spared, :locked, category)
+  if found is :held(route) {
+    proof route_is_same(graph, category, spared, :locked, route, page, category)
+  }
+
+  if found is :cuttable(proposal) {
+    proof proposal_is_sparing(graph, category, spared, suspects, [page], proposal)
+  }
+
+  found
 }
 
 // A category's plan, with the checkbox on or off.
@@ -105,12 +122,27 @@ pub fn plan_with(
   suspects: Set<Int>,
 ) -> Plan {
   require 0 <= category < graph.pages.size
-  spec plain = plan_for(graph, marked, category, suspects)
   spec proposal = result.proposal
-  claim if not is_sparing { result == plain }
+  claim never panics
+  claim terminates
+  claim if not is_sparing { result == plan_for(graph, marked, category, suspects) }
 
   // Sparing never decides which marks are covered, held or ended.
-  claim (result.covered, result.held, result.ended) == (plain.covered, plain.held, plain.ended)
+  claim every page: Int {
+    (is_in, is_held) =
+      (is_under(graph, :standing, page, category), is_under(graph, :locked, page, category))
+    was_in = is_under(graph, :pasted, page, category)
+    result.covered.has(page) == (marked.has(page) and is_in and not is_held)
+      and result.held.has(page) == (marked.has(page) and is_held)
+      and result.ended.has(page) == (marked.has(page) and was_in and not is_in)
+  }
+
+  claim if marked.all_distinct(page => page) {
+    result.covered.all_distinct(page => page)
+      and result.held.all_distinct(page => page)
+      and result.ended.all_distinct(page => page)
+  }
+
   claim proposal.cuts.is_empty() == result.covered.is_empty() and proposal.cuts.size <= most_choices
   claim every cut in proposal.cuts { is_joint_cut(graph, cut, result.covered, category) }
   claim if is_sparing {
@@ -118,10 +150,50 @@ pub fn plan_with(
   }
 
   if not is_sparing { return plan_for(graph, marked, category, suspects) }
-  plan_for(with_spared_locked(graph, category), marked, category, suspects)
+  spared = with_spared_locked(graph, category)
+  plan = plan_for(spared, marked, category, suspects)
+  proof memberships_are_same(graph, category, spared, :pasted, category)
+  proof memberships_are_same(graph, category, spared, :standing, category)
+  proof memberships_are_same(graph, category, spared, :locked, category)
+  proof proposal_is_sparing(graph, category, spared, suspects, plan.covered, plan.proposal)
+  plan
+}
+
+// No fewer links between categories could do what an offered cut does. And
+// an article only loses one of its own categories if every cut, however large, would take that one.
+pub proof fn sparing_does_no_needless_harm(
+  graph: Graph,
+  suspects: Set<Int>,
+  pages: [Int],
+  category: Int,
+  proposal: Proposal,
+  cut: List<Int>,
+  other: List<Int>,
+) {
+  require is_sparing_proposal(graph, suspects, pages, category, proposal), proposal.cuts.has(cut)
+  require is_joint_cut(graph, other, pages, category)
+  require every link in graph.links { graph.pages[link.parent].is_category }  // As pasted links do.
+  claim if every id in other { not is_own_link(graph, id) } { cut.size <= other.size }
+  claim every id in cut {
+    if is_own_link(graph, id) { other.has(id) }
+  }
+
+  prove every id in cut {
+    if is_own_link(graph, id) { other.has(id) }
+  } by {
+    if pages.has(graph.links[id].child) {
+      unspared_link_is_needed(graph, other, pages, category, id)
+    } else {
+      rest = cut.filter(it => it != id)
+      bystanders_link_is_not_needed(graph, cut, rest, pages, category, id)
+    }
+  }
 }
 
 fn with_spared_locked(graph: Graph, category: Int) -> Graph {
+  require 0 <= category < graph.pages.size
+  claim locks_the_spared(graph, category, result)
+
   locked_in = descend(graph, :locked, category)
   links = List.filled_by(graph.links.size, id => {
     link = graph.links[id]
