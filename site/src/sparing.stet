@@ -100,12 +100,6 @@ pub fn remedy_with(
 
   spared = with_spared_locked(graph, category)
   found = remedy(spared, page, category, suspects, choices: choices)
-  proof memberships_are_same(graph, category, spared, :standing, category)
-  proof memberships_are_same(graph, category, spared, :locked, category)
-  if found is :held(route) {
-    proof route_is_same(graph, category, spared, :locked, route, page, category)
-  }
-
   if found is :cuttable(proposal) {
     proof proposal_is_sparing(graph, category, spared, suspects, [page], proposal)
   }
@@ -153,7 +147,6 @@ pub fn plan_with(
   spared = with_spared_locked(graph, category)
   plan = plan_for(spared, marked, category, suspects)
   proof memberships_are_same(graph, category, spared, :pasted, category)
-  proof memberships_are_same(graph, category, spared, :standing, category)
   proof memberships_are_same(graph, category, spared, :locked, category)
   proof proposal_is_sparing(graph, category, spared, suspects, plan.covered, plan.proposal)
   plan

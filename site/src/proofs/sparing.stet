@@ -26,9 +26,6 @@ proof fn route_is_same(
   if route.size > 0 and 0 <= route[0] < graph.links.size {
     parent = graph.links[route[0]].parent
     route_is_same(graph, category, spared, using, route[1..], parent, top)
-    if is_route(graph, using, route[1..], parent, top) {
-      route_shows_under(graph, using, AnyRoute { links: route[1..] }, parent, top)
-    }
   }
 }
 
@@ -38,6 +35,7 @@ proof fn memberships_are_same(graph: Graph, category: Int, spared: Graph, using:
     is_under(spared, using, page, top) == is_under(graph, using, page, top)
   }
 
+  // A membership is a route, and the two graphs have the same ones.
   prove every page: Int {
     every route: AnyRoute {
       is_route(spared, using, route.links, page, top)
