@@ -152,8 +152,8 @@ pub fn plan_with(
   plan
 }
 
-// No fewer links between categories could do what an offered cut does. And
-// an article only loses one of its own categories if every cut, however large, would take that one.
+// No fewer links between categories could do what an offered cut does. And an article only loses
+// one of its own categories if every cut, however large, would take that one.
 pub proof fn sparing_does_no_needless_harm(
   graph: Graph,
   suspects: Set<Int>,
