@@ -1,5 +1,5 @@
 import test_tabs { BrowserTab, css, open_tab }
-import ../helpers { spoons_list, use_links }
+import ../helpers { flip_ticks, spoons_list, tab_counts, use_links, volcanoes }
 
 with test_tabs
 
@@ -164,4 +164,60 @@ test "a cut stays when its membership is unmarked" {
     expect tab.is_visible("Teaspoon is no longer under Volcanoes.")
     tab.reload()
   }
+}
+
+const obsidian_as_category = "Macuahuitl > Obsidian > Weapons"
+
+fn open_obsidian_marked() -> BrowserTab {
+  tab = open_tab(volcanoes)
+  flip_ticks(tab, ["Obsidian"])
+  tab.click("Mark as wrong")
+  tab
+}
+
+fn use_sample(tab: BrowserTab) {
+  for label in ["Paste links", "Load the sample", "Use these links"] { tab.click(label) }
+}
+
+fn marks_listed(tab: BrowserTab) -> List<Text> { tab.texts(css(".worklist li > :first-child")) }
+
+test "an article's mark outlasts a list that has only its namesake" {
+  set_time_limit(3m)
+  tab = open_obsidian_marked()
+  use_links(tab, obsidian_as_category)
+  use_sample(tab)
+  expect marks_listed(tab) == ["Obsidian → Volcanoes"]
+  expect tab.texts(css(".proposed .link-name")) == ["Volcanic glass → Volcanic rocks"]
+  tab.type("Search", "Obsidian")
+  expect tab.texts(css(".row-link")).has("Obsidian")
+  tab.click("Cut 1 link")
+  expect not tab.texts(css(".row-link")).has("Obsidian")
+}
+
+test "the marks of an article and its namesake stay two" {
+  set_time_limit(3m)
+  both: List<Text> = ["Obsidian → Volcanoes", "Category:Obsidian → Volcanoes"]
+  tab = open_obsidian_marked()
+  tab.visit(
+    "/?path=Category:Obsidian|Category:Volcanic glass|Category:Volcanic rocks|Category:Volcanoes"
+  )
+  tab.click("Mark as wrong")
+  use_links(tab, obsidian_as_category)
+  expect tab_counts(tab)[0] == "Wrong (2)" and marks_listed(tab) == both
+  use_sample(tab)
+  expect tab_counts(tab)[0] == "Wrong (2)" and marks_listed(tab) == both
+  tab.reload()
+  expect tab_counts(tab)[0] == "Wrong (2)" and marks_listed(tab) == both
+}
+
+test "a mark waits for its article while other lines make the name a category" {
+  tab = open_tab("/")
+  use_links(tab, "Spoons > Cutlery")
+  tab.click("Mark as wrong")
+  use_links(tab, "Spoons > Cutlery\nTeaspoon > Spoons")
+  expect tab.texts(css(".worklist .badge")) == ["Not in these links"]
+  tab.visit("/?path=Category:Spoons|Category:Cutlery")
+  expect tab.is_visible("Mark as wrong")
+  use_links(tab, "Spoons > Cutlery")
+  expect tab.texts(css(".worklist .badge")) == ["1 to cut"]
 }
