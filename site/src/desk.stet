@@ -86,7 +86,7 @@ pub fn brief_remedy_for(membership: Membership) -> Remedy {
 type Decision = lock(Pair) | cut(Pair) | marks(List<Pair>)
 
 // Every change goes through here, to be saved and to be a step for Undo. It can't drop a decision,
-// other than what it says it's `taking_back`, though a new list may move one.
+// other than what it says it's `taking_back`, though a new list may move a lock or a cut.
 fn change(make_change: pure fn(edit Workbook), taking_back: Decision? = none) {
   before = @saved.change(book => {
     kept = copy book
@@ -113,10 +113,10 @@ fn keeps_decisions(before: Workbook, after: Workbook, taking_back: Decision?) {
   }
 
   proved require every membership in before.wrong {
-    after.wrong.has(membership)
-      or (taking_back is some(:marks(named)) and named.has(membership))
-      or (after.text != before.text and after.has_moved_mark(membership))
+    after.wrong.has(membership) or (taking_back is some(:marks(named)) and named.has(membership))
   }
+
+  proved require after.text == before.text or after.wrong == before.wrong
 }
 
 pub fn undo_change() {

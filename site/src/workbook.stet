@@ -32,16 +32,17 @@ pub type Workbook {
   claim every link in @cut { not @locked.has(link) }
 
   // Each decision stays until it's taken back, whatever methods are added later. `replace_text` may
-  // change the title that one is saved under, and has claims of its own.
+  // change the title that a lock or a cut is saved under, and has claims of its own.
   claim every method except [unlock, replace_text] {
     every link in old @locked { @locked.has(link) }
   }
   claim every method except [restore, replace_text] {
     every link in old @cut { @cut.has(link) }
   }
-  claim every method except [unmark, replace_text] {
+  claim every method except [unmark] {
     every membership in old @wrong { @wrong.has(membership) }
   }
+  claim every method except [mark_wrong, unmark] { @wrong == old @wrong }
   claim every method except [set_sparing] { @is_sparing == old @is_sparing }
 
 pub Workbook is Json
@@ -63,9 +64,8 @@ pub fn Workbook.replace_text(edit self, text: Str) {
     }
   }
 
-  // No other decision is lost either, except that a cut gives way to a lock.
+  // No cut is lost either, except that it gives way to a lock.
   claim every link in old @cut { @cut.has(link) or @has_replaced_cut(link) }
-  claim every membership in old @wrong { @wrong.has(membership) or @has_moved_mark(membership) }
 
   // Nor is one made up, though it may stand in for the namesake's.
   claim every link in @locked {
@@ -77,10 +77,6 @@ pub fn Workbook.replace_text(edit self, text: Str) {
   claim every link in @cut {
     (old @cut).has(link)
       or ((old @cut).has(link.for_namesake()) and not @lists(link.for_namesake()))
-  }
-
-  claim every membership in @wrong {
-    (old @wrong).has(membership) or (old @wrong).has(membership.for_namesake())
   }
 
   if text == @text { return }
@@ -121,11 +117,6 @@ pub spec fn Workbook.passes_lock(self, link: Pair, next: Workbook) -> Bool {
 pub spec fn Workbook.has_replaced_cut(self, link: Pair) -> Bool {
   other = link.for_namesake()
   @locked.has(link) or (not @lists(link) and (@cut.has(other) or @locked.has(other)))
-}
-
-// The page has left the list, and its namesake is marked in its place.
-pub spec fn Workbook.has_moved_mark(self, membership: Pair) -> Bool {
-  not read_links(@text).graph.pages.has(membership.page) and @wrong.has(membership.for_namesake())
 }
 
 spec fn Workbook.lists(self, link: Pair) -> Bool { has_link(read_links(@text).graph, link) }
