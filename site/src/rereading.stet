@@ -1,14 +1,13 @@
 // A name with no prefix is an article until something is filed under it. So when other lines come
-// or go, the same line may name the other page, and what she decided about it has to follow. A lock
-// also follows a line that she has rewritten to name the other page.
-import ./graph { Graph, Title }
+// or go, the same line may name the other page, and its lock or its cut has to follow. A lock also
+// follows a line that she has rewritten to name the other page.
+import ./graph { Graph }
 import ./paste { Reading }
 import ./workbook { Pair, pair_of }
 
 // `swapped` are the links that the new list drops, while it newly has the same link from the page's
-// namesake. `links` and `pages` are just those that it reads as their namesakes' from the same
-// name.
-pub data Moves { swapped: Set<Pair>, links: Set<Pair>, pages: Set<Title> }
+// namesake. `links` are just those that it reads as their namesakes' from the same name.
+pub data Moves { swapped: Set<Pair>, links: Set<Pair> }
 
 pub spec fn has_link(graph: Graph, link: Pair) -> Bool {
   any id in 0..graph.links.size { pair_of(graph, id) == link }
@@ -27,10 +26,8 @@ pub fn reread(before: Reading, after: Reading) -> Moves {
   }
 
   claim every link in result.links { is_swapped(before.graph, after.graph, link) }
-  claim every page in result.pages { not after.graph.pages.has(page) }
 
   (old_links, new_links) = (links_of(before.graph), links_of(after.graph))
-  new_pages = Set.of(after.graph.pages)
   turned = Set.of(before.graph.pages)
     .filter(page => before.is_meant_by_name(page) and not after.is_meant_by_name(page))
 
@@ -40,11 +37,7 @@ pub fn reread(before: Reading, after: Reading) -> Moves {
       and not old_links.has(link.for_namesake())
   )
 
-  Moves {
-    swapped,
-    links: swapped.filter(link => turned.has(link.page)),
-    pages: turned.filter(page => not new_pages.has(page) and new_pages.has(page.namesake())),
-  }
+  Moves { swapped, links: swapped.filter(link => turned.has(link.page)) }
 }
 
 // A lock stays if the namesake's link is `locked` already, or one of the two would be lost.
@@ -58,10 +51,6 @@ pub fn Moves.lock(self, link: Pair, locked: Set<Pair>) -> Pair {
 
 pub fn Moves.cut(self, link: Pair) -> Pair {
   if @links.has(link) { link.for_namesake() } else { link }
-}
-
-pub fn Moves.membership(self, membership: Pair) -> Pair {
-  if @pages.has(membership.page) { membership.for_namesake() } else { membership }
 }
 
 fn links_of(graph: Graph) -> Set<Pair> {

@@ -49,8 +49,8 @@ pub Workbook is Json
 
 pub fn Workbook.new(text: Str) -> Workbook { Workbook { text } }
 
-// Where the new list reads a line as the namesake's link, her decisions go with the line. If she
-// has rewritten the line to say so, only a lock does.
+// Where the new list reads a line as the namesake's link, a lock or a cut goes with the line. If
+// she has rewritten the line to say so, only a lock does. A mark has no line, and never moves.
 pub fn Workbook.replace_text(edit self, text: Str) {
   claim @text == text
   claim if text == old @text { identical(self, old self) }
@@ -81,30 +81,26 @@ pub fn Workbook.replace_text(edit self, text: Str) {
 
   if text == @text { return }
   moves = reread(read_links(@text), read_links(text))
-  moved = @retitled(
-    link => moves.lock(link, @locked),
-    link => moves.cut(link),
-    pair => moves.membership(pair),
-  )
+  moved = @relinked(link => moves.lock(link, @locked), link => moves.cut(link))
   self = Workbook { ..moved, text }
 }
 
 // Reads a saved workbook, and spells its titles as they're spelled today.
 pub fn load(saved: Str) -> Workbook? {
   book = try json.try_decode<Workbook>(saved)
-  book.retitled(Pair.respelled, Pair.respelled, Pair.respelled)
+  wrong = Set.of(book.wrong.map(Pair.respelled)).keys()
+  Workbook { ..book.relinked(Pair.respelled, Pair.respelled), wrong }
 }
 
 // If a lock and a cut land on one link, the lock wins.
-fn Workbook.retitled(
+fn Workbook.relinked(
   self,
   lock_for: pure fn(Pair) -> Pair,
   cut_for: pure fn(Pair) -> Pair,
-  membership_for: pure fn(Pair) -> Pair,
 ) -> Workbook {
   locked = Set.of(@locked.map(lock_for))
   cut = Set.of(@cut.map(cut_for).filter(link => not locked.has(link)))
-  Workbook { ..self, wrong: Set.of(@wrong.map(membership_for)).keys(), locked, cut }
+  Workbook { ..self, locked, cut }
 }
 
 // The next list drops the link, and newly has its namesake's, which has no lock of its own.

@@ -102,7 +102,7 @@ test "names with awkward characters survive the address" {
   expect tab.texts(css("h1")) == ["Why is C++ & C# filed under Ελλάδα/日本=x?"]
 }
 
-test "her decisions stay when a new line shows that a page is a category" {
+test "her locks and cuts follow when a new line shows that a page is a category" {
   tab = open_tab("/")
   use_links(tab, "Spoons > Cutlery > Volcanoes\nSpoons > Volcanoes")
   tab.visit("/?path=Spoons|Category:Cutlery|Category:Volcanoes")
@@ -111,9 +111,9 @@ test "her decisions stay when a new line shows that a page is a category" {
   tab.click("Cut 2 links")
   use_links(tab, "Spoons > Cutlery > Volcanoes\nSpoons > Volcanoes\nTeaspoon > Spoons")
   expect tab.texts(css(".worklist [role='tab']")) == ["Wrong (1)", "Locked (1)", "Cut (2)"]
-  expect tab.texts(css(".worklist .badge")) == ["Ended"]
+  expect tab.texts(css(".worklist .badge")) == ["Not in these links"]
   tab.click("Locked (1)")
-  expect tab.texts(css(".worklist .link-name")) == ["Spoons → Cutlery"]
+  expect tab.texts(css(".worklist .link-name")) == ["Category:Spoons → Cutlery"]
 }
 
 test "a file's lines are numbered alike in the field and in its problems" {
