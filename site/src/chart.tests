@@ -1,5 +1,5 @@
 import ./between { between }
-import ./helpers { SmallLink, link, small_graph }
+import ./helpers { SmallLink, distance_to_path, link, small_graph }
 import ./wires { are_apart }
 
 const ends = Membership { page: 0, category: 6 }
@@ -42,5 +42,22 @@ test "cards stay apart and in view, and each wire joins its own two" (extra: Lis
   for wire in chart.wires {
     expect wire.points.first() == chart.place_of(links[wire.link].child)
     expect wire.points.last() == chart.place_of(links[wire.link].parent)
+  }
+}
+
+// With its scissors, a knob is 28 wide and 28 tall. A card is as tall.
+test "each knob is on its own wire, and clear of all the rest" (extra: List<SmallLink>) {
+  links = [link(0, 3), link(3, 6)] + extra.filter(it => it.child != it.parent)
+  chart = chart_of(Set.of(links.map(it => link(it.child, it.parent))).keys())
+  for at, wire in chart.wires {
+    (x, y) = (wire.knob.x, wire.knob.y)
+    expect distance_to_path(wire.path(), x, y) < 0.5
+    for other in chart.wires[..at] {
+      expect (other.knob.x - x).abs() > 28.0 or (other.knob.y - y).abs() > 28.0
+    }
+
+    for card in chart.cards {
+      expect (card.at.x - x).abs() > card.width / 2.0 + 14.0 or (card.at.y - y).abs() > 28.0
+    }
   }
 }

@@ -80,3 +80,25 @@ pub fn flip_ticks(tab: BrowserTab, names: [Text]) {
 }
 
 pub fn tab_counts(tab: BrowserTab) -> List<Text> { tab.texts(css(".worklist [role='tab']")) }
+
+// How far a point is from an SVG path that has one move and then curves, as a browser draws it.
+pub fn distance_to_path(path: Str, x: F64, y: F64) -> F64 {
+  words = path.replace("M", "").replace("C", "")
+  numbers = words.words().list().map(it => it.to_float() else panic("a path has numbers"))
+  var nearest = F64.infinity()
+  for start in 0..numbers.size - 2 by 6 {
+    for step in 0..=2000 {
+      t = F64(step) / 2000.0
+      (across, down) = (bezier(numbers[start..], t), bezier(numbers[start + 1..], t))
+      nearest = min(nearest, (across - x).hypot(down - y))
+    }
+  }
+
+  nearest
+}
+
+// The curve's four coordinates are every other one of these numbers.
+fn bezier(numbers: [F64], t: F64) -> F64 {
+  s = 1.0 - t
+  s * s * (s * numbers[0] + 3.0 * t * numbers[2]) + t * t * (3.0 * s * numbers[4] + t * numbers[6])
+}

@@ -1,5 +1,6 @@
-import test_tabs { BrowserTab, css, open_tab }
-import ../helpers { tab_counts, use_links }
+import random
+import test_tabs { BrowserTab, css, open_tab, wait }
+import ../helpers { distance_to_path, tab_counts, use_links }
 
 with test_tabs
 
@@ -13,6 +14,12 @@ const crossing_links = """
   """
 
 const window_widths: List<Int> = [390, 1280, 1920]
+
+// A second click straight after the first would zoom the map.
+fn click_once(tab: BrowserTab, target: Str) {
+  tab.click(target)
+  wait(1s)
+}
 
 // The zoom buttons and the scissors count too.
 fn expect_nothing_overlaps(tab: BrowserTab) {
@@ -33,10 +40,85 @@ test "where two links cross, a click on one's button locks just that link" {
     tab.resize(width, 900)
     expect tab.count(css(".knob button")) == 11
     expect_nothing_overlaps(tab)
-    tab.click(css(".knob [aria-label='Lock Spoons → Minerals']"))
+    click_once(tab, css(".knob [aria-label='Lock Spoons → Minerals']"))
     expect tab.attribute(css(".wire.is-locked"), "data-link") == "Spoons → Minerals"
     expect tab_counts(tab)[1] == "Locked (1)"
-    tab.click(css(".knob [aria-label='Unlock Spoons → Minerals']"))
+    click_once(tab, css(".knob [aria-label='Unlock Spoons → Minerals']"))
     expect tab_counts(tab)[1] == "Locked (0)"
+  }
+}
+
+// Rows of categories lie between Cup and Top. `percent` of the links that could join one row to the
+// next are there, and a few of those that would skip a row or close a loop.
+table Shape | rows: Int | columns: Int | percent: Int | subject: Str {
+  sparse    | 3         | 3            | 40           | "Cups"
+  dense     | 2         | 4            | 100          | "C"
+  crowded   | 2         | 12           | 100          | "C"
+  wide      | 1         | 90           | 0            | "Cups and saucers of some country"
+}
+
+fn links_of(shape: Shape) -> List<Text> {
+  var dice = random.new(1), links = List<Text>()
+  for low in 0..shape.rows * shape.columns {
+    row = low / shape.columns
+    if row == 0 { links.push("Cup → {shape.subject} {low}") }
+    if row == shape.rows - 1 { links.push("{shape.subject} {low} → Top") }
+    for high in 0..shape.rows * shape.columns {
+      percent = if high / shape.columns == row + 1 { shape.percent } else { shape.percent / 20 }
+      if high != low and dice.below(100) < percent {
+        links.push("{shape.subject} {low} → {shape.subject} {high}")
+      }
+    }
+  }
+
+  links
+}
+
+// The mark puts scissors on the map, and makes it draw every route that needs a cut.
+fn open_map(shape: Shape) -> BrowserTab {
+  tab = open_tab("/")
+  tab.click("Paste links")
+  tab.paste("Links", links_of(shape).join("\n"))
+  tab.click("Use these links")
+  tab.click(css(".bench .primary"))
+  expect tab.texts(css("h1")) == ["Why is Cup filed under Top?"] and tab.count(css(".snip")) > 0
+  tab
+}
+
+test "on any map and in any window, no button is covered, and none is left out unsaid" {
+  set_time_limit(3m)
+  tab = open_map(each(Shape.all))
+  for width in [320] + window_widths {
+    tab.resize(width, 900)
+    expect_nothing_overlaps(tab)
+    missing = tab.count(css(".wire")) - tab.count(css(".knob button"))
+    expect tab.texts(css(".crowded"))
+      == if missing == 0 {
+        []
+      } else {
+        ["Too crowded for {missing} of the buttons. The steps and the tree have them."]
+      }
+  }
+}
+
+test "each button of a map is on its link's line, and a click on it changes only that link" {
+  set_time_limit(3m)
+  shape = each(Shape.sparse, Shape.dense)
+  tab = open_map(shape)
+  tab.click("Unmark Cup → Top")
+  view_box = tab.attribute(css(".drawing > svg"), "viewBox") else panic("the map has one")
+  width = view_box.words().list()[2].to_float() else panic("it has four numbers")
+  for link in links_of(shape) {
+    wire = css(".wire[data-link='{link}']")
+    if tab.count(wire) == 0 { continue }
+    button = css(".knob [aria-label$='ock {link}']")
+    (box, drawing) = (tab.bounding_box(button), tab.bounding_box(css(".drawing > svg")))
+    x = (box.x + box.width / 2.0 - drawing.x) * width / drawing.width
+    y = (box.y + box.height / 2.0 - drawing.y) * width / drawing.width
+    expect distance_to_path(tab.attribute(wire, "d") else panic("a wire has one"), x, y) < 1.0
+    click_once(tab, button)
+    expect tab.attribute(css(".wire.is-locked"), "data-link") == link
+    click_once(tab, button)
+    expect tab.count(css(".wire.is-locked")) == 0
   }
 }
