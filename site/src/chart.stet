@@ -1,17 +1,19 @@
 // Lays routes out in rows, with the page at the bottom and the category at the top.
 import ./between { Between }
 import ./graph { Graph }
+import ./knobs { Knob, place_knobs }
 import ./trail { Membership }
 import ./wires { Point, Wire, lay_wire }
 
 const row_height = 72.0
+const tallest_row = 144.0
 const gap = 34.0
 const margin = 28.0
 const widest_card = 220.0
 
 // A card's position is that of its middle.
 pub data Card { key page: Int, at: Point, width: F64 }
-pub data Chart { cards: List<Card>, wires: List<Wire>, width: F64, height: F64 }
+pub data Chart { cards: List<Card>, wires: List<Wire>, knobs: List<Knob>, width: F64, height: F64 }
 
 // A place in a row, for a card or for a link that passes by. Row 0 is at the bottom.
 data Slot { row: Int, width: F64, x: F64 = 0.0, neighbors: List<Int> = [] }
@@ -32,19 +34,20 @@ pub fn lay_out(graph: Graph, ends: Membership, shown: Between) -> Chart {
   top = rows[ends.category]
   untangle(edit slots, top)
   width = move_into_view(edit slots)
-  points = slots.map(slot => Point { x: slot.x, y: margin + F64(top - slot.row) * row_height })
 
-  var wires = List<Wire>()
-  for id, passed in threads {
-    wires.push(lay_wire(id, passed.map(slot => points[slot]), wires))
+  // The rows move apart if that's what it takes to give every wire a knob that's plainly its own.
+  var rise = row_height
+  loop {
+    points = slots.map(slot => Point { x: slot.x, y: margin + F64(top - slot.row) * rise })
+    wires = threads.map((id, passed) => lay_wire(id, passed.map(slot => points[slot])))
+    cards = slot_of.map((page, slot) => Card { page, at: points[slot], width: slots[slot].width })
+    knobs = place_knobs(wires, cards)
+    if knobs.count(knob => knob.is_alone) == wires.size or rise >= tallest_row {
+      return Chart { cards, wires, knobs, width, height: 2.0 * margin + F64(top) * rise }
+    }
+
+    rise += row_height / 2.0
   }
-
-  var cards = List<Card>()
-  for page, slot in slot_of {
-    cards.push(Card { page, at: points[slot], width: slots[slot].width })
-  }
-
-  Chart { cards, wires, width, height: 2.0 * margin + F64(top) * row_height }
 }
 
 // Moves everything to begin at the left margin, and returns the width that it needs.

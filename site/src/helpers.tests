@@ -81,6 +81,15 @@ pub fn flip_ticks(tab: BrowserTab, names: [Text]) {
 
 pub fn tab_counts(tab: BrowserTab) -> List<Text> { tab.texts(css(".worklist [role='tab']")) }
 
+pub const crossing_links = """
+  Teaspoon > Spoons > Metals > Volcanoes
+  Teaspoon > Cutlery > Metals
+  Teaspoon > Silverware > Metals
+  Spoons > Minerals > Volcanoes
+  Cutlery > Minerals
+  Silverware > Minerals
+  """
+
 // How far a point is from an SVG path that has one move and then curves, as a browser draws it.
 pub fn distance_to_path(path: Str, x: F64, y: F64) -> F64 {
   words = path.replace("M", "").replace("C", "")

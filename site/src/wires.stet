@@ -1,27 +1,22 @@
 // The curves that stand for links in a chart.
 
-const knob_radius = 10.0
+const swing = 30.0
 
 pub data Point { x: F64, y: F64 }
 
-// A wire runs from the child to the parent, and its knob is where it's clicked. It only runs
-// downward if it closes a loop.
-pub data Wire { key link: Int, points: List<Point>, knob: Point, is_downward: Bool }
+// A wire runs from the child to the parent, by points that are equally far apart in height. It only
+// runs downward if it closes a loop.
+pub data Wire { key link: Int, points: List<Point>, is_downward: Bool }
 
-// Runs a wire through `points`, with its knob clear of the earlier wires' if it can be.
-pub fn lay_wire(link: Int, take points: List<Point>, earlier: [Wire]) -> Wire {
+pub fn lay_wire(link: Int, take points: List<Point>) -> Wire {
   is_downward = points[0].y < points[1].y
   if is_downward and points.size == 2 {
     // It swings aside, or it would hide the link that comes up between the same two cards.
-    middle = along(points[0], points[1], 0.5)
-    points.insert(1, Point { ..middle, x: middle.x + 3.0 * knob_radius })
+    (from, to) = (points[0], points[1])
+    points.insert(1, Point { x: (from.x + to.x) / 2.0 + swing, y: (from.y + to.y) / 2.0 })
   }
 
-  (from, to) = (points[points.size / 2 - 1], points[points.size / 2])
-  center = if points.size % 2 == 0 { 0.5 } else { 1.0 }
-  spots = [center, 0.35, 0.65, 0.42, 0.58, 0.28, 0.72].map(share => along(from, to, share))
-  knob = spots.first_where(spot => earlier.all(wire => are_apart(wire.knob, spot))) else spots[0]
-  Wire { link, points, knob, is_downward }
+  Wire { link, points, is_downward }
 }
 
 // The wire as an SVG path, which is upright at each of its points.
@@ -36,13 +31,15 @@ pub fn Wire.path(self) -> Text {
   path
 }
 
-// A point on the curve that `path` draws between two points, where `share` goes from 0 to 1.
-fn along(from: Point, to: Point, share: F64) -> Point {
-  across = share * share * (3.0 - 2.0 * share)
-  onward = 1.5 * share * (1.0 - share) + share * share * share
-  Point { x: from.x + (to.x - from.x) * across, y: from.y + (to.y - from.y) * onward }
-}
+pub fn Wire.middle_y(self) -> F64 { (@points[0].y + @points[@points.size - 1].y) / 2.0 }
 
-pub fn are_apart(first: Point, second: Point) -> Bool {
-  max((first.x - second.x).abs(), (first.y - second.y).abs()) > 2.0 * knob_radius
+// Where `path` passes the height `y`, if that's between the wire's ends.
+pub fn Wire.x_at(self, y: F64) -> F64? {
+  curves = (y - @points[0].y) / (@points[1].y - @points[0].y)
+  if not (0.0 < curves < F64(@points.size - 1)) { return none }
+  at = try curves.floor().to_int()
+
+  // At `t`, a curve has gone 1.5t(1 - t) + t³ of its height. This solves that for `t`.
+  t = 0.5 + ((4.0 * (curves - F64(at)) - 2.0).asinh() / 3.0).sinh()
+  @points[at].x + (@points[at + 1].x - @points[at].x) * t * t * (3.0 - 2.0 * t)
 }

@@ -1,5 +1,9 @@
 .route-map { margin: 0; --wire: color-mix(in srgb, var(--muted-foreground) 60%, var(--paper)); }
 .route-map :global(.zoomable-frame) { background: none; }
+
+/* In their usual corner, the zoom buttons would cover the links' own. */
+.route-map :global(.zoomable-buttons) { position: static; justify-content: end; margin-bottom: 0.25rem; }
+
 .drawing {
   position: relative;
   container-type: inline-size;
@@ -18,6 +22,17 @@
 .wire.is-cut { --wire: var(--cut); stroke-width: 1.5; stroke-dasharray: 3 4; }
 .wire.is-locked { --wire: var(--lock); }
 
+/* A border is at least a pixel wide, and would make these overlap on a map that's drawn small. So
+   their edges take no room. */
+.knob :global(button)::before, .page-card::before {
+  content: "";
+  position: absolute;
+  inset: 0;
+  border: 1px var(--edge-style, solid) var(--edge, var(--wire));
+  border-radius: inherit;
+  pointer-events: none;
+}
+
 .knob, .page-card {
   position: absolute;
   left: calc(var(--x) * var(--unit));
@@ -33,14 +48,14 @@
   min-width: 0;
   min-height: 0;
   padding: 0;
-  border: 1px solid var(--wire);
+  border: 0;
   border-radius: 50%;
   background: var(--paper);
 }
 .knob :global(svg) { width: calc(11 * var(--unit)); height: calc(11 * var(--unit)); }
 .knob :global(button:hover) { scale: 1.25; }
-.knob :global(button.is-locked) { border-color: var(--lock); background: var(--lock); color: var(--card); }
-.knob :global(button.is-cut) { border-color: var(--cut); }
+.knob :global(button.is-locked) { --edge: var(--lock); background: var(--lock); color: var(--card); }
+.knob :global(button.is-cut) { --edge: var(--cut); }
 
 /* The scissors cover the lock button until someone reaches for it. */
 .snip {
@@ -63,22 +78,21 @@
   width: calc(var(--card-width) * var(--unit));
   padding-inline: calc(4 * var(--unit));
   overflow: hidden;
-  border: 1px solid var(--wire);
   border-radius: calc(5 * var(--unit));
   background: var(--card);
   color: var(--foreground);
   font-size: calc(13.5 * var(--unit));
-  line-height: calc(26 * var(--unit));
+  line-height: calc(28 * var(--unit));
   text-align: center;
   text-decoration: none;
   text-overflow: ellipsis;
   white-space: nowrap;
   transition: background 0.2s, color 0.2s;
 }
-.page-card:hover { border-color: var(--foreground); text-decoration: underline; }
+.page-card:hover { --edge: var(--foreground); text-decoration: underline; }
 .is-article { border-radius: 99px; }
-.is-lost { border-style: dashed; background: var(--paper); color: var(--muted-foreground); }
-.is-end { border: 1px solid var(--foreground); background: var(--foreground); color: var(--card); font-weight: 700; }
+.is-lost { --edge-style: dashed; background: var(--paper); color: var(--muted-foreground); }
+.is-end { --edge: var(--foreground); --edge-style: solid; background: var(--foreground); color: var(--card); font-weight: 700; }
 
 figcaption {
   display: flex;

@@ -1,7 +1,7 @@
 // A drawing of the routes from a page up to a category.
 import icons { Icon }
 import extra/zoomable { Zoomable }
-import ../between { between }
+import ../between { Between, between }
 import ../chart { Card, Chart, lay_out }
 import ../desk
 import ../place
@@ -21,22 +21,31 @@ pub view RouteMap(ends: Membership) {
     if @shown.links.size > most_links {
       <p class="empty">"These routes have too many links to draw."</p>
     } else {
-      <Zoomable label="Map of the routes">
-        <Drawing ends={ends} chart={lay_out(desk.pasted, ends, @shown)}/>
-      </Zoomable>
-      <figcaption>
-        <span class="key is-followed">"The route told below"</span>
-        <span class="key drifts">"The subject drifts"</span>
-        if not plan.cut.is_empty() { <span class="key is-proposed">"Proposed cut"</span> }
-        <span><Icon name={icons.lock_open}/>"Click to lock a link that must stay"</span>
-        if @shown.left_out > 0 {
-          <span>
-            "Not drawn: {@shown.left_out.with_noun("category", "categories")} on other routes"
-          </span>
-        }
-      </figcaption>
+      <MapAndKey ends={ends} shown={@shown}/>
     }
   </figure>
+}
+
+view MapAndKey(ends: Membership, shown: Between) {
+  live chart = lay_out(desk.pasted, ends, shown)
+
+  knobless = @chart.wires.size - @chart.knobs.size
+
+  <Zoomable label="Map of the routes"><Drawing ends={ends} chart={@chart}/></Zoomable>
+  <figcaption>
+    <span class="key is-followed">"The route told below"</span>
+    <span class="key drifts">"The subject drifts"</span>
+    if not plan.cut.is_empty() { <span class="key is-proposed">"Proposed cut"</span> }
+    <span><Icon name={icons.lock_open}/>"Click to lock a link that must stay"</span>
+    if knobless > 0 {
+      <span class="crowded">
+        "Too crowded: {knobless.with_noun("button", "buttons")} left out. Lock such a link in the tree."
+      </span>
+    }
+    if shown.left_out > 0 {
+      <span>"Not drawn: {shown.left_out.with_noun("category", "categories")} on other routes"</span>
+    }
+  </figcaption>
 }
 
 // The cards and knobs are HTML over the wires, so that they're real links and buttons. The style
@@ -55,10 +64,10 @@ view Drawing(ends: Membership, chart: Chart) {
         is_reached={@above.has(card.page)}
       />
     }
-    for wire in chart.wires {
-      <span class="knob" style.--x={wire.knob.x} style.--y={wire.knob.y}>
-        <LinkButton id={wire.link}/>
-        if plan.cut.has(wire.link) { <span class="snip"><Icon name={icons.scissors}/></span> }
+    for knob in chart.knobs {
+      <span class="knob" style.--x={knob.at.x} style.--y={knob.at.y}>
+        <LinkButton id={knob.link}/>
+        if plan.cut.has(knob.link) { <span class="snip"><Icon name={icons.scissors}/></span> }
       </span>
     }
   </div>

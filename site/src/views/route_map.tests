@@ -1,17 +1,8 @@
 import random
 import test_tabs { BrowserTab, css, open_tab, wait }
-import ../helpers { distance_to_path, tab_counts, use_links }
+import ../helpers { crossing_links, distance_to_path, tab_counts, use_links }
 
 with test_tabs
-
-const crossing_links = """
-  Teaspoon > Spoons > Metals > Volcanoes
-  Teaspoon > Cutlery > Metals
-  Teaspoon > Silverware > Metals
-  Spoons > Minerals > Volcanoes
-  Cutlery > Minerals
-  Silverware > Minerals
-  """
 
 const window_widths: List<Int> = [390, 1280, 1920]
 
@@ -96,7 +87,7 @@ test "on any map and in any window, no button is covered, and none is left out u
       == if missing == 0 {
         []
       } else {
-        ["Too crowded for {missing} of the buttons. The steps and the tree have them."]
+        ["Too crowded: {missing} buttons left out. Lock such a link in the tree."]
       }
   }
 }
