@@ -181,3 +181,33 @@ test "many lines in doubt are counted apart from the skipped ones, and the first
   expect tab.texts(css(".doubts li")).map(it => "{it.cut(':').0}")
     == List.filled_by(20, at => "Line {at + 3}")
 }
+
+test "a note, a bullet or a long dash doesn't split a chain" {
+  set_time_limit(3m)
+  lines = each(
+    "Teaspoon > Spoons # checked\nSpoons > Volcanoes",
+    "Teaspoon > Spoons\n* Spoons > Volcanoes",
+    "Teaspoon > Spoons\nSpoons —> Volcanoes",
+  )
+  tab = open_tab("/")
+  tab.click("Paste links")
+  tab.type("Links", "Teaspoon > Teaware > Volcanoes\n{lines}")
+  expect tab.texts(css(".tally")) == ["4 links, 1 article and 3 categories"]
+  expect tab.count(css(".problems, .doubts")) == 0
+  tab.click("Use these links")
+  expect tab.texts(css("h1")) == ["Why is Teaspoon filed under Volcanoes?"]
+  tab.click("Mark as wrong")
+  expect tab.texts(css(".proposed .link-name")) == ["Teaspoon → Teaware", "Teaspoon → Spoons"]
+}
+
+test "what only looks like a note, a bullet or an arrow stays in the name" {
+  names: List<Text> = ["C#", "Action Comics #1", "*NSYNC", "-1", "Bose–Einstein condensate"]
+  lines = names.map(name => "{name} > Things") + ["• Ladle [[Category:Things]] # see > Spoons"]
+  tab = open_tab("/")
+  tab.click("Paste links")
+  tab.type("Links", lines.join("\n"))
+  expect tab.texts(css(".tally")) == ["6 links, 6 articles and 1 category"]
+  tab.click("Use these links")
+  tab.visit("/?path=Category:Things&going=down")
+  expect tab.texts(css(".row-link")).sorted() == (names + ["Ladle"]).sorted()
+}
