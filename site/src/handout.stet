@@ -1,4 +1,5 @@
 // The texts that she takes back to the encyclopedia.
+import ./decoration { without_bullet, without_note }
 import ./graph { Graph, Title }
 
 // A wikitext list of the edits that make her cuts.
@@ -32,15 +33,19 @@ pub fn remaining_links(graph: Graph) -> Text {
   var text = ""
   for link in graph.links {
     if link.state == :cut { continue }
-    text.add("{at_line_start(graph.pages[link.child])} [[{graph.pages[link.parent].full()}]]\n")
+    line = "{at_line_start(graph.pages[link.child])} [[{graph.pages[link.parent].full()}]]"
+
+    // An underscore stands for a space in a title, but begins no note.
+    text.add(if without_note(line) == line { "{line}\n" } else { "{line.replace(" #", "_#")}\n" })
   }
 
   text
 }
 
-// A colon stops an article's name from being read as a comment, or losing its own colon.
+// A colon stops an article's name from being read as a comment, or losing its own colon or bullet.
 fn at_line_start(title: Title) -> Text {
-  may_mislead =
-    not title.is_category and (title.name.starts_with("#") or title.name.starts_with(":"))
+  spaced = "{title.name} "
+  may_mislead = not title.is_category
+    and (spaced.starts_with("#") or spaced.starts_with(":") or without_bullet(spaced) != spaced)
   if may_mislead { ":{title.name}" } else { title.full() }
 }

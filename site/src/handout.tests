@@ -7,6 +7,12 @@ test "the remaining links read back as the same graph" {
   expect read_links(remaining_links(graph)).graph == graph
 }
 
+test "a name is written another way only if it would be misread" {
+  graph = read_links("C# > No #1\n*NSYNC > - Tea\n:• Tea > Tea_#_1").graph
+  expect remaining_links(graph).lines()
+    == ["C# [[Category:No #1]]", "*NSYNC [[Category:- Tea]]", ":• Tea [[Category:Tea_# 1]]"]
+}
+
 fn with_states(graph: Graph, states: [State]) -> Graph {
   Graph(graph.pages, List.filled_by(graph.links.size, id => Link {
     ..graph.links[id],
@@ -32,6 +38,11 @@ table Awkward | written: Str {
   comment     | ":#1"
   spaced      | "_: category : tea"
   dash        | "Tea-"
+  long_dash   | "Tea —"
+  bullet      | ":* Tea"
+  only_bullet | ":-"
+  note        | "Tea_#_#_1"
+  last_note   | "Tea_#"
 }
 
 fn standing_titles(graph: Graph) -> List<(Title, Title)> {

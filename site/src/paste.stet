@@ -1,6 +1,7 @@
 // Reads pasted category links. A line is a chain such as `Teaspoon > Spoons > Cutlery`, whose names
 // may also be parted by arrows or tabs, or is wikitext such as `Teaspoon [[Category:Spoons]]`.
 import unicode
+import ./decoration { without_bullet, without_note }
 import ./graph { Graph, Link, Title }
 
 pub table Fault | advice: Str {
@@ -58,8 +59,8 @@ pub fn read_links(text: Str) -> Reading {
   var filings = List<Filing>(), problems = List<Problem>(), first_names = Map<Int, Name>()
   for index, whole_line in with_line_feeds(text).lines() {
     visible = without_marks(whole_line)
-    line = unicode.trim(visible)
-    if line.is_empty() or line.starts_with("#") { continue }
+    line = unicode.trim(without_bullet(without_note(visible)))
+    if line.is_empty() or unicode.trim(visible).starts_with("#") { continue }
     filed = read_line(line) catch fault {
       problems.push(Problem { line_number: index + 1, line: whole_line, fault })
       continue
@@ -115,7 +116,8 @@ fn settle(child: Name, line: [Filing]) -> Name {
   if is_article { Name { ..child, prefix: :article } } else { child }
 }
 
-const shaft = ascii_set("-=")
+// These make up an arrow's shaft, which may be of any length.
+fn is_shaft(char: Char) -> Bool { char is '-' | '=' | '—' | '–' }
 
 // Tabs only part names on a line that has no arrows, since they may be there to line those up.
 fn split_chain(line: Str) -> List<Text> {
@@ -123,7 +125,7 @@ fn split_chain(line: Str) -> List<Text> {
   if pieces.size == 1 { return line.split('\t').list().map(piece => "{piece}") }
 
   last = pieces.size - 1
-  pieces[..last].map(piece => "{piece.trim_end_chars(shaft)}") + [pieces[last]]
+  pieces[..last].map(piece => "{unicode.split_suffix_where(piece, is_shaft).0}") + [pieces[last]]
 }
 
 fn read_chain(line: Str) -> List<Filing> {
