@@ -10,7 +10,9 @@ pub fn without_note(line: Str) -> Str {
   if not line.has('#') { return line }
   var is_after_space = false
   for (at, char) in unicode.char_indices(line) {
-    if char == '#' and is_after_space and (at + 1 == line.size or begins_with_space(line[at + 1..])) {
+    if char == '#'
+        and is_after_space
+        and (at + 1 == line.size or begins_with_space(line[at + 1..])) {
       return line[..at]
     }
 
@@ -27,9 +29,12 @@ pub fn without_bullet(line: Str) -> Str {
   if is_bullet(word) and not rest.is_empty() { rest } else { line }
 }
 
-fn begins_with_space(text: Str) -> Bool { not unicode.split_prefix_where(text, is_space).0.is_empty() }
+fn begins_with_space(text: Str) -> Bool {
+  not unicode.split_prefix_where(text, is_space).0.is_empty()
+}
 
 // A tab counts, and so does a wide or narrow space, since nobody can see the difference.
 fn is_space(char: Char) -> Bool {
-  char is '\t' | ' ' | '\u{a0}' | '\u{1680}' | '\u{2000}'..='\u{200a}' | '\u{202f}' | '\u{205f}' | '\u{3000}'
+  char is '\t' | ' ' | '\u{a0}' | '\u{1680}' | '\u{2000}'..='\u{200a}' | '\u{202f}' | '\u{205f}'
+    | '\u{3000}'
 }

@@ -166,6 +166,28 @@ test "no space or mark that a saved title has in it loses a decision" {
   expect tab.texts(css(".worklist .badge")) == List.filled(29, "Ended")
 }
 
+test "work that was saved with a note or a bullet in its names opens with its decisions" {
+  older = """
+    \{"text":"* Teaspoon > Spoons # checked\\nSpoons —> Volcanoes\\n* Teaspoon > Volcanoes",
+    "wrong":[\{"page":\{"name":"* Teaspoon","is_category":false},
+    "category":\{"name":"Volcanoes","is_category":true}}],
+    "locked":[\{"page":\{"name":"Spoons —","is_category":false},
+    "category":\{"name":"Volcanoes","is_category":true}}],
+    "cut":[\{"page":\{"name":"* Teaspoon","is_category":false},
+    "category":\{"name":"Volcanoes","is_category":true}}]}
+    """
+  tab = open_tab("/")
+  tab.store(:local, "workbook", older)
+  tab.reload()
+  expect tab.texts(css(".worklist [role='tab']")) == ["Wrong (1)", "Locked (1)", "Cut (1)"]
+  tab.click("Teaspoon → Volcanoes")
+  expect tab.texts(css(".step.is-locked p")) == ["Spoons is in Volcanoes"]
+  expect tab.texts(css(".proposed .link-name")) == ["Teaspoon → Spoons"]
+  tab.click("Cut 1 link")
+  tab.reload()
+  expect tab.texts(css(".worklist [role='tab']")) == ["Wrong (1)", "Locked (1)", "Cut (2)"]
+}
+
 fn saved_book(tab: BrowserTab) -> Workbook {
   stored = tab.stored(:local, "workbook") else panic("she has made a change")
   workbook.load(stored) else panic("the page saved this")

@@ -3,6 +3,7 @@
 import unicode
 import ./decoration { without_bullet, without_note }
 import ./graph { Graph, Link, Title }
+import ./workbook { Pair }
 
 pub table Fault | advice: Str {
   no_link       | "Put > or a tab between a page and its category."
@@ -26,6 +27,9 @@ pub data Reading { graph: Graph, problems: List<Problem>, doubts: List<Doubt>, h
 pub fn Reading.is_meant_by_name(self, title: Title) -> Bool {
   title.is_category == @holders.has(title.name)
 }
+
+// Older work was read literally, with its notes, bullets and long dashes as parts of names.
+pub type Reader = current | literal
 
 // As on a wiki, "Category:Tea" is a category and ":Tea" is an article.
 type Prefix = bare | category | article
@@ -58,21 +62,40 @@ pub fn read_links(text: Str) -> Reading {
 
   var filings = List<Filing>(), problems = List<Problem>(), first_names = Map<Int, Name>()
   for index, whole_line in with_line_feeds(text).lines() {
-    visible = without_marks(whole_line)
-    line = unicode.trim(without_bullet(without_note(visible)))
-    if line.is_empty() or unicode.trim(visible).starts_with("#") { continue }
-    filed = read_line(line) catch fault {
+    filed = read_line(whole_line, :current) catch fault {
       problems.push(Problem { line_number: index + 1, line: whole_line, fault })
       continue
     }
 
+    if filed.is_empty() { continue }
     first_names[index + 1] = filed[0].child
     filings.append(filed)
   }
 
-  holders = Set.of(filings.filter(it => it.parent.prefix == :bare).map(it => it.parent.text))
+  holders = holders_in(filings)
   graph = graph_of(filings, holders)
   Reading { graph, problems, doubts: doubts_in(first_names, graph, holders), holders }
+}
+
+// The links of each line. One that can't be read has none.
+pub fn links_by_line(text: Str, reader: Reader) -> List<List<Pair>> {
+  lines = with_line_feeds(text).lines().map(line => read_line(line, reader) catch _ { [] })
+  holders = holders_in(lines.flat_map(filings => filings))
+  lines.map(filings => filings.map(filing => filing.titles(holders)))
+}
+
+fn holders_in(filings: [Filing]) -> Set<Text> {
+  Set.of(filings.filter(it => it.parent.prefix == :bare).map(it => it.parent.text))
+}
+
+// A bare name at the start of a line is a category if something is filed under that bare name, so a
+// list with no prefixes works too.
+fn Filing.titles(self, holders: Set<Text>) -> Pair {
+  is_category = @child.prefix == :category or (@child.prefix == :bare and holders.has(@child.text))
+  Pair {
+    page: Title { name: @child.text, is_category },
+    category: Title { name: @parent.text, is_category: true },
+  }
 }
 
 // `first_names` has the name that each line begins with, by the line's number. One line that can
@@ -92,12 +115,18 @@ fn doubts_in(first_names: Map<Int, Name>, graph: Graph, holders: Set<Text>) -> L
 // Some spreadsheets end a line with a carriage return alone.
 pub fn with_line_feeds(text: Str) -> Text { text.replace("\r\n", "\n").replace("\r", "\n") }
 
-fn read_line(line: Str) -> List<Filing> {
+// A blank line or a comment files nothing.
+fn read_line(whole_line: Str, reader: Reader) -> List<Filing> {
   claim if succeeds {
     every filing in result { is_sound(filing) }
   }
 
-  written = if line.contains("[[") { read_wikitext(line) } else { read_chain(line) }
+  visible = without_marks(whole_line)
+  line =
+    unicode.trim(if reader == :literal { visible } else { without_bullet(without_note(visible)) })
+  if line.is_empty() or unicode.trim(visible).starts_with("#") { return [] }
+
+  written = if line.contains("[[") { read_wikitext(line) } else { read_chain(line, reader) }
   filings = written.map(filing => Filing { ..filing, child: settle(filing.child, written) })
   for filing in filings {
     if filing.parent.prefix == :article { fail Fault.not_category }
@@ -117,19 +146,23 @@ fn settle(child: Name, line: [Filing]) -> Name {
 }
 
 // These make up an arrow's shaft, which may be of any length.
-fn is_shaft(char: Char) -> Bool { char is '-' | '=' | '—' | '–' }
+fn is_shaft(char: Char, reader: Reader) -> Bool {
+  char is '-' | '=' or (char is '—' | '–' and reader == :current)
+}
 
 // Tabs only part names on a line that has no arrows, since they may be there to line those up.
-fn split_chain(line: Str) -> List<Text> {
+fn split_chain(line: Str, reader: Reader) -> List<Text> {
   pieces = line.replace("→", " >").split('>').list().map(piece => "{piece}")
   if pieces.size == 1 { return line.split('\t').list().map(piece => "{piece}") }
 
   last = pieces.size - 1
-  pieces[..last].map(piece => "{unicode.split_suffix_where(piece, is_shaft).0}") + [pieces[last]]
+  pieces[..last].map(
+    piece => "{unicode.split_suffix_where(piece, char => is_shaft(char, reader)).0}"
+  ) + [pieces[last]]
 }
 
-fn read_chain(line: Str) -> List<Filing> {
-  names = split_chain(line).map(written => read_name(written))
+fn read_chain(line: Str, reader: Reader) -> List<Filing> {
+  names = split_chain(line, reader).map(written => read_name(written))
   if names.size < 2 { fail Fault.no_link }
 
   List.filled_by(names.size - 1, at => {
@@ -207,8 +240,6 @@ fn tidy(name: Str) -> Text {
   unicode.nfc(tidied)
 }
 
-// A bare name at the start of a line is a category if something is filed under that bare name, so a
-// list with no prefixes works too.
 fn graph_of(filings: [Filing], holders: Set<Text>) -> Graph {
   proved require every filing in filings { is_sound(filing) }
   claim result.has_no_repeats()
@@ -221,10 +252,9 @@ fn graph_of(filings: [Filing], holders: Set<Text>) -> Graph {
     invariant every link in links { is_sound_link(ids.keys(), link) }
     invariant every title, _ in ids { title.is_category or not title.name.starts_with("Category:") }
 
-    is_category = filing.child.prefix == :category
-      or (filing.child.prefix == :bare and holders.has(filing.child.text))
-    child = number(edit ids, Title { name: filing.child.text, is_category })
-    parent = number(edit ids, Title { name: filing.parent.text, is_category: true })
+    titles = filing.titles(holders)
+    child = number(edit ids, titles.page)
+    parent = number(edit ids, titles.category)
     links.add(Link { child, parent })
   }
 

@@ -3,6 +3,7 @@
 import json { Json }
 import ./graph { Graph, Link, State, Title }
 import ./paste { read_links, respell }
+import ./renaming { Renaming }
 import ./rereading { has_link, is_swapped, reread }
 
 // A page and a category that it's in, either by one link or by inheritance.
@@ -27,6 +28,7 @@ pub type Workbook {
   pub readonly locked: Set<Pair> = Set(),
   pub readonly cut: Set<Pair> = Set(),
   pub readonly is_sparing: Bool = false,  // Whether cuts spare articles' own categories.
+  was_read_literally: Bool = true,  // Only older work lacks this field. `load` renames its pages.
 }
   // No link is ever both locked and cut.
   claim every link in @cut { not @locked.has(link) }
@@ -47,7 +49,7 @@ pub type Workbook {
 
 pub Workbook is Json
 
-pub fn Workbook.new(text: Str) -> Workbook { Workbook { text } }
+pub fn Workbook.new(text: Str) -> Workbook { Workbook { text, was_read_literally: false } }
 
 // Where the new list reads a line as the namesake's link, a lock or a cut goes with the line. If
 // she has rewritten the line to say so, only a lock does. A mark has no line, and never moves.
@@ -87,9 +89,19 @@ pub fn Workbook.replace_text(edit self, text: Str) {
 
 // Reads a saved workbook, and spells its titles as they're spelled today.
 pub fn load(saved: Str) -> Workbook? {
-  book = try json.try_decode<Workbook>(saved)
-  wrong = Set.of(book.wrong.map(Pair.respelled)).keys()
-  Workbook { ..book.relinked(Pair.respelled, Pair.respelled), wrong }
+  book = (try json.try_decode<Workbook>(saved)).retitled(Pair.respelled, Pair.respelled)
+  if not book.was_read_literally { return book }
+  renaming = Renaming(book.text)
+  renamed = book.retitled(link => renaming.link(link), marked => renaming.membership(marked))
+  Workbook { ..renamed, was_read_literally: false }
+}
+
+fn Workbook.retitled(
+  self,
+  link_for: pure fn(Pair) -> Pair,
+  membership_for: pure fn(Pair) -> Pair,
+) -> Workbook {
+  Workbook { ..@relinked(link_for, link_for), wrong: Set.of(@wrong.map(membership_for)).keys() }
 }
 
 // If a lock and a cut land on one link, the lock wins.
