@@ -43,9 +43,13 @@ live articles = article_names(@pasted.pages + @remembered)
 
 pub fn name_of(page: Int) -> Text { shown_name(@pasted.pages[page], @articles) }
 
-pub fn pair_name(pair: Pair) -> Text {
-  "{shown_name(pair.page, @articles)} → {shown_name(pair.category, @articles)}"
+pub fn names_of(pair: Pair) -> List<Text> {
+  [shown_name(pair.page, @articles), shown_name(pair.category, @articles)]
 }
+
+pub fn link_names(id: Int) -> List<Text> { names_of(pair_of(@pasted, id)) }
+
+pub fn pair_name(pair: Pair) -> Text { names_of(pair).join(" → ") }
 
 pub fn link_name(id: Int) -> Text { pair_name(pair_of(@pasted, id)) }
 

@@ -1,6 +1,6 @@
 // The button that shows a link's state, and locks, unlocks or restores it.
 import icons { Icon }
-import ./names { DriftBadge }
+import ./names { Chain, DriftBadge }
 import ../desk
 import ../graph { State }
 
@@ -33,7 +33,7 @@ pub table state_icon(state: State) -> icons.Drawing {
 
 pub view LinkRow(id: Int, is_unspared: Bool = false) {
   <li>
-    <span class="link-name">{desk.link_name(id)}</span>
+    <span class="link-name"><Chain names={desk.link_names(id)}/></span>
     if desk.ties[id] == :drift { <DriftBadge/> }
     if is_unspared { <span class="badge unspared">"own link"</span> }
     <LinkButton id={id}/>

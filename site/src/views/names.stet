@@ -7,6 +7,14 @@ pub view PageLink(page: Int) {
   <a class="page-link" href={place.page_address(page)}>{desk.name_of(page)}</a>
 }
 
+// A link, a mark or a route, from the page up to the category.
+pub view Chain(names: [Text]) {
+  for at, name in names key at {
+    if at > 0 { " → " }
+    <span class="page-name">{name}</span>
+  }
+}
+
 // A plan takes the focus as it appears, so only one that's on show already has to be given it.
 pub view PlanLink(category: Int, marks: Int) {
   <a

@@ -9,7 +9,7 @@ import ../trail { Membership }
 import ./disclosure { Disclosure }
 import ./link_button { LinkRow }
 import ./losses_elsewhere { LossesElsewhere }
-import ./names { PageLink }
+import ./names { Chain, PageLink }
 import ./sparing_box { SparingBox }
 
 pub view ProposedCut(asked: Membership) {
@@ -165,7 +165,7 @@ pub view WhyNotFewer() {
     <ol class="routes">
       for at, route in routes key at row_height 40 {
         pages = [desk.graph.links[route[0]].child] + route.map(id => desk.graph.links[id].parent)
-        <li class="hint" value={at + 1}>{pages.map(page => desk.name_of(page)).join(" → ")}</li>
+        <li class="hint" value={at + 1}><Chain names={pages.map(page => desk.name_of(page))}/></li>
       }
     </ol>
   </Disclosure>

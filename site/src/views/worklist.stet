@@ -11,7 +11,7 @@ import ../routes { shortest_route }
 import ../trail { Membership, Trail }
 import ../workbook { Pair }
 import ./link_button { LinkRow }
-import ./names { PlanLink }
+import ./names { Chain, PlanLink }
 
 table Sheet | label: Str | when_empty: Str {
   wrong     | "Wrong"    | "Memberships that you mark as wrong are listed here."
@@ -86,22 +86,20 @@ view WrongRow(pair: Pair) {
   live membership = desk.membership_of(pair)
   live trail = if @membership is some(found) { trail_for(found) } else { none }
 
-  label = desk.pair_name(pair)
-
   <li>
     if @membership is some(membership) and @trail is some(trail) {
-      <a class="page-link" href={place.address_of(trail)}>{label}</a>
+      <a class="page-link" href={place.address_of(trail)}><Chain names={desk.names_of(pair)}/></a>
       match desk.brief_remedy_for(membership) {
         :ended => <span class="badge success">"Ended"</span>
         :held(_) => <span class="badge primary">"Held by locks"</span>
         :cuttable(proposal) => <span class="badge danger">"{proposal.cuts[0].size} to cut"</span>
       }
     } else {
-      <Absent label={label}/>
+      <Absent pair={pair}/>
     }
     <button
       class="ghost icon small"
-      aria-label="Unmark {label}"
+      aria-label="Unmark {desk.pair_name(pair)}"
       data-tip="Unmark"
       on.click={desk.unmark([pair])}
     >
@@ -114,7 +112,7 @@ view StrayLockRow(pair: Pair) {
   label = desk.pair_name(pair)
 
   <li>
-    <Absent label={label}/>
+    <Absent pair={pair}/>
     <button
       class="ghost icon small is-held"
       aria-label="Unlock {label}"
@@ -126,8 +124,8 @@ view StrayLockRow(pair: Pair) {
   </li>
 }
 
-view Absent(label: Str) {
-  <span class="muted">{label}</span>
+view Absent(pair: Pair) {
+  <span class="muted"><Chain names={desk.names_of(pair)}/></span>
   <span class="badge">"Not in these links"</span>
 }
 
