@@ -49,6 +49,7 @@ pub fn names_of(pair: Pair) -> List<Text> {
 
 pub fn link_names(id: Int) -> List<Text> { names_of(pair_of(@pasted, id)) }
 
+// This is for screen readers and searches. To draw a link, use `Chain` or `isolated_chain`.
 pub fn pair_name(pair: Pair) -> Text { names_of(pair).join(" → ") }
 
 pub fn link_name(id: Int) -> Text { pair_name(pair_of(@pasted, id)) }

@@ -3,21 +3,20 @@ import icons { Icon }
 import ./names { Chain, DriftBadge }
 import ../desk
 import ../graph { State }
+import ../naming { isolated_chain }
 
 pub view LinkButton(id: Int) {
   state = desk.graph.links[id].state
 
   <button
     class="ghost icon small is-{state.name}"
-    aria-label={action_label(id)}
-    data-tip={action_label(id)}
+    aria-label="{verb(state)} {desk.link_name(id)}"
+    data-tip="{verb(state)} {isolated_chain(desk.link_names(id))}"
     on.click={desk.toggle_link(id)}
   >
     <Icon name={state_icon(state)}/>
   </button>
 }
-
-pub fn action_label(id: Int) -> Text { "{verb(desk.graph.links[id].state)} {desk.link_name(id)}" }
 
 table verb(state: State) -> Str {
   :open   => "Lock"

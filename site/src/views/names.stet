@@ -4,14 +4,15 @@ import ../desk
 import ../place
 
 pub view PageLink(page: Int) {
-  <a class="page-link" href={place.page_address(page)}>{desk.name_of(page)}</a>
+  <a class="page-link" href={place.page_address(page)}><bdi>{desk.name_of(page)}</bdi></a>
 }
 
-// A link, a mark or a route, from the page up to the category.
+// A link, a mark or a route, from the page up to the category. Each name is isolated, or two that
+// read from right to left would change places round the arrow.
 pub view Chain(names: [Text]) {
   for at, name in names key at {
     if at > 0 { " → " }
-    <span class="page-name">{name}</span>
+    <bdi class="page-name">{name}</bdi>
   }
 }
 

@@ -24,8 +24,9 @@ test "between Hebrew names, the page is on the left and its category on the righ
   for label in ["Mark as wrong", "Why not fewer?"] { tab.click(label) }
   expect drawn_order(tab, ".worklist li") == [spoon, volcano]
   for at, middle in [spoons, utensils] {
-    expect drawn_order(tab, ".proposed li:nth-child({at + 1})") == [spoon, middle]
-    expect drawn_order(tab, ".why li:nth-child({at + 1})") == [spoon, middle, volcano]
+    row = "li:nth-child({at + 1} of :has(.page-name))"
+    expect drawn_order(tab, ".proposed {row}") == [spoon, middle]
+    expect drawn_order(tab, ".why {row}") == [spoon, middle, volcano]
   }
 
   for label in ["Cut 2 links", "Cut (2)", "Copy the edits"] { tab.click(label) }

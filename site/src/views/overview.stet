@@ -7,7 +7,7 @@ import ../desk
 import ../place
 import ../survey { relatives }
 import ../trail { Trail }
-import ./names { PageLink, PlanLink }
+import ./names { Chain, PageLink, PlanLink }
 import ./tick_bar { TickBar }
 
 // `at` is the row's position among the relatives.
@@ -63,9 +63,9 @@ pub view Overview(trail: Trail) {
     }
     <data_table.Table table={@table} label={if @is_up { "Categories" } else { "Articles" }}>
       view cell(line, field) {
+        relative = @listed.get(line.at) else return
         match field {
           "name" => {
-            relative = @listed.get(line.at) else return
             <span class="relative">
               if not @is_up {
                 <label class="tick">
@@ -84,7 +84,7 @@ pub view Overview(trail: Trail) {
             </span>
           }
           "drifts" => if not line.drifts.is_empty() {
-            <span class="drift-names"><Icon name={icons.zap}/>{line.drifts}</span>
+            <Drifts links={drifts_on(relative)}/>
           }
           else => "{line.links}"
         }
@@ -94,10 +94,25 @@ pub view Overview(trail: Trail) {
   }
 }
 
+view Drifts(links: [Int]) {
+  <span class="drift-names">
+    <Icon name={icons.zap}/>
+    <span>
+      for at, id in links key id {
+        if at > 0 { "; " }
+        <span><Chain names={desk.link_names(id)}/></span>
+      }
+    </span>
+  </span>
+}
+
+fn drifts_on(relative: survey.Relative) -> List<Int> {
+  relative.trail.links.filter(id => desk.ties[id] == :drift)
+}
+
 fn line_for(at: Int, relative: survey.Relative) -> Line {
-  links = relative.trail.links
-  drifts = links.filter(id => desk.ties[id] == :drift).map(id => desk.link_name(id)).join("; ")
-  Line { at, name: desk.name_of(relative.page), drifts, links: links.size }
+  drifts = drifts_on(relative).map(id => desk.link_name(id)).join("; ")
+  Line { at, name: desk.name_of(relative.page), drifts, links: relative.trail.links.size }
 }
 
 fn summary(listed: [survey.Relative], is_up: Bool) -> Text {

@@ -1,6 +1,7 @@
 // A smallest cut, the others like it, and all that it would change.
 import icons { Icon }
 import ../desk
+import ../naming { isolated_chain }
 import ../plan
 import ../preview
 import ../routes { articles_under }
@@ -82,7 +83,7 @@ view Choices(near: Str, category: Int, bystander: Bystander) {
           class="plain choice"
           aria-pressed={links == plan.cut}
           aria-label="Choice {at + 1} takes {count.with_noun(bystander.one, bystander.several)}"
-          data-tip={links.map(id => desk.link_name(id)).join("; ")}
+          data-tip={links.map(id => isolated_chain(desk.link_names(id))).join("; ")}
           on.click={plan.pick(links)}
         >
           {count.with_commas()}

@@ -98,6 +98,7 @@ view PageCard(card: Card, is_end: Bool, is_reached: Bool) {
     style.--card-width={card.width}
     href={place.page_address(card.page)}
     title={title.full()}
+    dir="auto"
   >
     {title.name}
   </a>

@@ -6,6 +6,7 @@ import widgets/toasts
 import ../desk
 import ../graph { Title }
 import ../handout
+import ../naming { isolated_chain }
 import ../place
 import ../routes { shortest_route }
 import ../trail { Membership, Trail }
@@ -109,14 +110,12 @@ view WrongRow(pair: Pair) {
 }
 
 view StrayLockRow(pair: Pair) {
-  label = desk.pair_name(pair)
-
   <li>
     <Absent pair={pair}/>
     <button
       class="ghost icon small is-held"
-      aria-label="Unlock {label}"
-      data-tip="Unlock {label}"
+      aria-label="Unlock {desk.pair_name(pair)}"
+      data-tip="Unlock {isolated_chain(desk.names_of(pair))}"
       on.click={desk.unlock(pair)}
     >
       <Icon name={icons.lock}/>
