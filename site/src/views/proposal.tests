@@ -214,3 +214,23 @@ test "the cut at a long chain's only drift is shown first" {
   tab.click("Choice 1 takes 0 others")
   expect proposed(tab) == ["Teaspoon → Spoons 1"]
 }
+
+test "each verdict remembers its own pick until a reload" {
+  set_time_limit(3m)
+  tab = open_marked()
+  tab.click("Choice 1 takes 0 others")
+  tab.click("Croissant under Solar System")
+  for label in ["Mark as wrong", "Choice 1 takes 0 others", "Teaspoon → Volcanoes"] {
+    tab.click(label)
+  }
+
+  expect proposed(tab) == ["Teaspoon → Spoons", "Teaspoon → Teaware"]
+  expect tab.is_visible("No other article would leave")
+  tab.back()
+  expect proposed(tab) == ["Croissant → Crescent-shaped foods"]
+  expect tab.is_visible("No other article would leave")
+  tab.click("Teaspoon → Volcanoes")
+  tab.reload()
+  expect proposed(tab) == ["Teaspoon → Spoons", "Category:Tea → Crops of volcanic soil"]
+  expect tab.is_visible("7 other articles would leave")
+}
