@@ -38,12 +38,17 @@ pub live leavers: List<List<Int>> = if @aim is some(aim) {
   []
 }
 
-// Her pick is remembered by its links' titles, so it outlasts a lock elsewhere or a newer list, but
-// not one that rules it out. Each category's plan has a pick of its own.
-var picked: (Pair?, Set<Pair>) = (none, Set())
-var plan_picks = Map<Title, Set<Pair>>()
-live asked_titles = place.membership.map(membership => desk.titles_of(membership))
-live category_title = place.category.map(category => desk.pasted.pages[category])
+type Topic = verdict(Pair) | plan(Title)
+
+live topic: Topic? = if place.membership is some(asked) {
+  Topic.verdict(desk.titles_of(asked))
+} else {
+  place.category.map(category => Topic.plan(desk.pasted.pages[category]))
+}
+
+// Each verdict and each plan has a pick of its own. It's remembered by its links' titles, so it
+// outlasts a lock or a newer list, and is shown whenever it's on offer.
+var picks = Map<Topic, Set<Pair>>()
 
 // Until she picks, the smallest cut with the most drifts in it is shown, and of those the nearest
 // to the marked pages.
@@ -54,18 +59,10 @@ fn chosen_cut() -> List<Int> {
   @proposal.choose(@proposal.cuts.first_where(cut => titles_in(cut) == links))
 }
 
-fn pick_here() -> Set<Pair>? {
-  if @category_title is some(title) { return @plan_picks.get(title) }
-  (membership, links) = @picked
-  if membership == @asked_titles { links } else { none }
-}
+fn pick_here() -> Set<Pair>? { @picks.get(try @topic) }
 
 pub fn pick(links: List<Int>) {
-  if @category_title is some(title) {
-    @plan_picks[title] = titles_in(links)
-  } else {
-    @picked = (@asked_titles, titles_in(links))
-  }
+  if @topic is some(here) { @picks[here] = titles_in(links) }
 }
 
 fn titles_in(links: [Int]) -> Set<Pair> { Set.of(links.map(id => pair_of(desk.pasted, id))) }

@@ -346,7 +346,7 @@ test "any pick outlasts any order of the lines" {
 
 test "every verdict and plan shows its own last pick, whenever that's on offer" {
   set_time_limit(3m)
-  var dice = random.new(each(0..2)), picks = Map<Text, Text>()
+  var dice = random.new(each(0..2)), picked = Map<Text, Text>()
   tab = open_tab("/")
   use_links(tab, "Cup > Low > Middle > High > Top\nJug > Low")
   low_to_high = "Category:Low|Category:Middle|Category:High"
@@ -367,13 +367,13 @@ test "every verdict and plan shows its own last pick, whenever that's on offer" 
     // This rules some picks out, and later lets them back.
     lock = css(".step [aria-label$='ock Low → Middle']")
     if dice.below(3) == 0 and tab.count(lock) > 0 { tab.click(lock) }
-    if picks.get(at) is some(link) and tab.count(css(".choice[data-tip='{link}']")) > 0 {
+    if picked.get(at) is some(link) and tab.count(css(".choice[data-tip='{link}']")) > 0 {
       expect proposed(tab) == [link]
     }
 
     if dice.below(2) == 0 {
       tab.click(css(".choice:nth-child({dice.below(tab.count(css(".choice"))) + 1})"))
-      picks[at] = proposed(tab)[0]
+      picked[at] = proposed(tab)[0]
     }
   }
 }
