@@ -145,9 +145,10 @@ fn settle(child: Name, line: [Filing]) -> Name {
   if is_article { Name { ..child, prefix: :article } } else { child }
 }
 
-// These make up an arrow's shaft, which may be of any length.
-fn is_shaft(char: Char, reader: Reader) -> Bool {
-  char is '-' | '=' or (char is '—' | '–' and reader == :current)
+// An arrow's shaft may be of any length.
+fn without_shaft(piece: Str, reader: Reader) -> Str {
+  shaft = if reader == :literal { "-=" } else { "-=—–" }
+  unicode.split_suffix_where(piece, char => shaft.chars.any(it => it == char)).0
 }
 
 // Tabs only part names on a line that has no arrows, since they may be there to line those up.
@@ -156,9 +157,7 @@ fn split_chain(line: Str, reader: Reader) -> List<Text> {
   if pieces.size == 1 { return line.split('\t').list().map(piece => "{piece}") }
 
   last = pieces.size - 1
-  pieces[..last].map(
-    piece => "{unicode.split_suffix_where(piece, char => is_shaft(char, reader)).0}"
-  ) + [pieces[last]]
+  pieces[..last].map(piece => "{without_shaft(piece, reader)}") + [pieces[last]]
 }
 
 fn read_chain(line: Str, reader: Reader) -> List<Filing> {

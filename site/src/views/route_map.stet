@@ -39,7 +39,8 @@ view MapAndKey(ends: Membership, shown: Between) {
     <span><Icon name={icons.lock_open}/>"Click to lock a link that must stay"</span>
     if knobless > 0 {
       <span class="crowded">
-        "Too crowded: {knobless.with_noun("button", "buttons")} left out. Lock such a link in the tree."
+        "Too crowded: {knobless.with_noun("button", "buttons")} left out. "
+        "Lock such a link in the tree."
       </span>
     }
     if shown.left_out > 0 {
