@@ -1,0 +1,113 @@
+import test_tabs { BoundingBox, BrowserTab, css, open_blank_tab, wait }
+import ./helpers { use_links, volcanoes }
+
+with test_tabs
+
+// A tab, and the size of its window.
+data Screen { tab: BrowserTab, width: Int, height: Int }
+
+const selected_row = ".branches [aria-selected='true']"
+const teaspoon_question = "Why is Teaspoon filed under Volcanoes?"
+
+fn open_screen(size: (Int, Int), address: Str = "/") -> Screen {
+  tab = open_blank_tab()
+  tab.resize(size.0, size.1)
+  tab.set_frame_rate(5)
+  tab.visit(address)
+  Screen { tab, width: size.0, height: size.1 }
+}
+
+// The part of the window that a column can show things in. The pause lets any late scrolling
+// happen, and keeps the next click on the map from being a double click.
+fn Screen.opening(self) -> BoundingBox {
+  wait(600ms)
+  masthead = @tab.bounding_box(css(".masthead"))
+  top = max(masthead.y + masthead.height, 0.0)
+  BoundingBox { x: 0.0, y: top, width: F64(@width), height: F64(@height) - top }
+}
+
+// A browser scrolls by whole pixels, and lays out by fractions of one.
+fn is_inside(inner: BoundingBox, outer: BoundingBox) -> Bool {
+  inner.x >= outer.x - 0.5
+    and inner.y >= outer.y - 0.5
+    and inner.x + inner.width <= outer.x + outer.width + 0.5
+    and inner.y + inner.height <= outer.y + outer.height + 0.5
+}
+
+fn Screen.shows(self, target: Str) -> Bool {
+  opening = @opening()
+  is_inside(@tab.bounding_box(target), opening)
+}
+
+fn Screen.shows_question(self, question: Str) -> Bool { @shows(css("h1", text: question)) }
+
+fn Screen.shows_row(self, name: Str) -> Bool {
+  row = css(selected_row, showing: name)
+  @shows(row) and is_inside(@tab.bounding_box(row), @tab.bounding_box(css(".branches")))
+}
+
+// Scrolls by hand until something is this far down the window, or as near to that as it goes.
+fn Screen.scroll_until(self, target: Str, y: Int) {
+  @tab.hover(target)
+  @tab.scroll_by(target, 0.0, @tab.bounding_box(target).y - F64(y))
+}
+
+test "a question from a table opens in view" {
+  screen = open_screen(each((390, 800), (960, 1000)), volcanoes)
+  screen.tab.click("Teaspoon")
+  expect screen.shows_question(teaspoon_question)
+  if screen.width == 960 { expect screen.shows("Mark as wrong") }
+}
+
+test "a question that's worth asking opens in view, and so does its address" {
+  size = each((390, 800), (960, 1000))
+  screen = open_screen(size)
+  screen.tab.click("Rubber duck under Siege warfare")
+  question = "Why is Rubber duck filed under Siege warfare?"
+  expect screen.shows_question(question)
+  expect open_screen(size, screen.tab.address()).shows_question(question)
+}
+
+test "the question about a new list opens in view" {
+  screen = open_screen(each((390, 800), (960, 1000)))
+  use_links(screen.tab, "Teaspoon > Spoons > Cutlery > Blades > Obsidian > Volcanoes")
+  expect screen.shows_question(teaspoon_question)
+}
+
+test "a question from the Wrong tab opens in view, and so does its plan" {
+  screen = open_screen(each((390, 800), (960, 1000)))
+  screen.tab.click("Mark as wrong")
+  screen.tab.click(css(".step:first-child a", text: "Spoons"))
+  expect screen.tab.texts(css("h1")) == ["What’s filed under Spoons?"]
+  screen.tab.click("Teaspoon → Volcanoes")
+  expect screen.shows_question(teaspoon_question)
+  screen.tab.click(css(".plan-name", text: "Plan for Volcanoes"))
+  expect screen.shows(css("h2", text: "Cutting 2 links ends 1 mark"))
+}
+
+test "on a phone, picking a row and turning round leave the selected row in view" {
+  screen = open_screen((390, 800))
+  screen.tab.click(css(".branch .name", text: "Blades"))
+  expect screen.tab.texts(css("h1")) == ["Why is Teaspoon filed under Blades?"]
+  expect screen.shows_row("Blades")
+  screen.tab.click("Descend")
+  expect screen.shows_row("Teaspoon")
+}
+
+test "on a phone, marking and locking leave the cut in view" {
+  screen = open_screen((390, 800))
+  screen.scroll_until("Mark as wrong", each(760, 400, 150))
+  screen.tab.click("Mark as wrong")
+  heading = css("h2", text: "Cutting 2 links ends it")
+  expect screen.shows(heading)
+  screen.tab.click(css(".proposed [aria-label='Lock Teaspoon → Spoons']"))
+  expect screen.shows(heading)
+  expect screen.tab.texts(css(".proposed .link-name")).sorted()
+    == ["Category:Tea → Crops of volcanic soil", "Spoons → Cutlery"]
+}
+
+test "a tree with a column of its own scrolls to the question's row" {
+  screen = open_screen((1280, 400), volcanoes)
+  screen.tab.click("Teaspoon")
+  expect screen.shows_question(teaspoon_question) and screen.shows_row("Teaspoon")
+}
