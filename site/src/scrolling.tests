@@ -1,3 +1,4 @@
+import random
 import test_tabs { BoundingBox, BrowserTab, css, open_blank_tab, wait }
 import ./helpers { use_links, volcanoes }
 
@@ -110,4 +111,83 @@ test "a tree with a column of its own scrolls to the question's row" {
   screen = open_screen((1280, 400), volcanoes)
   screen.tab.click("Teaspoon")
   expect screen.shows_question(teaspoon_question) and screen.shows_row("Teaspoon")
+}
+
+// The page has one column, two or three, by the seed.
+fn draw_size(edit dice: random.Rng, seed: Int) -> (Int, Int) {
+  width = [320, 780, 1100][seed % 3] + dice.below(300)
+  (width, [220, 400, 800][seed / 3 % 3] + dice.below(200))
+}
+
+type Way = table_row | worth_asking | wrong_tab | new_list | address | wordmark
+
+fn ask(tab: BrowserTab, way: Way) {
+  match way {
+    :table_row => {
+      tab.click(css("h1 a:last-of-type"))
+      tab.type("Search", "Teaspoon")
+      tab.click(css(".row-link", text: "Teaspoon"))
+    }
+    :worth_asking => tab.click(css(".oddities a", showing: "under Volcanoes"))
+    :wrong_tab => tab.click("Teaspoon → Volcanoes")
+    :new_list => {
+      tab.click("Paste links")
+      tab.click("Load the sample")
+      tab.click("Use these links")
+    }
+    :address => {
+      // A browser takes the address that's already open for a reload.
+      tab.visit(volcanoes)
+      tab.visit("/?path=Category:Cutlery|Category:Spoons|Teaspoon&going=down")
+    }
+    :wordmark => tab.click(css(".wordmark"))
+  }
+}
+
+test "however she asks, and in any window, the question opens in view" {
+  set_time_limit(3m)
+  seed = each(0..9)
+  var dice = random.new(seed), ways = Way.all.list()
+  screen = open_screen(draw_size(edit dice, seed))
+  screen.tab.click("Mark as wrong")
+  dice.shuffle(edit ways)
+  for way in ways {
+    // The second time, it's the question that's already open.
+    for _ in 0..2 {
+      screen.scroll_until(css(".step:last-child"), dice.below(screen.height))
+      ask(screen.tab, way)
+      expect screen.shows(css("h1", showing: "Why is"))
+    }
+
+    if dice.below(2) == 0 { screen.tab.click(css("#direction [aria-selected='false']")) }
+  }
+
+  screen.tab.click(css(".worklist .plan-link"))
+  expect screen.shows(css(".plan h2"))
+}
+
+test "a question opens in view when its row is far down a long tree" {
+  screen = open_screen(each((390, 800), (960, 1000), (1280, 400)))
+  screen.tab.click("Paste links")
+  screen.tab.paste("Links", List.filled_by(600, at => "Pin {at + 1000} > Pins > Top").join("\n"))
+  screen.tab.click("Use these links")
+  screen.tab.visit("/?path=Category:Top&going=down")
+  screen.tab.type("Search", "Pin 1500")
+  screen.tab.click("Pin 1500")
+  expect screen.shows_question("Why is Pin 1500 filed under Top?")
+  expect is_inside(
+    screen.tab.bounding_box(css(selected_row, showing: "Pin 1500")),
+    screen.tab.bounding_box(css(".branches")),
+  )
+}
+
+test "Back and a reload show the top of the page or where she left it, and not the tree" {
+  screen = open_screen(each((390, 800), (960, 1000)), volcanoes)
+  screen.scroll_until("Teaspoon", 100)
+  screen.tab.click("Teaspoon")
+  screen.tab.click(css("h1 a", text: "Teaspoon"))
+  screen.tab.back()
+  expect screen.shows_question(teaspoon_question)
+  screen.tab.reload()
+  expect screen.shows_question(teaspoon_question)
 }
