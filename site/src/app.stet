@@ -1,9 +1,11 @@
+import browser
 import site
 import widgets/shortcuts
 import widgets/toasts
 import widgets/tooltips
 import ./desk
 import ./place
+import ./scrolling
 import ./views/category_plan { CategoryPlan }
 import ./views/explorer { Explorer }
 import ./views/finder { Oddities }
@@ -45,10 +47,10 @@ view Page() {
     }
   }
 
-  <div class="desk" on.keydown={press(event)}>
+  <div class="desk" on.keydown={press(event)} on.mount={scrolling.watch_links(element)}>
     <Masthead/>
     // The key starts each new place at the top of its page.
-    <main class="stage" key={place.trail?.path(desk.pasted) else ""}>
+    <main class="stage" key={place.path}>
       if place.membership is some(asked) {
         <Question asked={asked}/>
       } else if place.trail is some(trail) {

@@ -11,6 +11,7 @@ live asked = read_trail(desk.pasted, router.query("path") else "", @direction)
 
 // This is none only while there are no links at all.
 pub live trail: Trail? = if @asked is none { opening_trail(desk.pasted, desk.ties) } else { @asked }
+pub live path = @trail?.path(desk.pasted) else ""
 pub live membership = @trail?.membership(desk.pasted)
 
 // The category whose table of articles is on show.

@@ -7,6 +7,7 @@ import ../desk
 import ../graph { Direction }
 import ../place
 import ../routes { articles_under }
+import ../scrolling
 import ../trail { Trail }
 import ./link_button { LinkButton }
 import ./names { PageIcon }
@@ -17,7 +18,7 @@ pub view Explorer(trail: Trail) {
     aria-label="Direction"
     items={Direction.all}
     selected={trail.direction}
-    on.select={if value != trail.direction { place.go(trail.turned_round(desk.pasted)) }}
+    on.select={if value != trail.direction { scrolling.browse(trail.turned_round(desk.pasted)) }}
   >
     view label(direction) {
       if direction == :up {
@@ -60,7 +61,7 @@ view Branches(trail: Trail) {
       selects_branches={true}
       open={@open}
       on.open={@open = value}
-      on.select={place.go(Trail { ..trail, links: links_of(value) })}
+      on.select={scrolling.browse(Trail { ..trail, links: links_of(value) })}
     >
       view text(row) {
         <Branch trail={Trail { ..trail, links: links_of(row.id) }}/>

@@ -6,6 +6,7 @@ import widgets/dialog
 import widgets/toasts
 import ../desk
 import ../paste { Reading, read_links, with_line_feeds }
+import ../scrolling
 import ./saving { AskBeforeUnloading }
 
 const most_lines_shown = 20
@@ -44,6 +45,7 @@ pub view PasteButton() {
         on.cancel={finish()}
         on.accept={
           desk.replace_text(@draft)
+          scrolling.show_question()
           finish()
         }
       />

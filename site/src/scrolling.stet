@@ -1,0 +1,50 @@
+// Decides what's in view after each step. The tree scrolls to its selected row whenever that row
+// appears or changes, and where it has no column of its own it takes the whole page along. So this
+// waits for the tree, and has the last word.
+import browser
+import ./place
+import ./trail { Trail }
+
+type Sight = question | selected_row
+
+task follow_changes {
+  restart on place.path
+
+  show(:question)
+}
+
+// A link or a new list may ask the question that's already open, which isn't a change of place.
+pub fn show_question() { show(:question) }
+
+pub fn watch_links(inside: HTMLElement) {
+  inside.on_click(click => {
+    // With one of these keys, a link opens somewhere else.
+    if click.ctrl_key or click.meta_key or click.shift_key or click.alt_key { return }
+    if click.target?.as<Element>()?.closest("a") is not none { show_question() }
+  })
+}
+
+// Goes to another trail, and leaves the tree to show its row.
+pub fn browse(to: Trail) {
+  place.go(to)
+  show(:selected_row)
+}
+
+// A handler calls this before `follow_changes` does, so what it asks for wins.
+action show(sight: Sight) {
+  skip if running
+
+  await next_draw()
+  match sight {
+    :question => if place.membership is not none {
+      window.scroll_to(0.0, 0.0)
+      document.query_selector(".stage")?.scroll_to(0.0, 0.0)
+      bring_into_view(".stage h1")
+    }
+    :selected_row => {}
+  }
+}
+
+fn bring_into_view(selector: Str) {
+  document.query_selector(selector)?.scroll_into_view(block: :nearest)
+}
