@@ -191,3 +191,10 @@ test "Back and a reload show the top of the page or where she left it, and not t
   screen.tab.reload()
   expect screen.shows_question(teaspoon_question)
 }
+
+test "picking the selected row again, or a row that closes a loop, stays in the tree" {
+  screen = open_screen((390, 800), "/?path=Category:Bathing&going=up")
+  screen.tab.click(css(".branch .name", text: "Roman baths"))
+  screen.tab.click(css(".branch .name", text: each("Roman baths", "Bathing")))
+  expect screen.shows_row("Roman baths")
+}
