@@ -198,3 +198,26 @@ test "picking the selected row again, or a row that closes a loop, stays in the 
   screen.tab.click(css(".branch .name", text: each("Roman baths", "Bathing")))
   expect screen.shows_row("Roman baths")
 }
+
+test "whichever row she picks, and in any window, the selected row stays in view" {
+  set_time_limit(3m)
+  seed = each(0..9)
+  var dice = random.new(seed)
+  screen = open_screen(draw_size(edit dice, seed), "/?path=Pumice|Category:Bathing")
+  for _ in 0..12 {
+    match dice.below(5) {
+      0 => screen.tab.click(css("#direction [aria-selected='false']"))
+      1 => screen.tab.click(css("{selected_row} .name"))
+      2 => {
+        screen.tab.press_in(css(".branches"), ["down", "up", "end"][dice.below(3)])
+        screen.tab.press("enter")
+      }
+      else => {
+        row = 1 + dice.below(screen.tab.count(css(".tree-row")))
+        screen.tab.click(css(":nth-child({row} of .tree-row) .name"))
+      }
+    }
+
+    expect screen.shows_row("")
+  }
+}
