@@ -2,6 +2,7 @@
 // appears or changes, and where it has no column of its own it takes the whole page along. So this
 // waits for the tree, and has the last word.
 import browser
+import router
 import ./place
 import ./trail { Trail }
 
@@ -24,9 +25,10 @@ pub fn watch_links(inside: HTMLElement) {
   })
 }
 
-// Goes to another trail, and leaves the tree to show its row.
+// Goes to another trail without leaving the tree, unless there's no row to stay with.
 pub fn browse(to: Trail) {
-  place.go(to)
+  if to.links.is_empty() { return place.go(to) }
+  router.step(place.address_of(to))
   show(:selected_row)
 }
 
@@ -41,7 +43,7 @@ action show(sight: Sight) {
       document.query_selector(".stage")?.scroll_to(0.0, 0.0)
       bring_into_view(".stage h1")
     }
-    :selected_row => {}
+    :selected_row => bring_into_view(".branches [aria-selected='true']")
   }
 }
 
