@@ -221,3 +221,23 @@ test "whichever row she picks, and in any window, the selected row stays in view
     expect screen.shows_row("")
   }
 }
+
+test "restoring a link, or undoing a cut, doesn't scroll to the row that comes back" {
+  screen = open_screen((390, 800))
+  screen.tab.click("Mark as wrong")
+  screen.tab.click("Cut 2 links")
+  restore = css(".step [aria-label^='Restore']")
+  screen.scroll_until(restore, 400)
+  if each(true, false) { screen.tab.click(restore) } else { screen.tab.press("ctrl+z") }
+  expect screen.shows(css(".step:first-child"))
+}
+
+test "on a phone, a button at the top of the window that replaces the verdict shows the new one" {
+  screen = open_screen((390, 800), volcanoes)
+  screen.tab.click("Teaspoon")
+  for (button, answer) in [("Mark as wrong", "Cutting 2 links ends it"), ("Cut 2 links", "Ended")] {
+    screen.scroll_until(button, 60)
+    screen.tab.click(button)
+    expect screen.shows(css("h2", text: answer))
+  }
+}
