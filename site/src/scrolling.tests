@@ -241,3 +241,56 @@ test "on a phone, a button at the top of the window that replaces the verdict sh
     expect screen.shows(css("h2", text: answer))
   }
 }
+
+// Each kind of button that decides something, by the part of the page that it's in.
+table Decision | part: Str    | holder: Str                             | button: Str {
+  answer       | ".verdict"   | ".verdict"                              | "> .primary"
+  cut_row      | ".verdict"   | ":is(.proposed, .verdict > .rows) > li" | "button"
+  leaver       | ".verdict"   | ".leaver"                               | "button"
+  step         | ".steps"     | ".step"                                 | "button"
+  knob         | ".route-map" | ".knob"                                 | "button"
+  listed       | ".worklist"  | ".worklist .rows > li"                  | "button"
+  mark_ticked  | ".tick-bar"  | ".tick-bar"                             | ".is-cutting"
+  keep_ticked  | ".tick-bar"  | ".tick-bar"                             | ".is-held"
+}
+
+fn Decision.count(self, tab: BrowserTab) -> Int { tab.count(css("{@holder} {@button}")) }
+
+fn Decision.target(self, at: Int) -> Text {
+  css(":nth-child({at + 1} of {@holder}:has({@button})) {@button}")
+}
+
+test "whatever she decides, and in any window, she stays where she's working" {
+  set_time_limit(3m)
+  seed = each(0..12)
+  var dice = random.new(seed)
+  screen = open_screen(draw_size(edit dice, seed), volcanoes)
+  tab = screen.tab
+  if seed % 4 != 3 { tab.click("Teaspoon") }
+  for _ in 0..16 {
+    if dice.below(4) == 0 {
+      tab.click(css(".worklist [role='tab']:nth-of-type({1 + dice.below(3)})"))
+    }
+
+    decision = dice.choice(Decision.all.filter(it => it.count(tab) > 0))
+      else panic("there's a step or a tick bar")
+    if decision.part == ".tick-bar" {
+      tab.click(css(":nth-child({1 + dice.below(10)} of tr:has(.tick)) .tick"))
+    }
+
+    button = decision.target(dice.below(decision.count(tab)))
+    screen.scroll_until(button, 60 + dice.below(screen.height - 100))
+    tab.hover(button)
+    (old_page, old_stage) = (tab.bounding_box(css(".desk")), tab.bounding_box(css(".stage")))
+    tab.click(button)
+    opening = screen.opening()
+    (page, stage) = (tab.bounding_box(css(".desk")), tab.bounding_box(css(".stage")))
+    if stage.width < page.width and decision.part is ".verdict" | ".worklist" {
+      // Beside the stage, the page may only move to make up for a change in length.
+      slack = (page.height - old_page.height).abs() + (stage.height - old_stage.height).abs()
+      expect (page.y - old_page.y).abs() <= slack + 0.5
+    } else {
+      expect opening.overlaps(tab.bounding_box(css(decision.part)))
+    }
+  }
+}
