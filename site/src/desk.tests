@@ -262,3 +262,15 @@ test "each of the page's buttons takes back no decision but its own" {
     before = after
   }
 }
+
+test "Undo goes back exactly 100 changes" {
+  set_time_limit(3m)
+  tab = open_tab("/")
+  for _ in 0..101 { tab.click(sparing_box) }
+  for _ in 0..100 {
+    expect not tab.is_disabled("Undo")
+    tab.click("Undo")
+  }
+
+  expect tab.is_disabled("Undo") and tab.is_checked(sparing_box)
+}

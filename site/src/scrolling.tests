@@ -294,3 +294,20 @@ test "whatever she decides, and in any window, she stays where she's working" {
     }
   }
 }
+
+test "turning round at a table, which has no selected row, shows the new heading" {
+  screen = open_screen((390, 800), "/?path=Category:Cutlery&going=down")
+  screen.scroll_until("Climb", 400)
+  expect not screen.shows(css("h1"))
+  screen.tab.click("Climb")
+  expect screen.shows_question("Where is Cutlery filed?")
+}
+
+test "undoing a new list shows the question that comes back" {
+  screen = open_screen((390, 800))
+  use_links(screen.tab, "Penguin > Tuxedos > Formal wear")
+  screen.scroll_until(css(".branches"), 400)
+  expect not screen.shows(css("h1"))
+  screen.tab.press("ctrl+z")
+  expect screen.shows_question(teaspoon_question)
+}

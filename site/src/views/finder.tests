@@ -54,3 +54,14 @@ test "any name that's typed in full comes first, however many others have it in 
     expect tab.texts(role(:option))[0] == name
   }
 }
+
+test "the prefix Category: is ignored, and a leading colon is taken as part of the name" {
+  tab = open_tab("/")
+  use_links(tab, "Tea > Category:Tea > Drinks")
+  tab.type("Find a page", "Category:Tea")
+  expect tab.texts(role(:option)) == ["Tea", "Category:Tea"]
+  tab.press("enter")
+  expect tab.texts(css("h1")) == ["Where is Tea filed?"]
+  tab.type("Find a page", ":Tea")
+  expect tab.is_visible("No page has that in its name.")
+}

@@ -211,3 +211,24 @@ test "what only looks like a note, a bullet or an arrow stays in the name" {
   tab.visit("/?path=Category:Things&going=down")
   expect tab.texts(css(".row-link")).sorted() == (names + ["Ladle"]).sorted()
 }
+
+test "a file that isn't UTF-8 is refused, and the draft stays" {
+  tab = open_tab("/")
+  e_acute_in_latin_1: List<u8> = [233]
+  tab.add_file("links.txt", "text/plain", concat(["Caf", e_acute_in_latin_1, " > B"]))
+  tab.click("Paste links")
+  tab.type("Links", "A > B")
+  tab.type("Open a file", "links.txt")
+  expect tab.is_visible("That file isn’t UTF-8 text.") and tab.value("Links") == "A > B"
+  expect tab.texts(css(".tally")) == ["1 link, 1 article and 1 category"]
+}
+
+test "a zero-width space or a soft hyphen makes another title, and a direction control doesn't" {
+  (unseen, articles) =
+    each(("\u{200b}", "2 articles"), ("\u{ad}", "2 articles"), ("\u{200e}", "1 article"))
+  tab = open_tab("/")
+  tab.click("Paste links")
+  tab.type("Links", "Teaspoon > Spoons{unseen}\nSpoons > Volcanoes")
+  expect tab.texts(css(".tally")) == ["2 links, {articles} and 2 categories"]
+  expect tab.count(css(".problems, .doubts")) == 0
+}

@@ -92,3 +92,16 @@ test "articles are ticked and marked by keyboard, and the focus stays in the bar
   tab.press("tab")
   expect tab.is_focused("Tick all")
 }
+
+test "a search matches the drifts as well as the names" {
+  tab = open_tab(volcanoes)
+  tab.type("Search", "obsidian")
+  by_drift: List<Text> = [
+    "Soup spoon", "Lovespoon", "Spork", "Pastry fork", "Butter knife", "Steak knife", "Ice skate",
+    "Macuahuitl",
+  ]
+  expect tab.texts(css(".row-link")) == by_drift + ["Obsidian"]
+  expect tab.texts(css(".drift-names")) == List.filled(8, "Blades → Category:Obsidian")
+  tab.click("Tick 9 matches")
+  expect ticked(tab) == "9 ticked"
+}

@@ -221,3 +221,18 @@ test "a mark waits for its article while other lines make the name a category" {
   use_links(tab, "Spoons > Cutlery")
   expect tab.texts(css(".worklist .badge")) == ["1 to cut"]
 }
+
+test "a cut isn't listed while its link is out of the list, and applies when it's back" {
+  tab = open_tab("/")
+  for label in ["Mark as wrong", "Cut 2 links"] { tab.click(label) }
+  use_links(tab, "Penguin > Tuxedos")
+  expect tab_counts(tab) == ["Wrong (1)", "Locked (0)", "Cut (0)"]
+  tab.reload()
+  use_sample(tab)
+  expect tab_counts(tab)[2] == "Cut (2)" and tab.texts(css(".worklist .badge")) == ["Ended"]
+  for label in ["Cut (2)", "Copy the edits"] { tab.click(label) }
+  expect tab.copied()?.lines() == [
+    "* Remove [[:Teaspoon]] from [[:Category:Spoons]]",
+    "* Remove [[:Category:Tea]] from [[:Category:Crops of volcanic soil]]",
+  ]
+}
