@@ -1,5 +1,5 @@
 import test_tabs { BrowserTab, css, open_tab }
-import ./helpers { use_links }
+import ./helpers { tab_counts, type_links, use_links }
 
 with test_tabs
 
@@ -96,8 +96,7 @@ test "the page fits a phone" {
 
 test "a reload asks first if links have been typed and not used" {
   tab = open_tab("/")
-  tab.click("Paste links")
-  tab.type("Links", "Penguin > Tuxedos")
+  type_links(tab, "Penguin > Tuxedos")
   tab.reload()
   expect tab.browser_messages() == ["Leave site?"]
 }
@@ -124,8 +123,7 @@ test "the page says so if it can't read her saved work" {
 
 test "a draft says so if it would replace links that were saved after it began" {
   (first, second) = (open_tab("/"), open_tab("/"))
-  first.click("Paste links")
-  first.type("Links", "Penguin > Tuxedos")
+  type_links(first, "Penguin > Tuxedos")
   expect not first.has_text(css("dialog"), "have changed since")
   use_links(second, "Banana > Crescents")
   expect first.has_text(css("dialog"), "have changed since")
@@ -136,7 +134,7 @@ type Work = nothing | mark | links | draft | closed_draft | canceled_draft
 // All that she has made, as the page shows it. This leaves the dialog open.
 fn work_shown(tab: BrowserTab) -> (List<Text>, Text) {
   if tab.count(css("dialog")) == 0 { tab.click("Paste links") }
-  (tab.texts(css(".worklist [role='tab']")), tab.value("Links"))
+  (tab_counts(tab), tab.value("Links"))
 }
 
 test "a reload asks first just when it would lose something" {
@@ -149,8 +147,7 @@ test "a reload asks first just when it would lose something" {
     :mark => tab.click("Mark as wrong")
     :links => use_links(tab, "Penguin > Tuxedos")
     :draft | :closed_draft | :canceled_draft => {
-      tab.click("Paste links")
-      tab.type("Links", "Penguin > Tuxedos")
+      type_links(tab, "Penguin > Tuxedos")
       if work == :canceled_draft { tab.click("Cancel") }
       if work == :closed_draft {
         for _ in 0..2 { tab.press("escape") }

@@ -2,7 +2,10 @@ import json
 import test_tabs { BrowserTab, css, open_tab }
 import unicode
 import ./graph { Title }
-import ./helpers { sparing_box, use_links }
+import ./helpers {
+  badges, lock_proposed, open_file, open_teaspoon_marked, proposed, sparing_box, tab_counts,
+  use_links,
+}
 
 with test_tabs
 
@@ -31,15 +34,13 @@ fn large_list() -> Text {
 test "a list of 24,000 links can be worked through" {
   set_time_limit(3m)
   tab = open_tab("/")
-  tab.add_file("links.txt", "text/plain", large_list().bytes)
-  tab.click("Paste links")
-  tab.type("Open a file", "links.txt")
+  open_file(tab, large_list())
   expect tab.texts(css(".tally")) == ["24,130 links, 10,000 articles and 2,087 categories"]
   tab.click("Use these links")
   expect tab.texts(css("h1")) == ["Why is Article 0 filed under Everything?"]
   tab.click("Mark as wrong")
   expect tab.is_visible("9,999 other articles would leave") and tab.count(css(".choice")) == 40
-  tab.click(css(".proposed [aria-label='Lock Topic 2 → Chain 2.0']"))
+  lock_proposed(tab, "Topic 2 → Chain 2.0")
   expect tab.is_visible("Everything would go from 10,000 articles to 0.")
   tab.click("Choice 1 takes 0 others")
   expect tab.is_visible("No other article would leave")
@@ -49,11 +50,9 @@ test "a list of 24,000 links can be worked through" {
   expect tab.has_text(css(".answer"), "9,999 articles: 0 direct and 9,999 inherited.")
 }
 
-fn open_file(text: Str) -> BrowserTab {
+fn open_table_of_everything(text: Str) -> BrowserTab {
   tab = open_tab("/")
-  tab.add_file("links.txt", "text/plain", text.bytes)
-  tab.click("Paste links")
-  tab.type("Open a file", "links.txt")
+  open_file(tab, text)
   tab.click("Use these links")
   tab.visit("/?path=Category:Everything&going=down")
   tab
@@ -63,12 +62,12 @@ test "1,000 marks among 24,000 links get a plan" {
   set_time_limit(3m)
   var lines = large_list().lines().map(line => "{line}")
   for at in 0..2000 { lines[at] = "Odd {lines[at]}" }
-  tab = open_file(lines.join("\n"))
+  tab = open_table_of_everything(lines.join("\n"))
   tab.type("Search", "Odd")
   for label in ["Tick 1,000 matches", "Mark as wrong"] { tab.click(label) }
   expect tab.is_visible("Cutting 2 links ends 1,000 marks") and tab.count(css(".choice")) == 40
   expect tab.is_visible("9,000 unmarked articles would leave")
-  tab.click(css(".proposed [aria-label='Lock Topic 2 → Chain 2.0']"))
+  lock_proposed(tab, "Topic 2 → Chain 2.0")
   tab.click("Cut 2 links")
   expect tab.is_visible("1,000 ended") and tab.is_visible("No article is under it.")
 }
@@ -76,10 +75,10 @@ test "1,000 marks among 24,000 links get a plan" {
 test "a plan can have 12,000 links" {
   set_time_limit(3m)
   routes = List.filled_by(12_000, at => "Article {at / 12} > Way {at} > Everything")
-  tab = open_file(routes.join("\n"))
+  tab = open_table_of_everything(routes.join("\n"))
   for label in ["Tick all", "Mark as wrong"] { tab.click(label) }
   expect tab.is_visible("Cutting 12,000 links ends 1,000 marks")
-  tab.click(css(".proposed [aria-label='Lock Article 0 → Way 0']"))
+  lock_proposed(tab, "Article 0 → Way 0")
   expect tab.is_visible("11,999 other categories would lose articles")
   tab.click("Why not fewer?")
   expect tab.has_text(css(".why"), "These 12,000 routes share no unlocked link")
@@ -94,7 +93,7 @@ test "sparing 1,000 articles' own categories can take 11,500 links" {
   set_time_limit(3m)
   own = List.filled_by(1000, at => "Article {at} > Hub {at % 100}")
   ways = List.filled_by(11_500, at => "Hub {at % 100} > Way {at} > Everything")
-  tab = open_file((own + ways).join("\n"))
+  tab = open_table_of_everything((own + ways).join("\n"))
   for label in ["Tick all", "Mark as wrong"] { tab.click(label) }
   expect tab.is_visible("Cutting 1,000 links ends 1,000 marks")
   tab.click(sparing_box)
@@ -104,8 +103,7 @@ test "sparing 1,000 articles' own categories can take 11,500 links" {
 
 test "random clicks and typing never break the page" {
   set_time_limit(3m)
-  tab = open_tab("/")
-  tab.click("Mark as wrong")
+  tab = open_teaspoon_marked()
   tab.run_random_steps(80)
 }
 
@@ -119,14 +117,12 @@ test "nor do they break a category's table and plan" {
 test "a chain too long to draw can still be cut" {
   set_time_limit(3m)
   tab = open_tab("/")
-  tab.add_file("links.txt", "text/plain", List.filled_by(450, at => "Level {at}").join(" > ").bytes)
-  tab.click("Paste links")
-  tab.type("Open a file", "links.txt")
+  open_file(tab, List.filled_by(450, at => "Level {at}").join(" > "))
   tab.click("Use these links")
   expect tab.is_visible("These routes have too many links to draw.")
   expect tab.texts(css(".branch .name"))[0] == "Level 1"
   tab.click("Mark as wrong")
-  expect tab.texts(css(".proposed .link-name")) == ["Level 0 → Level 1"]
+  expect proposed(tab) == ["Level 0 → Level 1"]
 }
 
 // Opens a workbook from a version of the page that took each of these names as it stood. Each is a
@@ -149,8 +145,8 @@ fn open_saved_as(names: [Text]) -> BrowserTab {
 
 test "decisions that were saved under an older spelling still apply" {
   tab = open_saved_as(["Soup\u{2009}spoon"])
-  expect tab.texts(css(".worklist [role='tab']")) == ["Wrong (1)", "Locked (1)", "Cut (1)"]
-  expect tab.texts(css(".worklist .badge")) == ["Ended"]
+  expect tab_counts(tab) == ["Wrong (1)", "Locked (1)", "Cut (1)"]
+  expect badges(tab) == ["Ended"]
 }
 
 test "no space or mark that a saved title has in it loses a decision" {
@@ -162,8 +158,8 @@ test "no space or mark that a saved title has in it loses a decision" {
   }
 
   tab = open_saved_as(names)
-  expect tab.texts(css(".worklist [role='tab']")) == ["Wrong (29)", "Locked (29)", "Cut (29)"]
-  expect tab.texts(css(".worklist .badge")) == List.filled(29, "Ended")
+  expect tab_counts(tab) == ["Wrong (29)", "Locked (29)", "Cut (29)"]
+  expect badges(tab) == List.filled(29, "Ended")
 }
 
 test "work that was saved with a note or a bullet in its names opens with its decisions" {
@@ -179,13 +175,13 @@ test "work that was saved with a note or a bullet in its names opens with its de
   tab = open_tab("/")
   tab.store(:local, "workbook", older)
   tab.reload()
-  expect tab.texts(css(".worklist [role='tab']")) == ["Wrong (1)", "Locked (1)", "Cut (1)"]
+  expect tab_counts(tab) == ["Wrong (1)", "Locked (1)", "Cut (1)"]
   tab.click("Teaspoon → Volcanoes")
   expect tab.texts(css(".step.is-locked p")) == ["Spoons is in Volcanoes"]
-  expect tab.texts(css(".proposed .link-name")) == ["Teaspoon → Spoons"]
+  expect proposed(tab) == ["Teaspoon → Spoons"]
   tab.click("Cut 1 link")
   tab.reload()
-  expect tab.texts(css(".worklist [role='tab']")) == ["Wrong (1)", "Locked (1)", "Cut (2)"]
+  expect tab_counts(tab) == ["Wrong (1)", "Locked (1)", "Cut (2)"]
 }
 
 fn saved_book(tab: BrowserTab) -> Workbook {

@@ -1,5 +1,8 @@
-import test_tabs { BrowserTab, css }
+// What several files of tests share.
+import test_tabs { BrowserTab, css, open_tab }
 import ./graph { Graph, Link, State, Title }
+import ./paste { read_links }
+import ./workbook { Workbook }
 
 pub const small_size = 7
 
@@ -44,52 +47,6 @@ pub fn reached(links: [SmallLink], cut: [Int], pages: [Int]) -> List<Int> {
   )
 }
 
-pub fn use_links(tab: BrowserTab, text: Str) {
-  tab.click("Paste links")
-  tab.type("Links", text)
-  tab.click("Use these links")
-}
-
-// Line 2 is read as filing an article called Spoons, unless it has the prefix "Category:".
-pub fn spoons_list(prefix: Str = "") -> Text {
-  """
-    Teaspoon [[Category:Spoons]] [[Category:Teaware]]
-    {prefix}Spoons > Cutlery > Volcanoes
-    Category:Teaware > Volcanoes
-    """
-}
-
-// The other categories that would lose articles, as in "Cutlery: 2 articles".
-pub fn losses_shown(tab: BrowserTab) -> List<Text> {
-  if tab.count(css(".elsewhere:not([open])")) > 0 { tab.click(css(".elsewhere > summary")) }
-  (names, counts) = (tab.texts(css(".loser")), tab.texts(css(".lost-count")))
-  List.filled_by(names.size, at => "{names[at]}: {counts[at]}")
-}
-
-pub const sparing_box = "Spare articles' own categories"
-pub const volcanoes = "/?path=Category:Volcanoes&going=down"
-
-// Ticks or unticks articles in a category's table, whichever of its pages they're on.
-pub fn flip_ticks(tab: BrowserTab, names: [Text]) {
-  for name in names {
-    tab.type("Search", name)
-    tab.click("Tick {name}")
-  }
-
-  tab.type("Search", "")
-}
-
-pub fn tab_counts(tab: BrowserTab) -> List<Text> { tab.texts(css(".worklist [role='tab']")) }
-
-pub const crossing_links = """
-  Teaspoon > Spoons > Metals > Volcanoes
-  Teaspoon > Cutlery > Metals
-  Teaspoon > Silverware > Metals
-  Spoons > Minerals > Volcanoes
-  Cutlery > Minerals
-  Silverware > Minerals
-  """
-
 // How far a point is from an SVG path that has one move and then curves, as a browser draws it.
 pub fn distance_to_path(path: Str, x: F64, y: F64) -> F64 {
   words = path.replace("M", "").replace("C", "")
@@ -111,3 +68,101 @@ fn bezier(numbers: [F64], t: F64) -> F64 {
   s = 1.0 - t
   s * s * (s * numbers[0] + 3.0 * t * numbers[2]) + t * t * (3.0 * s * numbers[4] + t * numbers[6])
 }
+
+// The state of each link of a workbook's list.
+pub fn states(book: Workbook) -> List<State> {
+  book.apply_to(read_links(book.text).graph).links.map(link => link.state)
+}
+
+// Line 2 is read as filing an article called Spoons, unless it has the prefix "Category:".
+pub fn spoons_list(prefix: Str = "") -> Text {
+  """
+    Teaspoon [[Category:Spoons]] [[Category:Teaware]]
+    {prefix}Spoons > Cutlery > Volcanoes
+    Category:Teaware > Volcanoes
+    """
+}
+
+pub const crossing_links = """
+  Teaspoon > Spoons > Metals > Volcanoes
+  Teaspoon > Cutlery > Metals
+  Teaspoon > Silverware > Metals
+  Spoons > Minerals > Volcanoes
+  Cutlery > Minerals
+  Silverware > Minerals
+  """
+
+pub const sparing_box = "Spare articles' own categories"
+pub const volcanoes = "/?path=Category:Volcanoes&going=down"
+
+// Opens the paste dialog, and leaves it open with this text in its field.
+pub fn type_links(tab: BrowserTab, text: Str) {
+  tab.click("Paste links")
+  tab.type("Links", text)
+}
+
+// Opens a file in the paste dialog, and leaves the dialog open.
+pub fn open_file(tab: BrowserTab, content: [u8]) {
+  tab.add_file("links.txt", "text/plain", content)
+  if tab.count(css("dialog")) == 0 { tab.click("Paste links") }
+  tab.type("Open a file", "links.txt")
+}
+
+pub fn use_links(tab: BrowserTab, text: Str) {
+  type_links(tab, text)
+  tab.click("Use these links")
+}
+
+// This pastes the text all at once, where `use_links` would take too long to type it.
+pub fn use_long_list(tab: BrowserTab, text: Str) {
+  tab.click("Paste links")
+  tab.paste("Links", text)
+  tab.click("Use these links")
+}
+
+pub fn use_sample(tab: BrowserTab) {
+  for label in ["Paste links", "Load the sample", "Use these links"] { tab.click(label) }
+}
+
+// Opens the sample, with Teaspoon marked as wrongly under Volcanoes.
+pub fn open_teaspoon_marked() -> BrowserTab {
+  tab = open_tab("/")
+  tab.click("Mark as wrong")
+  tab
+}
+
+// Marks the first page of a path as wrongly under its last.
+pub fn mark(tab: BrowserTab, path: Str) {
+  tab.visit("/?path={path}")
+  tab.click("Mark as wrong")
+}
+
+pub fn lock_proposed(tab: BrowserTab, name: Str) {
+  tab.click(css(".proposed [aria-label='Lock {name}']"))
+}
+
+// Ticks or unticks articles in a category's table, whichever of its pages they're on.
+pub fn flip_ticks(tab: BrowserTab, names: [Text]) {
+  for name in names {
+    tab.type("Search", name)
+    tab.click("Tick {name}")
+  }
+
+  tab.type("Search", "")
+}
+
+// The links of the proposed cut, in the order in which they're shown.
+pub fn proposed(tab: BrowserTab) -> List<Text> { tab.texts(css(".proposed .link-name")) }
+
+// The other categories that would lose articles, as in "Cutlery: 2 articles".
+pub fn losses_shown(tab: BrowserTab) -> List<Text> {
+  if tab.count(css(".elsewhere:not([open])")) > 0 { tab.click(css(".elsewhere > summary")) }
+  (names, counts) = (tab.texts(css(".loser")), tab.texts(css(".lost-count")))
+  List.filled_by(names.size, at => "{names[at]}: {counts[at]}")
+}
+
+// The worklist's tabs, as in "Wrong (2)".
+pub fn tab_counts(tab: BrowserTab) -> List<Text> { tab.texts(css(".worklist [role='tab']")) }
+
+// The badges in the worklist's open tab, as in "2 to cut".
+pub fn badges(tab: BrowserTab) -> List<Text> { tab.texts(css(".worklist .badge")) }

@@ -1,11 +1,7 @@
-import ./graph { State }
+import ./helpers { states }
 
 // The article Tea and its namesake category are both in Drinks, by links 2 and 1.
 const text = "Tea > Category:Tea > Drinks\nTea > Drinks\nOolong > Category:Tea"
-
-fn states(book: Workbook) -> List<State> {
-  book.apply_to(read_links(book.text).graph).links.map(link => link.state)
-}
 
 test "cutting a link leaves its namesake's link alone" {
   var book = Workbook(text)

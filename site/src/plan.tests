@@ -2,7 +2,7 @@
 // knows pages only by the names on screen.
 import random
 import test_tabs { BrowserTab, css, open_tab }
-import ./helpers { flip_ticks, losses_shown, sparing_box, use_links }
+import ./helpers { flip_ticks, lock_proposed, losses_shown, mark, proposed, sparing_box, use_links }
 
 with test_tabs
 
@@ -67,8 +67,6 @@ fn Model.can_end(self, standing: [Text], budget: Int) -> Bool {
     and without(standing, @off_limits())
       .any(link => @can_end(without(standing, [link]), budget - 1))
 }
-
-fn proposed(tab: BrowserTab) -> List<Text> { tab.texts(css(".proposed .link-name")) }
 
 fn listed(tab: BrowserTab, sheet: Str, size: Int) -> List<Text> {
   tab.click("{sheet} ({size})")
@@ -239,8 +237,7 @@ test "after each step of a session, a category's plan agrees with a plain list o
   var dice = random.new(seed), model = Model { page: "" }, marked: List<Text> = ["Low"]
   tab = open_tab("/")
   use_links(tab, links.join("\n"))
-  tab.visit("/?path=Category:Low|Category:Middle|Category:Top")
-  tab.click("Mark as wrong")
+  mark(tab, "Category:Low|Category:Middle|Category:Top")
   tab.click(css(".worklist .plan-link"))
   for turn in 0..16 {
     if seed >= 3 and turn % 3 != 1 { flip_sparing(tab, edit model) }
@@ -253,7 +250,7 @@ test "after each step of a session, a category's plan agrees with a plain list o
       marked = without(marked, [article]) + if step == 0 { [] } else { [article] }
     } else if step < 7 and not chosen.is_empty() {
       link = chosen[dice.below(chosen.size)]
-      tab.click(css(".proposed [aria-label='Lock {link}']"))
+      lock_proposed(tab, link)
       model.locked.push(link)
     } else if not chosen.is_empty() {
       make_plan_cut(tab, edit model, marked, dice.below(12))
@@ -291,8 +288,7 @@ test "a pick for one membership isn't carried to another" {
   tab = open_tab("/")
   use_links(tab, "Cup > Cups > Cupboards > Top\nJug > Cups")
   for page in ["Jug", "Cup"] {
-    tab.visit("/?path={page}|Category:Cups|Category:Cupboards|Category:Top")
-    tab.click("Mark as wrong")
+    mark(tab, "{page}|Category:Cups|Category:Cupboards|Category:Top")
   }
 
   tab.click("Choice 2 takes 1 other")
@@ -308,8 +304,7 @@ test "the bars leave out an article that an earlier cut took" {
   expect tab.texts(css(".choice")) == ["0", "2"]
   tab.click("Choice 1 takes 0 others")
   tab.click("Cut 1 link")
-  tab.visit("/?path=Jug|Category:Cups|Category:Top")
-  tab.click("Mark as wrong")
+  mark(tab, "Jug|Category:Cups|Category:Top")
   expect tab.texts(css(".choice")) == ["0", "1"]
 }
 
@@ -331,8 +326,7 @@ test "any pick outlasts any order of the lines" {
   var dice = random.new(1)
   tab = open_tab("/")
   use_links(tab, lines.join("\n"))
-  tab.visit("/?path=Cup|Category:Top")
-  tab.click("Mark as wrong")
+  mark(tab, "Cup|Category:Top")
   for choice in 1..=3 {
     tab.click(css(".choice:nth-child({choice})"))
     before = proposed(tab).sorted()
@@ -355,8 +349,7 @@ test "every verdict and plan shows its own last pick, whenever that's on offer" 
     "Cup|{low_to_high}|Category:Top",
     "Jug|{low_to_high}|Category:Top",
   ] {
-    tab.visit("/?path={path}")
-    tab.click("Mark as wrong")
+    mark(tab, path)
   }
 
   places: List<Text> = ["Cup → High", "Cup → Top", "Jug → Top", "Plan for High", "Plan for Top"]

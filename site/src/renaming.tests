@@ -1,6 +1,6 @@
 import json
 import ./graph { State }
-import ./paste { read_links }
+import ./helpers { states }
 import ./workbook { Workbook, load }
 
 fn title(full: Str) -> Title {
@@ -20,10 +20,6 @@ fn opened(older: Older) -> Workbook {
   book = load(json.encode(older)) else panic("the page saved this")
   expect load(json.encode(book)) == some(book)
   book
-}
-
-fn states(book: Workbook) -> List<State> {
-  book.apply_to(read_links(book.text).graph).links.map(link => link.state)
 }
 
 table Habit | before: Str | arrow: Str | after: Str | in_page: (Str, Str) | in_category: Str {

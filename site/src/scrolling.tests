@@ -1,6 +1,6 @@
 import random
 import test_tabs { BoundingBox, BrowserTab, css, open_blank_tab, wait }
-import ./helpers { use_links, volcanoes }
+import ./helpers { lock_proposed, proposed, use_links, use_long_list, use_sample, volcanoes }
 
 with test_tabs
 
@@ -101,9 +101,9 @@ test "on a phone, marking and locking leave the cut in view" {
   screen.tab.click("Mark as wrong")
   heading = css("h2", text: "Cutting 2 links ends it")
   expect screen.shows(heading)
-  screen.tab.click(css(".proposed [aria-label='Lock Teaspoon → Spoons']"))
+  lock_proposed(screen.tab, "Teaspoon → Spoons")
   expect screen.shows(heading)
-  expect screen.tab.texts(css(".proposed .link-name")).sorted()
+  expect proposed(screen.tab).sorted()
     == ["Category:Tea → Crops of volcanic soil", "Spoons → Cutlery"]
 }
 
@@ -130,11 +130,7 @@ fn ask(tab: BrowserTab, way: Way) {
     }
     :worth_asking => tab.click(css(".oddities a", showing: "under Volcanoes"))
     :wrong_tab => tab.click("Teaspoon → Volcanoes")
-    :new_list => {
-      tab.click("Paste links")
-      tab.click("Load the sample")
-      tab.click("Use these links")
-    }
+    :new_list => use_sample(tab)
     :address => {
       // A browser takes the address that's already open for a reload.
       tab.visit(volcanoes)
@@ -168,9 +164,7 @@ test "however she asks, and in any window, the question opens in view" {
 
 test "a question opens in view when its row is far down a long tree" {
   screen = open_screen(each((390, 800), (960, 1000), (1280, 400)))
-  screen.tab.click("Paste links")
-  screen.tab.paste("Links", List.filled_by(600, at => "Pin {at + 1000} > Pins > Top").join("\n"))
-  screen.tab.click("Use these links")
+  use_long_list(screen.tab, List.filled_by(600, at => "Pin {at + 1000} > Pins > Top").join("\n"))
   screen.tab.visit("/?path=Category:Top&going=down")
   screen.tab.type("Search", "Pin 1500")
   screen.tab.click("Pin 1500")

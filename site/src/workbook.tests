@@ -1,8 +1,4 @@
-import ./paste { read_links }
-
-fn states(book: Workbook) -> List<State> {
-  book.apply_to(read_links(book.text).graph).links.map(link => link.state)
-}
+import ./helpers { states }
 
 const chain = "A > B > C"
 

@@ -1,20 +1,16 @@
 import test_tabs { BrowserTab, css, open_tab }
-import ../helpers { flip_ticks, losses_shown, tab_counts, use_links, volcanoes }
+import ../helpers {
+  badges, flip_ticks, lock_proposed, losses_shown, mark, open_file, open_teaspoon_marked, proposed,
+  tab_counts, use_links, volcanoes,
+}
 
 with test_tabs
-
-fn proposed(tab: BrowserTab) -> List<Text> { tab.texts(css(".proposed .link-name")).sorted() }
 
 fn heading(tab: BrowserTab) -> Text { tab.texts(css(".plan h2"))[0] }
 
 fn counts(tab: BrowserTab) -> List<Text> { tab.texts(css(".mark-counts .badge")) }
 
 fn offers_cut(tab: BrowserTab) -> Bool { tab.count(css("#cut")) > 0 }
-
-fn mark(tab: BrowserTab, path: Str) {
-  tab.visit("/?path={path}")
-  tab.click("Mark as wrong")
-}
 
 fn open_22_marks() -> BrowserTab {
   tab = open_tab(volcanoes)
@@ -30,7 +26,8 @@ fn open_22_marks() -> BrowserTab {
 
 fn expect_two_links(tab: BrowserTab) {
   expect tab_counts(tab)[0] == "Wrong (22)" and heading(tab) == "Cutting 2 links ends 22 marks"
-  expect proposed(tab) == ["Crops of volcanic soil → Volcanic soil", "Volcanic rocks → Volcanoes"]
+  expect proposed(tab).sorted()
+    == ["Crops of volcanic soil → Volcanic soil", "Volcanic rocks → Volcanoes"]
   expect tab.is_visible("4 unmarked articles would leave") and offers_cut(tab)
   expect tab.texts(css(".leaver a")) == ["Basalt", "Obsidian", "Pumice", "Sulfur"]
   expect tab.is_visible("Volcanoes would go from 31 articles to 5.")
@@ -57,7 +54,7 @@ test "keeping Basalt moves the plan to three links that harm nothing, and Cut is
     "Crops of volcanic soil → Volcanic soil",
     "Silver → Volcanic ores",
   ]
-  expect proposed(tab) == three and tab.is_visible("No unmarked article would leave")
+  expect proposed(tab).sorted() == three and tab.is_visible("No unmarked article would leave")
   expect tab.is_visible("Volcanoes would go from 31 articles to 9.")
   expect tab.is_visible("7 other categories would lose articles")
   expect losses_shown(tab) == [
@@ -67,7 +64,7 @@ test "keeping Basalt moves the plan to three links that harm nothing, and Cut is
   ]
 
   tab.click("Cut 3 links")
-  expect tab.texts(css(".worklist .badge")) == List.filled(22, "Ended")
+  expect badges(tab) == List.filled(22, "Ended")
   expect heading(tab) == "Nothing is left to cut" and counts(tab) == ["22 ended"]
   expect not offers_cut(tab) and tab.texts(css(".row-link")).size == 9
   tab.click("Cut (3)")
@@ -85,7 +82,7 @@ test "a marked article that's kept is named as held, and the plan covers the res
   tab.click("Keep")
   expect tab.texts(css(".held-name")) == ["Werewolf"]
   expect counts(tab) == ["21 covered", "1 held by locks"]
-  expect proposed(tab) == [
+  expect proposed(tab).sorted() == [
     "Blades → Category:Obsidian",
     "Crops of volcanic soil → Volcanic soil",
     "Silverware → Silver",
@@ -118,7 +115,7 @@ fn open_nested_marks() -> BrowserTab {
 test "a marked category counts too, and a mark that has left the links is counted apart" {
   set_time_limit(3m)
   tab = open_nested_marks()
-  expect proposed(tab) == ["Spoons → Cutlery", "Teaware → Volcanoes"]
+  expect proposed(tab).sorted() == ["Spoons → Cutlery", "Teaware → Volcanoes"]
   expect tab.texts(css(".leaver a")) == ["Ladle"]
   expect tab.is_visible("Volcanoes would go from 3 articles to 1.")
   expect losses_shown(tab) == ["Cutlery: 2 articles"]
@@ -139,13 +136,11 @@ test "a marked category counts too, and a mark that has left the links is counte
 test "locks hold one mark and then both, and then there's no Cut" {
   set_time_limit(3m)
   tab = open_nested_marks()
-  for link in ["Spoons → Cutlery", "Cutlery → Volcanoes"] {
-    tab.click(css(".proposed [aria-label='Lock {link}']"))
-  }
+  for link in ["Spoons → Cutlery", "Cutlery → Volcanoes"] { lock_proposed(tab, link) }
 
   expect tab.texts(css(".held-name")) == ["Spoons"]
-  expect proposed(tab) == ["Teaspoon → Spoons", "Teaware → Volcanoes"]
-  tab.click(css(".proposed [aria-label='Lock Teaspoon → Spoons']"))
+  expect proposed(tab).sorted() == ["Teaspoon → Spoons", "Teaware → Volcanoes"]
+  lock_proposed(tab, "Teaspoon → Spoons")
   expect tab.texts(css(".held-name")) == ["Spoons", "Teaspoon"]
   expect heading(tab) == "No cut can end what’s left" and not offers_cut(tab)
 }
@@ -154,9 +149,8 @@ const siege_warfare = "/?path=Category:Siege warfare&going=down"
 
 test "each category has its own plan, even where its routes meet a loop" {
   set_time_limit(3m)
-  tab = open_tab("/")
-  tab.click("Mark as wrong")
-  teaspoon_cut = proposed(tab)
+  tab = open_teaspoon_marked()
+  teaspoon_cut = proposed(tab).sorted()
   tab.visit(siege_warfare)
   flip_ticks(tab, ["Rubber duck", "Bubble bath", "Pumice"])
   tab.click("Mark as wrong")
@@ -167,16 +161,14 @@ test "each category has its own plan, even where its routes meet a loop" {
   expect proposed(tab) == ["Bathing → Roman baths"]
   expect losses_shown(tab) == ["Roman baths: 3 articles", "Roman engineering: 3 articles"]
   tab.visit(volcanoes)
-  expect proposed(tab) == teaspoon_cut and teaspoon_cut.size == 2
+  expect proposed(tab).sorted() == teaspoon_cut and teaspoon_cut.size == 2
 }
 
 test "300 articles are marked and unmarked at once" {
   set_time_limit(3m)
   spoons = List.filled_by(300, at => "Spoon {at + 1} > Spoons").join("\n")
   tab = open_tab("/")
-  tab.click("Paste links")
-  tab.add_file("links.txt", "text/plain", "{spoons}\nSpoons > Volcanoes\nBasalt > Volcanoes".bytes)
-  tab.type("Open a file", "links.txt")
+  open_file(tab, "{spoons}\nSpoons > Volcanoes\nBasalt > Volcanoes")
   tab.click("Use these links")
   tab.visit(volcanoes)
   tab.type("Search", "Basalt")
@@ -187,7 +179,7 @@ test "300 articles are marked and unmarked at once" {
   flip_ticks(tab, ["Basalt"])
   tab.click("Mark as wrong")
   expect tab_counts(tab)[0] == "Wrong (300)" and proposed(tab) == ["Spoons → Volcanoes"]
-  tab.click(css(".proposed [aria-label='Lock Spoons → Volcanoes']"))
+  lock_proposed(tab, "Spoons → Volcanoes")
   expect heading(tab) == "Cutting 300 links ends 300 marks" and tab.is_visible("Cut 300 links")
   for label in ["Tick all", "Unmark"] { tab.click(label) }
   expect tab_counts(tab) == ["Wrong (0)", "Locked (1)", "Cut (0)"]

@@ -1,4 +1,5 @@
 import test_tabs { BrowserTab, css, open_tab }
+import ../helpers { use_links }
 
 with test_tabs
 
@@ -51,9 +52,7 @@ test "a cut link stays in the tree, but nothing is reached through it" {
 
 test "the far end of a long chain can still be read and picked" {
   tab = open_tab("/")
-  tab.click("Paste links")
-  tab.type("Links", List.filled_by(25, level => "Level {level}").join(" > "))
-  tab.click("Use these links")
+  use_links(tab, List.filled_by(25, level => "Level {level}").join(" > "))
   expect not tab.overflows_horizontally(css(".branch .name", text: "Level 23"))
   pick(tab, "Level 23")
   expect tab.texts(css("h1")) == ["Why is Level 0 filed under Level 23?"]

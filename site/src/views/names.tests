@@ -1,5 +1,5 @@
 import test_tabs { BrowserTab, css, open_tab }
-import ../helpers { use_links }
+import ../helpers { mark, use_links }
 
 with test_tabs
 
@@ -65,8 +65,7 @@ test "on every screen, each arrow points from a page to its category" {
   [article, low, middle, side, top] = writing.words.words().list() else panic("there are five")
   tab = open_tab("/")
   use_links(tab, "{article} > {low} > {middle} > {top}\n{article} > {side} > {top}")
-  tab.visit("/?path={article}|Category:{side}|Category:{top}")
-  tab.click("Mark as wrong")
+  mark(tab, "{article}|Category:{side}|Category:{top}")
   steps: List<Text> = [
     "Why not fewer?",
     "Cut 2 links",

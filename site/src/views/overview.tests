@@ -1,4 +1,5 @@
 import test_tabs { css, open_tab }
+import ../helpers { open_teaspoon_marked }
 
 with test_tabs
 
@@ -25,8 +26,7 @@ test "a category lists an article once, however many routes it has" {
 }
 
 test "after a cut, the category has just what the preview said" {
-  tab = open_tab("/")
-  tab.click("Mark as wrong")
+  tab = open_teaspoon_marked()
   leavers = tab.texts(css(".leaver a")) + ["Teaspoon"]
   tab.click("Cut 2 links")
   tab.click(css("h1 a", text: "Volcanoes"))

@@ -1,14 +1,16 @@
 import test_tabs { css, open_tab }
-import ../helpers { spoons_list, use_links }
+import ../helpers {
+  badges, mark, open_file, open_teaspoon_marked, proposed, spoons_list, tab_counts, type_links,
+  use_links,
+}
 
 with test_tabs
 
 test "pasted links replace the sample, are kept, and can be undone" {
-  tab = open_tab("/")
-  tab.click("Mark as wrong")
+  tab = open_teaspoon_marked()
   use_links(tab, "Penguin > Tuxedos > Opera")
   expect tab.texts(css("h1")) == ["Why is Penguin filed under Opera?"]
-  expect tab.texts(css(".worklist .badge")) == ["Not in these links"]
+  expect badges(tab) == ["Not in these links"]
   expect open_tab("/").texts(css(".branch .name")) == ["Tuxedos", "Opera"]
   tab.click("Undo")
   expect tab.is_visible("Cutting 2 links ends it")
@@ -29,14 +31,13 @@ test "a new link reopens a membership that was ended, and the old cuts stay" {
   tab.click("Mark as wrong")
   tab.click("Cut 1 link")
   use_links(tab, "A > D > C\nA > B > C")
-  expect tab.texts(css(".proposed .link-name")) == ["A → D"]
+  expect proposed(tab) == ["A → D"]
   expect tab.attribute(css(".wire.is-cut"), "data-link") == "B → C"
 }
 
 test "bad lines are pointed out, and a text with no links can't be used" {
   tab = open_tab("/")
-  tab.click("Paste links")
-  tab.type("Links", "A > B > C > D\nA > B\nOops\nE > B")
+  type_links(tab, "A > B > C > D\nA > B\nOops\nE > B")
   expect tab.texts(css(".tally")) == ["4 links, 2 articles and 3 categories"]
   expect tab.texts(css(".problems li"))
     == ["Line 3, “Oops”: Put > or a tab between a page and its category."]
@@ -50,8 +51,7 @@ test "bad lines are pointed out, and a text with no links can't be used" {
 
 test "Escape keeps a half-written draft, and Cancel drops it" {
   tab = open_tab("/")
-  tab.click("Paste links")
-  tab.type("Links", "Penguin >")
+  type_links(tab, "Penguin >")
   for _ in 0..2 { tab.press("escape") }
   expect tab.count(css("dialog")) == 0
   expect tab.texts(css("h1")) == ["Why is Teaspoon filed under Volcanoes?"]
@@ -64,8 +64,7 @@ test "Escape keeps a half-written draft, and Cancel drops it" {
 
 test "links can be used with the keyboard alone" {
   tab = open_tab("/")
-  tab.click("Paste links")
-  tab.type("Links", "Penguin > Tuxedos")
+  type_links(tab, "Penguin > Tuxedos")
   for key in ["escape", "tab", "tab", "enter"] { tab.press(key) }
   expect tab.texts(css("h1")) == ["Why is Penguin filed under Tuxedos?"]
 }
@@ -79,9 +78,7 @@ test "her own links are there to edit when she comes back" {
 
 test "links can come from a file" {
   tab = open_tab("/")
-  tab.add_file("links.tsv", "text/plain", "Penguin\tTuxedos".bytes)
-  tab.click("Paste links")
-  tab.type("Open a file", "links.tsv")
+  open_file(tab, "Penguin\tTuxedos")
   expect tab.texts(css(".tally")) == ["1 link, 1 article and 1 category"]
 }
 
@@ -90,7 +87,7 @@ test "the page still works when the browser won't save" {
   tab.set_storage_full(true)
   use_links(tab, "Penguin > Tuxedos > Opera")
   tab.click("Mark as wrong")
-  expect tab.texts(css(".proposed .link-name")) == ["Tuxedos → Opera"]
+  expect proposed(tab) == ["Tuxedos → Opera"]
 }
 
 test "names with awkward characters survive the address" {
@@ -110,17 +107,15 @@ test "her locks and cuts follow when a new line shows that a page is a category"
   tab.click("Mark as wrong")
   tab.click("Cut 2 links")
   use_links(tab, "Spoons > Cutlery > Volcanoes\nSpoons > Volcanoes\nTeaspoon > Spoons")
-  expect tab.texts(css(".worklist [role='tab']")) == ["Wrong (1)", "Locked (1)", "Cut (2)"]
-  expect tab.texts(css(".worklist .badge")) == ["Not in these links"]
+  expect tab_counts(tab) == ["Wrong (1)", "Locked (1)", "Cut (2)"]
+  expect badges(tab) == ["Not in these links"]
   tab.click("Locked (1)")
   expect tab.texts(css(".worklist .link-name")) == ["Category:Spoons → Cutlery"]
 }
 
 test "a file's lines are numbered alike in the field and in its problems" {
   tab = open_tab("/")
-  tab.add_file("links.tsv", "text/plain", "A\tB\rOops".bytes)
-  tab.click("Paste links")
-  tab.type("Open a file", "links.tsv")
+  open_file(tab, "A\tB\rOops")
   expect tab.has_text(css(".problems li"), "Line 2")
   tab.click("Use these links")
   expect (tab.stored(:local, "workbook") else "").contains(`"A\tB\nOops"`)
@@ -128,8 +123,7 @@ test "a file's lines are numbered alike in the field and in its problems" {
 
 test "a line that may split a chain is pointed out, and still used" {
   tab = open_tab("/")
-  tab.click("Paste links")
-  tab.type("Links", spoons_list())
+  type_links(tab, spoons_list())
   expect tab.texts(css(".doubts strong"))
     == ["1 line will be read as filing an article, though a category has the same name."]
   expect tab.texts(css(".doubts li"))
@@ -137,20 +131,17 @@ test "a line that may split a chain is pointed out, and still used" {
   expect tab.count(css(".problems")) == 0
   expect tab.texts(css(".tally")) == ["5 links, 2 articles and 4 categories"]
   tab.click("Use these links")
-  tab.visit("/?path=Teaspoon|Category:Teaware|Category:Volcanoes")
-  tab.click("Mark as wrong")
+  mark(tab, "Teaspoon|Category:Teaware|Category:Volcanoes")
   expect tab.is_visible("Cutting 1 link ends it")
 }
 
 test "either prefix settles such a line" {
   (prefix, size) = each(("Category:", "2 links"), (":", "1 link"))
   tab = open_tab("/")
-  tab.click("Paste links")
-  tab.type("Links", spoons_list(prefix: prefix))
+  type_links(tab, spoons_list(prefix: prefix))
   expect tab.count(css(".doubts")) == 0
   tab.click("Use these links")
-  tab.visit("/?path=Teaspoon|Category:Teaware|Category:Volcanoes")
-  tab.click("Mark as wrong")
+  mark(tab, "Teaspoon|Category:Teaware|Category:Volcanoes")
   expect tab.is_visible("Cutting {size} ends it")
 }
 
@@ -190,22 +181,20 @@ test "a note, a bullet or a long dash doesn't split a chain" {
     "Teaspoon > Spoons\nSpoons —> Volcanoes",
   )
   tab = open_tab("/")
-  tab.click("Paste links")
-  tab.type("Links", "Teaspoon > Teaware > Volcanoes\n{lines}")
+  type_links(tab, "Teaspoon > Teaware > Volcanoes\n{lines}")
   expect tab.texts(css(".tally")) == ["4 links, 1 article and 3 categories"]
   expect tab.count(css(".problems, .doubts")) == 0
   tab.click("Use these links")
   expect tab.texts(css("h1")) == ["Why is Teaspoon filed under Volcanoes?"]
   tab.click("Mark as wrong")
-  expect tab.texts(css(".proposed .link-name")) == ["Teaspoon → Teaware", "Teaspoon → Spoons"]
+  expect proposed(tab) == ["Teaspoon → Teaware", "Teaspoon → Spoons"]
 }
 
 test "what only looks like a note, a bullet or an arrow stays in the name" {
   names: List<Text> = ["C#", "Action Comics #1", "*NSYNC", "-1", "Bose–Einstein condensate"]
   lines = names.map(name => "{name} > Things") + ["• Ladle [[Category:Things]] # see > Spoons"]
   tab = open_tab("/")
-  tab.click("Paste links")
-  tab.type("Links", lines.join("\n"))
+  type_links(tab, lines.join("\n"))
   expect tab.texts(css(".tally")) == ["6 links, 6 articles and 1 category"]
   tab.click("Use these links")
   tab.visit("/?path=Category:Things&going=down")
@@ -214,11 +203,9 @@ test "what only looks like a note, a bullet or an arrow stays in the name" {
 
 test "a file that isn't UTF-8 is refused, and the draft stays" {
   tab = open_tab("/")
+  type_links(tab, "A > B")
   e_acute_in_latin_1: List<u8> = [233]
-  tab.add_file("links.txt", "text/plain", concat(["Caf", e_acute_in_latin_1, " > B"]))
-  tab.click("Paste links")
-  tab.type("Links", "A > B")
-  tab.type("Open a file", "links.txt")
+  open_file(tab, concat(["Caf", e_acute_in_latin_1, " > B"]))
   expect tab.is_visible("That file isn’t UTF-8 text.") and tab.value("Links") == "A > B"
   expect tab.texts(css(".tally")) == ["1 link, 1 article and 1 category"]
 }
@@ -227,8 +214,7 @@ test "a zero-width space or a soft hyphen makes another title, and a direction c
   (unseen, articles) =
     each(("\u{200b}", "2 articles"), ("\u{ad}", "2 articles"), ("\u{200e}", "1 article"))
   tab = open_tab("/")
-  tab.click("Paste links")
-  tab.type("Links", "Teaspoon > Spoons{unseen}\nSpoons > Volcanoes")
+  type_links(tab, "Teaspoon > Spoons{unseen}\nSpoons > Volcanoes")
   expect tab.texts(css(".tally")) == ["2 links, {articles} and 2 categories"]
   expect tab.count(css(".problems, .doubts")) == 0
 }

@@ -1,22 +1,12 @@
 import test_tabs { BrowserTab, css, open_tab }
-import ../helpers { losses_shown, use_links }
+import ../helpers {
+  lock_proposed, losses_shown, mark, open_teaspoon_marked, proposed, use_links, use_long_list,
+}
 
 with test_tabs
 
-fn open_marked() -> BrowserTab {
-  tab = open_tab("/")
-  tab.click("Mark as wrong")
-  tab
-}
-
-fn proposed(tab: BrowserTab) -> List<Text> { tab.texts(css(".proposed .link-name")) }
-
-fn lock_proposed(tab: BrowserTab, link: Str) {
-  tab.click(css(".proposed [aria-label='Lock {link}']"))
-}
-
 test "marking a membership proposes a cut, and previews who else would leave" {
-  tab = open_marked()
+  tab = open_teaspoon_marked()
   expect proposed(tab) == ["Teaspoon → Spoons", "Category:Tea → Crops of volcanic soil"]
   expect tab.count(css(".wire.is-proposed")) == 2 and tab.count(css(".wire.is-cut")) == 0
   expect tab.count(css(".is-proposed[data-link='Teaspoon → Spoons']")) == 1
@@ -29,7 +19,7 @@ test "marking a membership proposes a cut, and previews who else would leave" {
 }
 
 test "a verdict shows what every other category would lose, the largest loss first" {
-  tab = open_marked()
+  tab = open_teaspoon_marked()
   expect tab.is_visible("14 other categories would lose articles")
   most = ["Crops of volcanic soil", "Volcanic ash", "Volcanic eruptions", "Volcanic soil"]
   rest = [
@@ -47,7 +37,7 @@ test "a verdict shows what every other category would lose, the largest loss fir
 }
 
 test "every equally small cut shows how many it takes along" {
-  tab = open_marked()
+  tab = open_teaspoon_marked()
   expect tab.texts(css(".choice")) == ["0", "3", "7", "9", "23", "25", "26", "26", "26"]
   tab.click("Choice 4 takes 9 others")
   expect proposed(tab) == ["Spoons → Cutlery", "Category:Tea → Crops of volcanic soil"]
@@ -62,7 +52,7 @@ test "every equally small cut shows how many it takes along" {
 }
 
 test "a pick outlasts a lock elsewhere, but not a lock on one of its links" {
-  tab = open_marked()
+  tab = open_teaspoon_marked()
   tab.click("Choice 2 takes 3 others")
   tab.click(css(".knob [aria-label='Lock Teaspoon → Teaware']"))
   expect proposed(tab) == ["Teaspoon → Spoons", "Teaware → Category:Tea"]
@@ -71,7 +61,7 @@ test "a pick outlasts a lock elsewhere, but not a lock on one of its links" {
 }
 
 test "locking the sound links drives the cut to the three drifts" {
-  tab = open_marked()
+  tab = open_teaspoon_marked()
   lock_proposed(tab, "Teaspoon → Spoons")
   lock_proposed(tab, "Spoons → Cutlery")
   tab.click("Keep Basalt")
@@ -103,7 +93,7 @@ test "the page says so when locked links alone connect the two" {
 }
 
 test "cutting ends the membership, and restoring a link brings it back by that route" {
-  tab = open_marked()
+  tab = open_teaspoon_marked()
   tab.click("Cut 2 links")
   expect tab.texts(css(".answer")) == ["It isn’t any more. Every route has been cut."]
   expect tab.is_visible("Teaspoon is no longer under Volcanoes.")
@@ -113,7 +103,7 @@ test "cutting ends the membership, and restoring a link brings it back by that r
 }
 
 test "one Undo takes back a whole cut" {
-  tab = open_marked()
+  tab = open_teaspoon_marked()
   tab.click("Cut 2 links")
   expect tab.count(css(".wire.is-cut")) == 2
   tab.click("Undo")
@@ -121,7 +111,7 @@ test "one Undo takes back a whole cut" {
 }
 
 test "the map fades the categories that the page would leave" {
-  tab = open_marked()
+  tab = open_teaspoon_marked()
   tab.click("Choice 5 takes 23 others")
   expect tab.texts(css(".page-card.is-lost")) == [
     "Crops of volcanic soil",
@@ -133,19 +123,16 @@ test "the map fades the categories that the page would leave" {
 }
 
 test "the counts allow for earlier cuts" {
-  tab = open_marked()
+  tab = open_teaspoon_marked()
   tab.click("Cut 2 links")
-  tab.visit("/?path=Olympus Mons|Category:Volcanoes")
-  tab.click("Mark as wrong")
+  mark(tab, "Olympus Mons|Category:Volcanoes")
   expect tab.is_visible("Volcanoes would go from 23 articles to 22.")
   expect tab.texts(css(".branch small")) == ["2", "23"]
 }
 
 test "a map that's short of room still shows the whole cut" {
   tab = open_tab("/")
-  tab.click("Paste links")
-  tab.paste("Links", List.filled_by(32, way => "A > Way {way} > Top").join("\n"))
-  tab.click("Use these links")
+  use_long_list(tab, List.filled_by(32, way => "A > Way {way} > Top").join("\n"))
   expect tab.is_visible("Not drawn: 4 categories on other routes")
   tab.click("Mark as wrong")
   expect tab.is_visible("Cutting 32 links ends it") and tab.count(css(".wire.is-proposed")) == 32
@@ -154,8 +141,7 @@ test "a map that's short of room still shows the whole cut" {
 test "an article and its namesake category are told apart in a cut" {
   tab = open_tab("/")
   use_links(tab, "Tea > Category:Tea > Drinks\nTea > Drinks")
-  tab.visit("/?path=Tea|Category:Drinks")
-  tab.click("Mark as wrong")
+  mark(tab, "Tea|Category:Drinks")
   expect proposed(tab) == ["Tea → Category:Tea", "Tea → Drinks"]
   expect tab.attribute(css(".choice:last-child"), "data-tip")
     == "Category:Tea → Drinks; Tea → Drinks"
@@ -175,8 +161,7 @@ test "Keep holds its article through the cut, and through a later one" {
   tab.click("Keep B")
   expect proposed(tab) == ["A → Low"]
   tab.click("Cut 1 link")
-  tab.visit("/?path=C|Category:Middle|Category:Top")
-  tab.click("Mark as wrong")
+  mark(tab, "C|Category:Middle|Category:Top")
   expect proposed(tab) == ["C → Middle"]
   tab.click("Cut 1 link")
   tab.click(css("h1 a", text: "Top"))
@@ -217,7 +202,7 @@ test "the cut at a long chain's only drift is shown first" {
 
 test "each verdict remembers its own pick until a reload" {
   set_time_limit(3m)
-  tab = open_marked()
+  tab = open_teaspoon_marked()
   tab.click("Choice 1 takes 0 others")
   tab.click("Croissant under Solar System")
   for label in ["Mark as wrong", "Choice 1 takes 0 others", "Teaspoon → Volcanoes"] {

@@ -1,6 +1,6 @@
 import random
 import test_tabs { BrowserTab, css, open_tab, wait }
-import ../helpers { crossing_links, distance_to_path, tab_counts, use_links }
+import ../helpers { crossing_links, distance_to_path, tab_counts, use_links, use_long_list }
 
 with test_tabs
 
@@ -68,9 +68,7 @@ fn links_of(shape: Shape) -> List<Text> {
 // The mark puts scissors on the map, and makes it draw every route that needs a cut.
 fn open_map(shape: Shape) -> BrowserTab {
   tab = open_tab("/")
-  tab.click("Paste links")
-  tab.paste("Links", links_of(shape).join("\n"))
-  tab.click("Use these links")
+  use_long_list(tab, links_of(shape).join("\n"))
   tab.click(css(".bench .primary"))
   expect tab.texts(css("h1")) == ["Why is Cup filed under Top?"] and tab.count(css(".snip")) > 0
   tab

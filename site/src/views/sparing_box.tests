@@ -1,7 +1,10 @@
 import json
 import test_tabs { BrowserTab, css, open_tab }
 import ../desk
-import ../helpers { flip_ticks, losses_shown, sparing_box, tab_counts, use_links, volcanoes }
+import ../helpers {
+  badges, flip_ticks, lock_proposed, losses_shown, open_teaspoon_marked, proposed, sparing_box,
+  tab_counts, use_links, volcanoes,
+}
 
 with test_tabs
 
@@ -21,14 +24,6 @@ const silverware = """
   Basalt > Volcanic rocks > Volcanoes
   """
 
-fn proposed(tab: BrowserTab) -> List<Text> { tab.texts(css(".proposed .link-name")).sorted() }
-
-fn badges(tab: BrowserTab) -> List<Text> { tab.texts(css(".worklist .badge")) }
-
-fn lock_proposed(tab: BrowserTab, link: Str) {
-  tab.click(css(".proposed [aria-label='Lock {link}']"))
-}
-
 fn open_with_basalt_kept() -> BrowserTab {
   tab = open_tab(volcanoes)
   flip_ticks(tab, ["Basalt"])
@@ -38,11 +33,10 @@ fn open_with_basalt_kept() -> BrowserTab {
 
 test "sparing leaves the teaspoon in Spoons, is one step for Undo, and outlasts a reload" {
   set_time_limit(3m)
-  tab = open_tab("/")
-  tab.click("Mark as wrong")
-  expect not tab.is_checked(sparing_box) and proposed(tab) == first_cut
+  tab = open_teaspoon_marked()
+  expect not tab.is_checked(sparing_box) and proposed(tab).sorted() == first_cut
   tab.click(sparing_box)
-  expect proposed(tab) == spared_cut and tab.is_visible("9 other articles would leave")
+  expect proposed(tab).sorted() == spared_cut and tab.is_visible("9 other articles would leave")
   expect tab.texts(css(".leaver a")) == [
     "Boston Tea Party", "Earl Grey", "Lovespoon", "Masala chai", "Samovar", "Soup spoon", "Tea",
     "Tea cosy", "Teapot",
@@ -52,11 +46,11 @@ test "sparing leaves the teaspoon in Spoons, is one step for Undo, and outlasts 
   expect tab.count(css(".wire.is-locked")) == 0
 
   tab.click("Undo")
-  expect not tab.is_checked(sparing_box) and proposed(tab) == first_cut
+  expect not tab.is_checked(sparing_box) and proposed(tab).sorted() == first_cut
   expect tab_counts(tab)[0] == "Wrong (1)"
   tab.click("Redo")
   tab.reload()
-  expect tab.is_checked(sparing_box) and proposed(tab) == spared_cut
+  expect tab.is_checked(sparing_box) and proposed(tab).sorted() == spared_cut
 }
 
 test "locks and Keep move a sparing cut, the badge counts it, and turning it off keeps the locks" {
@@ -65,11 +59,11 @@ test "locks and Keep move a sparing cut, the badge counts it, and turning it off
   for label in ["Mark as wrong", sparing_box] { tab.click(label) }
   lock_proposed(tab, "Spoons → Cutlery")
   tab.click("Keep Basalt")
-  expect proposed(tab) == three_drifts and badges(tab) == ["3 to cut"]
+  expect proposed(tab).sorted() == three_drifts and badges(tab) == ["3 to cut"]
   expect tab.is_visible("Volcanoes would go from 31 articles to 11.")
   expect tab_counts(tab)[1] == "Locked (3)"
   tab.click(sparing_box)
-  expect proposed(tab) == first_cut and badges(tab) == ["2 to cut"]
+  expect proposed(tab).sorted() == first_cut and badges(tab) == ["2 to cut"]
   expect tab_counts(tab)[1] == "Locked (3)"
 }
 
@@ -78,9 +72,11 @@ test "a plan spares its articles' own categories too" {
   tab = open_with_basalt_kept()
   flip_ticks(tab, ["Butter knife", "Teapot"])
   tab.click("Mark as wrong")
-  expect proposed(tab) == ["Butter knife → Cutlery", "Category:Tea → Crops of volcanic soil"]
+  expect proposed(tab).sorted()
+    == ["Butter knife → Cutlery", "Category:Tea → Crops of volcanic soil"]
   tab.click(sparing_box)
-  expect proposed(tab) == three_drifts and tab.is_visible("18 unmarked articles would leave")
+  expect proposed(tab).sorted() == three_drifts
+    and tab.is_visible("18 unmarked articles would leave")
   expect losses_shown(tab).size == 8 and losses_shown(tab)[0] == "Volcanic rocks: 13 articles"
   tab.click("Cut 3 links")
   expect tab.texts(css(".row-link")).size == 11 and badges(tab) == ["Ended", "Ended"]
@@ -96,7 +92,7 @@ test "sparing may take more links, whose routes share the article's own" {
   tab.click("Mark as wrong")
   expect proposed(tab) == ["Teaspoon → Spoons"]
   tab.click(sparing_box)
-  expect proposed(tab) == ["Spoons → Cutlery", "Spoons → Silverware"]
+  expect proposed(tab).sorted() == ["Spoons → Cutlery", "Spoons → Silverware"]
   expect tab.texts(css(".leaver a")) == ["Ladle"]
   expect tab.is_visible("Volcanoes would go from 3 articles to 1.")
   expect losses_shown(tab) == ["Cutlery: 2 articles", "Silverware: 2 articles"]
@@ -105,7 +101,7 @@ test "sparing may take more links, whose routes share the article's own" {
   expect tab.texts(css(".why li")).sorted()
     == ["Teaspoon → Spoons → Cutlery → Volcanoes", "Teaspoon → Spoons → Silverware → Volcanoes"]
   lock_proposed(tab, "Spoons → Cutlery")
-  expect proposed(tab) == ["Cutlery → Volcanoes", "Spoons → Silverware"]
+  expect proposed(tab).sorted() == ["Cutlery → Volcanoes", "Spoons → Silverware"]
 }
 
 test "a marked category has the same cut either way" {
@@ -116,35 +112,35 @@ test "a marked category has the same cut either way" {
   )
   for label in ["Mark as wrong", sparing_box] {
     tab.click(label)
-    expect proposed(tab) == ["Blades → Category:Obsidian", "Silver → Volcanic ores"]
+    expect proposed(tab).sorted() == ["Blades → Category:Obsidian", "Silver → Volcanic ores"]
     expect tab.is_visible("Volcanoes would go from 31 articles to 19.")
   }
 }
 
 test "work that was saved before the checkbox opens with it off, and a new list leaves it on" {
   set_time_limit(3m)
-  mark = `{"page":{"name":"Teaspoon","is_category":false},"category":{"name":"Volcanoes","is_category":true}}`
+  marked = `{"page":{"name":"Teaspoon","is_category":false},"category":{"name":"Volcanoes","is_category":true}}`
   tab = open_tab("/")
   tab.store(
     :local,
     "workbook",
-    "\{\"text\":{json.encode("{desk.sample}")},\"wrong\":[{mark}],\"locked\":[],\"cut\":[]}",
+    "\{\"text\":{json.encode("{desk.sample}")},\"wrong\":[{marked}],\"locked\":[],\"cut\":[]}",
   )
   tab.reload()
-  expect not tab.is_checked(sparing_box) and proposed(tab) == first_cut
+  expect not tab.is_checked(sparing_box) and proposed(tab).sorted() == first_cut
   tab.click(sparing_box)
   use_links(tab, silverware)
   expect tab.is_checked(sparing_box)
-    and proposed(tab) == ["Spoons → Cutlery", "Spoons → Silverware"]
+    and proposed(tab).sorted() == ["Spoons → Cutlery", "Spoons → Silverware"]
 }
 
 test "an article's own link can still be locked and unlocked by hand" {
   tab = open_tab("/")
   for label in [sparing_box, "Mark as wrong"] { tab.click(label) }
   tab.click(css(".step [aria-label='Lock Teaspoon → Spoons']"))
-  expect tab_counts(tab)[1] == "Locked (1)" and proposed(tab) == spared_cut
+  expect tab_counts(tab)[1] == "Locked (1)" and proposed(tab).sorted() == spared_cut
   tab.click(css(".step [aria-label='Unlock Teaspoon → Spoons']"))
-  expect tab_counts(tab)[1] == "Locked (0)" and proposed(tab) == spared_cut
+  expect tab_counts(tab)[1] == "Locked (0)" and proposed(tab).sorted() == spared_cut
 }
 
 fn unspared(tab: BrowserTab) -> List<Text> {
@@ -157,7 +153,7 @@ test "an own link that no cut can do without is still offered, and the verdict s
   tab.click("Mark as wrong")
   expect unspared(tab) == [] and tab.count(css(".why-unspared")) == 0
   tab.click(sparing_box)
-  expect proposed(tab) == ["Olympus Mons → Volcanoes"] and unspared(tab) == proposed(tab)
+  expect proposed(tab) == ["Olympus Mons → Volcanoes"] and unspared(tab) == proposed(tab).sorted()
   expect badges(tab) == ["1 to cut"]
   expect tab.texts(css(".why-unspared")) == [
     "1 own link can’t be spared. It files an article straight in Volcanoes, or in a category that locks hold there.",
@@ -173,14 +169,14 @@ test "a plan covers the marks that can't be spared, and still spares the others"
   tab.click(sparing_box)
   flip_ticks(tab, ["Teaspoon"])
   tab.click("Mark as wrong")
-  expect proposed(tab) == spared_cut and tab.count(css(".why-unspared")) == 0
+  expect proposed(tab).sorted() == spared_cut and tab.count(css(".why-unspared")) == 0
   flip_ticks(tab, ["Olympus Mons"])
   tab.click("Mark as wrong")
-  expect proposed(tab) == (spared_cut + ["Olympus Mons → Volcanoes"]).sorted()
+  expect proposed(tab).sorted() == (spared_cut + ["Olympus Mons → Volcanoes"]).sorted()
 
   // This locks Spoons under Volcanoes.
   tab.click("Keep Lovespoon")
-  expect proposed(tab) == (first_cut + ["Olympus Mons → Volcanoes"]).sorted()
+  expect proposed(tab).sorted() == (first_cut + ["Olympus Mons → Volcanoes"]).sorted()
   expect unspared(tab) == ["Olympus Mons → Volcanoes", "Teaspoon → Spoons"]
   expect tab.has_text(css(".why-unspared"), "2 own links can’t be spared. Each files")
   tab.click("Cut 3 links")
@@ -191,7 +187,7 @@ test "two tabs share the setting, and keep each other's work" {
   (first, second) = (open_tab("/"), open_tab(volcanoes))
   first.click("Mark as wrong")
   second.click(sparing_box)
-  expect first.is_checked(sparing_box) and proposed(first) == spared_cut
+  expect first.is_checked(sparing_box) and proposed(first).sorted() == spared_cut
   lock_proposed(first, "Spoons → Cutlery")
   expect second.is_checked(sparing_box) and tab_counts(second)[1] == "Locked (1)"
 }
@@ -206,11 +202,11 @@ test "on a phone, the keyboard reaches the checkbox in a verdict and a plan, and
   tab.focus(css(".verdict"))
   for _ in 0..tabs { tab.press("tab") }
   tab.press("space")
-  expect tab.is_focused(sparing_box) and proposed(tab) == spared_cut
+  expect tab.is_focused(sparing_box) and proposed(tab).sorted() == spared_cut
   expect 0.0 <= tab.bounding_box(css(".sparing")).y < 780.0
   expect not tab.overflows_horizontally(css("html"))
   tab.press("ctrl+z")
   expect tab.is_focused(sparing_box)
     and not tab.is_checked(sparing_box)
-    and proposed(tab) == first_cut
+    and proposed(tab).sorted() == first_cut
 }

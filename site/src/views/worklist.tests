@@ -1,5 +1,7 @@
 import test_tabs { BrowserTab, css, open_tab }
-import ../helpers { flip_ticks, spoons_list, tab_counts, use_links, volcanoes }
+import ../helpers {
+  badges, flip_ticks, mark, proposed, spoons_list, tab_counts, use_links, use_sample, volcanoes,
+}
 
 with test_tabs
 
@@ -7,8 +9,7 @@ with test_tabs
 fn open_two_marks() -> BrowserTab {
   tab = open_tab("/")
   for article in ["Teapot", "Teaspoon"] {
-    tab.visit("/?path={article}|Category:Teaware|Category:Tea|Category:Hot drinks")
-    tab.click("Mark as wrong")
+    mark(tab, "{article}|Category:Teaware|Category:Tea|Category:Hot drinks")
   }
 
   tab
@@ -17,17 +18,17 @@ fn open_two_marks() -> BrowserTab {
 test "each mark says what it needs, and one cut can end several" {
   tab = open_two_marks()
   expect tab.texts(css(".worklist li a")) == ["Teapot → Hot drinks", "Teaspoon → Hot drinks"]
-  expect tab.texts(css(".worklist .badge")) == ["1 to cut", "1 to cut"]
+  expect badges(tab) == ["1 to cut", "1 to cut"]
   tab.click("Choice 2 takes 3 others")
   tab.click("Keep Teapot")
-  expect tab.texts(css(".worklist .badge")) == ["Held by locks", "1 to cut"]
+  expect badges(tab) == ["Held by locks", "1 to cut"]
   tab.click("Locked (3)")
   expect tab.texts(css(".worklist .link-name"))
     == ["Teaware → Category:Tea", "Category:Tea → Hot drinks", "Teapot → Teaware"]
   tab.click("Undo")
   tab.click("Cut 1 link")
   tab.click("Wrong (2)")
-  expect tab.texts(css(".worklist .badge")) == ["Ended", "Ended"]
+  expect badges(tab) == ["Ended", "Ended"]
   tab.click("Teapot → Hot drinks")
   expect tab.is_visible("Teapot is no longer under Hot drinks.")
 }
@@ -55,10 +56,7 @@ test "the cuts can be copied as edits, and the other links downloaded" {
 test "the marks of an article and its namesake are told apart, even once they've left the links" {
   tab = open_tab("/")
   use_links(tab, "Tea > Category:Tea > Drinks\nTea > Drinks")
-  for page in ["Tea", "Category:Tea"] {
-    tab.visit("/?path={page}|Category:Drinks")
-    tab.click("Mark as wrong")
-  }
+  for page in ["Tea", "Category:Tea"] { mark(tab, "{page}|Category:Drinks") }
 
   expect tab.texts(css(".worklist li a")) == ["Tea → Drinks", "Category:Tea → Drinks"]
   use_links(tab, "Penguin > Tuxedos")
@@ -76,7 +74,7 @@ fn expect_locks(tab: BrowserTab, listed: [Text], unlisted: [Text]) {
   tab.click("Locked ({listed.size + unlisted.size})")
   expect tab.texts(css(".worklist li > :first-child")) == listed + unlisted
   expect tab.texts(css(".worklist li .muted")) == unlisted
-  expect tab.texts(css(".worklist .badge")) == List.filled(unlisted.size, "Not in these links")
+  expect badges(tab) == List.filled(unlisted.size, "Not in these links")
 }
 
 test "a lock passes to the category when she corrects its line" {
@@ -160,7 +158,7 @@ test "a cut stays when its membership is unmarked" {
   tab.click("Cut 1 link")
   tab.click("Unmark Teaspoon → Volcanoes")
   for _ in 0..2 {
-    expect tab.texts(css(".worklist [role='tab']")) == ["Wrong (0)", "Locked (0)", "Cut (1)"]
+    expect tab_counts(tab) == ["Wrong (0)", "Locked (0)", "Cut (1)"]
     expect tab.is_visible("Teaspoon is no longer under Volcanoes.")
     tab.reload()
   }
@@ -175,10 +173,6 @@ fn open_obsidian_marked() -> BrowserTab {
   tab
 }
 
-fn use_sample(tab: BrowserTab) {
-  for label in ["Paste links", "Load the sample", "Use these links"] { tab.click(label) }
-}
-
 fn marks_listed(tab: BrowserTab) -> List<Text> { tab.texts(css(".worklist li > :first-child")) }
 
 test "an article's mark outlasts a list that has only its namesake" {
@@ -187,7 +181,7 @@ test "an article's mark outlasts a list that has only its namesake" {
   use_links(tab, obsidian_as_category)
   use_sample(tab)
   expect marks_listed(tab) == ["Obsidian → Volcanoes"]
-  expect tab.texts(css(".proposed .link-name")) == ["Volcanic glass → Volcanic rocks"]
+  expect proposed(tab) == ["Volcanic glass → Volcanic rocks"]
   tab.type("Search", "Obsidian")
   expect tab.texts(css(".row-link")).has("Obsidian")
   tab.click("Cut 1 link")
@@ -215,11 +209,11 @@ test "a mark waits for its article while other lines make the name a category" {
   use_links(tab, "Spoons > Cutlery")
   tab.click("Mark as wrong")
   use_links(tab, "Spoons > Cutlery\nTeaspoon > Spoons")
-  expect tab.texts(css(".worklist .badge")) == ["Not in these links"]
+  expect badges(tab) == ["Not in these links"]
   tab.visit("/?path=Category:Spoons|Category:Cutlery")
   expect tab.is_visible("Mark as wrong")
   use_links(tab, "Spoons > Cutlery")
-  expect tab.texts(css(".worklist .badge")) == ["1 to cut"]
+  expect badges(tab) == ["1 to cut"]
 }
 
 test "a cut isn't listed while its link is out of the list, and applies when it's back" {
@@ -229,7 +223,7 @@ test "a cut isn't listed while its link is out of the list, and applies when it'
   expect tab_counts(tab) == ["Wrong (1)", "Locked (0)", "Cut (0)"]
   tab.reload()
   use_sample(tab)
-  expect tab_counts(tab)[2] == "Cut (2)" and tab.texts(css(".worklist .badge")) == ["Ended"]
+  expect tab_counts(tab)[2] == "Cut (2)" and badges(tab) == ["Ended"]
   for label in ["Cut (2)", "Copy the edits"] { tab.click(label) }
   expect tab.copied()?.lines() == [
     "* Remove [[:Teaspoon]] from [[:Category:Spoons]]",
