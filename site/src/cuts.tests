@@ -105,38 +105,6 @@ fn layered_links(seed: Int) -> List<Link> {
   ends.map(((child, parent)) => Link { child, parent, state: states[dice.below(states.size)] })
 }
 
-fn reaches_top(links: [Link]) -> Bool {
-  var reached = Set.of([0])
-  for _ in 0..32 {
-    for it in links {
-      if it.state != :cut and reached.has(it.child) { reached.add(it.parent) }
-    }
-  }
-
-  reached.has(31)
-}
-
-// Routes often have to be rerouted here, which seven pages leave little room for.
-test "in a larger graph, each cut works and has one link for each separate route" (seed: Int) {
-  links = layered_links(seed)
-  graph = Graph(List.filled_by(32, page => Title { name: "{page}", is_category: page > 0 }), links)
-  match remedy(graph, 0, 31, Set.of(List.filled_by(12, at => at * 7))) {
-    :ended => expect not reaches_top(links)
-    :held(route) => expect reaches_top(route.map(id => links[id]).filter(it => it.state == :locked))
-    :cuttable(proposal) => {
-      expect proposal.routes.all(route => reaches_top(route.map(id => links[id])))
-      open = proposal.routes.flat_map(route => route).filter(id => links[id].state == :open)
-      expect Set.of(open).size == open.size
-      for cut in proposal.cuts {
-        var after = copy links
-        for id in cut { after[id].state = :cut }
-        expect not reaches_top(after) and cut.all(id => links[id].state == :open)
-        expect cut.size == proposal.routes.size
-      }
-    }
-  }
-}
-
 // The pages that can still be reached from page 0 once these links are cut.
 fn reached_without(links: [Link], cut: [Int]) -> Set<Int> {
   var reached = Set.of([0])
@@ -147,6 +115,28 @@ fn reached_without(links: [Link], cut: [Int]) -> Set<Int> {
     }
 
     if reached.size == before { return reached }
+  }
+}
+
+// Routes often have to be rerouted here, which seven pages leave little room for.
+test "in a larger graph, each cut works and has one link for each separate route" (seed: Int) {
+  links = layered_links(seed)
+  graph = Graph(List.filled_by(32, page => Title { name: "{page}", is_category: page > 0 }), links)
+  match remedy(graph, 0, 31, Set.of(List.filled_by(12, at => at * 7))) {
+    :ended => expect not reached_without(links, []).has(31)
+    :held(route) => {
+      locked = route.map(id => links[id]).filter(it => it.state == :locked)
+      expect reached_without(locked, []).has(31)
+    }
+    :cuttable(proposal) => {
+      expect proposal.routes.all(route => reached_without(route.map(id => links[id]), []).has(31))
+      open = proposal.routes.flat_map(route => route).filter(id => links[id].state == :open)
+      expect Set.of(open).size == open.size
+      for cut in proposal.cuts {
+        expect not reached_without(links, cut).has(31) and cut.all(id => links[id].state == :open)
+        expect cut.size == proposal.routes.size
+      }
+    }
   }
 }
 

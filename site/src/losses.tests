@@ -1,4 +1,4 @@
-import ./helpers { SmallLink, fewest_steps, link, small_graph }
+import ./helpers { SmallLink, link, reached, small_graph }
 import ./preview { leavers }
 
 test "an article that leaves by two routes counts once, and one with a route left doesn't count" {
@@ -9,12 +9,7 @@ test "an article that leaves by two routes counts once, and one with a route lef
 
 // A slow model of the articles that are in a category without these links.
 fn articles_in(links: [SmallLink], without: [Int], category: Int) -> List<Int> {
-  var left = List<SmallLink>()
-  for id, it in links {
-    if it.state != :cut and not without.has(id) { left.push(it) }
-  }
-
-  [0, 1, 2].filter(article => fewest_steps(left, article, category) is not none)
+  [0, 1, 2].filter(article => reached(links, without, [article]).has(category))
 }
 
 test "each category's loss is what a count before and after finds" (links: List<SmallLink>) {

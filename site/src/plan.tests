@@ -61,11 +61,12 @@ fn Model.off_limits(self) -> List<Text> {
   }))
 }
 
-fn Model.can_end(self, standing: [Text], budget: Int) -> Bool {
-  if not is_joined(standing, @page, "Top") { return true }
+// Whether cutting up to `budget` of the standing links could take all these pages out of Top.
+fn can_end(pages: [Text], standing: [Text], off_limits: [Text], budget: Int) -> Bool {
+  if not pages.any(page => is_joined(standing, page, "Top")) { return true }
   budget > 0
-    and without(standing, @off_limits())
-      .any(link => @can_end(without(standing, [link]), budget - 1))
+    and without(standing, off_limits)
+      .any(link => can_end(pages, without(standing, [link]), off_limits, budget - 1))
 }
 
 fn listed(tab: BrowserTab, sheet: Str, size: Int) -> List<Text> {
@@ -77,7 +78,8 @@ fn check_proposal(tab: BrowserTab, model: Model) {
   (before, chosen) = (model.standing(), proposed(tab))
   after = without(before, chosen)
   expect without(chosen, without(before, model.off_limits())) == []
-  expect not is_joined(after, model.page, "Top") and not model.can_end(before, chosen.size - 1)
+  expect not is_joined(after, model.page, "Top")
+  expect not can_end([model.page], before, model.off_limits(), chosen.size - 1)
   tab.click(css(".worklist [role='tab']:first-child"))
   badge = css(".worklist li:has([aria-label='Unmark {model.page} → Top']) .badge")
   expect tab.texts(badge) == ["{chosen.size} to cut"]
@@ -192,13 +194,6 @@ fn members(by_links: [Text], category: Str) -> List<Text> {
   articles.filter(it => is_joined(by_links, it, category))
 }
 
-fn can_end_all(pages: [Text], standing: [Text], locked: [Text], budget: Int) -> Bool {
-  if not pages.any(page => is_joined(standing, page, "Top")) { return true }
-  budget > 0
-    and without(standing, locked)
-      .any(link => can_end_all(pages, without(standing, [link]), locked, budget - 1))
-}
-
 fn check_plan(tab: BrowserTab, model: Model, marked: [Text]) {
   (before, chosen) = (model.standing(), proposed(tab))
   after = without(before, chosen)
@@ -210,8 +205,8 @@ fn check_plan(tab: BrowserTab, model: Model, marked: [Text]) {
 
   expect tab.has_text(css(".plan h2"), "ends {covered.size.with_noun("mark", "marks")}")
   expect without(chosen, without(before, model.off_limits())) == []
-  expect can_end_all(covered, after, model.locked, 0)
-  expect not can_end_all(covered, before, model.off_limits(), chosen.size - 1)
+  expect can_end(covered, after, model.locked, 0)
+  expect not can_end(covered, before, model.off_limits(), chosen.size - 1)
   (inside, staying) = (members(before, "Top"), members(after, "Top"))
   expect tab.texts(css(".leaver a")) == without(inside, staying + marked)
   expect tab.is_visible(
