@@ -1,11 +1,5 @@
-import json
 import test_tabs { BrowserTab, css, open_tab }
-import unicode
-import ./graph { Title }
-import ./helpers {
-  badges, lock_proposed, open_file, open_teaspoon_marked, proposed, sparing_box, tab_counts,
-  use_links,
-}
+import ./helpers { lock_proposed, open_file, open_teaspoon_marked, proposed, sparing_box, use_links }
 
 with test_tabs
 
@@ -123,65 +117,6 @@ test "a chain too long to draw can still be cut" {
   expect tab.texts(css(".branch .name"))[0] == "Level 1"
   tab.click("Mark as wrong")
   expect proposed(tab) == ["Level 0 → Level 1"]
-}
-
-// Opens a workbook from a version of the page that took each of these names as it stood. Each is a
-// page that's locked into Spoons, and cut from Blades, where it's marked as wrong.
-fn open_saved_as(names: [Text]) -> BrowserTab {
-  var older = Workbook(names.map(name => "{name} > Spoons\n{name} > Blades\n").join(""))
-  for name in names {
-    page = Title { name, is_category: false }
-    blades = Pair { page, category: Title { name: "Blades", is_category: true } }
-    older.lock(Pair { page, category: Title { name: "Spoons", is_category: true } })
-    older.cut_links([blades])
-    older.mark_wrong([blades])
-  }
-
-  tab = open_tab("/")
-  tab.store(:local, "workbook", json.encode(older))
-  tab.reload()
-  tab
-}
-
-test "decisions that were saved under an older spelling still apply" {
-  tab = open_saved_as(["Soup\u{2009}spoon"])
-  expect tab_counts(tab) == ["Wrong (1)", "Locked (1)", "Cut (1)"]
-  expect badges(tab) == ["Ended"]
-}
-
-test "no space or mark that a saved title has in it loses a decision" {
-  var names = List<Text>()
-  for property in ["Space_Separator", "Bidi_Control"] {
-    for range in (unicode.property_ranges(property) else panic("Unicode has these")).chunks(2) {
-      for code in range[0]..=range[1] { names.push("Spoon{Char(code)}{code}") }
-    }
-  }
-
-  tab = open_saved_as(names)
-  expect tab_counts(tab) == ["Wrong (29)", "Locked (29)", "Cut (29)"]
-  expect badges(tab) == List.filled(29, "Ended")
-}
-
-test "work that was saved with a note or a bullet in its names opens with its decisions" {
-  older = """
-    \{"text":"* Teaspoon > Spoons # checked\\nSpoons —> Volcanoes\\n* Teaspoon > Volcanoes",
-    "wrong":[\{"page":\{"name":"* Teaspoon","is_category":false},
-    "category":\{"name":"Volcanoes","is_category":true}}],
-    "locked":[\{"page":\{"name":"Spoons —","is_category":false},
-    "category":\{"name":"Volcanoes","is_category":true}}],
-    "cut":[\{"page":\{"name":"* Teaspoon","is_category":false},
-    "category":\{"name":"Volcanoes","is_category":true}}]}
-    """
-  tab = open_tab("/")
-  tab.store(:local, "workbook", older)
-  tab.reload()
-  expect tab_counts(tab) == ["Wrong (1)", "Locked (1)", "Cut (1)"]
-  tab.click("Teaspoon → Volcanoes")
-  expect tab.texts(css(".step.is-locked p")) == ["Spoons is in Volcanoes"]
-  expect proposed(tab) == ["Teaspoon → Spoons"]
-  tab.click("Cut 1 link")
-  tab.reload()
-  expect tab_counts(tab) == ["Wrong (1)", "Locked (1)", "Cut (2)"]
 }
 
 fn saved_book(tab: BrowserTab) -> Workbook {

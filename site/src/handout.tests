@@ -29,20 +29,21 @@ test "the edits name just the cut links, and tell an article from its namesake" 
   ]
 }
 
-table Awkward | written: Str {
-  plain       | "Tea"
-  category    | "Category:Tea"
-  article     | ":Tea"
-  colon       | "::Tea"
-  twice       | "Category:Category:Tea"
-  comment     | ":#1"
-  spaced      | "_: category : tea"
-  dash        | "Tea-"
-  long_dash   | "Tea —"
-  bullet      | ":* Tea"
-  only_bullet | ":-"
-  note        | "Tea_#_#_1"
-  last_note   | "Tea_#"
+// Names that are easy to write out or to read back wrongly.
+pub table Awkward | written: Str {
+  plain           | "Tea"
+  category        | "Category:Tea"
+  article         | ":Tea"
+  colon           | "::Tea"
+  twice           | "Category:Category:Tea"
+  comment         | ":#1"
+  spaced          | "_: category : tea"
+  dash            | "Tea-"
+  long_dash       | "Tea —"
+  bullet          | ":* Tea"
+  only_bullet     | ":-"
+  note            | "Tea_#_#_1"
+  last_note       | "Tea_#"
 }
 
 fn standing_titles(graph: Graph) -> List<(Title, Title)> {
@@ -59,10 +60,4 @@ test "whatever is left reads back as the same links" (
   graph = with_states(read_links(text).graph, states)
   again = read_links(remaining_links(graph))
   expect again.problems == [] and standing_titles(again.graph) == standing_titles(graph)
-}
-
-test "loading respells no title that the reader gives" (lines: List<(Awkward, Awkward)>) {
-  text = lines.map(((child, parent)) => "{child.written} > {parent.written}").join("\n")
-  pages = read_links(text).graph.pages
-  expect pages.map(title => paste.respell(title)) == pages
 }

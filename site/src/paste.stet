@@ -28,16 +28,13 @@ pub fn Reading.is_meant_by_name(self, title: Title) -> Bool {
   title.is_category == @holders.has(title.name)
 }
 
-// Older work was read literally, with its notes, bullets and long dashes as parts of names.
-pub type Reader = current | literal
-
 // As on a wiki, "Category:Tea" is a category and ":Tea" is an article.
-type Prefix = bare | category | article
+pub type Prefix = bare | category | article
 
-type Name { text: Text, prefix: Prefix }
+pub type Name { pub readonly text: Text, pub readonly prefix: Prefix }
   claim @prefix == :category or not @text.starts_with("Category:")
 
-data Filing { child: Name, parent: Name }
+pub data Filing { child: Name, parent: Name }
 
 // An article holds no pages, and only an article may be filed in a category of its own name.
 spec fn is_sound(filing: Filing) -> Bool {
@@ -62,7 +59,7 @@ pub fn read_links(text: Str) -> Reading {
 
   var filings = List<Filing>(), problems = List<Problem>(), first_names = Map<Int, Name>()
   for index, whole_line in with_line_feeds(text).lines() {
-    filed = read_line(whole_line, :current) catch fault {
+    filed = read_line(whole_line) catch fault {
       problems.push(Problem { line_number: index + 1, line: whole_line, fault })
       continue
     }
@@ -77,20 +74,13 @@ pub fn read_links(text: Str) -> Reading {
   Reading { graph, problems, doubts: doubts_in(first_names, graph, holders), holders }
 }
 
-// The links of each line. One that can't be read has none.
-pub fn links_by_line(text: Str, reader: Reader) -> List<List<Pair>> {
-  lines = with_line_feeds(text).lines().map(line => read_line(line, reader) catch _ { [] })
-  holders = holders_in(lines.flat_map(filings => filings))
-  lines.map(filings => filings.map(filing => filing.titles(holders)))
-}
-
-fn holders_in(filings: [Filing]) -> Set<Text> {
+pub fn holders_in(filings: [Filing]) -> Set<Text> {
   Set.of(filings.filter(it => it.parent.prefix == :bare).map(it => it.parent.text))
 }
 
 // A bare name at the start of a line is a category if something is filed under that bare name, so a
 // list with no prefixes works too.
-fn Filing.titles(self, holders: Set<Text>) -> Pair {
+pub fn Filing.titles(self, holders: Set<Text>) -> Pair {
   is_category = @child.prefix == :category or (@child.prefix == :bare and holders.has(@child.text))
   Pair {
     page: Title { name: @child.text, is_category },
@@ -116,17 +106,23 @@ fn doubts_in(first_names: Map<Int, Name>, graph: Graph, holders: Set<Text>) -> L
 pub fn with_line_feeds(text: Str) -> Text { text.replace("\r\n", "\n").replace("\r", "\n") }
 
 // A blank line or a comment files nothing.
-fn read_line(whole_line: Str, reader: Reader) -> List<Filing> {
+pub fn read_line(whole_line: Str) -> List<Filing> {
   claim if succeeds {
     every filing in result { is_sound(filing) }
   }
 
   visible = without_marks(whole_line)
-  line =
-    unicode.trim(if reader == :literal { visible } else { without_bullet(without_note(visible)) })
+  line = unicode.trim(without_bullet(without_note(visible)))
   if line.is_empty() or unicode.trim(visible).starts_with("#") { return [] }
+  if line.contains("[[") { read_wikitext(line) } else { read_chain(split_chain(line)) }
+}
 
-  written = if line.contains("[[") { read_wikitext(line) } else { read_chain(line, reader) }
+// What a line files, unless any part of it makes no sense.
+fn checked(written: [Filing]) -> List<Filing> {
+  claim if succeeds {
+    every filing in result { is_sound(filing) }
+  }
+
   filings = written.map(filing => Filing { ..filing, child: settle(filing.child, written) })
   for filing in filings {
     if filing.parent.prefix == :article { fail Fault.not_category }
@@ -146,44 +142,43 @@ fn settle(child: Name, line: [Filing]) -> Name {
 }
 
 // An arrow's shaft may be of any length.
-fn without_shaft(piece: Str, reader: Reader) -> Str {
-  shaft = if reader == :literal { "-=" } else { "-=—–" }
-  unicode.split_suffix_where(piece, char => shaft.chars.any(it => it == char)).0
+fn without_shaft(piece: Str) -> Str {
+  unicode.split_suffix_where(piece, char => char is '-' | '=' | '—' | '–').0
 }
 
 // Tabs only part names on a line that has no arrows, since they may be there to line those up.
-fn split_chain(line: Str, reader: Reader) -> List<Text> {
+fn split_chain(line: Str) -> List<Text> {
   pieces = line.replace("→", " >").split('>').list().map(piece => "{piece}")
   if pieces.size == 1 { return line.split('\t').list().map(piece => "{piece}") }
 
   last = pieces.size - 1
-  pieces[..last].map(piece => "{without_shaft(piece, reader)}") + [pieces[last]]
+  pieces[..last].map(piece => "{without_shaft(piece)}") + [pieces[last]]
 }
 
-fn read_chain(line: Str, reader: Reader) -> List<Filing> {
-  names = split_chain(line, reader).map(written => read_name(written))
+pub fn read_chain(pieces: [Text]) -> List<Filing> {
+  names = pieces.map(written => read_name(written))
   if names.size < 2 { fail Fault.no_link }
 
-  List.filled_by(names.size - 1, at => {
+  checked(List.filled_by(names.size - 1, at => {
     child = if at == 0 { names[at] } else { Name { ..names[at], prefix: :category } }
     Filing { child, parent: names[at + 1] }
-  })
+  }))
 }
 
-fn read_wikitext(line: Str) -> List<Filing> {
+pub fn read_wikitext(line: Str) -> List<Filing> {
   pieces = line.split_text("[[").list()
   child = read_name(pieces[0])
-  pieces[1..].map(piece => {
+  checked(pieces[1..].map(piece => {
     (tag, after) = piece.cut_text("]]")
     if not (after?.is_blank() else false) { fail Fault.bad_character }
     (target, _sort_key) = tag.cut('|')
     parent = read_name(target)
     if parent.prefix != :category { fail Fault.not_category }
     Filing { child, parent }
-  })
+  }))
 }
 
-fn read_name(written: Str) -> Name {
+pub fn read_name(written: Str) -> Name {
   if written.chars.any(char => char is '<' | '>' | '[' | ']' | '|') { fail Fault.bad_character }
   if unicode.trim(written).chars.any(is_break) { fail Fault.split_name }
   after_colon = unicode.trim(written).strip_prefix(":")
@@ -202,18 +197,8 @@ fn read_name(written: Str) -> Name {
 
 fn is_break(char: Char) -> Bool { char is '\t'..='\r' | '\u{85}' | '\u{2028}' | '\u{2029}' }
 
-// The title as it's read today, though an earlier version of the page may have saved it.
-pub fn respell(title: Title) -> Title {
-  visible = without_marks(title.name)
-  if tidy(visible) == title.name { return title }
-
-  // If it's no name at all today, then no link has it.
-  name = read_name(visible) catch _ { return title }
-  Title { name: name.text, is_category: title.is_category or name.prefix == :category }
-}
-
 // Copied text has invisible marks of direction, and a file may have marks of byte order.
-fn without_marks(text: Str) -> Text {
+pub fn without_marks(text: Str) -> Text {
   var visible = ""
   for char in text.chars {
     if not is_mark(char) { visible.push_char(char) }
@@ -228,7 +213,7 @@ fn is_mark(char: Char) -> Bool {
 }
 
 // Spells a name as a wiki does: an underscore is a space, and the first letter is a capital.
-fn tidy(name: Str) -> Text {
+pub fn tidy(name: Str) -> Text {
   spaced = unicode.words(unicode.nfc(name.replace("_", " "))).join(" ")
   var tidied = ""
   for char in spaced.chars {

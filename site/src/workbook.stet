@@ -2,17 +2,16 @@
 // they still apply after she pastes a newer list.
 import json { Json }
 import ./graph { Graph, Link, State, Title }
-import ./paste { read_links, respell }
-import ./renaming { Renaming }
+import ./paste { read_links }
 import ./rereading { has_link, is_swapped, reread }
+
+part older_work
 
 // A page and a category that it's in, either by one link or by inheritance.
 pub data Pair { page: Title, category: Title }
 pub Pair is Json
 
 pub fn Pair.for_namesake(self) -> Pair { Pair { page: @page.namesake(), category: @category } }
-
-fn Pair.respelled(self) -> Pair { Pair { page: respell(@page), category: respell(@category) } }
 
 pub fn pair_of(graph: Graph, id: Int) -> Pair {
   claim result.page == graph.pages[graph.links[id].child]
@@ -28,7 +27,7 @@ pub type Workbook {
   pub readonly locked: Set<Pair> = Set(),
   pub readonly cut: Set<Pair> = Set(),
   pub readonly is_sparing: Bool = false,  // Whether cuts spare articles' own categories.
-  was_read_literally: Bool = true,  // Only older work lacks this field. `load` renames its pages.
+  was_read_literally: Bool = true,        // This is only for older_work.stet.
 }
   // No link is ever both locked and cut.
   claim every link in @cut { not @locked.has(link) }
@@ -85,23 +84,6 @@ pub fn Workbook.replace_text(edit self, text: Str) {
   moves = reread(read_links(@text), read_links(text))
   moved = @relinked(link => moves.lock(link, @locked), link => moves.cut(link))
   self = Workbook { ..moved, text }
-}
-
-// Reads a saved workbook, and spells its titles as they're spelled today.
-pub fn load(saved: Str) -> Workbook? {
-  book = (try json.try_decode<Workbook>(saved)).retitled(Pair.respelled, Pair.respelled)
-  if not book.was_read_literally { return book }
-  renaming = Renaming(book.text)
-  renamed = book.retitled(link => renaming.link(link), marked => renaming.membership(marked))
-  Workbook { ..renamed, was_read_literally: false }
-}
-
-fn Workbook.retitled(
-  self,
-  link_for: pure fn(Pair) -> Pair,
-  membership_for: pure fn(Pair) -> Pair,
-) -> Workbook {
-  Workbook { ..@relinked(link_for, link_for), wrong: Set.of(@wrong.map(membership_for)).keys() }
 }
 
 // If a lock and a cut land on one link, the lock wins.

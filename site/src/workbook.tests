@@ -57,14 +57,6 @@ test "a workbook reads back as it was saved" (book: Workbook) {
   expect json.try_decode<Workbook>(json.encode(book)) == some(book)
 }
 
-test "sparing is off in work that was saved without it, and outlasts a new list and a reload" {
-  var book = load(`{"text":"A > B","wrong":[],"locked":[],"cut":[]}`) else panic("it was saved so")
-  expect not book.is_sparing
-  book.set_sparing(true)
-  book.replace_text(chain)
-  expect book.is_sparing and load(json.encode(book)) == some(book)
-}
-
 test "a saved workbook that has a link both locked and cut is refused" {
   link = json.encode(chain_link(0))
   saved = "\{\"text\":\"\",\"wrong\":[],\"locked\":[{link}],\"cut\":[CUT]}"

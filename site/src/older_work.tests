@@ -1,7 +1,6 @@
-import json
-import ./graph { State }
-import ./helpers { states }
-import ./workbook { Workbook, load }
+import test_tabs { BrowserTab, css, open_tab }
+import ./handout { Awkward }
+import ./helpers { badges, proposed, states, tab_counts }
 
 fn title(full: Str) -> Title {
   name = full.strip_prefix("Category:")
@@ -78,4 +77,80 @@ test "today's work is never renamed" {
   book.lock(pair("* Tea", "Top"))
   book.replace_text("* Tea > Top")
   expect load(json.encode(book)) == some(book)
+}
+
+test "loading respells no title that the reader gives" (lines: List<(Awkward, Awkward)>) {
+  text = lines.map(((child, parent)) => "{child.written} > {parent.written}").join("\n")
+  pages = read_links(text).graph.pages
+  expect pages.map(title => respell(title)) == pages
+}
+
+test "sparing is off in work that was saved without it, and outlasts a new list and a reload" {
+  var book = load(`{"text":"A > B","wrong":[],"locked":[],"cut":[]}`) else panic("it was saved so")
+  expect not book.is_sparing
+  book.set_sparing(true)
+  book.replace_text("A > B > C")
+  expect book.is_sparing and load(json.encode(book)) == some(book)
+}
+
+fn open_saved(saved: Str) -> BrowserTab {
+  tab = open_tab("/")
+  tab.store(:local, "workbook", saved)
+  tab.reload()
+  tab
+}
+
+// Opens a workbook from a version of the page that took each of these names as it stood. Each is a
+// page that's locked into Spoons, and cut from Blades, where it's marked as wrong.
+fn open_saved_as(names: [Text]) -> BrowserTab {
+  var older = Workbook(names.map(name => "{name} > Spoons\n{name} > Blades\n").join(""))
+  for name in names {
+    page = Title { name, is_category: false }
+    blades = Pair { page, category: Title { name: "Blades", is_category: true } }
+    older.lock(Pair { page, category: Title { name: "Spoons", is_category: true } })
+    older.cut_links([blades])
+    older.mark_wrong([blades])
+  }
+
+  open_saved(json.encode(older))
+}
+
+test "decisions that were saved under an older spelling still apply" with test_tabs {
+  tab = open_saved_as(["Soup\u{2009}spoon"])
+  expect tab_counts(tab) == ["Wrong (1)", "Locked (1)", "Cut (1)"]
+  expect badges(tab) == ["Ended"]
+}
+
+test "no space or direction control that a saved title has in it loses a decision" with test_tabs {
+  var names = List<Text>()
+  for property in ["Space_Separator", "Bidi_Control"] {
+    for range in (unicode.property_ranges(property) else panic("Unicode has these")).chunks(2) {
+      for code in range[0]..=range[1] { names.push("Spoon{Char(code)}{code}") }
+    }
+  }
+
+  tab = open_saved_as(names)
+  expect tab_counts(tab) == ["Wrong (29)", "Locked (29)", "Cut (29)"]
+  expect badges(tab) == List.filled(29, "Ended")
+}
+
+test "work that was saved with a note or a bullet in its names opens with its decisions"
+    with test_tabs {
+  older = """
+    \{"text":"* Teaspoon > Spoons # checked\\nSpoons —> Volcanoes\\n* Teaspoon > Volcanoes",
+    "wrong":[\{"page":\{"name":"* Teaspoon","is_category":false},
+    "category":\{"name":"Volcanoes","is_category":true}}],
+    "locked":[\{"page":\{"name":"Spoons —","is_category":false},
+    "category":\{"name":"Volcanoes","is_category":true}}],
+    "cut":[\{"page":\{"name":"* Teaspoon","is_category":false},
+    "category":\{"name":"Volcanoes","is_category":true}}]}
+    """
+  tab = open_saved(older)
+  expect tab_counts(tab) == ["Wrong (1)", "Locked (1)", "Cut (1)"]
+  tab.click("Teaspoon → Volcanoes")
+  expect tab.texts(css(".step.is-locked p")) == ["Spoons is in Volcanoes"]
+  expect proposed(tab) == ["Teaspoon → Spoons"]
+  tab.click("Cut 1 link")
+  tab.reload()
+  expect tab_counts(tab) == ["Wrong (1)", "Locked (1)", "Cut (2)"]
 }
