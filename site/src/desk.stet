@@ -3,13 +3,14 @@ import storage
 import extra/undo
 import ./cuts { Remedy }
 import ./drift
+import ./graph { Pair, pair_of }
 import ./joint { Plan }
 import ./naming { article_names, shown_name }
 import ./outcome
 import ./paste { read_links }
 import ./sparing { plan_with, remedy_with }
 import ./trail { Membership }
-import ./workbook { Pair, Workbook, pair_of }
+import ./workbook { Workbook }
 
 pub const sample: Str = embed "sample.txt"
 

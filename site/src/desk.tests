@@ -1,5 +1,7 @@
 import test_tabs { BrowserTab, css, open_tab }
-import ./helpers { lock_proposed, open_file, open_teaspoon_marked, proposed, sparing_box, use_links }
+import ./helpers {
+  lock_proposed, open_file, open_teaspoon_marked, proposed, sparing_box, use_links,
+}
 
 with test_tabs
 

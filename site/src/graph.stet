@@ -18,6 +18,12 @@ pub fn Title.namesake(self) -> Title {
   Title { name: @name, is_category: not @is_category }
 }
 
+// A page and a category that it's in, either by one link or by inheritance.
+pub data Pair { page: Title, category: Title }
+pub Pair is Json
+
+pub fn Pair.for_namesake(self) -> Pair { Pair { page: @page.namesake(), category: @category } }
+
 // A link that has been cut stays in the graph, so that it can be drawn and restored.
 pub type State = open | locked | cut
 pub type Direction = up | down
@@ -72,6 +78,14 @@ pub fn Graph.new(take pages: List<Title>, take links: List<Link>) -> Graph {
 // and a link can be saved by the titles at its ends.
 pub spec fn Graph.has_no_repeats(self) -> Bool {
   @pages.all_distinct(title => title) and @links.all_distinct(link => (link.child, link.parent))
+}
+
+pub fn pair_of(graph: Graph, id: Int) -> Pair {
+  claim result.page == graph.pages[graph.links[id].child]
+  claim result.category == graph.pages[graph.links[id].parent]
+
+  link = graph.links[id]
+  Pair { page: graph.pages[link.child], category: graph.pages[link.parent] }
 }
 
 // The links to a page's own categories, or down to its own members, whatever their state.

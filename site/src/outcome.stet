@@ -1,7 +1,7 @@
 // What Cut and Keep do. They're worked out by link number and saved by title, and the claims here
 // join the two.
 import ./cuts { is_cut }
-import ./graph { Graph, Using }
+import ./graph { Graph, Pair, Using, pair_of }
 import ./losses { losses_elsewhere }
 import ./paste { read_links }
 import ./preview { leavers, other_leavers, other_losses }
@@ -9,7 +9,7 @@ import ./routes {
   AnyRoute, is_route, is_under, route_has_only_allowed_links, route_shows_under, shortest_routes,
 }
 import ./sparing { plan_with, remedy_with }
-import ./workbook { Pair, Workbook, pair_of }
+import ./workbook { Workbook }
 
 part proofs/outcome
 

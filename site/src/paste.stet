@@ -2,8 +2,7 @@
 // may also be parted by arrows or tabs, or is wikitext such as `Teaspoon [[Category:Spoons]]`.
 import unicode
 import ./decoration { without_bullet, without_note }
-import ./graph { Graph, Link, Title }
-import ./workbook { Pair }
+import ./graph { Graph, Link, Pair, Title }
 
 pub table Fault | advice: Str {
   no_link       | "Put > or a tab between a page and its category."

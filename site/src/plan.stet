@@ -2,11 +2,10 @@
 // of the category on show.
 import ./cuts { Remedy, no_proposal }
 import ./desk
-import ./graph { Title }
+import ./graph { Pair, Title, pair_of }
 import ./joint { Plan }
 import ./place
 import ./preview
-import ./workbook { Pair, pair_of }
 
 pub live remedy: Remedy? = if place.membership is some(asked) and desk.is_wrong(asked) {
   desk.remedy_for(asked)

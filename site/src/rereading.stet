@@ -1,9 +1,8 @@
 // A name with no prefix is an article until something is filed under it. So when other lines come
 // or go, the same line may name the other page, and its lock or its cut has to follow. A lock also
 // follows a line that she has rewritten to name the other page.
-import ./graph { Graph }
+import ./graph { Graph, Pair, pair_of }
 import ./paste { Reading }
-import ./workbook { Pair, pair_of }
 
 // `swapped` are the links that the new list drops, while it newly has the same link from the page's
 // namesake. `links` are just those that it reads as their namesakes' from the same name.

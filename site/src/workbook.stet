@@ -1,25 +1,11 @@
 // All that the administrator has pasted and decided. Her decisions name pages by their titles, so
 // they still apply after she pastes a newer list.
 import json { Json }
-import ./graph { Graph, Link, State, Title }
+import ./graph { Graph, Link, Pair, State, Title, pair_of }
 import ./paste { read_links }
 import ./rereading { has_link, is_swapped, reread }
 
 part older_work
-
-// A page and a category that it's in, either by one link or by inheritance.
-pub data Pair { page: Title, category: Title }
-pub Pair is Json
-
-pub fn Pair.for_namesake(self) -> Pair { Pair { page: @page.namesake(), category: @category } }
-
-pub fn pair_of(graph: Graph, id: Int) -> Pair {
-  claim result.page == graph.pages[graph.links[id].child]
-  claim result.category == graph.pages[graph.links[id].parent]
-
-  link = graph.links[id]
-  Pair { page: graph.pages[link.child], category: graph.pages[link.parent] }
-}
 
 pub type Workbook {
   pub readonly text: Text,

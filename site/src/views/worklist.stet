@@ -4,13 +4,12 @@ import icons { Icon }
 import widgets/tabs
 import widgets/toasts
 import ../desk
-import ../graph { Title }
+import ../graph { Pair, Title }
 import ../handout
 import ../naming { isolated_chain }
 import ../place
 import ../routes { shortest_route }
 import ../trail { Membership, Trail }
-import ../workbook { Pair }
 import ./link_button { LinkRow }
 import ./names { Chain, PlanLink }
 
