@@ -1,6 +1,6 @@
 import ./between { between }
 import ./helpers { SmallLink, crossing_links, distance_to_path, link, small_graph }
-import ./paste { read_links }
+import ./reading/paste { read_links }
 
 const ends = Membership { page: 0, category: 6 }
 

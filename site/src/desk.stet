@@ -7,7 +7,7 @@ import ./graph { Pair, pair_of }
 import ./joint { Plan }
 import ./naming { article_names, shown_name }
 import ./outcome
-import ./paste { read_links }
+import ./reading/paste { read_links }
 import ./sparing { plan_with, remedy_with }
 import ./trail { Membership }
 import ./workbook { Workbook }

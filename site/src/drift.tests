@@ -1,4 +1,4 @@
-import ./paste { read_links }
+import ./reading/paste { read_links }
 
 fn first_tie(text: Str) -> Tie { ties(read_links(text).graph)[0] }
 

@@ -1,5 +1,5 @@
 // The texts that she takes back to the encyclopedia.
-import ./decoration { without_bullet, without_note }
+import ./reading/decoration { without_bullet, without_note }
 import ./graph { Graph, Title }
 
 // A wikitext list of the edits that make her cuts.

@@ -1,5 +1,5 @@
 import ./graph { Link, State }
-import ./paste { read_links }
+import ./reading/paste { read_links }
 
 test "the remaining links read back as the same graph" {
   graph = read_links(":Tea > Tea > Drinks\n:#1 > Tea\n::X > Tea\nA → B [[Category:Tea]]").graph

@@ -1,7 +1,7 @@
 // What several files of tests share.
 import test_tabs { BrowserTab, css, open_tab }
 import ./graph { Graph, Link, State, Title }
-import ./paste { read_links }
+import ./reading/paste { read_links }
 import ./workbook { Workbook }
 
 pub const small_size = 7

@@ -1,4 +1,4 @@
-import ./paste { read_links }
+import ./reading/paste { read_links }
 
 fn names_in(text: Str) -> List<Text> {
   titles = read_links(text).graph.pages

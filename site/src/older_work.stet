@@ -6,11 +6,10 @@
 part of workbook
 
 import unicode
-import ./decoration { is_bullet }
-import ./paste {
-  Filing, holders_in, read_chain, read_line, read_name, read_wikitext, tidy, with_line_feeds,
-  without_marks,
-}
+import ./reading/decoration { is_bullet }
+import ./reading/line { Filing, read_chain, read_line, read_name, read_wikitext }
+import ./reading/paste { holders_in, titles_in, with_line_feeds }
+import ./reading/spelling { tidy, without_marks }
 
 // Reads a workbook that any version of the page has saved.
 pub fn load(saved: Str) -> Workbook? {
@@ -91,7 +90,7 @@ fn Renaming.membership(self, marked: Pair) -> Pair {
 
 fn links_by_line(lines: [List<Filing>]) -> List<List<Pair>> {
   holders = holders_in(lines.flat_map(filings => filings))
-  lines.map(filings => filings.map(filing => filing.titles(holders)))
+  lines.map(filings => filings.map(filing => titles_in(filing, holders)))
 }
 
 // This and `split_chain_literally` record how lines used to be read, so they mustn't follow any

@@ -3,7 +3,7 @@
 import ./cuts { is_cut }
 import ./graph { Graph, Pair, Using, pair_of }
 import ./losses { losses_elsewhere }
-import ./paste { read_links }
+import ./reading/paste { read_links }
 import ./preview { leavers, other_leavers, other_losses }
 import ./routes {
   AnyRoute, is_route, is_under, route_has_only_allowed_links, route_shows_under, shortest_routes,

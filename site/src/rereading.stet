@@ -2,7 +2,7 @@
 // or go, the same line may name the other page, and its lock or its cut has to follow. A lock also
 // follows a line that she has rewritten to name the other page.
 import ./graph { Graph, Pair, pair_of }
-import ./paste { Reading }
+import ./reading/paste { Reading }
 
 // `swapped` are the links that the new list drops, while it newly has the same link from the page's
 // namesake. `links` are just those that it reads as their namesakes' from the same name.

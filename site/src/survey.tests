@@ -1,5 +1,5 @@
 import ./drift
-import ./paste { read_links }
+import ./reading/paste { read_links }
 
 // The way to "Teatime things" is the longest, but only the way to "Lava" drifts.
 const text =

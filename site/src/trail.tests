@@ -1,4 +1,4 @@
-import ./paste { read_links }
+import ./reading/paste { read_links }
 
 fn looped() -> Graph { read_links("A > B > C > D > B").graph }
 

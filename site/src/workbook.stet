@@ -2,7 +2,7 @@
 // they still apply after she pastes a newer list.
 import json { Json }
 import ./graph { Graph, Link, Pair, State, Title, pair_of }
-import ./paste { read_links }
+import ./reading/paste { read_links }
 import ./rereading { has_link, is_swapped, reread }
 
 part older_work

@@ -5,7 +5,7 @@ import extra/code_view
 import widgets/dialog
 import widgets/toasts
 import ../desk
-import ../paste { Reading, read_links, with_line_feeds }
+import ../reading/paste { Reading, read_links, with_line_feeds }
 import ../scrolling
 import ./saving { AskBeforeUnloading }
 
