@@ -60,10 +60,10 @@
 .browser { grid-area: browser; border-inline-end: 1px solid var(--border); }
 .oddities .muted { font-weight: 400; }
 .bench { grid-area: bench; gap: 1.25rem; border-inline-start: 1px solid var(--border); }
-.verdict { position: relative; --gap: 0.7rem; padding-top: 0.4rem; outline: none; overflow-wrap: anywhere; }
-.verdict h2 { display: flex; gap: 0.5rem; align-items: center; font: 700 1.45rem var(--font-heading); }
-.verdict details { padding: 0; border: 0; }
-.verdict summary { padding-block: 0; font-size: 0.85rem; }
+.offer { position: relative; --gap: 0.7rem; padding-top: 0.4rem; outline: none; overflow-wrap: anywhere; }
+.offer h2 { display: flex; gap: 0.5rem; align-items: center; font: 700 1.45rem var(--font-heading); }
+.offer details { padding: 0; border: 0; }
+.offer summary { padding-block: 0; font-size: 0.85rem; }
 .worklist [role="tabpanel"] { padding-top: 0.5rem; }
 .handouts { --gap: 0.4rem; margin-top: 0.6rem; }
 .skip:not(:focus) { position: absolute; opacity: 0; pointer-events: none; }

@@ -4,10 +4,10 @@ import extra/undo
 import ./cuts { Remedy }
 import ./drift
 import ./graph { Pair, pair_of }
-import ./joint { Plan }
-import ./naming { article_names, shown_name }
 import ./outcome
+import ./plans { Plan }
 import ./reading/paste { read_links }
+import ./shown_names { article_names, shown_name }
 import ./sparing { plan_with, remedy_with }
 import ./trail { Membership }
 import ./workbook { Workbook }

@@ -1,6 +1,6 @@
 // The texts that she takes back to the encyclopedia.
-import ./reading/decoration { without_bullet, without_note }
 import ./graph { Graph, Title }
+import ./reading/decoration { without_bullet, without_note }
 
 // A wikitext list of the edits that make her cuts.
 pub fn edit_list(graph: Graph) -> Text {

@@ -3,8 +3,8 @@
 import ./cuts { is_cut }
 import ./graph { Graph, Pair, Using, pair_of }
 import ./losses { losses_elsewhere }
-import ./reading/paste { read_links }
 import ./preview { leavers, other_leavers, other_losses }
+import ./reading/paste { read_links }
 import ./routes {
   AnyRoute, is_route, is_under, route_has_only_allowed_links, route_shows_under, shortest_routes,
 }

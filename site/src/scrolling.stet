@@ -63,7 +63,7 @@ action show(sight: Sight) {
 // only the tree in the window. In two, following it would lead to the top of the page.
 fn stay_with_work() {
   // It gets the focus when a new answer replaces the button that she pressed.
-  bring_into_view(".verdict:focus h2")
+  bring_into_view(".offer:focus h2")
 
   part = ".bench > :focus-within"
   box = page.rect(part) else return

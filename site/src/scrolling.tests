@@ -237,15 +237,15 @@ test "on a phone, a button at the top of the window that replaces the verdict sh
 }
 
 // Each kind of button that decides something, by the part of the page that it's in.
-table Decision | part: Str    | holder: Str                             | button: Str {
-  answer       | ".verdict"   | ".verdict"                              | "> .primary"
-  cut_row      | ".verdict"   | ":is(.proposed, .verdict > .rows) > li" | "button"
-  leaver       | ".verdict"   | ".leaver"                               | "button"
-  step         | ".steps"     | ".step"                                 | "button"
-  knob         | ".route-map" | ".knob"                                 | "button"
-  listed       | ".worklist"  | ".worklist .rows > li"                  | "button"
-  mark_ticked  | ".tick-bar"  | ".tick-bar"                             | ".is-cutting"
-  keep_ticked  | ".tick-bar"  | ".tick-bar"                             | ".is-held"
+table Decision | part: Str    | holder: Str                           | button: Str {
+  answer       | ".offer"     | ".offer"                              | "> .primary"
+  cut_row      | ".offer"     | ":is(.proposed, .offer > .rows) > li" | "button"
+  leaver       | ".offer"     | ".leaver"                             | "button"
+  step         | ".steps"     | ".step"                               | "button"
+  knob         | ".route-map" | ".knob"                               | "button"
+  listed       | ".worklist"  | ".worklist .rows > li"                | "button"
+  mark_ticked  | ".tick-bar"  | ".tick-bar"                           | ".is-cutting"
+  keep_ticked  | ".tick-bar"  | ".tick-bar"                           | ".is-held"
 }
 
 fn Decision.count(self, tab: BrowserTab) -> Int { tab.count(css("{@holder} {@button}")) }
@@ -279,7 +279,7 @@ test "whatever she decides, and in any window, she stays where she's working" {
     tab.click(button)
     opening = screen.opening()
     (page, stage) = (tab.bounding_box(css(".desk")), tab.bounding_box(css(".stage")))
-    if stage.width < page.width and decision.part is ".verdict" | ".worklist" {
+    if stage.width < page.width and decision.part is ".offer" | ".worklist" {
       // Beside the stage, the page may only move to make up for a change in length.
       slack = (page.height - old_page.height).abs() + (stage.height - old_stage.height).abs()
       expect (page.y - old_page.y).abs() <= slack + 0.5

@@ -3,7 +3,7 @@
 import ./cuts { Proposal, Remedy, is_cut, locked_routes_stand, most_choices, remedy }
 import ./flow { share_no_open_link }
 import ./graph { Graph, Link, Using }
-import ./joint { Plan, comes_first, is_any_under, is_joint_cut, plan_for }
+import ./plans { Plan, comes_first, is_any_under, is_joint_cut, plan_for }
 import ./routes { AnyRoute, descend, is_route, is_under, route_shows_under }
 
 part proofs/sparing

@@ -2,8 +2,8 @@
 // they still apply after she pastes a newer list.
 import json { Json }
 import ./graph { Graph, Link, Pair, State, Title, pair_of }
+import ./new_list { find_moves, has_link, is_swapped }
 import ./reading/paste { read_links }
-import ./rereading { has_link, is_swapped, reread }
 
 part older_work
 
@@ -67,8 +67,8 @@ pub fn Workbook.replace_text(edit self, text: Str) {
   }
 
   if text == @text { return }
-  moves = reread(read_links(@text), read_links(text))
-  moved = @relinked(link => moves.lock(link, @locked), link => moves.cut(link))
+  moves = find_moves(read_links(@text), read_links(text))
+  moved = @relinked(link => moves.place_of_lock(link, @locked), link => moves.place_of_cut(link))
   self = Workbook { ..moved, text }
 }
 

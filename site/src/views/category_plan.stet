@@ -2,8 +2,8 @@
 import icons { Icon }
 import router
 import ../desk
-import ../joint { Plan }
-import ../plan
+import ../offer
+import ../plans { Plan }
 import ../routes { shortest_route }
 import ./disclosure { Disclosure }
 import ./link_button { LinkRow }
@@ -11,28 +11,28 @@ import ./proposal { CutAndPreview, CutButton, WhyNotFewer, cut_size }
 import ./sparing_box { SparingBox }
 
 pub view CategoryPlan(category: Int) {
-  joint = plan.joint else return
+  plan = offer.plan else return
   (name, marks) = (desk.name_of(category), desk.count_marks(category))
-  absent = marks - joint.covered.size - joint.held.size - joint.ended.size
+  absent = marks - plan.covered.size - plan.held.size - plan.ended.size
 
   <section
-    class="verdict plan stack"
+    class="offer plan stack"
     id="plan"
     tabindex="-1"
     aria-label="Plan for {name}"
     autofocus={router.fragment() == "plan"}
   >
     <p class="eyebrow">"Plan for {name}"</p>
-    if not joint.covered.is_empty() {
+    if not plan.covered.is_empty() {
       <h2 class="is-cutting">
         <Icon name={icons.scissors}/>
-        "Cutting {cut_size()} ends {joint.covered.size.with_noun("mark", "marks")}"
+        "Cutting {cut_size()} ends {plan.covered.size.with_noun("mark", "marks")}"
       </h2>
       // The lists on the way there may have thousands of buttons.
       <button class="link skip" on.click={Window.focus("cut")}>"Skip to Cut"</button>
-    } else if not joint.held.is_empty() {
+    } else if not plan.held.is_empty() {
       <h2 class="is-held"><Icon name={icons.lock}/>"No cut can end what’s left"</h2>
-    } else if not joint.ended.is_empty() {
+    } else if not plan.ended.is_empty() {
       <h2 class="success"><Icon name={icons.circle_check}/>"Nothing is left to cut"</h2>
       <p>"No marked page is under {name} any more."</p>
     } else if marks > 0 {
@@ -45,9 +45,9 @@ pub view CategoryPlan(category: Int) {
         "links that take them all out, before anything changes."
       </p>
     }
-    if marks > joint.covered.size { <Tally joint={joint} absent={absent}/> }
-    if not joint.held.is_empty() { <Held pages={joint.held} category={category}/> }
-    if not joint.covered.is_empty() {
+    if marks > plan.covered.size { <Tally plan={plan} absent={absent}/> }
+    if not plan.held.is_empty() { <Held pages={plan.held} category={category}/> }
+    if not plan.covered.is_empty() {
       <CutAndPreview near="the marked pages" bystander={:unmarked}/>
       <CutButton/>
       <WhyNotFewer/>
@@ -57,8 +57,8 @@ pub view CategoryPlan(category: Int) {
   </section>
 }
 
-view Tally(joint: Plan, absent: Int) {
-  (covered, held, ended) = (joint.covered.size, joint.held.size, joint.ended.size)
+view Tally(plan: Plan, absent: Int) {
+  (covered, held, ended) = (plan.covered.size, plan.held.size, plan.ended.size)
 
   <p class="row mark-counts">
     if covered > 0 {

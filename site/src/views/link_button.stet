@@ -1,9 +1,9 @@
 // The button that shows a link's state, and locks, unlocks or restores it.
 import icons { Icon }
-import ./names { Chain, DriftBadge }
 import ../desk
 import ../graph { State }
-import ../naming { isolated_chain }
+import ../shown_names { isolated_chain }
+import ./names { Chain, DriftBadge }
 
 pub view LinkButton(id: Int) {
   state = desk.graph.links[id].state

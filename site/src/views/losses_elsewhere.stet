@@ -1,12 +1,12 @@
 // The articles that the proposed cut would take out of categories that it isn't meant for.
 import ../desk
 import ../losses { Loss, losses_elsewhere }
-import ../plan
+import ../offer
 import ../preview
 import ./disclosure { Disclosure }
 
 pub view LossesElsewhere(category: Int) {
-  live lost = losses_elsewhere(desk.graph, plan.cut, category)
+  live lost = losses_elsewhere(desk.graph, offer.cut, category)
     .sorted_by(loss => (-loss.count, desk.name_of(loss.category)))
 
   if @lost.is_empty() {
@@ -30,7 +30,7 @@ view Loser(loss: Loss) {
         <span class="loser">{desk.name_of(loss.category)}</span>
         <span class="lost-count">{loss.count.with_noun("article", "articles")}</span>
       }
-      names = preview.leavers(desk.graph, plan.cut, loss.category).map(page => desk.name_of(page))
+      names = preview.leavers(desk.graph, offer.cut, loss.category).map(page => desk.name_of(page))
       <p class="hint lost-articles">{names.sorted().join(" · ")}</p>
     </Disclosure>
   </li>

@@ -1,10 +1,10 @@
 // A smallest cut, the others like it, and all that it would change.
 import icons { Icon }
 import ../desk
-import ../naming { isolated_chain }
-import ../plan
+import ../offer
 import ../preview
 import ../routes { articles_under }
+import ../shown_names { isolated_chain }
 import ../sparing { is_own_link }
 import ../trail { Membership }
 import ./disclosure { Disclosure }
@@ -18,10 +18,10 @@ pub view ProposedCut(asked: Membership) {
   <CutAndPreview near={desk.name_of(asked.page)} bystander={:other}/>
   <Losses asked={asked}/>
   <CutButton/>
-  if plan.cut.size > 1 { <WhyNotFewer/> }
+  if offer.cut.size > 1 { <WhyNotFewer/> }
 }
 
-pub fn cut_size() -> Text { plan.cut.size.with_noun("link", "links") }
+pub fn cut_size() -> Text { offer.cut.size.with_noun("link", "links") }
 
 // What to call the articles that a cut isn't meant for.
 pub table Bystander | one: Str           | several: Str {
@@ -31,17 +31,17 @@ pub table Bystander | one: Str           | several: Str {
 
 // `near` names the pages that the cut is meant for.
 pub view CutAndPreview(near: Str, bystander: Bystander) {
-  aim = plan.aim else return
+  aim = offer.aim else return
 
   <SparingBox/>
   <ul class="rows proposed" tabindex="-1">
-    for id in plan.cut row_height 30 { <LinkRow id={id} is_unspared={is_unspared(id)}/> }
+    for id in offer.cut row_height 30 { <LinkRow id={id} is_unspared={is_unspared(id)}/> }
   </ul>
   <Unspared category={aim.category}/>
-  if plan.cut.any(id => desk.ties[id] != :drift) {
+  if offer.cut.any(id => desk.ties[id] != :drift) {
     <p class="hint">"If a link here must stay, lock it, and the cut goes elsewhere."</p>
   }
-  if plan.proposal.cuts.size > 1 {
+  if offer.proposal.cuts.size > 1 {
     <Choices near={near} category={aim.category} bystander={bystander}/>
   }
   <Leavers aim={aim} bystander={bystander}/>
@@ -52,7 +52,7 @@ fn is_unspared(id: Int) -> Bool { desk.is_sparing and is_own_link(desk.pasted, i
 
 // Says why the cut has an article's own link, though she asked to spare those.
 view Unspared(category: Int) {
-  count = plan.cut.count(id => is_unspared(id))
+  count = offer.cut.count(id => is_unspared(id))
 
   if count > 0 {
     <p class="hint why-unspared">
@@ -64,27 +64,27 @@ view Unspared(category: Int) {
 }
 
 pub view CutButton() {
-  <button class="primary" id="cut" on.click={desk.cut_all(plan.cut)}>
+  <button class="primary" id="cut" on.click={desk.cut_all(offer.cut)}>
     <Icon name={icons.scissors}/>"Cut {cut_size()}"
   </button>
 }
 
 // A bar for each cut, as tall as the number of other articles that it takes along.
 view Choices(near: Str, category: Int, bystander: Bystander) {
-  most = plan.leavers.map(pages => pages.size).max() else 0
+  most = offer.leavers.map(pages => pages.size).max() else 0
 
   <div role="group" aria-labelledby="choices-heading">
     <h3 class="eyebrow" id="choices-heading">"Pick among equally small cuts"</h3>
     <p class="hint">"Each bar counts the {bystander.name} articles that would leave."</p>
     <div class="choices">
-      for at, links in plan.proposal.cuts key at {
-        count = plan.leavers.get(at)?.size else continue
+      for at, links in offer.proposal.cuts key at {
+        count = offer.leavers.get(at)?.size else continue
         <button
           class="plain choice"
-          aria-pressed={links == plan.cut}
+          aria-pressed={links == offer.cut}
           aria-label="Choice {at + 1} takes {count.with_noun(bystander.one, bystander.several)}"
           data-tip={links.map(id => isolated_chain(desk.link_names(id))).join("; ")}
-          on.click={plan.pick(links)}
+          on.click={offer.pick(links)}
         >
           {count.with_commas()}
           <span class="bar" style.height="{4 + count * 32 / max(most, 1)}px"></span>
@@ -98,10 +98,10 @@ view Choices(near: Str, category: Int, bystander: Bystander) {
   </div>
 }
 
-view Leavers(aim: plan.Aim, bystander: Bystander) {
+view Leavers(aim: offer.Aim, bystander: Bystander) {
   live before = articles_under(desk.graph, :standing, aim.category).size
-  live after = articles_under(desk.graph, :standing_but(plan.cut), aim.category).size
-  live leaving = preview.other_leavers(desk.graph, plan.cut, aim.pages, aim.category)
+  live after = articles_under(desk.graph, :standing_but(offer.cut), aim.category).size
+  live leaving = preview.other_leavers(desk.graph, offer.cut, aim.pages, aim.category)
     .sorted_by(page => desk.name_of(page))
 
   category = desk.name_of(aim.category)
@@ -136,7 +136,7 @@ view Leavers(aim: plan.Aim, bystander: Bystander) {
 }
 
 view Losses(asked: Membership) {
-  live lost = preview.other_losses(desk.graph, plan.cut, asked.page, asked.category)
+  live lost = preview.other_losses(desk.graph, offer.cut, asked.page, asked.category)
 
   if not @lost.is_empty() {
     <details class="losses">
@@ -149,7 +149,7 @@ view Losses(asked: Membership) {
 }
 
 pub view WhyNotFewer() {
-  routes = plan.proposal.routes
+  routes = offer.proposal.routes
 
   <Disclosure class="why">
     view summary() { "Why not fewer?" }

@@ -4,8 +4,8 @@ import extra/zoomable { Zoomable }
 import ../between { Between, between }
 import ../chart { Card, Chart, lay_out }
 import ../desk
+import ../offer
 import ../place
-import ../plan
 import ../routes { climb, descend }
 import ../trail { Membership }
 import ../wires { Wire }
@@ -15,7 +15,7 @@ import ./link_button { LinkButton }
 const most_links = 400
 
 pub view RouteMap(ends: Membership) {
-  live shown = between(desk.pasted, ends, place.route + plan.evidence)
+  live shown = between(desk.pasted, ends, place.route + offer.evidence)
 
   <figure class="route-map">
     if @shown.links.size > most_links {
@@ -35,7 +35,7 @@ view MapAndKey(ends: Membership, shown: Between) {
   <figcaption>
     <span class="key is-followed">"The route told below"</span>
     <span class="key drifts">"The subject drifts"</span>
-    if not plan.cut.is_empty() { <span class="key is-proposed">"Proposed cut"</span> }
+    if not offer.cut.is_empty() { <span class="key is-proposed">"Proposed cut"</span> }
     <span><Icon name={icons.lock_open}/>"Click to lock a link that must stay"</span>
     if knobless > 0 {
       <span class="crowded">
@@ -52,7 +52,7 @@ view MapAndKey(ends: Membership, shown: Between) {
 // The cards and knobs are HTML over the wires, so that they're real links and buttons. The style
 // sheet scales their positions with the drawing.
 view Drawing(ends: Membership, chart: Chart) {
-  live above = climb(desk.graph, :standing_but(plan.cut), ends.page)
+  live above = climb(desk.graph, :standing_but(offer.cut), ends.page)
 
   <div class="drawing" style.--width={chart.width}>
     <svg viewBox="0 0 {chart.width} {chart.height}" aria-hidden="true">
@@ -68,7 +68,7 @@ view Drawing(ends: Membership, chart: Chart) {
     for knob in chart.knobs {
       <span class="knob" style.--x={knob.at.x} style.--y={knob.at.y}>
         <LinkButton id={knob.link}/>
-        if plan.cut.has(knob.link) { <span class="snip"><Icon name={icons.scissors}/></span> }
+        if offer.cut.has(knob.link) { <span class="snip"><Icon name={icons.scissors}/></span> }
       </span>
     }
   </div>
@@ -79,7 +79,7 @@ view Line(wire: Wire) {
     class="wire is-{desk.graph.links[wire.link].state.name}"
     class.drifts={desk.ties[wire.link] == :drift}
     class.is-followed={place.route.has(wire.link)}
-    class.is-proposed={plan.cut.has(wire.link)}
+    class.is-proposed={offer.cut.has(wire.link)}
     class.is-downward={wire.is_downward}
     d={wire.path()}
     data-link={desk.link_name(wire.link)}

@@ -199,7 +199,7 @@ test "on a phone, the keyboard reaches the checkbox in a verdict and a plan, and
   tab.resize(390, 800)
   tab.click("Mark as wrong")
   tab.visit(address)
-  tab.focus(css(".verdict"))
+  tab.focus(css(".offer"))
   for _ in 0..tabs { tab.press("tab") }
   tab.press("space")
   expect tab.is_focused(sparing_box) and proposed(tab).sorted() == spared_cut

@@ -1,7 +1,7 @@
 // Lets her mark a membership as wrong, and then says what would end it.
 import icons { Icon }
 import ../desk
-import ../plan
+import ../offer
 import ../routes { shortest_route }
 import ../trail { Membership }
 import ./link_button { LinkRow }
@@ -15,8 +15,8 @@ pub view Verdict(asked: Membership) {
 
   (page, category) = (desk.name_of(asked.page), desk.name_of(asked.category))
 
-  <section class="verdict stack" tabindex="-1">
-    match plan.remedy {
+  <section class="offer verdict stack" tabindex="-1">
+    match offer.remedy {
       some(:cuttable(_)) => <ProposedCut asked={asked}/>
       some(:held(route)) => {
         <h2 class="is-held"><Icon name={icons.lock}/>"No cut can end it"</h2>
@@ -41,7 +41,7 @@ pub view Verdict(asked: Membership) {
       }
     }
     // A proposed cut has the checkbox above its links.
-    if plan.cut.is_empty() { <SparingBox/> }
+    if offer.cut.is_empty() { <SparingBox/> }
     if @marks > Int(desk.is_wrong(asked)) { <PlanLink category={asked.category} marks={@marks}/> }
   </section>
 }

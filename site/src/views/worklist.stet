@@ -6,9 +6,9 @@ import widgets/toasts
 import ../desk
 import ../graph { Pair, Title }
 import ../handout
-import ../naming { isolated_chain }
 import ../place
 import ../routes { shortest_route }
+import ../shown_names { isolated_chain }
 import ../trail { Membership, Trail }
 import ./link_button { LinkRow }
 import ./names { Chain, PlanLink }

@@ -26,7 +26,7 @@ test "marks that are held, have ended or were never there are left out of the cu
   expect plan_of(links, []).proposal == no_proposal
 }
 
-// A new list can move an article's mark to its namesake, which may be the category itself.
+// The page offers no way to make such a mark, but work that an earlier version saved may have one.
 test "a category that's marked under itself is held, as its own verdict says" {
   plan = plan_of([link(0, 6), link(6, 3), link(3, 6)], [6, 0])
   expect (plan.covered, plan.held, plan.proposal.cuts) == ([0], [6], [[0]])

@@ -4,7 +4,7 @@ import ./flow { share_no_open_link }
 import ./graph { Graph, Link, Title, Using }
 import ./routes { AnyRoute, descend, is_route, is_under, route_shows_under }
 
-part proofs/joint
+part proofs/plans
 
 // The marked pages, by what can be done about them. The proposal's cuts end all that are `covered`.
 // Locked links alone hold those that are `held`, and earlier cuts have taken out the `ended` ones.

@@ -1,10 +1,10 @@
-// What to do about the membership on show, once she has marked it as wrong, or about all the marks
-// of the category on show.
+// The cuts that are on offer where she is, and the one that she has picked. They come from a verdict
+// if a marked membership is on show, and from a plan if a category is.
 import ./cuts { Remedy, no_proposal }
 import ./desk
 import ./graph { Pair, Title, pair_of }
-import ./joint { Plan }
 import ./place
+import ./plans { Plan }
 import ./preview
 
 pub live remedy: Remedy? = if place.membership is some(asked) and desk.is_wrong(asked) {
@@ -13,12 +13,12 @@ pub live remedy: Remedy? = if place.membership is some(asked) and desk.is_wrong(
   none
 }
 
-pub live joint: Plan? = place.category.map(category => desk.plan_of(category))
+pub live plan: Plan? = place.category.map(category => desk.plan_of(category))
 
 pub live proposal = if @remedy is some(:cuttable(found)) {
   found
 } else {
-  @joint?.proposal else no_proposal
+  @plan?.proposal else no_proposal
 }
 
 // The pages that the proposal is meant to take out of a category.
@@ -27,7 +27,7 @@ pub data Aim { pages: List<Int>, category: Int }
 pub live aim: Aim? = if place.membership is some(asked) {
   Aim { pages: [asked.page], category: asked.category }
 } else {
-  place.category.map(category => Aim { pages: @joint?.covered else [], category })
+  place.category.map(category => Aim { pages: @plan?.covered else [], category })
 }
 
 // The other articles that each of the proposal's cuts would take out of the category.

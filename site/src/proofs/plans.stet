@@ -1,4 +1,4 @@
-part of joint
+part of plans
 
 spec fn is_rooted(graph: Graph, pages: [Int], rooted: Graph) -> Bool {
   rooted.pages.size == graph.pages.size + 1
