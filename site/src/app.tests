@@ -29,7 +29,7 @@ test "an address names the route to explain" {
   expect tab.texts(css(".answer")) == ["Someone filed it there directly."]
 }
 
-test "the map draws every route, and marks the drifts" {
+test "the map draws every route, and shows the drifts" {
   tab = open_tab(
     "/?path=Butter knife|Category:Cutlery|Category:Silverware|Category:Silver|Category:Volcanic ores|Category:Volcanic rocks"
   )

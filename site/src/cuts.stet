@@ -1,7 +1,7 @@
 // Finds the fewest links to cut so that a page is no longer under a category.
 import ./flow {
   Fence, border_matches_flow, border_size, fits, is_flow, is_packing, is_sealed, leaves, outflow,
-  short_border_is_sealed, spread_keeps_out, union_is_sealed,
+  short_border_is_sealed, spread_stays_out, union_is_sealed,
 }
 import ./graph { Graph, Using }
 import ./preference { is_near_side, is_preferred, preferred_region, suspects_leaving }
@@ -154,13 +154,13 @@ pub proof fn locked_memberships_survive(
   cut: List<Int>,
   page: Int,
   category: Int,
-  kept: Int,
-  keeper: Int,
+  other_page: Int,
+  other_category: Int,
 ) {
-  require is_cut(graph, cut, page, category), is_under(graph, :locked, kept, keeper)
-  claim is_under(graph, :standing_but(cut), kept, keeper)
+  require is_cut(graph, cut, page, category), is_under(graph, :locked, other_page, other_category)
+  claim is_under(graph, :standing_but(cut), other_page, other_category)
 
-  locked_routes_stand(graph, :standing_but(cut), kept, keeper)
+  locked_routes_stand(graph, :standing_but(cut), other_page, other_category)
 }
 
 // Grows a region of pages from `page` toward the category. Each cut is the links that leave it. The
@@ -200,7 +200,7 @@ fn list_cuts(
     ahead = cut.map(id => graph.links[id].parent).filter(next => not too_far.has(next))
     next = ahead.first_where(it => goal.has(it)) else (ahead.first() else return cuts)
     beyond = flow.spread(graph, loads, next)
-    proof spread_keeps_out(graph, loads, next, beyond, too_far, category)
+    proof spread_stays_out(graph, loads, next, beyond, too_far, category)
     spec before = region.keys()
     add_all(edit region, beyond)
     proof union_is_sealed(graph, loads, before, beyond.keys(), region.keys())

@@ -95,17 +95,17 @@ type Decision = lock(Pair) | cut(Pair) | marks(List<Pair>)
 // other than what it says it's `taking_back`, though a new list may move a lock or a cut.
 fn change(make_change: pure fn(edit Workbook), taking_back: Decision? = none) {
   before = @saved.change(book => {
-    kept = copy book
+    earlier = copy book
     make_change(edit book)
-    keeps_decisions(kept, book, taking_back)
-    kept
+    drops_no_decision(earlier, book, taking_back)
+    earlier
   })
 
   if before != @book { @history.record(before) }
 }
 
 // This does nothing when it runs. Each change has to be proved to meet its conditions.
-fn keeps_decisions(before: Workbook, after: Workbook, taking_back: Decision?) {
+fn drops_no_decision(before: Workbook, after: Workbook, taking_back: Decision?) {
   proved require every link in before.locked {
     after.locked.has(link)
       or taking_back == some(:lock(link))

@@ -53,7 +53,7 @@ const filler_words: List<Text> = ["about", "and", "for", "from", "into", "that",
 
 fn telling_words(name: Str) -> List<Text> {
   var plain = text_search.fold(name)
-  for mark in ["-", "–", ",", "(", ")", ":", "/"] { plain = plain.replace(mark, " ") }
+  for sign in ["-", "–", ",", "(", ")", ":", "/"] { plain = plain.replace(sign, " ") }
   plain.words()
     .list()
     .filter(word => word.size >= 3 and not filler_words.has(word))

@@ -117,16 +117,16 @@ fn left_by(
   }
 
   // Whatever is found from here on can only be reached across the cut.
-  kept = found.size
+  first_left = found.size
   rise(parents.severed, edit found, 0, edit reached_from, article)
   proof above_is_closed(graph, :standing, parents.severed, id => cut.has(id), article)
   proof above_is_closed(graph, :standing, parents.staying, id => not cut.has(id), article)
   spec across = found
-  rise(parents.standing, edit found, kept, edit reached_from, article)
+  rise(parents.standing, edit found, first_left, edit reached_from, article)
   proof above_is_closed(graph, :standing, parents.standing, _ => true, article)
   prove every page in found { all_above(graph, :standing, article).pages.has(page) }
-  prove found[..kept] == after
-  prove every page in found { after.has(page) != found[kept..].has(page) }
+  prove found[..first_left] == after
+  prove every page in found { after.has(page) != found[first_left..].has(page) }
   prove every link in graph.links {
     if link.state != :cut and after.has(link.child) { across.has(link.parent) }
   }
@@ -136,7 +136,7 @@ fn left_by(
     found.has(page) == is_under(graph, :standing, article, page)
   }
 
-  found[kept..]
+  found[first_left..]
 }
 
 // Adds all that's above the pages in `found[from..]`.

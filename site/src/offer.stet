@@ -1,5 +1,5 @@
-// The cuts that are on offer where she is, and the one that she has picked. They come from a verdict
-// if a marked membership is on show, and from a plan if a category is.
+// The cuts that are on offer where she is, and the one that she has picked. They come from a
+// verdict if a marked membership is on show, and from a plan if a category is.
 import ./cuts { Remedy, no_proposal }
 import ./desk
 import ./graph { Pair, Title, pair_of }

@@ -95,13 +95,13 @@ fn check_proposal(tab: BrowserTab, model: Model) {
     "Top would go from {inside.size.with_noun("article", "articles")} to {staying.size}."
   )
 
-  lost = without(categories, ["Top"])
+  left = without(categories, ["Top"])
     .count(it => is_joined(before, model.page, it) and not is_joined(after, model.page, it))
-  expect tab.texts(css(".losses summary"))
-    == if lost == 0 {
+  expect tab.texts(css(".categories-left summary"))
+    == if left == 0 {
       []
     } else {
-      ["{model.page} would also leave {lost.with_noun("other category", "other categories")}"]
+      ["{model.page} would also leave {left.with_noun("other category", "other categories")}"]
     }
 }
 
@@ -124,7 +124,7 @@ fn check(tab: BrowserTab, model: Model) {
   for category in categories {
     card = ".page-card[title='Category:{category.strip_prefix("Category:") else category}']"
     if tab.count(css(card)) == 0 { continue }
-    expect tab.count(css("{card}.is-lost")) == Int(not is_joined(after, model.page, category))
+    expect tab.count(css("{card}.is-unreached")) == Int(not is_joined(after, model.page, category))
   }
 }
 

@@ -8,8 +8,8 @@ part of workbook
 import unicode
 import ./reading/decoration { is_bullet }
 import ./reading/line { Filing, read_chain, read_line, read_name, read_wikitext }
-import ./reading/paste { holders_in, titles_in, with_line_feeds }
-import ./reading/spelling { tidy, without_marks }
+import ./reading/paste { bare_parents_in, titles_in, with_line_feeds }
+import ./reading/spelling { tidy, without_controls }
 
 // Reads a workbook that any version of the page has saved.
 pub fn load(saved: Str) -> Workbook? {
@@ -36,7 +36,7 @@ fn respell_pair(pair: Pair) -> Pair {
 
 // The title as it's spelled today.
 fn respell(title: Title) -> Title {
-  visible = without_marks(title.name)
+  visible = without_controls(title.name)
   if tidy(visible) == title.name { return title }
 
   // If it's no name at all today, then no link has it.
@@ -89,14 +89,14 @@ fn Renaming.membership(self, marked: Pair) -> Pair {
 }
 
 fn links_by_line(lines: [List<Filing>]) -> List<List<Pair>> {
-  holders = holders_in(lines.flat_map(filings => filings))
-  lines.map(filings => filings.map(filing => titles_in(filing, holders)))
+  bare_parents = bare_parents_in(lines.flat_map(filings => filings))
+  lines.map(filings => filings.map(filing => titles_in(filing, bare_parents)))
 }
 
 // This and `split_chain_literally` record how lines used to be read, so they mustn't follow any
 // change to `read_line`.
 fn read_line_literally(whole_line: Str) -> List<Filing> {
-  visible = without_marks(whole_line)
+  visible = without_controls(whole_line)
   line = unicode.trim(visible)
   if line.is_empty() or line.starts_with("#") { return [] }
   if line.contains("[[") { read_wikitext(line) } else { read_chain(split_chain_literally(line)) }

@@ -31,15 +31,16 @@ table Habit | before: Str | arrow: Str | after: Str | in_page: (Str, Str) | in_c
 }
 
 test "each line of older work keeps its lock or its cut" (drawn: List<(Habit, State)>) {
-  var older = Older { text: "" }, holder = ""
+  var older = Older { text: "" }, last_parent = ""
   for at, (habit, state) in drawn {
     (page, category) = ("Level {at}", "Level {at + 1}")
     older.text.add("{habit.before}{page}{habit.arrow}{category}{habit.after}\n")
     name = "{habit.in_page.0}{page}{habit.in_page.1}"
-    link = pair(if name == holder { "Category:{name}" } else { name }, category + habit.in_category)
+    link =
+      pair(if name == last_parent { "Category:{name}" } else { name }, category + habit.in_category)
     if state == :locked { older.locked.push(link) }
     if state == :cut { older.cut.push(link) }
-    holder = link.category.name
+    last_parent = link.category.name
   }
 
   book = opened(older)

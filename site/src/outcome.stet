@@ -3,7 +3,7 @@
 import ./cuts { is_cut }
 import ./graph { Graph, Pair, Using, pair_of }
 import ./losses { losses_elsewhere }
-import ./preview { leavers, other_leavers, other_losses }
+import ./preview { leavers, other_leavers, categories_left }
 import ./reading/paste { read_links }
 import ./routes {
   AnyRoute, is_route, is_under, route_has_only_allowed_links, route_shows_under, shortest_routes,
@@ -97,7 +97,7 @@ fn links_on(routes: [List<Int>]) -> List<Int> {
 }
 
 // From any workbook, cutting any cut that's proposed ends the membership. The category loses just
-// the page and the previewed articles, and the page loses just the category and the previewed
+// the page and the previewed articles, and the page leaves just the category and the previewed
 // others. The page never calls this. It takes the same steps, so that one claim can cover them all.
 pub fn cut_does_as_previewed(
   take book: Workbook,
@@ -114,7 +114,7 @@ pub fn cut_does_as_previewed(
     remedy_with(before, book.is_sparing, page, category, suspects) else return proof_only(true)
   links = proposal.cuts.get(choice) else return proof_only(true)
   others = other_leavers(before, links, [page], category)
-  lost = other_losses(before, links, page, category)
+  left = categories_left(before, links, page, category)
 
   cut(edit book, pasted, links)
   after = book.apply_to(pasted)
@@ -134,7 +134,7 @@ pub fn cut_does_as_previewed(
         is_under(after, :standing, page, other)
           == (is_under(before, :standing, page, other)
             and other != category
-            and not lost.has(other))
+            and not left.has(other))
       })
   )
 }

@@ -4,8 +4,8 @@
 // have as many links, so the one with the most suspects has the fewest others. That's a smallest
 // cut again, in a second graph where only those others count.
 import ./flow {
-  Fence, border_matches_flow, border_size, fill, fits, holds_locks, is_flow, is_sealed, is_spread,
-  leaves, outflow, short_border_is_sealed, spread, spread_is_least,
+  Fence, border_matches_flow, border_size, fill, fits, no_lock_leaves, is_flow, is_sealed,
+  is_spread, leaves, outflow, short_border_is_sealed, spread, spread_is_least,
 }
 import ./graph { Graph, Link, State }
 import ./routes { AnyRoute, is_route, is_under, route_leaves }

@@ -43,12 +43,12 @@ pub fn other_leavers(graph: Graph, cut: List<Int>, pages: [Int], category: Int) 
 }
 
 // Every other category that the page itself would leave, nearest first.
-pub fn other_losses(graph: Graph, cut: List<Int>, page: Int, category: Int) -> List<Int> {
+pub fn categories_left(graph: Graph, cut: List<Int>, page: Int, category: Int) -> List<Int> {
   claim result.all_distinct(other => other)
   claim every other: Int {
     result.has(other) == (other != category and is_parted(graph, cut, page, other))
   }
 
-  kept = climb(graph, :standing_but(cut), page)
-  climb(graph, :standing, page).keys().filter(other => other != category and not kept.has(other))
+  staying = climb(graph, :standing_but(cut), page)
+  climb(graph, :standing, page).keys().filter(other => other != category and not staying.has(other))
 }

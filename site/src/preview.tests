@@ -11,7 +11,7 @@ test "cutting the page's own link takes nobody else along" {
   expect other_leavers(small_graph(links), [0], [0], 6) == []
 }
 
-test "the page loses the categories between the cut and the top" {
-  expect other_losses(small_graph(links), [0], 0, 6) == [3, 4]
-  expect other_losses(small_graph(links), [4], 0, 6) == []
+test "the page leaves the categories between the cut and the top" {
+  expect categories_left(small_graph(links), [0], 0, 6) == [3, 4]
+  expect categories_left(small_graph(links), [4], 0, 6) == []
 }

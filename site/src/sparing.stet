@@ -152,8 +152,8 @@ pub fn plan_with(
   plan
 }
 
-// No fewer links between categories could do what an offered cut does. And an article only loses
-// one of its own categories if every cut, however large, would take that one.
+// No fewer links between categories could do what an offered cut does. And an article only leaves
+// one of its own categories if every cut, however large, would take it out of that one.
 pub proof fn sparing_does_no_needless_harm(
   graph: Graph,
   suspects: Set<Int>,
@@ -190,8 +190,8 @@ fn with_spared_locked(graph: Graph, category: Int) -> Graph {
   locked_in = descend(graph, :locked, category)
   links = List.filled_by(graph.links.size, id => {
     link = graph.links[id]
-    is_kept = link.state == :open and is_own_link(graph, id) and not locked_in.has(link.parent)
-    Link { ..link, state: if is_kept { :locked } else { link.state } }
+    is_to_spare = link.state == :open and is_own_link(graph, id) and not locked_in.has(link.parent)
+    Link { ..link, state: if is_to_spare { :locked } else { link.state } }
   })
 
   Graph(graph.pages, links)

@@ -19,7 +19,7 @@ test "sparing takes two links between categories where one own link would do" {
   expect proposal_for(links).routes.sorted() == [[0, 1, 2], [0, 3]]
 }
 
-test "an article that's filed straight in the category loses that link, and no other of its own" {
+test "an article that's filed straight in the category has that link cut, and no other of its own" {
   expect proposal_for([link(0, 6), link(0, 3), link(3, 6)]).cuts == [[0, 2]]
 }
 

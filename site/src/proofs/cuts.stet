@@ -24,14 +24,14 @@ proof fn border_is_cut(graph: Graph, region: Set<Int>, cut: List<Int>, page: Int
   }
 }
 
-pub spec fn spares_locks(graph: Graph, using: Using) -> Bool {
+pub spec fn allows_locks(graph: Graph, using: Using) -> Bool {
   every id, link in graph.links {
     if link.state == :locked { graph.allows(using, id) }
   }
 }
 
 proof fn locked_route_stands(graph: Graph, using: Using, route: [Int], page: Int, category: Int) {
-  require spares_locks(graph, using), is_route(graph, :locked, route, page, category)
+  require allows_locks(graph, using), is_route(graph, :locked, route, page, category)
   claim is_route(graph, using, route, page, category)
 
   if route.size > 0 {
@@ -40,7 +40,7 @@ proof fn locked_route_stands(graph: Graph, using: Using, route: [Int], page: Int
 }
 
 pub proof fn locked_routes_stand(graph: Graph, using: Using, page: Int, category: Int) {
-  require spares_locks(graph, using)
+  require allows_locks(graph, using)
   claim if is_under(graph, :locked, page, category) { is_under(graph, using, page, category) }
 
   prove every route: AnyRoute {
@@ -76,13 +76,13 @@ proof fn cut_meets_route(graph: Graph, route: [Int], cut: List<Int>, page: Int, 
   }
 }
 
-spec fn link_lost(route: List<Int>, cut: List<Int>) -> Int {
+spec fn link_cut(route: List<Int>, cut: List<Int>) -> Int {
   claim if any id in route { cut.has(id) } { route.has(result) and cut.has(result) }
 
   route.first_where(id => cut.has(id)) else -1
 }
 
-// Each route loses an open link to the cut, and no two of them can lose the same one.
+// The cut has an open link of each route, and no two routes can share that link.
 proof fn each_route_needs_a_link(
   graph: Graph,
   routes: [List<Int>],
@@ -94,12 +94,12 @@ proof fn each_route_needs_a_link(
   claim routes.size <= cut.size
 
   prove every route in routes {
-    route.has(link_lost(route, cut)) and cut.has(link_lost(route, cut))
+    route.has(link_cut(route, cut)) and cut.has(link_cut(route, cut))
   } by {
     cut_meets_route(graph, route, cut, page, category)
   }
 
-  pigeonhole(routes, route => link_lost(route, cut), cut)
+  pigeonhole(routes, route => link_cut(route, cut), cut)
 }
 
 // The border of the preferred region is a smallest cut that comes before any other.

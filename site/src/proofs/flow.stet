@@ -175,7 +175,7 @@ pub proof fn short_border_is_sealed(
   page: Int,
   category: Int,
 ) {
-  require is_flow(graph, loads, page, category), holds_locks(graph, pages)
+  require is_flow(graph, loads, page, category), no_lock_leaves(graph, pages)
   require pages.has(page), not pages.has(category)
   require border_size(graph, pages) <= outflow(graph, loads, [page])
   claim is_sealed(graph, loads, pages)
@@ -226,7 +226,7 @@ pub spec fn has_no_way_in(graph: Graph, loads: [Int], pages: Found) -> Bool {
 }
 
 // So a spread that starts outside them stays outside.
-pub proof fn spread_keeps_out(
+pub proof fn spread_stays_out(
   graph: Graph,
   loads: [Int],
   start: Int,
@@ -240,12 +240,12 @@ pub proof fn spread_keeps_out(
   decreases found.get(at)?.steps else 0
 
   if found.get(at)?.link is some(id) {
-    spread_keeps_out(graph, loads, start, found, pages, graph.links[id].other_end(at))
+    spread_stays_out(graph, loads, start, found, pages, graph.links[id].other_end(at))
   }
 }
 
 // No locked link leaves these pages.
-pub spec fn holds_locks(graph: Graph, pages: [Int]) -> Bool {
+pub spec fn no_lock_leaves(graph: Graph, pages: [Int]) -> Bool {
   every link in graph.links {
     if link.state == :locked and pages.has(link.child) { pages.has(link.parent) }
   }

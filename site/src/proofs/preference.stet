@@ -18,7 +18,7 @@ spec fn is_second_graph(graph: Graph, loads: [Int], suspects: Set<Int>, second: 
 // So the cuts of the second graph are just the smallest cuts of the first.
 proof fn locks_seal(graph: Graph, loads: [Int], suspects: Set<Int>, second: Graph, pages: [Int]) {
   require is_second_graph(graph, loads, suspects, second)
-  claim holds_locks(second, pages) == is_sealed(graph, loads, pages)
+  claim no_lock_leaves(second, pages) == is_sealed(graph, loads, pages)
 }
 
 proof fn second_can_be_cut(

@@ -7,9 +7,13 @@ pub data Doubt { key line_number: Int, name: Text }
 
 // `first_names` has the name that each line begins with, by the line's number. One line that can
 // only mean an article settles its name for all the others.
-pub fn doubts_in(first_names: Map<Int, Name>, graph: Graph, holders: Set<Text>) -> List<Doubt> {
+pub fn doubts_in(
+  first_names: Map<Int, Name>,
+  graph: Graph,
+  bare_parents: Set<Text>,
+) -> List<Doubt> {
   var unsettled = Set.of(graph.pages.filter(it => it.is_category).map(it => it.name))
-  unsettled.remove_all(holders)
+  unsettled.remove_all(bare_parents)
   for _, name in first_names {
     if name.prefix == :article { unsettled.swap_remove(name.text) }
   }

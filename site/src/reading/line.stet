@@ -2,7 +2,7 @@
 // also be parted by arrows or tabs, or is wikitext such as `Teaspoon [[Category:Spoons]]`.
 import unicode
 import ./decoration { without_bullet, without_note }
-import ./spelling { tidy, without_marks }
+import ./spelling { tidy, without_controls }
 
 pub table Fault | advice: Str {
   no_link       | "Put > or a tab between a page and its category."
@@ -22,7 +22,7 @@ pub type Name { pub readonly text: Text, pub readonly prefix: Prefix }
 // A link as its line writes it.
 pub data Filing { child: Name, parent: Name }
 
-// An article holds no pages, and only an article may be filed in a category of its own name.
+// Nothing is filed in an article, and only an article may be filed in a category of its own name.
 pub spec fn is_sound(filing: Filing) -> Bool {
   filing.parent.prefix != :article
     and (filing.child.text != filing.parent.text or filing.child.prefix == :article)
@@ -34,7 +34,7 @@ pub fn read_line(whole_line: Str) -> List<Filing> {
     every filing in result { is_sound(filing) }
   }
 
-  visible = without_marks(whole_line)
+  visible = without_controls(whole_line)
   line = unicode.trim(without_bullet(without_note(visible)))
   if line.is_empty() or unicode.trim(visible).starts_with("#") { return [] }
   if line.contains("[[") { read_wikitext(line) } else { read_chain(split_chain(line)) }

@@ -7,12 +7,17 @@ import ./line { Fault, Filing, Name, is_sound, read_line }
 pub data Problem { key line_number: Int, line: Text, fault: Fault }
 
 // A line that has a problem adds nothing to the graph, but one in doubt is used like any other.
-// `holders` are the names that something is filed under with no prefix.
-pub data Reading { graph: Graph, problems: List<Problem>, doubts: List<Doubt>, holders: Set<Text> }
+// `bare_parents` are the names that something is filed under with no prefix.
+pub data Reading {
+  graph: Graph,
+  problems: List<Problem>,
+  doubts: List<Doubt>,
+  bare_parents: Set<Text>,
+}
 
 // Whether this is the page that its name means at the start of a line, if it has no prefix.
 pub fn Reading.is_meant_by_name(self, title: Title) -> Bool {
-  title.is_category == @holders.has(title.name)
+  title.is_category == @bare_parents.has(title.name)
 }
 
 // The link is open, and files a page in a category other than itself.
@@ -42,20 +47,21 @@ pub fn read_links(text: Str) -> Reading {
     filings.append(filed)
   }
 
-  holders = holders_in(filings)
-  graph = graph_of(filings, holders)
-  Reading { graph, problems, doubts: doubts_in(first_names, graph, holders), holders }
+  bare_parents = bare_parents_in(filings)
+  graph = graph_of(filings, bare_parents)
+  Reading { graph, problems, doubts: doubts_in(first_names, graph, bare_parents), bare_parents }
 }
 
-pub fn holders_in(filings: [Filing]) -> Set<Text> {
+pub fn bare_parents_in(filings: [Filing]) -> Set<Text> {
   Set.of(filings.filter(it => it.parent.prefix == :bare).map(it => it.parent.text))
 }
 
 // A bare name at the start of a line is a category if something is filed under that bare name, so a
 // list with no prefixes works too.
-pub fn titles_in(filing: Filing, holders: Set<Text>) -> Pair {
+pub fn titles_in(filing: Filing, bare_parents: Set<Text>) -> Pair {
   (child, parent) = (filing.child, filing.parent)
-  is_category = child.prefix == :category or (child.prefix == :bare and holders.has(child.text))
+  is_category =
+    child.prefix == :category or (child.prefix == :bare and bare_parents.has(child.text))
   Pair {
     page: Title { name: child.text, is_category },
     category: Title { name: parent.text, is_category: true },
@@ -65,7 +71,7 @@ pub fn titles_in(filing: Filing, holders: Set<Text>) -> Pair {
 // Some spreadsheets end a line with a carriage return alone.
 pub fn with_line_feeds(text: Str) -> Text { text.replace("\r\n", "\n").replace("\r", "\n") }
 
-fn graph_of(filings: [Filing], holders: Set<Text>) -> Graph {
+fn graph_of(filings: [Filing], bare_parents: Set<Text>) -> Graph {
   proved require every filing in filings { is_sound(filing) }
   claim result.has_no_repeats()
   claim every link in result.links { is_sound_link(result.pages, link) }
@@ -77,7 +83,7 @@ fn graph_of(filings: [Filing], holders: Set<Text>) -> Graph {
     invariant every link in links { is_sound_link(ids.keys(), link) }
     invariant every title, _ in ids { title.is_category or not title.name.starts_with("Category:") }
 
-    titles = titles_in(filing, holders)
+    titles = titles_in(filing, bare_parents)
     child = number(edit ids, titles.page)
     parent = number(edit ids, titles.category)
     links.add(Link { child, parent })

@@ -60,9 +60,10 @@ fn links_meant(lines: [Written]) -> List<Text> {
 
   links = sound.map(line => {
     subject = line.child.subject
-    is_holder = sound.any(other => other.parent.subject == subject and other.parent.prefix == :bare)
+    is_bare_parent =
+      sound.any(other => other.parent.subject == subject and other.parent.prefix == :bare)
     is_category = line.child.prefix == :category
-      or (line.child.prefix == :bare and is_holder and subject != line.parent.subject)
+      or (line.child.prefix == :bare and is_bare_parent and subject != line.parent.subject)
     "{if is_category { "Category:" } else { "" }}{subject.spelled} in Category:{line.parent.subject.spelled}"
   })
 

@@ -1,17 +1,18 @@
 // Which spellings are one name. The rules are a wiki's.
 import unicode
 
-// Copied text has invisible marks of direction, and a file may have marks of byte order.
-pub fn without_marks(text: Str) -> Text {
+// Copied text has invisible characters that control its direction, and a file may have one that
+// gives its byte order.
+pub fn without_controls(text: Str) -> Text {
   var visible = ""
   for char in text.chars {
-    if not is_mark(char) { visible.push_char(char) }
+    if not is_control(char) { visible.push_char(char) }
   }
 
   visible
 }
 
-fn is_mark(char: Char) -> Bool {
+fn is_control(char: Char) -> Bool {
   char is '\u{61c}' | '\u{200e}' | '\u{200f}' | '\u{202a}'..='\u{202e}' | '\u{2066}'..='\u{2069}'
     | '\u{feff}'
 }

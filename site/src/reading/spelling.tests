@@ -12,13 +12,13 @@ test "any kind of space is a space" {
     == ["A in Category:Hot drinks", "Category:Hot drinks in Category:C"]
 }
 
-test "no mark of direction makes a second page, or hides a colon or a comment" {
+test "no direction control makes a second page, or hides a colon or a comment" {
   expect links_in("A > \u{202a}Hot drinks\u{202c}\n\u{2068}Hot drinks\u{2069} > C")
     == ["A in Category:Hot drinks", "Category:Hot drinks in Category:C"]
   expect links_in("\u{200e}:Tea > Tea\n\u{200e}# A > B") == ["Tea in Category:Tea"]
 }
 
-test "a mark of direction changes nothing, wherever it's put" {
+test "a direction control changes nothing, wherever it's put" {
   ranges = unicode.property_ranges("Bidi_Control") else panic("Unicode has this property")
   text = "# A > B\n:Tea\t> Category:Hot drinks\t-> E\u{301}clair\nA [[Category:Hot drinks]]"
   expect ranges.size > 0 and links_in(text).size == 3

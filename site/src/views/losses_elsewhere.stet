@@ -6,18 +6,18 @@ import ../preview
 import ./disclosure { Disclosure }
 
 pub view LossesElsewhere(category: Int) {
-  live lost = losses_elsewhere(desk.graph, offer.cut, category)
+  live listed = losses_elsewhere(desk.graph, offer.cut, category)
     .sorted_by(loss => (-loss.count, desk.name_of(loss.category)))
 
-  if @lost.is_empty() {
+  if @listed.is_empty() {
     <p class="hint">"No other category would lose an article."</p>
   } else {
     <Disclosure class="elsewhere">
       view summary() {
-        "{@lost.size.with_noun("other category", "other categories")} would lose articles"
+        "{@listed.size.with_noun("other category", "other categories")} would lose articles"
       }
       <ul class="rows losers">
-        for loss in @lost key loss.category row_height 28 { <Loser loss={loss}/> }
+        for loss in @listed key loss.category row_height 28 { <Loser loss={loss}/> }
       </ul>
     </Disclosure>
   }

@@ -11,33 +11,34 @@ import ./names { Chain, PageLink, PlanLink }
 import ./tick_bar { TickBar }
 
 // `at` is the row's position among the relatives.
-data Line { at: Int, name: Text, drifts: Text, links: Int }
-Line is fields.Fields
+data Row { at: Int, name: Text, drifts: Text, links: Int }
+Row is fields.Fields
 
 pub view Overview(trail: Trail) {
   live is_up = trail.direction == :up
   live listed = relatives(desk.graph, desk.ties, trail.start, trail.direction)
-  live lines = List.filled_by(@listed.size, at => line_for(at, @listed[at]))
+  live rows = List.filled_by(@listed.size, at => row_for(at, @listed[at]))
   live columns = [
     data_table.column("name", if @is_up { "Category" } else { "Article" }),
     data_table.column("drifts", "Drifts on its shortest route"),
     data_table.column("links", "Links", numeric: true),
   ]
-  live table = data_table.table(@lines, line => line.name, @columns)
+  live table = data_table.table(@rows, row => row.name, @columns)
   live marked = Set.of(desk.book.marked_under(desk.graph, trail.start))
 
   // The table's own selection won't do, since a search clears it.
-  var ticks = selection.empty<Line>()
-  live ticked =
-    @lines.filter(line => @ticks.picked.has(line.name)).map(line => @listed[line.at].page)
+  var ticks = selection.empty<Row>()
+  live ticked = @rows.filter(row => @ticks.picked.has(row.name)).map(row => @listed[row.at].page)
 
   task untick_leavers {
-    restart on @lines
+    restart on @rows
 
-    @ticks.keep_only(Set.of(@lines.map(line => line.name)))
+    @ticks.keep_only(Set.of(@rows.map(row => row.name)))
   }
 
-  fn tick(rows: [Line], is_ticked: Bool) { @ticks.set(rows.map(row => (row.name, row)), is_ticked) }
+  fn tick(some_rows: [Row], is_ticked: Bool) {
+    @ticks.set(some_rows.map(row => (row.name, row)), is_ticked)
+  }
 
   <hgroup>
     if @is_up {
@@ -58,12 +59,12 @@ pub view Overview(trail: Trail) {
         ticked={@ticked}
         matches={if @table.shown_query.is_filtered() { @table.total } else { none }}
         on.tick_all={tick(@table.matching_rows(), true)}
-        on.clear={@ticks = selection.empty<Line>()}
+        on.clear={@ticks = selection.empty<Row>()}
       />
     }
     <data_table.Table table={@table} label={if @is_up { "Categories" } else { "Articles" }}>
-      view cell(line, field) {
-        relative = @listed.get(line.at) else return
+      view cell(row, field) {
+        relative = @listed.get(row.at) else return
         match field {
           "name" => {
             <span class="relative">
@@ -71,22 +72,22 @@ pub view Overview(trail: Trail) {
                 <label class="tick">
                   <input
                     type="checkbox"
-                    aria-label="Tick {line.name}"
-                    checked={@ticks.picked.has(line.name)}
-                    on.change={tick([line], checked)}
+                    aria-label="Tick {row.name}"
+                    checked={@ticks.picked.has(row.name)}
+                    on.change={tick([row], checked)}
                   />
                 </label>
               }
-              <a class="row-link page-link" href={place.address_of(relative.trail)}>{line.name}</a>
+              <a class="row-link page-link" href={place.address_of(relative.trail)}>{row.name}</a>
               if not @is_up and @marked.has(relative.page) {
                 <span class="badge danger"><Icon name={icons.flag}/>"Wrong"</span>
               }
             </span>
           }
-          "drifts" => if not line.drifts.is_empty() {
+          "drifts" => if not row.drifts.is_empty() {
             <Drifts links={drifts_on(relative)}/>
           }
-          else => "{line.links}"
+          else => "{row.links}"
         }
       }
     </data_table.Table>
@@ -110,9 +111,9 @@ fn drifts_on(relative: survey.Relative) -> List<Int> {
   relative.trail.links.filter(id => desk.ties[id] == :drift)
 }
 
-fn line_for(at: Int, relative: survey.Relative) -> Line {
+fn row_for(at: Int, relative: survey.Relative) -> Row {
   drifts = drifts_on(relative).map(id => desk.link_name(id)).join("; ")
-  Line { at, name: desk.name_of(relative.page), drifts, links: relative.trail.links.size }
+  Row { at, name: desk.name_of(relative.page), drifts, links: relative.trail.links.size }
 }
 
 fn summary(listed: [survey.Relative], is_up: Bool) -> Text {

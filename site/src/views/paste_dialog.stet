@@ -55,7 +55,7 @@ pub view PasteButton() {
 
 view Editor(edit text: Text, is_stale: Bool, on.cancel, on.accept) {
   live reading = read_links(@text)
-  live marks = @reading.problems.map(problem => code_view.Mark {
+  live highlights = @reading.problems.map(problem => code_view.Mark {
     line: problem.line_number,
     start: 0,
     end: problem.line.size,
@@ -100,7 +100,7 @@ view Editor(edit text: Text, is_stale: Bool, on.cancel, on.accept) {
         aria-label="Links"
         autofocus
         placeholder="Teaspoon > Spoons > Cutlery"
-        marks={@marks}
+        marks={@highlights}
         value={edit @text}
       />
     </div>

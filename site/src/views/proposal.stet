@@ -16,7 +16,7 @@ import ./sparing_box { SparingBox }
 pub view ProposedCut(asked: Membership) {
   <h2 class="is-cutting"><Icon name={icons.scissors}/>"Cutting {cut_size()} ends it"</h2>
   <CutAndPreview near={desk.name_of(asked.page)} bystander={:other}/>
-  <Losses asked={asked}/>
+  <CategoriesLeft asked={asked}/>
   <CutButton/>
   if offer.cut.size > 1 { <WhyNotFewer/> }
 }
@@ -135,15 +135,15 @@ view Leavers(aim: offer.Aim, bystander: Bystander) {
   </div>
 }
 
-view Losses(asked: Membership) {
-  live lost = preview.other_losses(desk.graph, offer.cut, asked.page, asked.category)
+view CategoriesLeft(asked: Membership) {
+  live left = preview.categories_left(desk.graph, offer.cut, asked.page, asked.category)
 
-  if not @lost.is_empty() {
-    <details class="losses">
+  if not @left.is_empty() {
+    <details class="categories-left">
       <summary>
-        "{desk.name_of(asked.page)} would also leave {@lost.size.with_noun("other category", "other categories")}"
+        "{desk.name_of(asked.page)} would also leave {@left.size.with_noun("other category", "other categories")}"
       </summary>
-      <p class="hint">{@lost.map(page => desk.name_of(page)).join(" · ")}</p>
+      <p class="hint">{@left.map(page => desk.name_of(page)).join(" · ")}</p>
     </details>
   }
 }

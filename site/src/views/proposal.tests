@@ -15,7 +15,10 @@ test "marking a membership proposes a cut, and previews who else would leave" {
   expect tab.is_visible("7 other articles would leave")
   expect tab.is_visible("Volcanoes would go from 31 articles to 23.")
   tab.click("Teaspoon would also leave 14 other categories")
-  expect tab.has_text(css(".losses"), "Spoons · Cutlery · Kitchen utensils · Blades · Silverware")
+  expect tab.has_text(
+    css(".categories-left"),
+    "Spoons · Cutlery · Kitchen utensils · Blades · Silverware",
+  )
 }
 
 test "a verdict shows what every other category would lose, the largest loss first" {
@@ -113,7 +116,7 @@ test "one Undo takes back a whole cut" {
 test "the map fades the categories that the page would leave" {
   tab = open_teaspoon_marked()
   tab.click("Choice 5 takes 23 others")
-  expect tab.texts(css(".page-card.is-lost")) == [
+  expect tab.texts(css(".page-card.is-unreached")) == [
     "Crops of volcanic soil",
     "Volcanic soil",
     "Volcanic ash",

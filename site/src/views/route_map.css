@@ -91,7 +91,7 @@
 }
 .page-card:hover { --edge: var(--foreground); text-decoration: underline; }
 .is-article { border-radius: 99px; }
-.is-lost { --edge-style: dashed; background: var(--paper); color: var(--muted-foreground); }
+.is-unreached { --edge-style: dashed; background: var(--paper); color: var(--muted-foreground); }
 .is-end { --edge: var(--foreground); --edge-style: solid; background: var(--foreground); color: var(--card); font-weight: 700; }
 
 figcaption {

@@ -56,7 +56,7 @@ view Drawing(ends: Membership, chart: Chart) {
 
   <div class="drawing" style.--width={chart.width}>
     <svg viewBox="0 0 {chart.width} {chart.height}" aria-hidden="true">
-      for wire in chart.wires { <Line wire={wire}/> }
+      for wire in chart.wires { <WirePath wire={wire}/> }
     </svg>
     for card in chart.cards {
       <PageCard
@@ -74,7 +74,7 @@ view Drawing(ends: Membership, chart: Chart) {
   </div>
 }
 
-view Line(wire: Wire) {
+view WirePath(wire: Wire) {
   <path
     class="wire is-{desk.graph.links[wire.link].state.name}"
     class.drifts={desk.ties[wire.link] == :drift}
@@ -93,7 +93,7 @@ view PageCard(card: Card, is_end: Bool, is_reached: Bool) {
     class="page-card"
     class.is-article={not title.is_category}
     class.is-end={is_end}
-    class.is-lost={not is_reached}
+    class.is-unreached={not is_reached}
     style.--x={card.at.x}
     style.--y={card.at.y}
     style.--card-width={card.width}
