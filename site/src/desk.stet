@@ -7,7 +7,6 @@ import ./graph { Pair, pair_of }
 import ./outcome
 import ./plans { Plan }
 import ./reading/paste { read_links }
-import ./shown_names { article_names, shown_name }
 import ./sparing { plan_with, remedy_with }
 import ./trail { Membership }
 import ./workbook { Workbook }
@@ -37,23 +36,6 @@ pub live ties = drift.ties(@pasted)
 live drifting = Set.of(List.filled_by(@ties.size, id => id).filter(id => @ties[id] == :drift))
 pub live graph = @book.apply_to(@pasted)
 pub live stray_locks = @book.locks_missing_from(@graph)
-
-// A mark or a lock is listed even when its page has left the links, so it has to be told apart too.
-live remembered = (@book.wrong + @stray_locks).map(pair => pair.page)
-live articles = article_names(@pasted.pages + @remembered)
-
-pub fn name_of(page: Int) -> Text { shown_name(@pasted.pages[page], @articles) }
-
-pub fn names_of(pair: Pair) -> List<Text> {
-  [shown_name(pair.page, @articles), shown_name(pair.category, @articles)]
-}
-
-pub fn link_names(id: Int) -> List<Text> { names_of(pair_of(@pasted, id)) }
-
-// This is for screen readers and searches. To draw a link, use `Chain` or `isolated_chain`.
-pub fn pair_name(pair: Pair) -> Text { names_of(pair).join(" → ") }
-
-pub fn link_name(id: Int) -> Text { pair_name(pair_of(@pasted, id)) }
 
 pub fn titles_of(membership: Membership) -> Pair {
   Pair { page: @pasted.pages[membership.page], category: @pasted.pages[membership.category] }

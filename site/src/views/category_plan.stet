@@ -7,12 +7,13 @@ import ../plans { Plan }
 import ../routes { shortest_route }
 import ./disclosure { Disclosure }
 import ./link_button { LinkRow }
+import ./names { name_of }
 import ./proposal { CutAndPreview, CutButton, WhyNotFewer, cut_size }
 import ./sparing_box { SparingBox }
 
 pub view CategoryPlan(category: Int) {
   plan = offer.plan else return
-  (name, marks) = (desk.name_of(category), desk.count_marks(category))
+  (name, marks) = (name_of(category), desk.count_marks(category))
   absent = marks - plan.covered.size - plan.held.size - plan.ended.size
 
   <section
@@ -77,7 +78,7 @@ view Tally(plan: Plan, absent: Int) {
 }
 
 view Held(pages: List<Int>, category: Int) {
-  live by_name = pages.sorted_by(page => desk.name_of(page))
+  live by_name = pages.sorted_by(page => name_of(page))
 
   <div class="held">
     <h3 class="eyebrow">"Locked links alone hold"</h3>
@@ -86,7 +87,7 @@ view Held(pages: List<Int>, category: Int) {
         <li>
           <Disclosure>
             view summary() {
-              <span class="held-name">{desk.name_of(page)}</span>
+              <span class="held-name">{name_of(page)}</span>
               <span class="muted">"Its locks"</span>
             }
             <LockedRoute page={page} category={category}/>

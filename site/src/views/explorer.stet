@@ -10,7 +10,7 @@ import ../routes { articles_under }
 import ../scrolling
 import ../trail { Trail }
 import ./link_button { LinkButton }
-import ./names { PageIcon }
+import ./names { PageIcon, name_of }
 
 pub view Explorer(trail: Trail) {
   <tabs.Tabs
@@ -30,7 +30,7 @@ pub view Explorer(trail: Trail) {
   </tabs.Tabs>
   <tabs.Panel id="direction" class="explorer">
     <a class="page-link root" href={place.address_of(Trail { ..trail, links: [] })}>
-      <PageIcon page={trail.start}/>{desk.name_of(trail.start)}
+      <PageIcon page={trail.start}/>{name_of(trail.start)}
     </a>
     <Branches key={"{trail.start} {trail.direction.name}"} trail={trail}/>
   </tabs.Panel>
@@ -82,14 +82,14 @@ view Branch(trail: Trail) {
   <span
     class="branch is-{link.state.name}"
     class.drifts={desk.ties[id] == :drift}
-    title={desk.name_of(page)}
+    title={name_of(page)}
   >
     if desk.ties[id] == :drift {
       <Icon name={icons.zap} aria-label="The subject drifts to"/>
     } else {
       <PageIcon page={page}/>
     }
-    <span class="name">{desk.name_of(page)}</span>
+    <span class="name">{name_of(page)}</span>
     if link.state == :locked {
       <span class="lock"><Icon name={icons.lock} aria-label="Locked"/></span>
     }

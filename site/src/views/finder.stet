@@ -5,7 +5,7 @@ import ../desk
 import ../place
 import ../survey { oddities }
 import ../trail { trail_at }
-import ./names { PageIcon }
+import ./names { PageIcon, name_of }
 
 const most_matches = 12
 
@@ -53,9 +53,9 @@ pub view Oddities() {
           ends = trail.membership(desk.pasted) else continue
           <li>
             <a class="page-link" href={place.address_of(trail.turned_round(desk.pasted))}>
-              {desk.name_of(ends.page)}
+              {name_of(ends.page)}
               <span class="muted">" under "</span>
-              {desk.name_of(ends.category)}
+              {name_of(ends.category)}
             </a>
           </li>
         }

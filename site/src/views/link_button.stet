@@ -2,16 +2,15 @@
 import icons { Icon }
 import ../desk
 import ../graph { State }
-import ../shown_names { isolated_chain }
-import ./names { Chain, DriftBadge }
+import ./chain { Chain, DrawnChain }
 
 pub view LinkButton(id: Int) {
   state = desk.graph.links[id].state
 
   <button
     class="ghost icon small is-{state.name}"
-    aria-label="{verb(state)} {desk.link_name(id)}"
-    data-tip="{verb(state)} {isolated_chain(desk.link_names(id))}"
+    aria-label="{verb(state)} {Chain.of_link(id).unseen_text()}"
+    data-tip="{verb(state)} {Chain.of_link(id).for_tooltip()}"
     on.click={desk.toggle_link(id)}
   >
     <Icon name={state_icon(state)}/>
@@ -32,9 +31,15 @@ pub table state_icon(state: State) -> icons.Drawing {
 
 pub view LinkRow(id: Int, is_unspared: Bool = false) {
   <li>
-    <span class="link-name"><Chain names={desk.link_names(id)}/></span>
+    <span class="link-name"><DrawnChain chain={Chain.of_link(id)}/></span>
     if desk.ties[id] == :drift { <DriftBadge/> }
     if is_unspared { <span class="badge unspared">"own link"</span> }
     <LinkButton id={id}/>
   </li>
+}
+
+view DriftBadge() {
+  <span class="drift-badge" data-tip="The subject drifts at this link">
+    <Icon name={icons.zap}/>"drift"
+  </span>
 }

@@ -4,10 +4,11 @@ import ../losses { Loss, losses_elsewhere }
 import ../offer
 import ../preview
 import ./disclosure { Disclosure }
+import ./names { name_of }
 
 pub view LossesElsewhere(category: Int) {
   live listed = losses_elsewhere(desk.graph, offer.cut, category)
-    .sorted_by(loss => (-loss.count, desk.name_of(loss.category)))
+    .sorted_by(loss => (-loss.count, name_of(loss.category)))
 
   if @listed.is_empty() {
     <p class="hint">"No other category would lose an article."</p>
@@ -27,10 +28,10 @@ view Loser(loss: Loss) {
   <li>
     <Disclosure>
       view summary() {
-        <span class="loser">{desk.name_of(loss.category)}</span>
+        <span class="loser">{name_of(loss.category)}</span>
         <span class="lost-count">{loss.count.with_noun("article", "articles")}</span>
       }
-      names = preview.leavers(desk.graph, offer.cut, loss.category).map(page => desk.name_of(page))
+      names = preview.leavers(desk.graph, offer.cut, loss.category).map(page => name_of(page))
       <p class="hint lost-articles">{names.sorted().join(" · ")}</p>
     </Disclosure>
   </li>

@@ -7,7 +7,9 @@ import ../desk
 import ../place
 import ../survey { relatives }
 import ../trail { Trail }
-import ./names { Chain, PageLink, PlanLink }
+import ./chain { Chain, DrawnChain }
+import ./names { PageLink, name_of }
+import ./plan_link { PlanLink }
 import ./tick_bar { TickBar }
 
 // `at` is the row's position among the relatives.
@@ -101,7 +103,7 @@ view Drifts(links: [Int]) {
     <span>
       for at, id in links key id {
         if at > 0 { "; " }
-        <span><Chain names={desk.link_names(id)}/></span>
+        <span><DrawnChain chain={Chain.of_link(id)}/></span>
       }
     </span>
   </span>
@@ -112,8 +114,8 @@ fn drifts_on(relative: survey.Relative) -> List<Int> {
 }
 
 fn row_for(at: Int, relative: survey.Relative) -> Row {
-  drifts = drifts_on(relative).map(id => desk.link_name(id)).join("; ")
-  Row { at, name: desk.name_of(relative.page), drifts, links: relative.trail.links.size }
+  drifts = drifts_on(relative).map(id => Chain.of_link(id).unseen_text()).join("; ")
+  Row { at, name: name_of(relative.page), drifts, links: relative.trail.links.size }
 }
 
 fn summary(listed: [survey.Relative], is_up: Bool) -> Text {

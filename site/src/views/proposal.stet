@@ -4,18 +4,18 @@ import ../desk
 import ../offer
 import ../preview
 import ../routes { articles_under }
-import ../shown_names { isolated_chain }
 import ../sparing { is_own_link }
 import ../trail { Membership }
+import ./chain { Chain, DrawnChain }
 import ./disclosure { Disclosure }
 import ./link_button { LinkRow }
 import ./losses_elsewhere { LossesElsewhere }
-import ./names { Chain, PageLink }
+import ./names { PageLink, name_of }
 import ./sparing_box { SparingBox }
 
 pub view ProposedCut(asked: Membership) {
   <h2 class="is-cutting"><Icon name={icons.scissors}/>"Cutting {cut_size()} ends it"</h2>
-  <CutAndPreview near={desk.name_of(asked.page)} bystander={:other}/>
+  <CutAndPreview near={name_of(asked.page)} bystander={:other}/>
   <CategoriesLeft asked={asked}/>
   <CutButton/>
   if offer.cut.size > 1 { <WhyNotFewer/> }
@@ -58,7 +58,7 @@ view Unspared(category: Int) {
     <p class="hint why-unspared">
       "{count.with_noun("own link", "own links")} can’t be spared. "
       if count == 1 { "It" } else { "Each" }
-      " files an article straight in {desk.name_of(category)}, or in a category that locks hold there."
+      " files an article straight in {name_of(category)}, or in a category that locks hold there."
     </p>
   }
 }
@@ -83,7 +83,7 @@ view Choices(near: Str, category: Int, bystander: Bystander) {
           class="plain choice"
           aria-pressed={links == offer.cut}
           aria-label="Choice {at + 1} takes {count.with_noun(bystander.one, bystander.several)}"
-          data-tip={links.map(id => isolated_chain(desk.link_names(id))).join("; ")}
+          data-tip={links.map(id => Chain.of_link(id).for_tooltip()).join("; ")}
           on.click={offer.pick(links)}
         >
           {count.with_commas()}
@@ -93,7 +93,7 @@ view Choices(near: Str, category: Int, bystander: Bystander) {
     </div>
     <p class="hint ends">
       <span>"Near {near}"</span>
-      <span>"Near {desk.name_of(category)}"</span>
+      <span>"Near {name_of(category)}"</span>
     </p>
   </div>
 }
@@ -102,9 +102,9 @@ view Leavers(aim: offer.Aim, bystander: Bystander) {
   live before = articles_under(desk.graph, :standing, aim.category).size
   live after = articles_under(desk.graph, :standing_but(offer.cut), aim.category).size
   live leaving = preview.other_leavers(desk.graph, offer.cut, aim.pages, aim.category)
-    .sorted_by(page => desk.name_of(page))
+    .sorted_by(page => name_of(page))
 
-  category = desk.name_of(aim.category)
+  category = name_of(aim.category)
 
   <div class="preview">
     <h3 class="eyebrow">
@@ -120,7 +120,7 @@ view Leavers(aim: offer.Aim, bystander: Bystander) {
           <PageLink page={page}/>
           <button
             class="ghost small"
-            aria-label="Keep {desk.name_of(page)}"
+            aria-label="Keep {name_of(page)}"
             data-tip="Lock its shortest route to {category}"
             on.click={desk.keep([page], aim.category)}
           >
@@ -141,9 +141,9 @@ view CategoriesLeft(asked: Membership) {
   if not @left.is_empty() {
     <details class="categories-left">
       <summary>
-        "{desk.name_of(asked.page)} would also leave {@left.size.with_noun("other category", "other categories")}"
+        "{name_of(asked.page)} would also leave {@left.size.with_noun("other category", "other categories")}"
       </summary>
-      <p class="hint">{@left.map(page => desk.name_of(page)).join(" · ")}</p>
+      <p class="hint">{@left.map(page => name_of(page)).join(" · ")}</p>
     </details>
   }
 }
@@ -165,8 +165,7 @@ pub view WhyNotFewer() {
     </p>
     <ol class="routes">
       for at, route in routes key at row_height 40 {
-        pages = [desk.graph.links[route[0]].child] + route.map(id => desk.graph.links[id].parent)
-        <li class="hint" value={at + 1}><Chain names={pages.map(page => desk.name_of(page))}/></li>
+        <li class="hint" value={at + 1}><DrawnChain chain={Chain.of_route(route)}/></li>
       }
     </ol>
   </Disclosure>

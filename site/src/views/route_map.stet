@@ -9,6 +9,7 @@ import ../place
 import ../routes { climb, descend }
 import ../trail { Membership }
 import ../wires { Wire }
+import ./chain { Chain }
 import ./link_button { LinkButton }
 
 // Past this, the drawing would be slow to make and too small to read.
@@ -82,7 +83,7 @@ view WirePath(wire: Wire) {
     class.is-proposed={offer.cut.has(wire.link)}
     class.is-downward={wire.is_downward}
     d={wire.path()}
-    data-link={desk.link_name(wire.link)}
+    data-link={Chain.of_link(wire.link).unseen_text()}
   />
 }
 

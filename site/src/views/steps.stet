@@ -3,7 +3,7 @@ import icons { Icon }
 import ../desk
 import ../drift { Tie }
 import ./link_button { LinkButton }
-import ./names { PageLink }
+import ./names { PageLink, name_of }
 
 pub view Steps(route: [Int]) {
   <ol class="steps">
@@ -28,8 +28,8 @@ fn describe(tie: Tie) -> Text {
   match tie {
     :direct => "This is one of the article’s own categories."
     :word(word) => "Both names have a word like “{word}”."
-    :member(page) => "{desk.name_of(page)} is filed on both sides."
-    :category(page) => "Both are linked to {desk.name_of(page)}."
+    :member(page) => "{name_of(page)} is filed on both sides."
+    :category(page) => "Both are linked to {name_of(page)}."
     :drift => "The subject drifts here. No word or nearby page ties these two."
   }
 }

@@ -1,6 +1,7 @@
 // Counts the articles that are ticked in a category's table, and decides about them all at once.
 import icons { Icon }
 import ../desk
+import ./names { name_of }
 
 // `matches` is how many articles the search finds, if there is one.
 pub view TickBar(category: Int, ticked: List<Int>, matches: Int?, on.tick_all, on.clear) {
@@ -49,7 +50,7 @@ pub view TickBar(category: Int, ticked: List<Int>, matches: Int?, on.tick_all, o
       <button
         class="small is-held"
         disabled={ticked.is_empty()}
-        data-tip="Lock each one’s shortest route to {desk.name_of(category)}"
+        data-tip="Lock each one’s shortest route to {name_of(category)}"
         on.click={
           desk.keep(ticked, category)
           clear()

@@ -5,7 +5,8 @@ import ../offer
 import ../routes { shortest_route }
 import ../trail { Membership }
 import ./link_button { LinkRow }
-import ./names { PlanLink }
+import ./names { name_of }
+import ./plan_link { PlanLink }
 import ./proposal { ProposedCut }
 import ./sparing_box { SparingBox }
 
@@ -13,7 +14,7 @@ pub view Verdict(asked: Membership) {
   live is_filed = shortest_route(desk.graph, :standing, asked.page, asked.category) is not none
   live marks = desk.count_marks(asked.category)
 
-  (page, category) = (desk.name_of(asked.page), desk.name_of(asked.category))
+  (page, category) = (name_of(asked.page), name_of(asked.category))
 
   <section class="offer verdict stack" tabindex="-1">
     match offer.remedy {

@@ -8,10 +8,10 @@ import ../graph { Pair, Title }
 import ../handout
 import ../place
 import ../routes { shortest_route }
-import ../shown_names { isolated_chain }
 import ../trail { Membership, Trail }
+import ./chain { Chain, DrawnChain }
 import ./link_button { LinkRow }
-import ./names { Chain, PlanLink }
+import ./plan_link { PlanLink }
 
 table Sheet | label: Str | when_empty: Str {
   wrong     | "Wrong"    | "Memberships that you mark as wrong are listed here."
@@ -88,7 +88,9 @@ view WrongRow(pair: Pair) {
 
   <li>
     if @membership is some(membership) and @trail is some(trail) {
-      <a class="page-link" href={place.address_of(trail)}><Chain names={desk.names_of(pair)}/></a>
+      <a class="page-link" href={place.address_of(trail)}>
+        <DrawnChain chain={Chain.of_pair(pair)}/>
+      </a>
       match desk.brief_remedy_for(membership) {
         :ended => <span class="badge success">"Ended"</span>
         :held(_) => <span class="badge primary">"Held by locks"</span>
@@ -99,7 +101,7 @@ view WrongRow(pair: Pair) {
     }
     <button
       class="ghost icon small"
-      aria-label="Unmark {desk.pair_name(pair)}"
+      aria-label="Unmark {Chain.of_pair(pair).unseen_text()}"
       data-tip="Unmark"
       on.click={desk.unmark([pair])}
     >
@@ -113,8 +115,8 @@ view StrayLockRow(pair: Pair) {
     <Absent pair={pair}/>
     <button
       class="ghost icon small is-held"
-      aria-label="Unlock {desk.pair_name(pair)}"
-      data-tip="Unlock {isolated_chain(desk.names_of(pair))}"
+      aria-label="Unlock {Chain.of_pair(pair).unseen_text()}"
+      data-tip="Unlock {Chain.of_pair(pair).for_tooltip()}"
       on.click={desk.unlock(pair)}
     >
       <Icon name={icons.lock}/>
@@ -123,7 +125,7 @@ view StrayLockRow(pair: Pair) {
 }
 
 view Absent(pair: Pair) {
-  <span class="muted"><Chain names={desk.names_of(pair)}/></span>
+  <span class="muted"><DrawnChain chain={Chain.of_pair(pair)}/></span>
   <span class="badge">"Not in these links"</span>
 }
 
