@@ -123,6 +123,7 @@
   }
   .stage { overflow: clip visible; }
 }
+/* The page is one column. `one_column` in src/scrolling.stet has to match this query. */
 @media (max-width: 48rem) {
   .desk { grid-template: "masthead" "stage" "bench" "browser" 1fr / minmax(0, 1fr); }
   .stage { padding: 1rem; }

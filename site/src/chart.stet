@@ -1,5 +1,6 @@
 // Lays routes out in rows, with the page at the bottom and the category at the top.
 import ./between { Between }
+import ./cards { Card, card_width }
 import ./graph { Graph }
 import ./knobs { Knob, place_knobs }
 import ./trail { Membership }
@@ -9,10 +10,7 @@ const row_height = 72.0
 const tallest_row = 144.0
 const gap = 34.0
 const margin = 28.0
-const widest_card = 220.0
 
-// A card's position is that of its middle.
-pub data Card { key page: Int, at: Point, width: F64 }
 pub data Chart { cards: List<Card>, wires: List<Wire>, knobs: List<Knob>, width: F64, height: F64 }
 
 // A place in a row, for a card or for a link that passes by. Row 0 is at the bottom.
@@ -23,7 +21,7 @@ pub fn lay_out(graph: Graph, ends: Membership, shown: Between) -> Chart {
   var slots = List<Slot>(), slot_of = Map<Int, Int>(), threads = Map<Int, List<Int>>()
   for page in shown.pages {
     slot_of[page] = slots.size
-    slots.push(Slot { row: rows[page], width: width_of(graph.pages[page].name) })
+    slots.push(Slot { row: rows[page], width: card_width(graph.pages[page].name) })
   }
 
   for id in shown.links {
@@ -147,13 +145,3 @@ fn spread_out(row: [Slot]) -> List<F64> {
 }
 
 fn spacing(row: [Slot], at: Int) -> F64 { (row[at - 1].width + row[at].width) / 2.0 + gap }
-
-// This is an estimate, in which Chinese, Japanese and Korean characters are twice as wide.
-fn width_of(name: Str) -> F64 {
-  var width = 28.0
-  for char in name.chars {
-    width += if char >= '\u{2e80}' { 14.0 } else { 7.0 }
-  }
-
-  min(width, widest_card)
-}

@@ -129,6 +129,9 @@ pub fn remedy(
   goal = preferred_region(graph, loads, page, category, suspects)
   preferred = links_leaving(graph, goal)
   proof border_is_preferred(graph, loads, suspects, goal, preferred, page, category)
+
+  // A list of one would end up as just the preferred cut. Skipping the searches for it matters,
+  // since every mark's badge asks for one choice after each change.
   var cuts: List<List<Int>> = [preferred]
   if choices > 1 {
     cuts = list_cuts(graph, loads, page, category, goal, choices)

@@ -33,19 +33,17 @@ pub fn remaining_links(graph: Graph) -> Text {
   var text = ""
   for link in graph.links {
     if link.state == :cut { continue }
-    line = "{at_line_start(graph.pages[link.child])} [[{graph.pages[link.parent].full()}]]"
+    line = "{graph.pages[link.child].full()} [[{graph.pages[link.parent].full()}]]"
+
+    // A colon stops an article's name from being read as a comment, or losing its own colon or
+    // bullet.
+    if line.starts_with("#") or line.starts_with(":") or without_bullet(line) != line {
+      text.add(":")
+    }
 
     // An underscore stands for a space in a title, but begins no note.
     text.add(if without_note(line) == line { "{line}\n" } else { "{line.replace(" #", "_#")}\n" })
   }
 
   text
-}
-
-// A colon stops an article's name from being read as a comment, or losing its own colon or bullet.
-fn at_line_start(title: Title) -> Text {
-  spaced = "{title.name} "
-  may_mislead = not title.is_category
-    and (spaced.starts_with("#") or spaced.starts_with(":") or without_bullet(spaced) != spaced)
-  if may_mislead { ":{title.name}" } else { title.full() }
 }

@@ -1,10 +1,9 @@
 // Finds a place on each wire for its knob, which is the button that locks its link.
-import ./chart { Card }
+import ./cards { Card, card_height }
 import ./wires { Point, Wire }
 
-// These match route_map.css. A knob needs room for the scissors that may be drawn over it.
+// This matches route_map.css. A knob needs room for the scissors that may be drawn over it.
 const knob_size = 28.0
-const card_height = 28.0
 
 // A wire that comes this near a knob's middle could be taken for the knob's own.
 const near = 8.0

@@ -8,6 +8,7 @@ import ./desk
 import ./place
 import ./trail { Trail }
 
+// This has to match the query in style.css that stacks the page in one column.
 const one_column = "(max-width: 48rem)"
 
 type Sight = question | selected_row | same_place

@@ -53,6 +53,13 @@ fn Screen.scroll_until(self, target: Str, y: Int) {
   @tab.scroll_by(target, 0.0, @tab.bounding_box(target).y - F64(y))
 }
 
+test "one_column is the width at which the style sheet stacks the page" {
+  expect one_column == "(max-width: 48rem)"
+  (width, is_stacked) = each((48 * 16, true), (48 * 16 + 1, false))
+  tab = open_screen((width, 800)).tab
+  expect (tab.bounding_box(css(".stage")).x == tab.bounding_box(css(".bench")).x) == is_stacked
+}
+
 test "a question from a table opens in view" {
   screen = open_screen(each((390, 800), (960, 1000)), volcanoes)
   screen.tab.click("Teaspoon")

@@ -2,7 +2,8 @@
 import icons { Icon }
 import extra/zoomable { Zoomable }
 import ../between { Between, between }
-import ../chart { Card, Chart, lay_out }
+import ../cards { Card }
+import ../chart { Chart, lay_out }
 import ../desk
 import ../offer
 import ../place

@@ -13,6 +13,7 @@ import ./sparing_box { SparingBox }
 pub view Verdict(asked: Membership) {
   live is_filed = shortest_route(desk.graph, :standing, asked.page, asked.category) is not none
   live marks = desk.count_marks(asked.category)
+  live has_other_marks = @marks > if desk.is_wrong(asked) { 1 } else { 0 }
 
   (page, category) = (name_of(asked.page), name_of(asked.category))
 
@@ -43,6 +44,6 @@ pub view Verdict(asked: Membership) {
     }
     // A proposed cut has the checkbox above its links.
     if offer.cut.is_empty() { <SparingBox/> }
-    if @marks > Int(desk.is_wrong(asked)) { <PlanLink category={asked.category} marks={@marks}/> }
+    if @has_other_marks { <PlanLink category={asked.category} marks={@marks}/> }
   </section>
 }
