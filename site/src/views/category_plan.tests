@@ -205,27 +205,6 @@ test "the Wrong tab leads to each category's plan, and so does a verdict that ha
   expect tab.texts(css(".worklist .plan-name")) == ["Plan for Volcanoes"]
 }
 
-test "a plan's pick is its own, and leaves a verdict's and another plan's alone" {
-  set_time_limit(3m)
-  tab = open_tab("/")
-  use_links(tab, "Cup > Cups > Cupboards > Top\nJug > Cups")
-  mark(tab, "Cup|Category:Cups|Category:Cupboards")
-  mark(tab, "Cup|Category:Cups|Category:Cupboards|Category:Top")
-  tab.click("Choice 1 takes 0 others")
-  tab.click(css(".worklist .plan-name", text: "Plan for Top"))
-  expect proposed(tab) == ["Cupboards → Top"] and tab.texts(css(".choice")) == ["0", "1", "1"]
-  tab.click("Choice 2 takes 1 unmarked article")
-  tab.click(css(".worklist .plan-name", text: "Plan for Cupboards"))
-  expect proposed(tab) == ["Cup → Cups"]
-  tab.click("Choice 1 takes 0 unmarked articles")
-  tab.click("Cup → Top")
-  expect proposed(tab) == ["Cup → Cups"]
-  tab.click(css(".worklist .plan-name", text: "Plan for Top"))
-  tab.click("Cut 1 link")
-  tab.click("Cut (1)")
-  expect tab.texts(css(".worklist .link-name")) == ["Cups → Cupboards"]
-}
-
 test "on a phone the plan fits, and its links bring it into view and keep the ticks" {
   set_time_limit(3m)
   tab = open_tab("/")

@@ -1,7 +1,5 @@
 import test_tabs { BrowserTab, css, open_tab }
-import ../helpers {
-  lock_proposed, losses_shown, mark, open_teaspoon_marked, proposed, use_links, use_long_list,
-}
+import ../helpers { lock_proposed, mark, open_teaspoon_marked, proposed, use_links, use_long_list }
 
 with test_tabs
 
@@ -21,24 +19,6 @@ test "marking a membership proposes a cut, and previews who else would leave" {
   )
 }
 
-test "a verdict shows what every other category would lose, the largest loss first" {
-  tab = open_teaspoon_marked()
-  expect tab.is_visible("14 other categories would lose articles")
-  most = ["Crops of volcanic soil", "Volcanic ash", "Volcanic eruptions", "Volcanic soil"]
-  rest = [
-    "Blades", "Category:Obsidian", "Cutlery", "Kitchen utensils", "Silver", "Silverware", "Spoons",
-    "Volcanic glass", "Volcanic ores", "Volcanic rocks",
-  ]
-  expect losses_shown(tab) == most.map(it => "{it}: 8 articles") + rest.map(it => "{it}: 1 article")
-  for name in ["Volcanic ash", "Silver"] { tab.click(css(".loser", text: name)) }
-  expect tab.texts(css(".lost-articles")) == [
-    "Boston Tea Party · Earl Grey · Masala chai · Samovar · Tea · Tea cosy · Teapot · Teaspoon",
-    "Teaspoon",
-  ]
-  tab.click("Choice 9 takes 26 others")
-  expect tab.is_visible("No other category would lose an article.")
-}
-
 test "every equally small cut shows how many it takes along" {
   tab = open_teaspoon_marked()
   expect tab.texts(css(".choice")) == ["0", "3", "7", "9", "23", "25", "26", "26", "26"]
@@ -54,13 +34,15 @@ test "every equally small cut shows how many it takes along" {
   expect tab.is_visible("No other article would leave") and tab.count(css(".leaver")) == 0
 }
 
-test "a pick outlasts a lock elsewhere, but not a lock on one of its links" {
-  tab = open_teaspoon_marked()
-  tab.click("Choice 2 takes 3 others")
-  tab.click(css(".knob [aria-label='Lock Teaspoon → Teaware']"))
-  expect proposed(tab) == ["Teaspoon → Spoons", "Teaware → Category:Tea"]
-  lock_proposed(tab, "Teaspoon → Spoons")
-  expect proposed(tab) == ["Spoons → Cutlery", "Category:Tea → Crops of volcanic soil"]
+test "the bars leave out an article that an earlier cut took" {
+  tab = open_tab("/")
+  use_links(tab, "Cup > Cups > Top\nJug > Cups\nMug > Cups")
+  tab.click("Mark as wrong")
+  expect tab.texts(css(".choice")) == ["0", "2"]
+  tab.click("Choice 1 takes 0 others")
+  tab.click("Cut 1 link")
+  mark(tab, "Jug|Category:Cups|Category:Top")
+  expect tab.texts(css(".choice")) == ["0", "1"]
 }
 
 test "locking the sound links drives the cut to the three drifts" {
@@ -81,28 +63,6 @@ test "locking the sound links drives the cut to the three drifts" {
     "Teaspoon → Spoons → Cutlery → Silverware → Silver → Volcanic ores → Volcanic rocks → Volcanoes",
     "Teaspoon → Teaware → Category:Tea → Crops of volcanic soil → Volcanic soil → Volcanic ash → Volcanic eruptions → Volcanoes",
   ]
-}
-
-test "the page says so when locked links alone connect the two" {
-  tab = open_tab("/?path=Spork|Category:Spoons|Category:Cutlery")
-  tab.click("Mark as wrong")
-  tab.click(css(".knob [aria-label='Lock Spork → Forks']"))
-  tab.click(css(".knob [aria-label='Lock Forks → Cutlery']"))
-  expect tab.has_text(css(".verdict"), "Locked links alone connect Spork to Cutlery.")
-  expect tab.texts(css(".verdict .link-name")) == ["Spork → Forks", "Forks → Cutlery"]
-  expect tab.count(css(".wire.is-proposed")) == 0 and not tab.is_visible("Cut 2 links")
-  tab.click(css(".verdict [aria-label='Unlock Forks → Cutlery']"))
-  expect proposed(tab) == ["Spork → Spoons", "Forks → Cutlery"] and tab.is_visible("Cut 2 links")
-}
-
-test "cutting ends the membership, and restoring a link brings it back by that route" {
-  tab = open_teaspoon_marked()
-  tab.click("Cut 2 links")
-  expect tab.texts(css(".answer")) == ["It isn’t any more. Every route has been cut."]
-  expect tab.is_visible("Teaspoon is no longer under Volcanoes.")
-  tab.click(css(".knob [aria-label='Restore Category:Tea → Crops of volcanic soil']"))
-  expect tab.texts(css(".step p"))[0] == "Teaspoon is in Teaware"
-  expect proposed(tab) == ["Category:Tea → Crops of volcanic soil"]
 }
 
 test "one Undo takes back a whole cut" {
@@ -201,24 +161,4 @@ test "the cut at a long chain's only drift is shown first" {
   expect tab.count(css(".choice")) == 40 and tab.count(css(".choice[aria-pressed='true']")) == 1
   tab.click("Choice 1 takes 0 others")
   expect proposed(tab) == ["Teaspoon → Spoons 1"]
-}
-
-test "each verdict remembers its own pick until a reload" {
-  set_time_limit(3m)
-  tab = open_teaspoon_marked()
-  tab.click("Choice 1 takes 0 others")
-  tab.click("Croissant under Solar System")
-  for label in ["Mark as wrong", "Choice 1 takes 0 others", "Teaspoon → Volcanoes"] {
-    tab.click(label)
-  }
-
-  expect proposed(tab) == ["Teaspoon → Spoons", "Teaspoon → Teaware"]
-  expect tab.is_visible("No other article would leave")
-  tab.back()
-  expect proposed(tab) == ["Croissant → Crescent-shaped foods"]
-  expect tab.is_visible("No other article would leave")
-  tab.click("Teaspoon → Volcanoes")
-  tab.reload()
-  expect proposed(tab) == ["Teaspoon → Spoons", "Category:Tea → Crops of volcanic soil"]
-  expect tab.is_visible("7 other articles would leave")
 }

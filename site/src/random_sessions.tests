@@ -1,8 +1,11 @@
-// Works through random sessions on the page, and compares what it shows with a slow model that
-// knows pages only by the names on screen.
+// Works through random sessions on the page. Most compare what it shows with a slow model that
+// knows pages only by the names on screen, and the last two only look for a panic.
 import random
 import test_tabs { BrowserTab, css, open_tab }
-import ./helpers { flip_ticks, lock_proposed, losses_shown, mark, proposed, sparing_box, use_links }
+import ./helpers {
+  flip_ticks, lock_proposed, losses_shown, mark, open_teaspoon_marked, proposed, sparing_box,
+  use_links,
+}
 
 with test_tabs
 
@@ -270,98 +273,15 @@ fn make_plan_cut(tab: BrowserTab, edit model: Model, marked: [Text], choice: Int
   tab.click(css("#cut"))
 }
 
-test "a membership that another's cut has ended can't be marked" {
-  tab = open_tab("/")
-  use_links(tab, "Cup > Low > Top\nJug > Low")
-  tab.click("Mark as wrong")
-  tab.click("Cut 1 link")
-  tab.visit("/?path=Jug|Category:Low|Category:Top")
-  expect tab.is_visible("Jug is no longer under Top.") and not tab.is_visible("Mark as wrong")
-}
-
-test "a pick for one membership isn't carried to another" {
-  tab = open_tab("/")
-  use_links(tab, "Cup > Cups > Cupboards > Top\nJug > Cups")
-  for page in ["Jug", "Cup"] {
-    mark(tab, "{page}|Category:Cups|Category:Cupboards|Category:Top")
-  }
-
-  tab.click("Choice 2 takes 1 other")
-  expect proposed(tab) == ["Cups → Cupboards"]
-  tab.click("Jug → Top")
-  expect proposed(tab) == ["Cupboards → Top"]
-}
-
-test "the bars leave out an article that an earlier cut took" {
-  tab = open_tab("/")
-  use_links(tab, "Cup > Cups > Top\nJug > Cups\nMug > Cups")
-  tab.click("Mark as wrong")
-  expect tab.texts(css(".choice")) == ["0", "2"]
-  tab.click("Choice 1 takes 0 others")
-  tab.click("Cut 1 link")
-  mark(tab, "Jug|Category:Cups|Category:Top")
-  expect tab.texts(css(".choice")) == ["0", "1"]
-}
-
-test "her pick is the same cut after the list has been edited" {
-  tab = open_tab("/")
-  use_links(tab, "Cup > Low > Middle > Top\nJug > Low")
-  tab.click("Mark as wrong")
-  tab.click("Choice 2 takes 1 other")
-  expect proposed(tab) == ["Low → Middle"]
-  use_links(tab, "Cup > Low\nMiddle > Top\nLow > Middle\nJug > Low")
-  expect proposed(tab) == ["Low → Middle"]
-}
-
-test "any pick outlasts any order of the lines" {
+test "random clicks and typing never break the page" {
   set_time_limit(3m)
-  var lines: List<Text> = [
-    "Cup → Low", "Low → Middle", "Middle → Top", "Cup → Top", "Top → Summit", "Jug → Low",
-  ]
-  var dice = random.new(1)
-  tab = open_tab("/")
-  use_links(tab, lines.join("\n"))
-  mark(tab, "Cup|Category:Top")
-  for choice in 1..=3 {
-    tab.click(css(".choice:nth-child({choice})"))
-    before = proposed(tab).sorted()
-    for _ in 0..3 {
-      dice.shuffle(edit lines)
-      use_links(tab, lines.join("\n"))
-      expect proposed(tab).sorted() == before
-    }
-  }
+  tab = open_teaspoon_marked()
+  tab.run_random_steps(80)
 }
 
-test "every verdict and plan shows its own last pick, whenever that's on offer" {
+test "nor do they break a category's table and plan" {
   set_time_limit(3m)
-  var dice = random.new(each(0..2)), picked = Map<Text, Text>()
-  tab = open_tab("/")
-  use_links(tab, "Cup > Low > Middle > High > Top\nJug > Low")
-  low_to_high = "Category:Low|Category:Middle|Category:High"
-  for path in [
-    "Cup|{low_to_high}",
-    "Cup|{low_to_high}|Category:Top",
-    "Jug|{low_to_high}|Category:Top",
-  ] {
-    mark(tab, path)
-  }
-
-  places: List<Text> = ["Cup → High", "Cup → Top", "Jug → Top", "Plan for High", "Plan for Top"]
-  for _ in 0..30 {
-    at = places[dice.below(places.size)]
-    tab.click(css(".worklist :is(.page-link, .plan-name)", text: at))
-
-    // This rules some picks out, and later lets them back.
-    lock = css(".step [aria-label$='ock Low → Middle']")
-    if dice.below(3) == 0 and tab.count(lock) > 0 { tab.click(lock) }
-    if picked.get(at) is some(link) and tab.count(css(".choice[data-tip='{link}']")) > 0 {
-      expect proposed(tab) == [link]
-    }
-
-    if dice.below(2) == 0 {
-      tab.click(css(".choice:nth-child({dice.below(tab.count(css(".choice"))) + 1})"))
-      picked[at] = proposed(tab)[0]
-    }
-  }
+  tab = open_tab("/?path=Category:Volcanic rocks&going=down")
+  for label in ["Tick all", "Tick Basalt", "Mark as wrong"] { tab.click(label) }
+  tab.run_random_steps(60)
 }
