@@ -1,7 +1,51 @@
 import test_tabs { BrowserTab, css, open_tab }
-import ./helpers { sparing_box, use_links }
+import ./helpers { open_teaspoon_marked, proposed, sparing_box, use_links }
 
 with test_tabs
+
+test "Undo and Redo go back and forth over a lock" {
+  tab = open_tab("/")
+  expect tab.is_disabled("Undo") and tab.is_disabled("Redo")
+  tab.click(css(".step [aria-label='Lock Spoons → Cutlery']"))
+  tab.click("Undo")
+  expect tab.count(css(".wire.is-locked")) == 0 and tab.is_disabled("Undo")
+  tab.click("Redo")
+  expect tab.count(css(".wire.is-locked")) == 1
+  tab.press("ctrl+z")
+  expect tab.count(css(".wire.is-locked")) == 0
+  tab.press("ctrl+shift+z")
+  expect tab.count(css(".wire.is-locked")) == 1
+}
+
+test "one Undo takes back a whole cut" {
+  tab = open_teaspoon_marked()
+  tab.click("Cut 2 links")
+  expect tab.count(css(".wire.is-cut")) == 2
+  tab.click("Undo")
+  expect tab.count(css(".wire.is-cut")) == 0 and proposed(tab).size == 2
+}
+
+test "Undo goes back exactly 100 changes" {
+  set_time_limit(3m)
+  tab = open_tab("/")
+  for _ in 0..101 { tab.click(sparing_box) }
+  for _ in 0..100 {
+    expect not tab.is_disabled("Undo")
+    tab.click("Undo")
+  }
+
+  expect tab.is_disabled("Undo") and tab.is_checked(sparing_box)
+}
+
+test "two tabs keep each other's locks, and neither can undo the other's" {
+  (first, second) = (open_tab("/"), open_tab("/"))
+  first.click(css(".step [aria-label='Lock Spoons → Cutlery']"))
+  second.click(css(".step [aria-label='Lock Cutlery → Blades']"))
+  expect first.count(css(".wire.is-locked")) == 2 and second.count(css(".wire.is-locked")) == 2
+  expect first.is_disabled("Undo")
+  second.click("Undo")
+  expect first.texts(css(".step.is-locked p")) == ["Spoons is in Cutlery"]
+}
 
 fn saved_book(tab: BrowserTab) -> Workbook {
   stored = tab.stored(:local, "workbook") else panic("she has made a change")
@@ -76,16 +120,4 @@ test "each of the page's buttons takes back no decision but its own" {
     expect dropped(before, after).sorted() == taken_back
     before = after
   }
-}
-
-test "Undo goes back exactly 100 changes" {
-  set_time_limit(3m)
-  tab = open_tab("/")
-  for _ in 0..101 { tab.click(sparing_box) }
-  for _ in 0..100 {
-    expect not tab.is_disabled("Undo")
-    tab.click("Undo")
-  }
-
-  expect tab.is_disabled("Undo") and tab.is_checked(sparing_box)
 }

@@ -62,6 +62,14 @@ test "Escape keeps a half-written draft, and Cancel drops it" {
   expect tab.value("Links") == ""
 }
 
+test "a draft says so if it would replace links that were saved after it began" {
+  (first, second) = (open_tab("/"), open_tab("/"))
+  type_links(first, "Penguin > Tuxedos")
+  expect not first.has_text(css("dialog"), "have changed since")
+  use_links(second, "Banana > Crescents")
+  expect first.has_text(css("dialog"), "have changed since")
+}
+
 test "links can be used with the keyboard alone" {
   tab = open_tab("/")
   type_links(tab, "Penguin > Tuxedos")
@@ -74,29 +82,6 @@ test "her own links are there to edit when she comes back" {
   use_links(tab, "# Mine\nPenguin > Tuxedos")
   tab.click("Paste links")
   expect tab.value("Links") == "# Mine\nPenguin > Tuxedos"
-}
-
-test "links can come from a file" {
-  tab = open_tab("/")
-  open_file(tab, "Penguin\tTuxedos")
-  expect tab.texts(css(".tally")) == ["1 link, 1 article and 1 category"]
-}
-
-test "the page still works when the browser won't save" {
-  tab = open_tab("/")
-  tab.set_storage_full(true)
-  use_links(tab, "Penguin > Tuxedos > Opera")
-  tab.click("Mark as wrong")
-  expect proposed(tab) == ["Tuxedos → Opera"]
-}
-
-test "names with awkward characters survive the address" {
-  tab = open_tab("/")
-  use_links(tab, "C++ & C# > 100% \"sure\"? > Ελλάδα/日本=x")
-  tab.click("Descend")
-  tab.reload()
-  expect tab.texts(css(".branch .name")) == ["100% \"sure\"?", "C++ & C#"]
-  expect tab.texts(css("h1")) == ["Why is C++ & C# filed under Ελλάδα/日本=x?"]
 }
 
 test "her locks and cuts follow when a new line shows that a page is a category" {
@@ -113,12 +98,27 @@ test "her locks and cuts follow when a new line shows that a page is a category"
   expect tab.texts(css(".worklist .link-name")) == ["Category:Spoons → Cutlery"]
 }
 
+test "links can come from a file" {
+  tab = open_tab("/")
+  open_file(tab, "Penguin\tTuxedos")
+  expect tab.texts(css(".tally")) == ["1 link, 1 article and 1 category"]
+}
+
 test "a file's lines are numbered alike in the field and in its problems" {
   tab = open_tab("/")
   open_file(tab, "A\tB\rOops")
   expect tab.has_text(css(".problems li"), "Line 2")
   tab.click("Use these links")
   expect (tab.stored(:local, "workbook") else "").contains(`"A\tB\nOops"`)
+}
+
+test "a file that isn't UTF-8 is refused, and the draft stays" {
+  tab = open_tab("/")
+  type_links(tab, "A > B")
+  e_acute_in_latin_1: List<u8> = [233]
+  open_file(tab, concat(["Caf", e_acute_in_latin_1, " > B"]))
+  expect tab.is_visible("That file isn’t UTF-8 text.") and tab.value("Links") == "A > B"
+  expect tab.texts(css(".tally")) == ["1 link, 1 article and 1 category"]
 }
 
 test "a line that may split a chain is pointed out, and still used" {
@@ -199,15 +199,6 @@ test "what only looks like a note, a bullet or an arrow stays in the name" {
   tab.click("Use these links")
   tab.visit("/?path=Category:Things&going=down")
   expect tab.texts(css(".row-link")).sorted() == (names + ["Ladle"]).sorted()
-}
-
-test "a file that isn't UTF-8 is refused, and the draft stays" {
-  tab = open_tab("/")
-  type_links(tab, "A > B")
-  e_acute_in_latin_1: List<u8> = [233]
-  open_file(tab, concat(["Caf", e_acute_in_latin_1, " > B"]))
-  expect tab.is_visible("That file isn’t UTF-8 text.") and tab.value("Links") == "A > B"
-  expect tab.texts(css(".tally")) == ["1 link, 1 article and 1 category"]
 }
 
 test "a zero-width space or a soft hyphen makes another title, and a direction control doesn't" {

@@ -1,5 +1,5 @@
 import test_tabs { BrowserTab, css, open_tab }
-import ../helpers { lock_proposed, mark, open_teaspoon_marked, proposed, use_links, use_long_list }
+import ../helpers { lock_proposed, mark, open_teaspoon_marked, proposed, use_links }
 
 with test_tabs
 
@@ -65,40 +65,12 @@ test "locking the sound links drives the cut to the three drifts" {
   ]
 }
 
-test "one Undo takes back a whole cut" {
-  tab = open_teaspoon_marked()
-  tab.click("Cut 2 links")
-  expect tab.count(css(".wire.is-cut")) == 2
-  tab.click("Undo")
-  expect tab.count(css(".wire.is-cut")) == 0 and proposed(tab).size == 2
-}
-
-test "the map fades the categories that the page would leave" {
-  tab = open_teaspoon_marked()
-  tab.click("Choice 5 takes 23 others")
-  expect tab.texts(css(".page-card.is-unreached")) == [
-    "Crops of volcanic soil",
-    "Volcanic soil",
-    "Volcanic ash",
-    "Volcanic eruptions",
-    "Volcanoes",
-  ]
-}
-
 test "the counts allow for earlier cuts" {
   tab = open_teaspoon_marked()
   tab.click("Cut 2 links")
   mark(tab, "Olympus Mons|Category:Volcanoes")
   expect tab.is_visible("Volcanoes would go from 23 articles to 22.")
   expect tab.texts(css(".branch small")) == ["2", "23"]
-}
-
-test "a map that's short of room still shows the whole cut" {
-  tab = open_tab("/")
-  use_long_list(tab, List.filled_by(32, way => "A > Way {way} > Top").join("\n"))
-  expect tab.is_visible("Not drawn: 4 categories on other routes")
-  tab.click("Mark as wrong")
-  expect tab.is_visible("Cutting 32 links ends it") and tab.count(css(".wire.is-proposed")) == 32
 }
 
 test "an article and its namesake category are told apart in a cut" {

@@ -1,8 +1,51 @@
 import random
 import test_tabs { BrowserTab, css, open_tab, wait }
-import ../helpers { crossing_links, distance_to_path, tab_counts, use_links, use_long_list }
+import ../helpers {
+  crossing_links, distance_to_path, open_teaspoon_marked, tab_counts, use_links, use_long_list,
+}
 
 with test_tabs
+
+test "the map draws every route, and shows the drifts" {
+  tab = open_tab(
+    "/?path=Butter knife|Category:Cutlery|Category:Silverware|Category:Silver|Category:Volcanic ores|Category:Volcanic rocks"
+  )
+  expect tab.texts(css(".page-card")).sorted() == [
+    "Blades", "Butter knife", "Cutlery", "Obsidian", "Silver", "Silverware", "Volcanic glass",
+    "Volcanic ores", "Volcanic rocks",
+  ]
+  expect tab.count(css(".wire")) == 9 and tab.count(css(".wire.is-followed")) == 5
+  expect tab.count(css(".wire.drifts")) == 2
+  expect tab.count(css(".drifts[data-link='Blades → Category:Obsidian']")) == 1
+  expect tab.count(css(".drifts[data-link='Silver → Volcanic ores']")) == 1
+}
+
+test "the map has the category above the page" {
+  tab = open_tab("/")
+  top = tab.bounding_box(css(".page-card", text: "Volcanoes"))
+  bottom = tab.bounding_box(css(".page-card", text: "Teaspoon"))
+  expect top.height > 0.0 and top.y + top.height < bottom.y
+}
+
+test "the map fades the categories that the page would leave" {
+  tab = open_teaspoon_marked()
+  tab.click("Choice 5 takes 23 others")
+  expect tab.texts(css(".page-card.is-unreached")) == [
+    "Crops of volcanic soil",
+    "Volcanic soil",
+    "Volcanic ash",
+    "Volcanic eruptions",
+    "Volcanoes",
+  ]
+}
+
+test "a map that's short of room still shows the whole cut" {
+  tab = open_tab("/")
+  use_long_list(tab, List.filled_by(32, way => "A > Way {way} > Top").join("\n"))
+  expect tab.is_visible("Not drawn: 4 categories on other routes")
+  tab.click("Mark as wrong")
+  expect tab.is_visible("Cutting 32 links ends it") and tab.count(css(".wire.is-proposed")) == 32
+}
 
 const window_widths: List<Int> = [390, 1280, 1920]
 
