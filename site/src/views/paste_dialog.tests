@@ -1,7 +1,6 @@
 import test_tabs { css, open_tab }
 import ../helpers {
-  badges, mark, open_file, open_teaspoon_marked, proposed, spoons_list, tab_counts, type_links,
-  use_links,
+  badges, mark, open_file, open_teaspoon_marked, proposed, spoons_list, type_links, use_links,
 }
 
 with test_tabs
@@ -23,16 +22,6 @@ test "links can be replaced from any place" {
   tab.type("Find a page", "Trebuchet")
   use_links(tab, "Penguin > Tuxedos")
   expect tab.texts(css("h1")) == ["Why is Penguin filed under Tuxedos?"]
-}
-
-test "a new link reopens a membership that was ended, and the old cuts stay" {
-  tab = open_tab("/")
-  use_links(tab, "A > B > C")
-  tab.click("Mark as wrong")
-  tab.click("Cut 1 link")
-  use_links(tab, "A > D > C\nA > B > C")
-  expect proposed(tab) == ["A → D"]
-  expect tab.attribute(css(".wire.is-cut"), "data-link") == "B → C"
 }
 
 test "bad lines are pointed out, and a text with no links can't be used" {
@@ -82,20 +71,6 @@ test "her own links are there to edit when she comes back" {
   use_links(tab, "# Mine\nPenguin > Tuxedos")
   tab.click("Paste links")
   expect tab.value("Links") == "# Mine\nPenguin > Tuxedos"
-}
-
-test "her locks and cuts follow when a new line shows that a page is a category" {
-  tab = open_tab("/")
-  use_links(tab, "Spoons > Cutlery > Volcanoes\nSpoons > Volcanoes")
-  tab.visit("/?path=Spoons|Category:Cutlery|Category:Volcanoes")
-  tab.click(css(".step [aria-label='Lock Spoons → Cutlery']"))
-  tab.click("Mark as wrong")
-  tab.click("Cut 2 links")
-  use_links(tab, "Spoons > Cutlery > Volcanoes\nSpoons > Volcanoes\nTeaspoon > Spoons")
-  expect tab_counts(tab) == ["Wrong (1)", "Locked (1)", "Cut (2)"]
-  expect badges(tab) == ["Not in these links"]
-  tab.click("Locked (1)")
-  expect tab.texts(css(".worklist .link-name")) == ["Category:Spoons → Cutlery"]
 }
 
 test "links can come from a file" {

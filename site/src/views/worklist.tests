@@ -1,7 +1,5 @@
 import test_tabs { BrowserTab, css, open_tab }
-import ../helpers {
-  badges, flip_ticks, mark, proposed, spoons_list, tab_counts, use_links, use_sample, volcanoes,
-}
+import ../helpers { badges, mark, tab_counts, use_links }
 
 with test_tabs
 
@@ -65,30 +63,16 @@ test "the marks of an article and its namesake are told apart, even once they've
   expect tab.count(css(".worklist li")) == 1
 }
 
-fn lock_step(tab: BrowserTab, path: Str, link: Str) {
+pub fn lock_step(tab: BrowserTab, path: Str, link: Str) {
   tab.visit("/?path={path}")
   tab.click(css(".step [aria-label='Lock {link}']"))
 }
 
-fn expect_locks(tab: BrowserTab, listed: [Text], unlisted: [Text]) {
+pub fn expect_locks(tab: BrowserTab, listed: [Text], unlisted: [Text]) {
   tab.click("Locked ({listed.size + unlisted.size})")
   expect tab.texts(css(".worklist li > :first-child")) == listed + unlisted
   expect tab.texts(css(".worklist li .muted")) == unlisted
   expect badges(tab) == List.filled(unlisted.size, "Not in these links")
-}
-
-test "a lock passes to the category when she corrects its line" {
-  tab = open_tab("/")
-  use_links(tab, spoons_list())
-  lock_step(tab, "Spoons|Category:Cutlery", "Spoons → Cutlery")
-  use_links(tab, spoons_list(prefix: "Category:"))
-  expect_locks(tab, ["Spoons → Cutlery"], [])
-  tab.visit("/?path=Teaspoon|Category:Spoons|Category:Cutlery|Category:Volcanoes")
-  expect tab.texts(css(".step.is-locked p")) == ["Spoons is in Cutlery"]
-  tab.click("Mark as wrong")
-  expect tab.count(css(".choice")) == 3
-  expect tab.count(css(".choice[data-tip*='Spoons → Cutlery']")) == 0
-  expect tab.count(css(".choice[data-tip*='Cutlery → Volcanoes']")) > 0
 }
 
 const by_cutlery = "Teaspoon > Spoons > Cutlery > Volcanoes"
@@ -162,71 +146,4 @@ test "a cut stays when its membership is unmarked" {
     expect tab.is_visible("Teaspoon is no longer under Volcanoes.")
     tab.reload()
   }
-}
-
-const obsidian_as_category = "Macuahuitl > Obsidian > Weapons"
-
-fn open_obsidian_marked() -> BrowserTab {
-  tab = open_tab(volcanoes)
-  flip_ticks(tab, ["Obsidian"])
-  tab.click("Mark as wrong")
-  tab
-}
-
-fn marks_listed(tab: BrowserTab) -> List<Text> { tab.texts(css(".worklist li > :first-child")) }
-
-test "an article's mark outlasts a list that has only its namesake" {
-  set_time_limit(3m)
-  tab = open_obsidian_marked()
-  use_links(tab, obsidian_as_category)
-  use_sample(tab)
-  expect marks_listed(tab) == ["Obsidian → Volcanoes"]
-  expect proposed(tab) == ["Volcanic glass → Volcanic rocks"]
-  tab.type("Search", "Obsidian")
-  expect tab.texts(css(".row-link")).has("Obsidian")
-  tab.click("Cut 1 link")
-  expect not tab.texts(css(".row-link")).has("Obsidian")
-}
-
-test "the marks of an article and its namesake stay two" {
-  set_time_limit(3m)
-  both: List<Text> = ["Obsidian → Volcanoes", "Category:Obsidian → Volcanoes"]
-  tab = open_obsidian_marked()
-  tab.visit(
-    "/?path=Category:Obsidian|Category:Volcanic glass|Category:Volcanic rocks|Category:Volcanoes"
-  )
-  tab.click("Mark as wrong")
-  use_links(tab, obsidian_as_category)
-  expect tab_counts(tab)[0] == "Wrong (2)" and marks_listed(tab) == both
-  use_sample(tab)
-  expect tab_counts(tab)[0] == "Wrong (2)" and marks_listed(tab) == both
-  tab.reload()
-  expect tab_counts(tab)[0] == "Wrong (2)" and marks_listed(tab) == both
-}
-
-test "a mark waits for its article while other lines make the name a category" {
-  tab = open_tab("/")
-  use_links(tab, "Spoons > Cutlery")
-  tab.click("Mark as wrong")
-  use_links(tab, "Spoons > Cutlery\nTeaspoon > Spoons")
-  expect badges(tab) == ["Not in these links"]
-  tab.visit("/?path=Category:Spoons|Category:Cutlery")
-  expect tab.is_visible("Mark as wrong")
-  use_links(tab, "Spoons > Cutlery")
-  expect badges(tab) == ["1 to cut"]
-}
-
-test "a cut isn't listed while its link is out of the list, and applies when it's back" {
-  tab = open_tab("/")
-  for label in ["Mark as wrong", "Cut 2 links"] { tab.click(label) }
-  use_links(tab, "Penguin > Tuxedos")
-  expect tab_counts(tab) == ["Wrong (1)", "Locked (0)", "Cut (0)"]
-  tab.reload()
-  use_sample(tab)
-  expect tab_counts(tab)[2] == "Cut (2)" and badges(tab) == ["Ended"]
-  for label in ["Cut (2)", "Copy the edits"] { tab.click(label) }
-  expect tab.copied()?.lines() == [
-    "* Remove [[:Teaspoon]] from [[:Category:Spoons]]",
-    "* Remove [[:Category:Tea]] from [[:Category:Crops of volcanic soil]]",
-  ]
 }
